@@ -1,0 +1,23 @@
+// Slow and obvious versions, for tests to compare with. They call none of the program's code.
+import random
+
+pub fn distance(a: [u8; 32], b: [u8; 32]) -> Int {
+  var differing = 0
+  for at in 0..32 {
+    for bit in 0..8 {
+      if ((a[at] >> bit) & 1) != ((b[at] >> bit) & 1) { differing += 1 }
+    }
+  }
+
+  differing
+}
+
+pub fn nearest(seen: [[u8; 32]], known: [[u8; 32]]) -> List<Int> {
+  seen.map(a => known.map(b => distance(a, b)).min() else panic("nothing is known"))
+}
+
+pub fn random_descriptors(edit rng: random.Rng, count: Size) -> List<[u8; 32]> {
+  var descriptors = List.filled(count, [u8(0); 32])
+  for edit descriptor in descriptors { descriptor[..].copy_from(rng.bytes(32)) }
+  descriptors
+}
