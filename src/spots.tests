@@ -1,0 +1,41 @@
+data Dot { x: F64, y: F64, radius: F64, depth: F64 }
+
+fn dotted(marks: [Dot], exposure: F64 = 1.0) -> Picture {
+  pixels = List.filled_by(256 * 256, i => {
+    dark = marks.sum(dot => {
+      away = (F64(i % 256) - dot.x).hypot(F64(i / 256) - dot.y)
+      dot.depth * (-0.5 * (away / dot.radius).powi(2)).exp()
+    })
+
+    u16((30_000.0 * exposure * (1.0 - dark)).to_int_clamped(0, 65_535))
+  })
+
+  Picture { width: 256, height: 256, white: 65_535, pixels }
+}
+
+const dots = [
+  Dot { x: 60.5, y: 100.5, radius: 3.0, depth: 0.7 },
+  Dot { x: 180.0, y: 40.3, radius: 5.0, depth: -0.4 },
+]
+
+test "dark and pale dots are found, with their places and sizes, in any light" {
+  spots = Levels(dotted(dots, each(1.0, 0.05))).spots()
+  expect spots.size == 2
+  for i, dot in dots {
+    expect F64(spots[i].x).is_near(dot.x, 0.1) and F64(spots[i].y).is_near(dot.y, 0.1)
+    expect F64(spots[i].size).is_near(dot.radius, 0.2 * dot.radius)
+  }
+}
+
+test "an even picture has no spots" { expect Levels(dotted([], each(0.0, 1.0))).spots().is_empty() }
+
+test "stripes aren't spots" {
+  pixels = List.filled_by(256 * 256, i => if i % 16 < 6 { u16(20) } else { u16(200) })
+  expect Levels(Picture { width: 256, height: 256, white: 255, pixels }).spots().is_empty()
+}
+
+test "a sliver of a picture has no spots" {
+  (width, height) = each((1, 1), (1, 900), (900, 1), (900, 12))
+  pixels = List.filled_by(width * height, i => u16(i * i % 251))
+  expect Levels(Picture { width, height, white: 255, pixels }).spots().is_empty()
+}
