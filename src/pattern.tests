@@ -1,0 +1,46 @@
+import crc
+import ./invent
+
+// Returns how many of a picture's spots are within `bits` of one in the other picture.
+fn shared_spots(seen: Picture, known: Picture, bits: Int) -> Int {
+  hamming.Probe(of_picture(seen)).nearest(of_picture(known)).count(distance => distance <= bits)
+}
+
+fn redrawn(width: Size, height: Size, pixel_at: fn(Int, Int) -> u16) -> Picture {
+  pixels = List.filled_by(width * height, i => pixel_at(i % width, i / width))
+  Picture { width, height, white: 255, pixels }
+}
+
+test "a quarter turn, a dimmer light or a finer camera hardly changes the descriptors" {
+  shell = invent.photograph(1, 1)
+  changed = match each(0..3) {
+    0 => redrawn(320, 320, (x, y) => shell.pixels[x * 320 + 319 - y])
+    1 => Picture { ..shell, white: 4095 }
+    else => redrawn(960, 960, (x, y) => shell.pixels[y / 3 * 320 + x / 3])
+  }
+
+  expect shared_spots(changed, shell, 2) >= 125
+}
+
+test "a repeat sighting shares many spots, and a stranger shares none" {
+  shell = invent.photograph(1, 1)
+  expect shared_spots(invent.photograph(1, 2), shell, 40) >= 32
+  expect shared_spots(invent.photograph(2, 1), shell, 40) == 0
+}
+
+test "a blank picture has no pattern" {
+  expect of_picture(redrawn(50, 40, (_, _) => 128)) fails TooFewSpots { found: 0 }
+}
+
+// If this fails, pictures no longer match their entries in catalogs that have been saved. A change
+// that's meant needs a new version in the catalog's signature.
+test "descriptors are the ones that catalogs were saved with" {
+  shell = redrawn(
+    300,
+    200,
+    (x, y) => u16(((x / 7) * (x / 7) * 31 + (y / 7 + 3).pow(3) * (x / 7 + 5)) % 251),
+  )
+  var checksum = u32(0)
+  for descriptor in of_picture(shell) { checksum = crc.crc32(checksum, descriptor) }
+  expect checksum == 1_943_058_757
+}
