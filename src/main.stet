@@ -2,11 +2,23 @@
 import cli
 import cores
 import io
+import system
+import ./catalog { Catalog, Name }
 import ./invent
+import ./pattern { Pattern }
+import ./picture
 
 // Tells whether a tortoise has been seen before, from a picture of its shell.
 type Command =
-  | invent(folder: cli.File, Invent)  // save pictures of invented shells in a folder
+  | add(catalog: cli.File, pictures: Pictures, Add)  // add a new animal for each picture
+  | list(catalog: cli.File)                          // print the known animals' names
+  | invent(folder: cli.File, Invent)                 // save pictures of invented shells in a folder
+
+type Pictures = List<cli.File> where it.size > 0
+
+data Add {
+  name: Name?,  // the animal's name, in place of its picture's file name
+}
 
 data Invent {
   animals: Positive = 10,  // how many animals to picture
@@ -19,6 +31,72 @@ type Positive = u32 where it >= 1
 Command is cli.Cli
 
 const exit_trouble: u8 = 2
+
+// Something that the user has to put right in a file that they named.
+data Trouble { file: Text, message: Text }
+
+Trouble is Shown {
+  fn text(self) -> LogLine { "{@file}: {system.unquoted_line(@message)}" }
+}
+
+fn read_pattern(file: cli.File) -> Pattern {
+  shell = picture.decode(io.read(file.path())) catch picture.Problem(problem) {
+    fail Trouble { file: file.text(), message: problem.message }
+  }
+
+  pattern.of_picture(shell) catch e {
+    message = "it shows {e.found.with_noun("spot", "spots")}, and {pattern.min_spots} are needed"
+    fail Trouble { file: file.text(), message }
+  }
+}
+
+fn decode_catalog(file: cli.File, saved: [u8]) -> Catalog {
+  catalog.decode(saved) catch problem {
+    fail Trouble { file: file.text(), message: problem.message }
+  }
+}
+
+fn read_catalog(file: cli.File) -> Catalog { decode_catalog(file, io.read(file.path())) }
+
+// Returns the file's name, without its folder or its extension.
+fn name_after(file: cli.File) -> Name {
+  path = file.text()
+  (stem, _) = (path.cut_last('/').1 else path).cut_last('.')
+  Name.of(stem) else fail Trouble { file: path, message: "its name won't do, so give a --name" }
+}
+
+// Adds all of the animals or none, and starts the catalog if there's no such file.
+fn add_animals(file: cli.File, pictures: Pictures, options: Add) {
+  if options.name is not none and pictures.size > 1 {
+    fail cli.invalid("tortoise", "--name is for one picture at a time")
+  }
+
+  names = pictures.map(shell => options.name else name_after(shell))
+  patterns = cores.map(pictures, read_pattern)
+  var total = 0
+  io.update(file.path(), contents => {
+    var known = if contents is some(saved) { decode_catalog(file, saved) } else { Catalog() }
+    for i, name in names {
+      known.add(name, patterns[i]) catch _ {
+        fail Trouble {
+          file: file.text(),
+          message: "the name {name} is taken, so nothing was added",
+        }
+      }
+    }
+
+    total = known.animals.size
+    known.encode()
+  })
+
+  Console.print(
+    "Added {names.size.with_noun("animal", "animals")}. The catalog has {total.with_commas()}."
+  )
+}
+
+fn list_animals(file: cli.File) {
+  for name in read_catalog(file).animals.keys().sorted() { Console.print(name) }
+}
 
 // Never replaces a file, since the folder may hold real pictures.
 fn save_invented(folder: Path, options: Invent) {
@@ -34,6 +112,8 @@ fn save_invented(folder: Path, options: Invent) {
 
 fn run(command: Command) -> u8 {
   match command {
+    :add(file, pictures, options) => add_animals(file, pictures, options)
+    :list(file) => list_animals(file)
     :invent(folder, options) => save_invented(folder.path(), options)
   }
 

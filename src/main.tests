@@ -1,8 +1,26 @@
 // These tests run the real main on a simulated machine.
-import server/scenarios { CommandResult, read_file, read_file_bytes, run_command }
+import random
+import server/scenarios {
+  CommandResult, check_all_or_nothing, check_concurrent, read_file, read_file_bytes, run_command,
+  write_file,
+}
 
+// A narrow strip of random specks. It's much quicker to make and to read than a whole shell, which
+// matters in the tests that run a command hundreds of times.
+fn specks(seed: Int) -> List<u8> {
+  var rng = random.new(seed)
+  concat(["P5 64 8 255\n", rng.bytes(64 * 8)])
+}
+
+// Runs a test's commands on a machine with three pictures that have patterns, and a blank one.
 fn with_tool(scene: fn()) {
-  scenarios.run(main, autostart: false, files: [("shell-0001.pgm", "real")], scene)
+  scenarios.run(main, autostart: false, files: [("shell-0001.pgm", "real")], () => {
+    write_file("ada.pgm", specks(1))
+    write_file("bo.2.pgm", specks(2))
+    write_file("cy", specks(3))
+    write_file("blank.pgm", "P2 2 2 255 9 9 9 9")
+    scene()
+  })
 }
 
 fn trouble(message: Str) -> CommandResult {
@@ -30,5 +48,57 @@ test "invent refuses numbers that are out of range" with scenarios {
   with_tool(() => {
     expect run_command("invent a --animals 0").exit_code == 2
     expect run_command("invent a --first 4294967295 --animals 2").exit_code == 2
+  })
+}
+
+test "animals are named after their pictures, or by --name" with scenarios {
+  with_tool(() => {
+    expect run_command("add site cy ./bo.2.pgm")
+      == CommandResult { stdout: "Added 2 animals. The catalog has 2.\n" }
+    expect run_command("add site ada.pgm --name Zoë")
+      == CommandResult { stdout: "Added 1 animal. The catalog has 3.\n" }
+    expect run_command("list site") == CommandResult { stdout: "Zoë\nbo.2\ncy\n" }
+  })
+}
+
+test "an add that's refused adds nothing" with scenarios {
+  with_tool(() => {
+    expect run_command("add site ada.pgm").exit_code == 0
+    before = read_file_bytes("site")
+    expect run_command("add site cy ada.pgm")
+      == trouble(`"site": the name ada is taken, so nothing was added`)
+    expect run_command("add site cy cy")
+      == trouble(`"site": the name cy is taken, so nothing was added`)
+    expect run_command("add site cy blank.pgm")
+      == trouble(`"blank.pgm": it shows 0 spots, and 32 are needed`)
+    expect run_command("add site cy site") == trouble(`"site": it isn't a grayscale PGM picture`)
+    expect run_command("add site cy gone") == trouble(`"gone": no such file or folder`)
+    expect run_command("add site cy .pgm") == trouble(`".pgm": its name won't do, so give a --name`)
+    expect run_command("add site cy bo.2.pgm --name Di")
+      == trouble("--name is for one picture at a time")
+    expect read_file_bytes("site") == before
+  })
+}
+
+test "a file that isn't a catalog is never written over" with scenarios {
+  with_tool(() => {
+    expect run_command("add blank.pgm cy")
+      == trouble(`"blank.pgm": it isn't a catalog that this version can read`)
+    expect read_file("blank.pgm") == "P2 2 2 255 9 9 9 9"
+  })
+}
+
+test "two commands at once act as if one ran after the other" with scenarios {
+  other = each("add site cy", "add site cy --name bo.2", "list site")
+  with_tool(() => {
+    if each(true, false) { expect run_command("add site ada.pgm").exit_code == 0 }
+    check_concurrent("add site bo.2.pgm", other, reads: ["list site"])
+  })
+}
+
+test "whatever fails during an add, the catalog is the old one or the new one" with scenarios {
+  with_tool(() => {
+    expect run_command("add site ada.pgm").exit_code == 0
+    check_all_or_nothing("add site bo.2.pgm cy", reads: ["list site"])
   })
 }
