@@ -21,3 +21,8 @@ pub fn random_descriptors(edit rng: random.Rng, count: Size) -> List<[u8; 32]> {
   for edit descriptor in descriptors { descriptor[..].copy_from(rng.bytes(32)) }
   descriptors
 }
+
+// Returns each animal's total of its 32 smallest distances, with its name, best first.
+pub fn ranking(seen: [[u8; 32]], animals: [(Text, List<[u8; 32]>)]) -> List<(Int, Text)> {
+  animals.map(((name, known)) => (nearest(seen, known).sorted()[..32].sum(), copy name)).sorted()
+}

@@ -1,0 +1,52 @@
+import random
+import ./hamming { Descriptor }
+import ./plain
+
+fn ranked(seen: Pattern, animals: [(Text, List<Descriptor>)]) -> List<(Int, Text)> {
+  var known = Catalog()
+  for (name, descriptors) in animals { known.add(name, descriptors) }
+  rank(known, seen).map(candidate => (candidate.score, copy candidate.name))
+}
+
+type Spots = Int where 32 <= it <= 128
+type Herd = List<Spots> where it.size <= 3
+
+test "the ranking is the one that plain counting gives" (seed: Int, spots: Spots, herd: Herd) {
+  var rng = random.new(seed)
+  seen = plain.random_descriptors(edit rng, spots)
+  var animals = List<(Text, List<Descriptor>)>()
+  for i, size in herd {
+    known = plain.random_descriptors(edit rng, size)
+    animals.push(("{rng.below(10)}-{i}", known))
+  }
+
+  expect ranked(seen, animals) == plain.ranking(seen, animals)
+}
+
+test "ties go by name, whatever order the animals were added in" (seed: Int) {
+  var rng = random.new(seed)
+  twin = plain.random_descriptors(edit rng, 32)
+  var names: List<Text> = ["10", "9", "B", "a", "ab", "é"]
+  expected = names.map(name => (0, copy name))
+  rng.shuffle(edit names)
+  expect ranked(twin, names.map(name => (copy name, copy twin))) == expected
+}
+
+test "a pattern is at zero from its own entry" (seed: Int, spots: Spots) {
+  var rng = random.new(seed)
+  own = plain.random_descriptors(edit rng, spots)
+  other = plain.random_descriptors(edit rng, 128)
+  expect ranked(own, [("a stranger", other), ("own", copy own)])[0] == (0, "own")
+}
+
+test "only the 32 best-matched spots count" {
+  blank = List.filled(32, [u8(0); 32])
+  seen = List.filled(96, [u8(255); 32]) + List.filled(31, [u8(1); 32]) + List.filled(1, [u8(3); 32])
+  expect ranked(seen, [("a", copy blank)]) == [(31 * 32 + 64, "a")]
+  expect ranked(List.filled(32, [u8(255); 32]), [("a", blank)]) == [(32 * 256, "a")]
+}
+
+test "the cutoff itself is close" {
+  expect Candidate { name: "a", score: 55 * 32 }.is_close()
+  expect not Candidate { name: "a", score: 55 * 32 + 1 }.is_close()
+}
