@@ -7,14 +7,21 @@ import ./catalog { Catalog, Name }
 import ./invent
 import ./pattern { Pattern }
 import ./picture
+import ./ranking
+import ./report
 
 // Tells whether a tortoise has been seen before, from a picture of its shell.
 type Command =
+  | identify(catalog: cli.File, picture: cli.File, Identify)  // print the likeliest known animals
   | add(catalog: cli.File, pictures: Pictures, Add)  // add a new animal for each picture
-  | list(catalog: cli.File)                          // print the known animals' names
-  | invent(folder: cli.File, Invent)                 // save pictures of invented shells in a folder
+  | list(catalog: cli.File)  // print the known animals' names
+  | invent(folder: cli.File, Invent)  // save pictures of invented shells in a folder
 
 type Pictures = List<cli.File> where it.size > 0
+
+data Identify {
+  top: Positive = 5,  // the most animals to print
+}
 
 data Add {
   name: Name?,  // the animal's name, in place of its picture's file name
@@ -30,6 +37,7 @@ type Positive = u32 where it >= 1
 
 Command is cli.Cli
 
+const exit_none_close: u8 = 1
 const exit_trouble: u8 = 2
 
 // Something that the user has to put right in a file that they named.
@@ -57,6 +65,15 @@ fn decode_catalog(file: cli.File, saved: [u8]) -> Catalog {
 }
 
 fn read_catalog(file: cli.File) -> Catalog { decode_catalog(file, io.read(file.path())) }
+
+// Prints the likeliest animals, and returns whether any looks close.
+fn identify(file: cli.File, shell: cli.File, options: Identify) -> Bool {
+  seen = read_pattern(shell)
+  known = read_catalog(file)
+  ranked = ranking.rank(known, seen)
+  Console.print(report.text(ranked, options.top))
+  ranked.any(candidate => candidate.is_close())
+}
 
 // Returns the file's name, without its folder or its extension.
 fn name_after(file: cli.File) -> Name {
@@ -112,6 +129,9 @@ fn save_invented(folder: Path, options: Invent) {
 
 fn run(command: Command) -> u8 {
   match command {
+    :identify(file, shell, options) => if not identify(file, shell, options) {
+      return exit_none_close
+    }
     :add(file, pictures, options) => add_animals(file, pictures, options)
     :list(file) => list_animals(file)
     :invent(folder, options) => save_invented(folder.path(), options)

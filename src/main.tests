@@ -102,3 +102,51 @@ test "whatever fails during an add, the catalog is the old one or the new one" w
     check_all_or_nothing("add site bo.2.pgm cy", reads: ["list site"])
   })
 }
+
+test "a repeat sighting is recognized, and a stranger is neither matched nor added" with scenarios {
+  with_tool(() => {
+    expect run_command("invent known --animals 2").exit_code == 0
+    expect run_command("invent later --first 2 --animals 2 --sighting 2").exit_code == 0
+    expect run_command("add site known/shell-0001.pgm known/shell-0002.pgm").exit_code == 0
+    before = read_file_bytes("site")
+
+    repeat = run_command("identify site later/shell-0002.pgm")
+    expect repeat.exit_code == 0 and repeat.stdout.starts_with("1 known animal looks close")
+    expect repeat.stdout.lines()[2].ends_with("close  shell-0002")
+
+    stranger = run_command("identify site later/shell-0003.pgm")
+    expect stranger.exit_code == 1 and stranger.stdout.starts_with("No known animal looks close")
+    expect read_file_bytes("site") == before
+  })
+}
+
+test "a picture that's in the catalog is at zero, under each of its names" with scenarios {
+  with_tool(() => {
+    expect run_command("add site ada.pgm cy").exit_code == 0
+    expect run_command("add site cy --name again").exit_code == 0
+    expect run_command("identify site cy --top 2") == CommandResult {
+      stdout: """
+        2 known animals look close (distance 55 or less), of 3 in the catalog.
+        rank  distance  looks  animal
+           1      0.00  close  again
+           2      0.00  close  cy
+
+        """,
+    }
+  })
+}
+
+test "there's no verdict without a whole catalog and a usable picture" with scenarios {
+  with_tool(() => {
+    expect run_command("identify site cy") == trouble(`"site": no such file or folder`)
+    expect read_file_bytes("site") is none
+    expect run_command("add site cy").exit_code == 0
+    expect run_command("identify site blank.pgm")
+      == trouble(`"blank.pgm": it shows 0 spots, and 32 are needed`)
+
+    saved = read_file_bytes("site") else panic("it was just added to")
+    write_file("site", saved[..saved.size - 1])
+    expect run_command(each("identify site cy", "list site", "add site ada.pgm"))
+      == trouble(`"site": the catalog is damaged`)
+  })
+}
