@@ -1,5 +1,4 @@
 import random
-import ./hamming { Descriptor }
 import ./plain
 
 fn ranked(seen: Pattern, animals: [(Text, List<Descriptor>)]) -> List<(Int, Text)> {
