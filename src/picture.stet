@@ -28,7 +28,12 @@ fn header_number(file: [u8], edit at: Size) -> Size {
   claim if succeeds { result > 0 }
 
   at = file.skip(at, spaces)
-  while file.get(at) == '#' { at = file.skip(file.skip(at, inside_line), spaces) }
+  while file.get(at) == '#' {
+    decreases file.size - at
+
+    at = file.skip(file.skip(at + 1, inside_line), spaces)
+  }
+
   start = at
   at = file.skip(at, digits)
   number = file[start..at].parse_digits(10) else fail Problem.bad_header
