@@ -128,6 +128,13 @@ fn save_invented(folder: Path, options: Invent) {
 }
 
 fn run(command: Command) -> u8 {
+  // Only `add` can change a file, and `invent` only makes new ones.
+  claim never uses files except [files.read, io.update, io.make_folders, io.save_new]
+  claim if command is not :add(_, _, _) { io.update never called }
+  claim if command is not :invent(_, _) {
+    io.make_folders never called and io.save_new never called
+  }
+
   match command {
     :identify(file, shell, options) => if not identify(file, shell, options) {
       return exit_none_close
