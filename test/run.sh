@@ -24,5 +24,23 @@ expect_exit 0 "$PROGRAM" invent later --animals 3 --sighting 2
 cmp known/shell-0003.pgm twins/shell-0003.pgm
 expect_exit 1 cmp known/shell-0003.pgm later/shell-0003.pgm
 
+expect_exit 0 "$PROGRAM" add site known/shell-0001.pgm known/shell-0002.pgm
+expect_exit 0 "$PROGRAM" identify site twins/shell-0001.pgm
+expect_text out '1      0.00  close  shell-0001'
+expect_exit 0 "$PROGRAM" identify site later/shell-0002.pgm
+expect_text out 'close  shell-0002'
+expect_exit 1 "$PROGRAM" identify site later/shell-0003.pgm
+expect_text out 'No known animal looks close'
+expect_exit 2 "$PROGRAM" identify missing later/shell-0003.pgm
+expect_text err 'no such file or folder'
+
+# Eight colleagues add an animal each at the same moment, and none is lost.
+for colleague in 1 2 3 4 5 6 7 8; do
+  "$PROGRAM" add site later/shell-0003.pgm --name "by-$colleague" > /dev/null &
+done
+wait
+expect_exit 0 "$PROGRAM" list site
+[ "$(wc -l < out)" -eq 10 ] || { echo "expected 10 animals, but got: $(cat out)"; exit 1; }
+
 expect_exit 0 "$PROGRAM" --help
 expect_text out usage
