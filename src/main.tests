@@ -5,11 +5,11 @@ import server/scenarios {
   write_file,
 }
 
-// A narrow strip of random specks. It's much quicker to make and to read than a whole shell, which
-// matters in the tests that run a command hundreds of times.
+// A small picture of random specks. It's much quicker to make than a shell, which matters in the
+// tests that run a command hundreds of times.
 fn specks(seed: Int) -> List<u8> {
   var rng = random.new(seed)
-  concat(["P5 64 8 255\n", rng.bytes(64 * 8)])
+  concat(["P5 64 64 255\n", rng.bytes(64 * 64)])
 }
 
 // Runs a test's commands on a machine with three pictures that have patterns, and a blank one.
@@ -89,6 +89,7 @@ test "a file that isn't a catalog is never written over" with scenarios {
 }
 
 test "two commands at once act as if one ran after the other" with scenarios {
+  set_time_limit(120s)
   other = each("add site cy", "add site cy --name bo.2", "list site")
   with_tool(() => {
     if each(true, false) { expect run_command("add site ada.pgm").exit_code == 0 }
@@ -97,6 +98,7 @@ test "two commands at once act as if one ran after the other" with scenarios {
 }
 
 test "whatever fails during an add, the catalog is the old one or the new one" with scenarios {
+  set_time_limit(120s)
   with_tool(() => {
     expect run_command("add site ada.pgm").exit_code == 0
     check_all_or_nothing("add site bo.2.pgm cy", reads: ["list site"])

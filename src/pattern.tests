@@ -1,4 +1,5 @@
 import crc
+import random
 import ./invent
 
 // Returns how many of a picture's spots are within `bits` of one in the other picture.
@@ -28,6 +29,22 @@ test "a repeat sighting shares many spots, and a stranger shares none" {
   expect shared_spots(invent.photograph(2, 1), shell, 40) == 0
 }
 
+// Puts a shell in a wide frame, and covers the ground and the shell's two ends with bold pebbles.
+fn on_pebbles(shell: Picture, ground: Int) -> Picture {
+  var rng = random.new(ground)
+  pebbles = rng.bytes(48 * 36)
+  redrawn(426, 320, (x, y) => {
+    is_shell = (x - 213).pow(2) + (y - 160).pow(2) < 112 * 112
+    if is_shell { shell.pixels[y * 320 + x - 53] } else { u16(pebbles[y / 9 * 48 + x / 9]) }
+  })
+}
+
+test "new ground doesn't hide an animal, and the same ground doesn't match strangers" {
+  known = on_pebbles(invent.photograph(1, 1), 1)
+  expect shared_spots(on_pebbles(invent.photograph(1, 2), 2), known, 55) >= 32  // the cutoff
+  expect shared_spots(on_pebbles(invent.photograph(2, 1), 1), known, 40) == 0
+}
+
 test "a blank picture has no pattern" {
   expect of_picture(redrawn(50, 40, (_, _) => 128)) fails TooFewSpots { found: 0 }
 }
@@ -42,5 +59,5 @@ test "descriptors are the ones that catalogs were saved with" {
   )
   var checksum = u32(0)
   for descriptor in of_picture(shell) { checksum = crc.crc32(checksum, descriptor) }
-  expect checksum == 1_943_058_757
+  expect checksum == 10_612_679
 }

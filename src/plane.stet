@@ -23,30 +23,29 @@ fn footprints(old_size: Size, new_size: Size) -> List<Footprint> {
   })
 }
 
-// Scales a picture so that its longer side is `side`, by averaging. White becomes 1.
+// Scales the square in the middle of a picture to `side`, by averaging. White becomes 1.
 pub fn Plane.scaled(picture: Picture, side: Size) -> Plane {
   require side > 0
 
-  longer = max(picture.width, picture.height)
-  width = (picture.width * side).ceil_div(longer)
-  height = (picture.height * side).ceil_div(longer)
-  columns = footprints(picture.width, width)
-  var values = List<F32>(), line = List.filled(picture.width, F32(0))
-  for rows in footprints(picture.height, height) {
+  square = min(picture.width, picture.height)
+  (left, top) = ((picture.width - square) / 2, (picture.height - square) / 2)
+  spans = footprints(square, side)
+  var values = List<F32>(), line = List.filled(square, F32(0))
+  for rows in spans {
     line.fill(0.0)
     for offset, share in rows.shares {
-      row = picture.pixels[(rows.first + offset) * picture.width..][..picture.width]
+      row = picture.pixels[(top + rows.first + offset) * picture.width + left..][..square]
       for x, pixel in row { line[x] += share * F32(pixel) }
     }
 
-    for column in columns {
+    for columns in spans {
       var sum = F32(0)
-      for offset, share in column.shares { sum += share * line[column.first + offset] }
+      for offset, share in columns.shares { sum += share * line[columns.first + offset] }
       values.push(sum / F32(picture.white))
     }
   }
 
-  Plane { width, height, values }
+  Plane { width: side, height: side, values }
 }
 
 pub fn Plane.row(self, y: Int) -> [F32] { @values[y * @width..][..@width] }

@@ -1,16 +1,21 @@
 type Side = Int where 1 <= it <= 40
 
 test "scaling averages the pixels that each new one covers" {
-  picture = Picture { width: 3, height: 1, white: 12, pixels: [3, 12, 0] }
+  picture = Picture { width: 3, height: 3, white: 12, pixels: [3, 12, 0, 3, 12, 0, 3, 12, 0] }
   expect Plane.scaled(picture, 2).values[0].is_near(0.5, 1e-6)
   expect Plane.scaled(picture, 2).values[1].is_near(1.0 / 3.0, 1e-6)
-  expect Plane.scaled(picture, 3).values == [0.25, 1.0, 0.0]
+  expect Plane.scaled(picture, 3).row(2) == [0.25, 1.0, 0.0]
+}
+
+test "only the square in the middle is kept" {
+  (width, height) = each((3, 1), (1, 3))
+  expect Plane.scaled(Picture { width, height, white: 4, pixels: [0, 1, 4] }, 1).values == [0.25]
 }
 
 test "an even gray of any shape stays even" (width: Side, height: Side, side: Side) {
   picture = Picture { width, height, white: 1000, pixels: List.filled(width * height, u16(250)) }
   plane = Plane.scaled(picture, side).blurred(2.0)
-  expect max(plane.width, plane.height) == side
+  expect plane.width == side and plane.height == side
   expect plane.values.all(value => value.is_near(0.25, 1e-5))
 }
 

@@ -14,6 +14,10 @@ const blur_step: F32 = 1.3
 const lighting_blur: F32 = 12.0  // What's broader than this is taken to be lighting.
 const min_strength: F32 = 0.001  // A weaker spot is likely to be noise.
 
+// Spots are only taken from this close to the middle, where the shell is. Pebbles make strong spots
+// too, and would hide a known animal on new ground, or match two strangers on the same ground.
+const shell_radius = 80
+
 // `size` is the blur at which the spot stands out best, and `level` is the nearest one to that.
 pub data Spot { x: F32, y: F32, size: F32, level: Size, strength: F32 }
 
@@ -90,6 +94,10 @@ fn spot_at(maps: [Plane], level: Size, x: Int, y: Int) -> Spot {
   }
 }
 
+fn is_on_shell(x: Int, y: Int) -> Bool {
+  (x - working_side / 2).pow(2) + (y - working_side / 2).pow(2) <= shell_radius * shell_radius
+}
+
 // Returns the spots, strongest first.
 pub fn Levels.spots(self) -> List<Spot> {
   maps = List.filled_by(@planes.size, level => strengths(@planes[level], blur_at(F32(level))))
@@ -99,7 +107,7 @@ pub fn Levels.spots(self) -> List<Spot> {
     for y in 2..map.height - 2 {
       row = map.row(y)
       for x in 2..map.width - 2 {
-        if row[x] >= min_strength and is_peak(maps, level, x, y) {
+        if row[x] >= min_strength and is_on_shell(x, y) and is_peak(maps, level, x, y) {
           spots.push(spot_at(maps, level, x, y))
         }
       }

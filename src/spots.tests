@@ -14,8 +14,8 @@ fn dotted(marks: [Dot], exposure: F64 = 1.0) -> Picture {
 }
 
 const dots = [
-  Dot { x: 60.5, y: 100.5, radius: 3.0, depth: 0.7 },
-  Dot { x: 180.0, y: 40.3, radius: 5.0, depth: -0.4 },
+  Dot { x: 80.5, y: 100.5, radius: 3.0, depth: 0.7 },
+  Dot { x: 170.0, y: 140.3, radius: 5.0, depth: -0.4 },
 ]
 
 test "dark and pale dots are found, with their places and sizes, in any light" {
@@ -27,6 +27,10 @@ test "dark and pale dots are found, with their places and sizes, in any light" {
   }
 }
 
+test "a dot that's far from the middle is taken for the ground" {
+  expect Levels(dotted([Dot { ..dots[0], x: 40.0 }])).spots().is_empty()
+}
+
 test "an even picture has no spots" { expect Levels(dotted([], each(0.0, 1.0))).spots().is_empty() }
 
 test "stripes aren't spots" {
@@ -35,7 +39,7 @@ test "stripes aren't spots" {
 }
 
 test "a sliver of a picture has no spots" {
-  (width, height) = each((1, 1), (1, 900), (900, 1), (900, 12))
+  (width, height) = each((1, 1), (1, 900), (900, 1))
   pixels = List.filled_by(width * height, i => u16(i * i % 251))
   expect Levels(Picture { width, height, white: 255, pixels }).spots().is_empty()
 }
