@@ -52,10 +52,7 @@ fn read_pattern(file: cli.File) -> Pattern {
     fail Trouble { file: file.text(), message: problem.message }
   }
 
-  pattern.of_picture(shell) catch e {
-    message = "it shows {e.found.with_noun("spot", "spots")}, and {pattern.min_spots} are needed"
-    fail Trouble { file: file.text(), message }
-  }
+  pattern.of_picture(shell) catch e { fail Trouble { file: file.text(), message: e.message() } }
 }
 
 fn decode_catalog(file: cli.File, saved: [u8]) -> Catalog {

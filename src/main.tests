@@ -12,13 +12,15 @@ fn specks(seed: Int) -> List<u8> {
   concat(["P5 64 64 255\n", rng.bytes(64 * 64)])
 }
 
+const blank = "P2 64 64 255" + " 9".repeat(64 * 64)
+
 // Runs a test's commands on a machine with three pictures that have patterns, and a blank one.
 fn with_tool(scene: fn()) {
   scenarios.run(main, autostart: false, files: [("shell-0001.pgm", "real")], () => {
     write_file("ada.pgm", specks(1))
     write_file("bo.2.pgm", specks(2))
     write_file("cy", specks(3))
-    write_file("blank.pgm", "P2 2 2 255 9 9 9 9")
+    write_file("blank.pgm", blank)
     scene()
   })
 }
@@ -84,7 +86,7 @@ test "a file that isn't a catalog is never written over" with scenarios {
   with_tool(() => {
     expect run_command("add blank.pgm cy")
       == trouble(`"blank.pgm": it isn't a catalog that this version can read`)
-    expect read_file("blank.pgm") == "P2 2 2 255 9 9 9 9"
+    expect read_file("blank.pgm") == blank
   })
 }
 
@@ -145,6 +147,10 @@ test "there's no verdict without a whole catalog and a usable picture" with scen
     expect run_command("add site cy").exit_code == 0
     expect run_command("identify site blank.pgm")
       == trouble(`"blank.pgm": it shows 0 spots, and 32 are needed`)
+
+    write_file("tiny.pgm", "P2 1 1 9 9")
+    expect run_command("identify site tiny.pgm")
+      == trouble(`"tiny.pgm": it has to be at least 64 pixels each way`)
 
     saved = read_file_bytes("site") else panic("it was just added to")
     write_file("site", saved[..saved.size - 1])

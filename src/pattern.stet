@@ -11,7 +11,18 @@ pub const max_spots = hamming.lanes
 
 pub type Pattern = List<Descriptor> where min_spots <= it.size <= max_spots
 
-pub data TooFewSpots { found: Size }
+// When a tiny picture is enlarged, its pixels' corners pass for spots, and they all look alike.
+// Pictures of 16 by 16 random pixels matched each other.
+const min_side = 64
+
+pub type TooLittle = too_small | few_spots(Size)
+
+pub fn TooLittle.message(self) -> Text {
+  match self {
+    :too_small => "it has to be at least {min_side} pixels each way"
+    :few_spots(found) => "it shows {found.with_noun("spot", "spots")}, and {min_spots} are needed"
+  }
+}
 
 // The places around a spot whose brightness is compared, in units of the spot's size. They're laid
 // out like a sunflower's seeds, which cover a disc evenly.
@@ -71,8 +82,9 @@ fn describe(plane: Plane, spot: Spot) -> Descriptor {
 }
 
 pub fn of_picture(picture: Picture) -> Pattern {
+  if min(picture.width, picture.height) < min_side { fail TooLittle.too_small }
   levels = Levels(picture)
   found = levels.spots()
-  if found.size < min_spots { fail TooFewSpots { found: found.size } }
+  if found.size < min_spots { fail TooLittle.few_spots(found.size) }
   found.first_items(max_spots).map(spot => describe(levels.planes[spot.level], spot))
 }

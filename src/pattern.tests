@@ -46,7 +46,14 @@ test "new ground doesn't hide an animal, and the same ground doesn't match stran
 }
 
 test "a blank picture has no pattern" {
-  expect of_picture(redrawn(50, 40, (_, _) => 128)) fails TooFewSpots { found: 0 }
+  expect of_picture(redrawn(64, 64, (_, _) => 128)) fails :few_spots(0)
+}
+
+test "a tiny picture has no pattern, however busy it is" {
+  (width, height) = each((16, 16), (900, 12), (900, 63), (63, 900))
+  expect of_picture(
+    redrawn(width, height, (x, y) => u16((x * x + y * y * y) % 251))
+  ) fails :too_small
 }
 
 // If this fails, pictures no longer match their entries in catalogs that have been saved. A change
