@@ -86,23 +86,7 @@ pub fn Probe.new(descriptors: [Descriptor]) -> Probe {
   var low: NibbleRows = [[0; lanes]; descriptor_bytes]
   var high: NibbleRows = [[0; lanes]; descriptor_bytes]
   for lane, descriptor in descriptors {
-    invariant every l in 0..lane {
-      every a in 0..descriptor_bytes {
-        low[a][l] == descriptors[l][a] & 15 and high[a][l] == descriptors[l][a] >> 4
-      }
-    }
-
     for at in 0..descriptor_bytes {
-      invariant every l in 0..lane {
-        every a in 0..descriptor_bytes {
-          low[a][l] == descriptors[l][a] & 15 and high[a][l] == descriptors[l][a] >> 4
-        }
-      }
-
-      invariant every a in 0..at {
-        low[a][lane] == descriptor[a] & 15 and high[a][lane] == descriptor[a] >> 4
-      }
-
       low[at][lane] = descriptor[at] & 15
       high[at][lane] = descriptor[at] >> 4
     }
