@@ -5,6 +5,8 @@
   JPEG has to be converted first.
 - **Does the cutoff suit real shells?** There were only invented ones to set it by. Try it on
   pictures of known animals before trusting a "none looks close".
+- **May the program count on the framing?** It doesn't look for the shell's outline, and takes the
+  middle of the picture to be shell. If that's ground, or has a label on it, that's what is matched.
 - **Should an animal have several pictures, or be renamed or removed?** The spec speaks only of
   adding a new animal, so each has one picture, and an entry is never changed.
 
@@ -17,3 +19,15 @@
 5. Adding an animal never loses or changes one that's already there, even if the power fails or a
    colleague adds one at the same moment.
 6. I'm never given a match from a damaged catalog, or for a picture that shows too little to tell.
+
+## Other rules
+- A name is printable text with no space at either end. Names are compared byte by byte, so `Ada`
+  and `ada` are two animals.
+- `add` doesn't refuse a picture that looks like a known animal, or even one that's already there
+  under another name. That's the ecologist's call.
+- `add` starts a catalog that's missing, but for `identify` and `list` that's an error, so a
+  mistyped path can't pass for "none looks close".
+- A PGM file has to hold exactly one picture.
+- `invent` never replaces a file. It stops at one that exists, and keeps those that it has saved.
+- A change to how descriptors are made needs a new number in the catalog's signature. Catalogs
+  don't hold the pictures, so keep those, to add them again.

@@ -27,7 +27,7 @@ pub fn TooLittle.message(self) -> Text {
 // The places around a spot whose brightness is compared, in units of the spot's size. They're laid
 // out like a sunflower's seeds, which cover a disc evenly.
 const place_count = 128
-const patch_radius: F32 = 12.0  // At 7, a stranger's spots come about as near as the animal's own.
+const patch_radius: F32 = 12.0  // At 7, repeats and strangers are a quarter as far apart.
 const golden_angle: F32 = 2.399963
 
 const places = List.filled_by(place_count, i => {
