@@ -79,15 +79,12 @@ fn name_after(file: cli.File) -> Name {
   Name.of(stem) else fail Trouble { file: path, message: "its name won't do, so give a --name" }
 }
 
-// Adds all of the animals or none, and starts the catalog if there's no such file.
-fn add_animals(file: cli.File, pictures: Pictures, options: Add) {
-  if options.name is not none and pictures.size > 1 {
-    fail cli.invalid("tortoise", "--name is for one picture at a time")
-  }
+// Adds all of the animals or none, and starts the catalog if there's no such file. Returns how many
+// it then has.
+fn save_animals(file: cli.File, names: [Name], patterns: [Pattern]) -> Size {
+  require names.size == patterns.size
 
-  names = pictures.map(shell => options.name else name_after(shell))
-  patterns = cores.map(pictures, read_pattern)
-  var total = 0
+  var total: Size = 0
   io.update(file.path(), contents => {
     var known = if contents is some(saved) { decode_catalog(file, saved) } else { Catalog() }
     for i, name in names {
@@ -103,6 +100,16 @@ fn add_animals(file: cli.File, pictures: Pictures, options: Add) {
     known.encode()
   })
 
+  total
+}
+
+fn add_animals(file: cli.File, pictures: Pictures, options: Add) {
+  if options.name is not none and pictures.size > 1 {
+    fail cli.invalid("tortoise", "--name is for one picture at a time")
+  }
+
+  names = pictures.map(shell => options.name else name_after(shell))
+  total = save_animals(file, names, cores.map(pictures, read_pattern))
   Console.print(
     "Added {names.size.with_noun("animal", "animals")}. The catalog has {total.with_commas()}."
   )

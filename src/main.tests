@@ -107,6 +107,27 @@ test "whatever fails during an add, the catalog is the old one or the new one" w
   })
 }
 
+// Like main, but `add` makes its patterns up. Reading pictures takes so long that the test above
+// may run out of time before it has tried every fault.
+fn main_without_pictures() -> u8 {
+  command = cli.read<Command>("tortoise") catch e { return cli.report(e) }
+  :add(file, pictures, _) = command else return main()
+  {
+    names = pictures.map(name_after)
+    _ = save_animals(file, names, names.map(name => List.filled(32, [name[0]; 32])))
+    0
+  } catch e {
+    io.report(exit_trouble, "tortoise: {e}")
+  }
+}
+
+test "whatever fails during a save, the catalog is the old one or the new one" with scenarios {
+  scenarios.run(main_without_pictures, autostart: false, () => {
+    expect run_command("add site ada").exit_code == 0
+    check_all_or_nothing("add site bo cy", reads: ["list site"])
+  })
+}
+
 test "a repeat sighting is recognized, and a stranger is neither matched nor added" with scenarios {
   with_tool(() => {
     expect run_command("invent known --animals 2").exit_code == 0
