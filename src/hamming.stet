@@ -1,12 +1,22 @@
 // Hamming distances between descriptors, counted a nibble at a time in vector lanes.
 //
-// Each descriptor of the picture that's being looked up has a lane of its own. A known descriptor
-// is then compared with all of them at once, and no sum ever has to cross from lane to lane.
+// Each descriptor of the picture that's being looked up has a lane of its own. Two known
+// descriptors are then compared with all of them at once, and no sum has to cross from lane to
+// lane.
+//
+// The two fit in one lookup because the table holds half counts. Call a nibble *odd* if it has an
+// odd number of ones. The bits that differ between two nibbles are then
+//
+//     2 * half_count(seen, known) + is_odd(seen) - is_odd(known)
+//
+// and a half count is at most 2, so seven of them add up in half a byte. The odd nibbles are
+// counted once for each descriptor, and not for each pair.
+import cpu/simd512
 
 pub const descriptor_bytes = 32
 pub const descriptor_bits = 8 * descriptor_bytes
 
-// The most descriptors that can be compared at once. That's four AVX2 vectors of bytes.
+// The most descriptors that can be compared at once. That's two AVX-512 vectors of bytes.
 pub const lanes = 128
 
 pub type Descriptor = [u8; descriptor_bytes]
@@ -48,103 +58,185 @@ pub spec fn least_distance(seen: Descriptor, known: [Descriptor]) -> Int {
 
 type Nibble = u8 where it < 16
 
-// differing_bits[a][b] is how many bits differ between two nibbles. A row is 16 bytes, so one
-// shuffle instruction looks up a whole vector of nibbles in it, and no XOR is needed.
-const differing_bits = nibble_table()
+const nibbles = 2 * descriptor_bytes
 
-fn nibble_table() -> [[u8; 16]; 16] {
-  var counts = [[u8(0); 16]; 16]
-  for a in 0..16 {
-    for b in 0..16 { counts[a][b] = u8(u8(a ^ b).count_ones()) }
-  }
+fn is_odd(nibble: Int) -> Int { u8(nibble).count_ones() % 2 }
 
-  counts
+fn half_count(seen: Int, known: Int) -> Int {
+  (u8(seen ^ known).count_ones() - is_odd(seen) + is_odd(known)) / 2
 }
 
-proof fn table_counts_bits(a: u8, b: u8) {
-  claim differing_bits[b & 15][a & 15] <= 4 and differing_bits[b >> 4][a >> 4] <= 4
-  claim differing_bits[b & 15][a & 15] + differing_bits[b >> 4][a >> 4] == byte_distance(a, b)
-}
+// Two known nibbles make a byte, which picks a table. Each of its 16 entries has a seen nibble's
+// half counts with both of them.
+const tables = nibble_tables<16>()
+const padded_tables = nibble_tables<64>()
 
-// Descriptors that have been split into nibbles and turned on their side, with a row for each byte.
-// The lanes that are left over are padding.
-pub type Probe { pub readonly descriptors: List<Descriptor>, low: NibbleRows, high: NibbleRows }
-  where descriptors.size <= lanes
-  claim every lane in 0..@descriptors.size {
-    every at in 0..descriptor_bytes {
-      @low[at][lane] == @descriptors[lane][at] & 15
-        and @high[at][lane] == @descriptors[lane][at] >> 4
+fn nibble_tables<size>() -> [[u8; size]; 256] {
+  var all = [[u8(0); size]; 256]
+  for pair in 0..256 {
+    for seen in 0..16 {
+      all[pair][seen] = u8(half_count(seen, pair % 16) + 16 * half_count(seen, pair / 16))
     }
   }
 
-type NibbleRows = [[Nibble; lanes]; descriptor_bytes]
+  all
+}
+
+fn plain_look_up(pick: u8, seen: [Nibble; lanes]) -> [u8; lanes] {
+  var found = [u8(0); lanes]
+  for lane in 0..lanes { found[lane] = tables[pick][seen[lane]] }
+  found
+}
+
+// One shuffle looks up a whole vector of nibbles. AVX-512's reads a table of 64 bytes, and would
+// need a second instruction for a shorter one. Other processors' read 16.
+inline fn look_up(pick: u8, seen: [Nibble; lanes]) -> [u8; lanes] {
+  claim same as plain_look_up
+
+  var found = [u8(0); lanes]
+  if has_avx512() {
+    for lane in 0..lanes { found[lane] = padded_tables[pick][seen[lane]] }
+  } else {
+    for lane in 0..lanes { found[lane] = tables[pick][seen[lane]] }
+  }
+
+  found
+}
+
+type OddNibbles = u8 where it <= nibbles
+
+inline fn odd_nibbles(descriptor: Descriptor) -> OddNibbles {
+  // Each nibble's oddness is folded into one of its bits, which is another one for each word.
+  var odd = u64(0)
+  for word in 0..4 {
+    bits = descriptor[..].load_le64(8 * word)
+    pairs = bits ^ (bits >> 2)
+    odd |= ((pairs ^ (pairs >> 1)) & 0x1111_1111_1111_1111) << word
+  }
+
+  u8(odd.count_ones())
+}
+
+// Descriptors that have been split into nibbles and turned on their side. The low nibbles have a
+// row for each byte, and then the high ones do. The lanes that are left over are padding.
+pub type Probe {
+  pub readonly descriptors: List<Descriptor>,
+  rows: [[Nibble; lanes]; nibbles],
+  odd: [u8; lanes],
+} where descriptors.size <= lanes
+  claim every lane in 0..@descriptors.size {
+    @odd[lane] == odd_nibbles(@descriptors[lane]) and every at in 0..descriptor_bytes {
+      @rows[at][lane] == @descriptors[lane][at] & 15
+        and @rows[descriptor_bytes + at][lane] == @descriptors[lane][at] >> 4
+    }
+  }
 
 pub fn Probe.new(descriptors: [Descriptor]) -> Probe {
   require descriptors.size <= lanes
   claim result.descriptors == descriptors
 
-  var low: NibbleRows = [[0; lanes]; descriptor_bytes]
-  var high: NibbleRows = [[0; lanes]; descriptor_bytes]
+  var rows: [[Nibble; lanes]; nibbles] = [[0; lanes]; nibbles], odd = [u8(0); lanes]
   for lane, descriptor in descriptors {
+    odd[lane] = odd_nibbles(descriptor)
     for at in 0..descriptor_bytes {
-      low[at][lane] = descriptor[at] & 15
-      high[at][lane] = descriptor[at] >> 4
+      rows[at][lane] = descriptor[at] & 15
+      rows[descriptor_bytes + at][lane] = descriptor[at] >> 4
     }
   }
 
-  Probe { descriptors, low, high }
+  Probe { descriptors, rows, odd }
 }
 
-// Returns the distance from each of the probe's descriptors to `known`.
-inline fn Probe.distances(self, known: Descriptor) -> [u16; lanes] {
-  claim every i in 0..@descriptors.size { result[i] == distance(@descriptors[i], known) }
+// Two known descriptors, as the table that each row of a probe is looked up in.
+type Pair { picks: [u8; nibbles], odd: [OddNibbles; 2] }
 
-  // A distance can be 256, which a byte can't hold. Each half is at most 128, so `+%` never wraps,
-  // and only saves the guard.
-  var low = [u8(0); lanes], high = [u8(0); lanes]
+inline fn Pair.new(first: Descriptor, second: Descriptor) -> Pair {
+  var picks = [u8(0); nibbles]
+  for at in 0..descriptor_bytes { picks[at] = (first[at] & 15) | (second[at] <<% 4) }
   for at in 0..descriptor_bytes {
-    invariant every i in 0..@descriptors.size {
-      low[i] <= 4 * at
-        and high[i] <= 4 * at
-        and low[i] + high[i] == leading_distance(@descriptors[i], known, at)
+    picks[descriptor_bytes + at] = (first[at] >> 4) | (second[at] & 0xf0)
+  }
+
+  Pair { picks, odd: [odd_nibbles(first), odd_nibbles(second)] }
+}
+
+const pairs_at_once = 4  // They share each load of a probe's row, and fill the registers.
+const rows_at_once = 7   // With more, a half byte could overflow.
+
+// The first counts replace the totals, since the compiler would keep an addition to zero. A guard
+// would double the work, and only `both`, below, can wrap.
+inline fn tally(edit totals: [u8; lanes], counts: [u8; lanes], is_first: Bool) {
+  for lane in 0..lanes {
+    totals[lane] = if is_first { counts[lane] } else { totals[lane] +% counts[lane] }
+  }
+}
+
+// Returns each lane's total of half counts with each pair's two descriptors. That's at most 128.
+inline fn Probe.half_counts(self, pairs: [Pair]) -> [[[u8; lanes]; pairs_at_once]; 2] {
+  require pairs.size == pairs_at_once
+
+  // `both` is the first descriptor's total plus 16 times the second's, and is meant to wrap.
+  var both = [[u8(0); lanes]; pairs_at_once], second = [[u8(0); lanes]; pairs_at_once]
+  for group in 0..nibbles.ceil_div(rows_at_once) {
+    var sums = [[u8(0); lanes]; pairs_at_once]
+    for step in 0..rows_at_once {
+      row = group * rows_at_once + step
+      if row < nibbles {
+        for p in 0..pairs_at_once {
+          tally(edit sums[p], look_up(pairs[p].picks[row], @rows[row]), step == 0)
+        }
+      }
     }
 
-    low_row = differing_bits[known[at] & 15]
-    high_row = differing_bits[known[at] >> 4]
-    prove every i in 0..@descriptors.size {
-      low_row[@low[at][i]] <= 4
-        and high_row[@high[at][i]] <= 4
-        and low_row[@low[at][i]] + high_row[@high[at][i]]
-          == byte_distance(@descriptors[i][at], known[at])
-    } by {
-      table_counts_bits(@descriptors[i][at], known[at])
-    }
-
-    for lane in 0..lanes {
-      low[lane] = low[lane] +% low_row[@low[at][lane]]
-      high[lane] = high[lane] +% high_row[@high[at][lane]]
+    for p in 0..pairs_at_once {
+      tally(edit both[p], sums[p], group == 0)
+      for lane in 0..lanes { sums[p][lane] >>= 4 }
+      tally(edit second[p], sums[p], group == 0)
     }
   }
 
-  var totals = [u16(0); lanes]
-  for lane in 0..lanes { totals[lane] = u16(low[lane]) + u16(high[lane]) }
-  totals
+  for p in 0..pairs_at_once {
+    for lane in 0..lanes { both[p][lane] = both[p][lane] -% (second[p][lane] <<% 4) }
+  }
+
+  [both, second]
 }
 
 // Returns the distance from each of the probe's descriptors to the nearest of `known`.
 pub simd fn Probe.nearest(self, known: [Descriptor]) -> List<u16> {
-  require known.size > 0
+  require 0 < known.size <= lanes
   claim result.size == @descriptors.size
-  claim every i in 0..result.size { result[i] == least_distance(@descriptors[i], known) }
+  tested claim every i in 0..result.size { result[i] == least_distance(@descriptors[i], known) }
 
-  var nearest = [u16(descriptor_bits); lanes]
-  for done, descriptor in known {
-    invariant every i in 0..@descriptors.size {
-      nearest[i] == least_distance(@descriptors[i], known[..done])
+  simd512.enable()
+
+  var all_pairs = [Pair { picks: [0; nibbles], odd: [0; 2] }; lanes / 2]
+  batches = known.size.ceil_div(2 * pairs_at_once)
+  for p in 0..batches * pairs_at_once {
+    // Past the end, the last descriptor is repeated.
+    all_pairs[p] = Pair(known[min(2 * p, known.size - 1)], known[min(2 * p + 1, known.size - 1)])
+  }
+
+  // A distance can be 256, which a byte can't hold, so what's kept is the least of
+  // `half counts + 32 - known odd nibbles / 2`. There's one for each remainder of that division.
+  var least = [[u8(255); lanes]; 2]
+  for batch in 0..batches {
+    pairs = all_pairs[batch * pairs_at_once..][..pairs_at_once]
+    counts = @half_counts(pairs)
+    for which in 0..2 {
+      for p in 0..pairs_at_once {
+        odd = pairs[p].odd[which]
+        lift = 32 - odd / 2
+        edit kept = least[odd % 2]
+        for lane in 0..lanes { kept[lane] = min(kept[lane], counts[which][p][lane] +% lift) }
+      }
     }
+  }
 
-    distances = @distances(descriptor)
-    for lane in 0..lanes { nearest[lane] = min(nearest[lane], distances[lane]) }
+  var nearest = [u16(0); lanes]
+  for lane in 0..lanes {
+    twice = min(2 * u16(least[0][lane]) + 1, 2 * u16(least[1][lane]))
+    nearest[lane] = twice + u16(@odd[lane]) - 65
   }
 
   copy nearest[..@descriptors.size]

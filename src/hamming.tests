@@ -37,3 +37,22 @@ test "each single bit counts once" {
 test "opposites differ by 256, which is more than a byte holds" {
   expect fast_nearest([[0x5a; 32], [0xa5; 32]], [[0xa5; 32]]) == [256, 0]
 }
+
+test "every known descriptor is tried, however many there are" {
+  var rng = random.new(2)
+  known = plain.random_descriptors(edit rng, each(1, 2, 7, 8, 9, 127, 128))
+  expect fast_nearest(known, known).all(distance => distance == 0)
+}
+
+test "no sum overflows, whichever nibbles meet in every place" {
+  seen = List.filled_by(16, nibble => [u8(17 * nibble); 32])
+  known = [seen[each(0..16)], seen[each(0, 1, 14, 15)]]
+  expect fast_nearest(seen, known) == plain.nearest(seen, known)
+}
+
+test "255 and 256 are told apart" {
+  var almost = [u8(255); 32]
+  almost[31] = 127
+  expect fast_nearest([[0; 32]], [[255; 32], almost]) == [255]
+  expect fast_nearest([[0; 32]], [almost, [255; 32]]) == [255]
+}
