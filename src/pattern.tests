@@ -1,6 +1,7 @@
 import crc
 import random
 import ./invent
+import ./plain_pattern
 
 // Returns how many of a picture's spots are within `bits` of one in the other picture.
 fn shared_spots(seen: Picture, known: Picture, bits: Int) -> Int {
@@ -67,4 +68,33 @@ test "descriptors are the ones that catalogs were saved with" {
   var checksum = u32(0)
   for descriptor in of_picture(shell) { checksum = crc.crc32(checksum, descriptor) }
   expect checksum == 10_612_679
+}
+
+fn expect_plain_answer(picture: Picture) {
+  expected = plain_pattern.descriptors(picture)
+  if expected.size < min_spots {
+    expect of_picture(picture) fails TooLittle.few_spots(expected.size)
+  } else {
+    expect of_picture(picture) == expected
+  }
+}
+
+test "an invented shell has the plain version's descriptors" {
+  expect_plain_answer(invent.photograph(each(1, 2, 3), each(1, 2)))
+}
+
+type Side = Int where 64 <= it <= 600
+
+// Large blocks make large spots, whose places reach past the border. Two grays make equal peaks.
+test "any picture has the plain version's descriptors" (seed: Int, width: Side, height: Side) {
+  var rng = random.new(seed)
+  white = [1, 9, 255, 256, 65_535][rng.below(5)]
+  block = 1 + rng.below(40)
+  period = [2, 3, 7, 64][rng.below(4)]
+  grays = List.filled_by(period * period, _ => u16(rng.below(white + 1)))
+  pixels = List.filled_by(width * height, i => {
+    grays[i / width / block % period * period + i % width / block % period]
+  })
+
+  expect_plain_answer(Picture { width, height, white: u16(white), pixels })
 }
