@@ -1,8 +1,13 @@
-// A picture as a grid of floats, which can be blurred, and read between its pixels.
+// A picture as a square grid of floats, which can be blurred, and read between its pixels.
+//
+// Saved descriptors depend on each float's last bit, so every sum here has to keep its order.
+import cpu/simd512
 import ./picture { Picture }
 
-pub data Plane { width: Size, height: Size, values: List<F32> }
-  where width > 0, height > 0, values.size == width * height
+pub const side = 256  // Every picture is scaled to this.
+pub const middle = side / 2
+
+pub data Plane { values: List<F32> } where values.size == side * side
 
 // The old pixels that lie under one new pixel, along one axis, and each one's share of it.
 type Footprint { first: Size, shares: List<F32> }
@@ -23,10 +28,8 @@ fn footprints(old_size: Size, new_size: Size) -> List<Footprint> {
   })
 }
 
-// Scales the square in the middle of a picture to `side`, by averaging. White becomes 1.
-pub fn Plane.scaled(picture: Picture, side: Size) -> Plane {
-  require side > 0
-
+// Scales the square in the middle of a picture, by averaging. White becomes 1.
+pub fn Plane.scaled(picture: Picture) -> Plane {
   square = min(picture.width, picture.height)
   (left, top) = ((picture.width - square) / 2, (picture.height - square) / 2)
   spans = footprints(square, side)
@@ -45,25 +48,36 @@ pub fn Plane.scaled(picture: Picture, side: Size) -> Plane {
     }
   }
 
-  Plane { width: side, height: side, values }
+  Plane { values }
 }
 
-pub fn Plane.row(self, y: Int) -> [F32] { @values[y * @width..][..@width] }
+pub inline fn Plane.row(self, y: Int) -> [F32] { @values[y * side..][..side] }
 
-pub fn Plane.at(self, x: Int, y: Int) -> F32 { @values[y * @width + x] }
+pub inline fn Plane.at(self, x: Int, y: Int) -> F32 { @values[y * side + x] }
 
 // Reads between pixels. Beyond the border, the nearest pixel is repeated.
 pub fn Plane.sample(self, x: F32, y: F32) -> F32 {
-  (left, top) = (x.to_int_clamped(0, @width - 1), y.to_int_clamped(0, @height - 1))
-  (right, bottom) = (min(left + 1, @width - 1), min(top + 1, @height - 1))
+  (left, top) = (x.to_int_clamped(0, side - 1), y.to_int_clamped(0, side - 1))
+  (right, bottom) = (min(left + 1, side - 1), min(top + 1, side - 1))
   (across, down) = ((x - F32(left)).clamp(0.0, 1.0), (y - F32(top)).clamp(0.0, 1.0))
   above = @at(left, top) + across * (@at(right, top) - @at(left, top))
   below = @at(left, bottom) + across * (@at(right, bottom) - @at(left, bottom))
   above + down * (below - above)
 }
 
-// Returns a Gaussian's weights, out to three deviations on each side. They add up to 1.
-fn bell(deviation: F32) -> List<F32> {
+// A blur is worked out a tile at a time. Its sums stay in registers, and its rows share their
+// loads.
+const tile_width = 32
+const tile_height = 4
+
+type Tile = [[F32; tile_width]; tile_height]
+
+const max_radius = 48
+
+// A Gaussian's weights, out to three deviations on each side. They add up to 1.
+pub type Bell = List<F32> where tile_height <= it.size <= 2 * max_radius + 1
+
+pub fn bell(deviation: F32) -> Bell {
   radius = (3.0 * deviation).ceil().to_int() else panic("a deviation is finite")
   heights =
     List.filled_by(2 * radius + 1, i => (-0.5 * (F32(i - radius) / deviation).powi(2)).exp())
@@ -71,31 +85,104 @@ fn bell(deviation: F32) -> List<F32> {
   heights.map(height => height / total)
 }
 
-simd fn add_weighted(edit sums: [F32], values: [F32], weight: F32) {
-  require values.size == sums.size
+inline fn add_weighted(edit sums: [F32; tile_width], values: [F32], weight: F32) {
+  require values.size == tile_width
 
-  for x in 0..sums.size { sums[x] += weight * values[x] }
+  for k in 0..tile_width { sums[k] += weight * values[k] }
 }
 
-// Blurs with a Gaussian. Beyond the border, the nearest pixel is repeated.
-pub fn Plane.blurred(self, deviation: F32) -> Plane {
-  weights = bell(deviation)
-  radius = weights.size / 2
-  var values = List.filled(@values.size, F32(0)), line = List.filled(@width + 2 * radius, F32(0))
-  for y in 0..@height {
-    line.fill(0.0)
-    for tap, weight in weights {
-      source = @row((y + tap - radius).clamp(0, @height - 1))
-      add_weighted(edit line[radius..radius + @width], source, weight)
-    }
+inline fn Plane.strip(self, x: Int, y: Int) -> [F32] {
+  @row(y.clamp(0, side - 1))[x..][..tile_width]
+}
 
-    (leftmost, rightmost) = (line[radius], line[radius + @width - 1])
-    line[..radius].fill(leftmost)
-    line[radius + @width..].fill(rightmost)
-    for tap, weight in weights {
-      add_weighted(edit values[y * @width..(y + 1) * @width], line[tap..tap + @width], weight)
+// Blurs a tile up and down. Each row that's read goes into all of the rows that it's near.
+inline fn Plane.blurred_down(self, weights: Bell, x: Int, y: Int) -> Tile {
+  top = y - weights.size / 2
+  var sums: Tile = [[0.0; tile_width]; tile_height]
+  for tap in 0..tile_height - 1 {
+    for r in 0..tile_height {
+      if r <= tap {
+        add_weighted(edit sums[r], @strip(x, top + tap), weights[tap - r])
+      }
     }
   }
 
-  Plane { width: @width, height: @height, values }
+  for tap in tile_height - 1..weights.size {
+    strip = @strip(x, top + tap)
+    for r in 0..tile_height { add_weighted(edit sums[r], strip, weights[tap - r]) }
+  }
+
+  for past in 0..tile_height - 1 {
+    tap = weights.size + past
+    for r in 0..tile_height {
+      if r > past {
+        add_weighted(edit sums[r], @strip(x, top + tap), weights[tap - r])
+      }
+    }
+  }
+
+  sums
+}
+
+// Returns how many whole tiles at each end of some rows are farther than `reach` from the middle.
+fn unreached_columns(y: Int, reach: Size) -> Size {
+  away = (middle.clamp(y, y + tile_height - 1) - middle).abs()
+  if away > reach { return middle }
+  max(middle - 1 - (reach * reach - away * away).isqrt(), 0) / (tile_width / 2) * (tile_width / 2)
+}
+
+simd fn Plane.blur_band(self, weights: Bell, reach: Size, top: Size, edit band: [F32]) {
+  simd512.enable()
+  radius = weights.size / 2
+  var lines = [[F32(0); side + 2 * max_radius]; tile_height]
+  for index in 0..band.size / (tile_height * side) {
+    y = top + index * tile_height
+    edit out = band.chunk(index, tile_height * side)
+    skipped = unreached_columns(y, reach)
+    if skipped == middle { continue }
+
+    skipped_down = max(skipped - radius, 0) / (tile_width / 2) * (tile_width / 2)
+    for x in skipped_down..side - skipped_down by tile_width {
+      sums = @blurred_down(weights, x, y)
+      for r in 0..tile_height {
+        edit line = lines[r][max_radius + x..][..tile_width]
+        for k in 0..tile_width { line[k] = sums[r][k] }
+      }
+    }
+
+    for r in 0..tile_height {
+      (leftmost, rightmost) = (lines[r][max_radius], lines[r][max_radius + side - 1])
+      for k in 0..max_radius { lines[r][k] = leftmost }
+      for k in 0..max_radius { lines[r][max_radius + side + k] = rightmost }
+    }
+
+    for x in skipped..side - skipped by tile_width {
+      var sums: Tile = [[0.0; tile_width]; tile_height]
+      for tap, weight in weights {
+        at = max_radius - radius + x + tap
+        for r in 0..tile_height {
+          add_weighted(edit sums[r], lines[r][at..][..tile_width], weight)
+        }
+      }
+
+      for r in 0..tile_height {
+        edit row = out[r * side + x..][..tile_width]
+        for k in 0..tile_width { row[k] = sums[r][k] }
+      }
+    }
+  }
+}
+
+// Cores share a plane out in bands of this many values.
+pub const band_size = 16 * side
+
+// Blurs the pixels that are within `reach` of the middle, and may leave the others at zero. Beyond
+// the border, the nearest pixel is repeated.
+pub fn Plane.blurred(self, weights: Bell, reach: Size = side) -> Plane {
+  var values = List.filled(side * side, F32(0))
+  values.parallel_chunks(band_size, (start, edit band) => {
+    @blur_band(weights, reach, start / side, edit band)
+  })
+
+  Plane { values }
 }

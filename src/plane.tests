@@ -1,35 +1,59 @@
+import random
+import ./plain_pattern
+
 type Side = Int where 1 <= it <= 40
 
 test "scaling averages the pixels that each new one covers" {
-  picture = Picture { width: 3, height: 3, white: 12, pixels: [3, 12, 0, 3, 12, 0, 3, 12, 0] }
-  expect Plane.scaled(picture, 2).values[0].is_near(0.5, 1e-6)
-  expect Plane.scaled(picture, 2).values[1].is_near(1.0 / 3.0, 1e-6)
-  expect Plane.scaled(picture, 3).row(2) == [0.25, 1.0, 0.0]
+  pixels = List.filled_by(384 * 384, i => [u16(3), 12, 0][i % 3])
+  plane = Plane.scaled(Picture { width: 384, height: 384, white: 12, pixels })
+  expect plane.at(0, 0).is_near(0.5, 1e-6)
+  expect plane.at(1, 0).is_near(1.0 / 3.0, 1e-6)
+  same_size = Picture { width: side, height: side, white: 12, pixels: pixels[..side * side] }
+  expect Plane.scaled(same_size).row(3)[..3] == [0.25, 1.0, 0.0]
 }
 
 test "only the square in the middle is kept" {
   (width, height) = each((3, 1), (1, 3))
-  expect Plane.scaled(Picture { width, height, white: 4, pixels: [0, 1, 4] }, 1).values == [0.25]
+  plane = Plane.scaled(Picture { width, height, white: 4, pixels: [0, 1, 4] })
+  expect plane.values.all(value => value == 0.25)
 }
 
-test "an even gray of any shape stays even" (width: Side, height: Side, side: Side) {
+test "an even gray of any shape stays even" (width: Side, height: Side) {
   picture = Picture { width, height, white: 1000, pixels: List.filled(width * height, u16(250)) }
-  plane = Plane.scaled(picture, side).blurred(2.0)
-  expect plane.width == side and plane.height == side
-  expect plane.values.all(value => value.is_near(0.25, 1e-5))
+  expect Plane.scaled(picture).blurred(bell(2.0)).values.all(value => value.is_near(0.25, 1e-5))
 }
 
 test "a blurred point is a bell around it" {
-  values = List.filled_by(21 * 15, i => if i == 7 * 21 + 9 { F32(1) } else { F32(0) })
-  plane = Plane { width: 21, height: 15, values }.blurred(2.0)
+  values = List.filled_by(side * side, i => if i == 7 * side + 9 { F32(1) } else { F32(0) })
+  plane = Plane { values }.blurred(bell(2.0))
   (x, y) = (each(5, 9, 10), each(4, 7, 9))
   expected = (-F32((x - 9).pow(2) + (y - 7).pow(2)) / 8.0).exp() / (8.0 * 3.14159)
   expect plane.at(x, y).is_near(expected, 2e-4)
 }
 
+fn noise(seed: Int) -> Plane {
+  var rng = random.new(seed)
+  Plane { values: List.filled_by(side * side, _ => F32(rng.normal())) }
+}
+
+fn Plane.plain(self) -> plain_pattern.Plane {
+  plain_pattern.Plane { width: side, height: side, values: @values }
+}
+
+test "a blur has the plain version's floats, as far as it's asked to reach" (seed: Int, reach: u8) {
+  deviation = [F32(0.5), 1.6, 3.5, 6.0, 12.0][seed.floor_mod(5)]
+  plane = noise(seed)
+  blurred = plane.blurred(bell(deviation), reach)
+  for i, expected in plane.plain().blurred(deviation).values {
+    if (i % side - middle).pow(2) + (i / side - middle).pow(2) <= Int(reach).pow(2) {
+      expect blurred.values[i] == expected
+    }
+  }
+}
+
 test "samples blend their neighbors, and repeat the border" {
-  plane = Plane { width: 2, height: 2, values: [0.0, 4.0, 8.0, 12.0] }
+  plane = Plane { values: List.filled_by(side * side, i => F32(4 * (i % side) + 8 * (i / side))) }
   expect plane.sample(0.25, 0.5) == 5.0
   expect plane.sample(-3.0, -0.5) == 0.0
-  expect plane.sample(7.0, 0.5) == 8.0
+  expect plane.sample(260.0, 0.5) == 4.0 * 255.0 + 4.0
 }

@@ -2,9 +2,7 @@
 //
 // Saved descriptors depend on every number here. After a change, old catalogs no longer match.
 import ./picture { Picture }
-import ./plane { Plane }
-
-const working_side = 256  // Every picture is scaled to this, so lengths here are in its pixels.
+import ./plane { Plane, bell, middle, side }
 
 // Spots are sought at several blurs, since each size of spot stands out best at one of them.
 const level_count = 7
@@ -31,14 +29,16 @@ fn without_lighting(take plane: Plane) -> Plane {
   // This keeps the noise in dark parts from being blown up, and the logarithm finite.
   floor = 0.25 * plane.values.sum() / F32(plane.values.size) + 1e-6
   for edit value in plane.values { value = (value + floor).ln() }
-  lighting = plane.blurred(lighting_blur)
+  lighting = plane.blurred(bell(lighting_blur))
   for i, light in lighting.values { plane.values[i] -= light }
   plane
 }
 
 pub fn Levels.new(picture: Picture) -> Levels {
-  surface = without_lighting(Plane.scaled(picture, working_side))
-  Levels { planes: List.filled_by(level_count, level => surface.blurred(blur_at(F32(level)))) }
+  surface = without_lighting(Plane.scaled(picture))
+  Levels {
+    planes: List.filled_by(level_count, level => surface.blurred(bell(blur_at(F32(level))))),
+  }
 }
 
 // Returns the Hessian's determinant at each pixel. That's large where brightness curves the same
@@ -46,10 +46,10 @@ pub fn Levels.new(picture: Picture) -> Levels {
 simd fn strengths(plane: Plane, blur: F32) -> Plane {
   scale = blur.powi(4)  // This makes the levels comparable.
   var values = List.filled(plane.values.size, F32(0))
-  for y in 1..plane.height - 1 {
+  for y in 1..side - 1 {
     (above, row, below) = (plane.row(y - 1), plane.row(y), plane.row(y + 1))
-    edit out = values[y * plane.width..][..plane.width]
-    for x in 1..plane.width - 1 {
+    edit out = values[y * side..][..side]
+    for x in 1..side - 1 {
       across = row[x - 1] + row[x + 1] - 2.0 * row[x]
       down = above[x] + below[x] - 2.0 * row[x]
       diagonal = 0.25 * (above[x - 1] + below[x + 1] - above[x + 1] - below[x - 1])
@@ -57,7 +57,7 @@ simd fn strengths(plane: Plane, blur: F32) -> Plane {
     }
   }
 
-  Plane { width: plane.width, height: plane.height, values }
+  Plane { values }
 }
 
 // Of neighbors that are equally strong, only the first is a peak.
@@ -95,7 +95,7 @@ fn spot_at(maps: [Plane], level: Size, x: Int, y: Int) -> Spot {
 }
 
 fn is_on_shell(x: Int, y: Int) -> Bool {
-  (x - working_side / 2).pow(2) + (y - working_side / 2).pow(2) <= shell_radius * shell_radius
+  (x - middle).pow(2) + (y - middle).pow(2) <= shell_radius * shell_radius
 }
 
 // Returns the spots, strongest first.
@@ -104,9 +104,9 @@ pub fn Levels.spots(self) -> List<Spot> {
   var spots = List<Spot>()
   for level in 1..maps.size - 1 {
     map = maps[level]
-    for y in 2..map.height - 2 {
+    for y in 2..side - 2 {
       row = map.row(y)
-      for x in 2..map.width - 2 {
+      for x in 2..side - 2 {
         if row[x] >= min_strength and is_on_shell(x, y) and is_peak(maps, level, x, y) {
           spots.push(spot_at(maps, level, x, y))
         }
