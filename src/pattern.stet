@@ -27,11 +27,10 @@ pub fn TooLittle.message(self) -> Text {
 // The places around a spot whose brightness is compared, in units of the spot's size. They're laid
 // out like a sunflower's seeds, which cover a disc evenly.
 const place_count = 128
-const patch_radius: F32 = 12.0  // At 7, repeats and strangers are a quarter as far apart.
 const golden_angle: F32 = 2.399963
 
 const places = List.filled_by(place_count, i => {
-  radius = patch_radius * ((F32(i) + 0.5) / F32(place_count)).sqrt()
+  radius = spots.surroundings * ((F32(i) + 0.5) / F32(place_count)).sqrt()
   (radius * (F32(i) * golden_angle).cos(), radius * (F32(i) * golden_angle).sin())
 })
 
@@ -86,5 +85,5 @@ pub fn of_picture(picture: Picture) -> Pattern {
   levels = Levels(picture)
   found = levels.spots()
   if found.size < min_spots { fail TooLittle.few_spots(found.size) }
-  found.first_items(max_spots).map(spot => describe(levels.planes[spot.level], spot))
+  found.first_items(max_spots).map(spot => describe(levels.plane(spot.level), spot))
 }

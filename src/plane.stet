@@ -69,13 +69,14 @@ pub fn Plane.sample(self, x: F32, y: F32) -> F32 {
 // loads.
 const tile_width = 32
 const tile_height = 4
+const half_tile = tile_width / 2
 
 type Tile = [[F32; tile_width]; tile_height]
 
 const max_radius = 48
 
 // A Gaussian's weights, out to three deviations on each side. They add up to 1.
-pub type Bell = List<F32> where tile_height <= it.size <= 2 * max_radius + 1
+pub type Bell = List<F32> where tile_height <= it.size <= 2 * max_radius + 1, it.size % 2 == 1
 
 pub fn bell(deviation: F32) -> Bell {
   radius = (3.0 * deviation).ceil().to_int() else panic("a deviation is finite")
@@ -85,10 +86,10 @@ pub fn bell(deviation: F32) -> Bell {
   heights.map(height => height / total)
 }
 
-inline fn add_weighted(edit sums: [F32; tile_width], values: [F32], weight: F32) {
-  require values.size == tile_width
+inline fn add_weighted<n>(edit sums: [F32; n], values: [F32], weight: F32) {
+  require values.size == n
 
-  for k in 0..tile_width { sums[k] += weight * values[k] }
+  for k in 0..n { sums[k] += weight * values[k] }
 }
 
 inline fn Plane.strip(self, x: Int, y: Int) -> [F32] {
@@ -124,24 +125,59 @@ inline fn Plane.blurred_down(self, weights: Bell, x: Int, y: Int) -> Tile {
   sums
 }
 
-// Returns how many whole tiles at each end of some rows are farther than `reach` from the middle.
+// A tile's rows once they've been blurred down, with their end pixels repeated on each side.
+type Lines = [[F32; side + 2 * max_radius]; tile_height]
+
+type HalfTile = [[F32; half_tile]; tile_height]
+
+// Blurs a tile from side to side. These loads straddle cache lines, so its two halves share them.
+inline fn blurred_across(lines: Lines, weights: Bell, x: Size) -> (HalfTile, HalfTile) {
+  require x <= side - tile_width
+
+  start = max_radius - weights.size / 2 + x
+  var left: HalfTile = [[0.0; half_tile]; tile_height], right = left
+  for tap in 0..min(half_tile, weights.size) {
+    for r in 0..tile_height {
+      add_weighted(edit left[r], lines[r][start + tap..][..half_tile], weights[tap])
+    }
+  }
+
+  for tap in half_tile..weights.size {
+    for r in 0..tile_height {
+      values = lines[r][start + tap..][..half_tile]
+      add_weighted(edit left[r], values, weights[tap])
+      add_weighted(edit right[r], values, weights[tap - half_tile])
+    }
+  }
+
+  for tap in max(weights.size - half_tile, 0)..weights.size {
+    for r in 0..tile_height {
+      add_weighted(edit right[r], lines[r][start + half_tile + tap..][..half_tile], weights[tap])
+    }
+  }
+
+  (left, right)
+}
+
+// Returns how many columns at each end of a tile's rows are farther than `reach` from the middle,
+// rounded down to half tiles.
 fn unreached_columns(y: Int, reach: Size) -> Size {
   away = (middle.clamp(y, y + tile_height - 1) - middle).abs()
   if away > reach { return middle }
-  max(middle - 1 - (reach * reach - away * away).isqrt(), 0) / (tile_width / 2) * (tile_width / 2)
+  max(middle - 1 - (reach * reach - away * away).isqrt(), 0) / half_tile * half_tile
 }
 
 simd fn Plane.blur_band(self, weights: Bell, reach: Size, top: Size, edit band: [F32]) {
   simd512.enable()
   radius = weights.size / 2
-  var lines = [[F32(0); side + 2 * max_radius]; tile_height]
+  var lines: Lines = [[0.0; side + 2 * max_radius]; tile_height]
   for index in 0..band.size / (tile_height * side) {
     y = top + index * tile_height
     edit out = band.chunk(index, tile_height * side)
     skipped = unreached_columns(y, reach)
     if skipped == middle { continue }
 
-    skipped_down = max(skipped - radius, 0) / (tile_width / 2) * (tile_width / 2)
+    skipped_down = max(skipped - radius, 0) / half_tile * half_tile
     for x in skipped_down..side - skipped_down by tile_width {
       sums = @blurred_down(weights, x, y)
       for r in 0..tile_height {
@@ -157,17 +193,11 @@ simd fn Plane.blur_band(self, weights: Bell, reach: Size, top: Size, edit band: 
     }
 
     for x in skipped..side - skipped by tile_width {
-      var sums: Tile = [[0.0; tile_width]; tile_height]
-      for tap, weight in weights {
-        at = max_radius - radius + x + tap
-        for r in 0..tile_height {
-          add_weighted(edit sums[r], lines[r][at..][..tile_width], weight)
-        }
-      }
-
+      (left, right) = blurred_across(lines, weights, x)
       for r in 0..tile_height {
         edit row = out[r * side + x..][..tile_width]
-        for k in 0..tile_width { row[k] = sums[r][k] }
+        for k in 0..half_tile { row[k] = left[r][k] }
+        for k in 0..half_tile { row[half_tile + k] = right[r][k] }
       }
     }
   }
@@ -185,4 +215,40 @@ pub fn Plane.blurred(self, weights: Bell, reach: Size = side) -> Plane {
   })
 
   Plane { values }
+}
+
+pub const patch_width = 8
+
+// Returns five pixels each way of the blurred plane, without blurring the rest. They have to be far
+// from the border. Each row is padded to `patch_width`.
+pub simd fn Plane.blurred_patch(self, weights: Bell, x: Int, y: Int) -> [F32; 5 * patch_width] {
+  simd512.enable()
+  (left, top) = (x - weights.size / 2, y - weights.size / 2)
+  var lines = [[F32(0); 2 * max_radius + 16]; 5]
+  for at in 0..weights.size + 4 by 16 {
+    var sums = [[F32(0); 16]; 5]
+    for tap, weight in weights {
+      rows = @values[(top + tap) * side + left + at..][..4 * side + 16]
+      for r in 0..5 { add_weighted(edit sums[r], rows[r * side..][..16], weight) }
+    }
+
+    for r in 0..5 {
+      edit line = lines[r][at..][..16]
+      for k in 0..16 { line[k] = sums[r][k] }
+    }
+  }
+
+  var sums = [[F32(0); patch_width]; 5]
+  for tap, weight in weights {
+    for r in 0..5 {
+      add_weighted(edit sums[r], lines[r][tap..][..patch_width], weight)
+    }
+  }
+
+  var patch = [F32(0); 5 * patch_width]
+  for r in 0..5 {
+    for k in 0..patch_width { patch[r * patch_width + k] = sums[r][k] }
+  }
+
+  patch
 }

@@ -51,6 +51,16 @@ test "a blur has the plain version's floats, as far as it's asked to reach" (see
   }
 }
 
+test "a patch is blurred as the whole plane would be" {
+  (plane, weights) = (noise(1), bell(each(1.6, 7.7)))
+  (x, y) = each((46, 126), (206, 126), (126, 46), (100, 206))
+  patch = plane.blurred_patch(weights, x, y)
+  whole = plane.blurred(weights)
+  for r in 0..5 {
+    expect patch[r * patch_width..][..5] == whole.row(y + r)[x..][..5]
+  }
+}
+
 test "samples blend their neighbors, and repeat the border" {
   plane = Plane { values: List.filled_by(side * side, i => F32(4 * (i % side) + 8 * (i / side))) }
   expect plane.sample(0.25, 0.5) == 5.0

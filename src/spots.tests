@@ -1,3 +1,6 @@
+import ./invent
+import ./plain_pattern
+
 data Dot { x: F64, y: F64, radius: F64, depth: F64 }
 
 fn dotted(marks: [Dot], exposure: F64 = 1.0) -> Picture {
@@ -42,4 +45,30 @@ test "a sliver of a picture has no spots" {
   (width, height) = each((1, 1), (1, 900), (900, 1))
   pixels = List.filled_by(width * height, i => u16(i * i % 251))
   expect Levels(Picture { width, height, white: 255, pixels }).spots().is_empty()
+}
+
+// A board's spots come in twos and fours that are equally strong.
+test "every spot is the plain version's, and so are its surroundings" {
+  square = each(0, 4, 6, 16)
+  board =
+    List.filled_by(256 * 256, i => u16((i % 256 / max(square, 1) + i / 256 / max(square, 1)) % 2))
+  picture = if square == 0 {
+    invent.photograph(4, 1)
+  } else {
+    Picture { width: 256, height: 256, white: 1, pixels: board }
+  }
+
+  (levels, plain) = (Levels(picture), plain_pattern.Levels(picture))
+  expect levels.spots().map(spot => (spot.x, spot.y, spot.size, spot.level, spot.strength))
+    == plain.spots().map(spot => (spot.x, spot.y, spot.size, spot.level, spot.strength))
+
+  // These are the farthest that the largest spot at the shell's edge could read.
+  for level in 1..level_count - 1 {
+    far = F32(shell_radius) + 0.71 + surroundings * blur_at(F32(level) + 0.5)
+    for degrees in 0..360 {
+      angle = F32(degrees).to_radians()
+      (x, y) = (F32(middle) + far * angle.cos(), F32(middle) + far * angle.sin())
+      expect levels.plane(level).sample(x, y) == plain.planes[level].sample(x, y)
+    }
+  }
 }
