@@ -1,9 +1,13 @@
 // Reduces a picture to its pattern: a binary descriptor for each of its strongest spots.
 //
 // Saved descriptors depend on every number here. After a change, old catalogs no longer match.
-import ./hamming { Descriptor, descriptor_bits, descriptor_bytes }
+import masks
+import parallel
+import cpu/simd
+import cpu/simd512
+import ./hamming { Descriptor, descriptor_bytes }
 import ./picture { Picture }
-import ./plane { Plane }
+import ./plane { Plane, Samples, sample_lanes }
 import ./spots { Levels, Spot }
 
 pub const min_spots = 32  // With fewer, a picture shows too little to tell one animal from another.
@@ -29,7 +33,21 @@ pub fn TooLittle.message(self) -> Text {
 const place_count = 128
 const golden_angle: F32 = 2.399963
 
-const places = List.filled_by(place_count, i => {
+// A vector's worth of places.
+type Places { xs: Samples = [0.0; sample_lanes], ys: Samples = [0.0; sample_lanes] }
+
+fn in_groups(groups: Size, place: fn(Int) -> (F32, F32)) -> List<Places> {
+  List.filled_by(groups, group => {
+    var places = Places {}
+    for k in 0..sample_lanes {
+      (places.xs[k], places.ys[k]) = place(group * sample_lanes + k)
+    }
+
+    places
+  })
+}
+
+const sunflower = in_groups(place_count / sample_lanes, i => {
   radius = spots.surroundings * ((F32(i) + 0.5) / F32(place_count)).sqrt()
   (radius * (F32(i) * golden_angle).cos(), radius * (F32(i) * golden_angle).sin())
 })
@@ -39,21 +57,45 @@ const partner_steps = [20, 51]
 
 // A spot's heading is read from whole rings. The sunflower's places would be too uneven, and would
 // give a different heading for each way that the animal faces.
-const heading_rings: [F32; 3] = [1.5, 2.75, 4.0]
+const ring_radii: List<F32> = [1.5, 2.75, 4.0]
+const compass_points = 24
+const ring_places = ring_radii.size * compass_points
+const ring_groups = 5  // The lanes that are left over are read, but not counted.
 
-const compass =
-  List.filled_by(24, i => (F32(15 * i).to_radians().cos(), F32(15 * i).to_radians().sin()))
+// Each ring place's direction, and then its radius along both axes.
+const compass = in_groups(ring_groups, i => {
+  angle = F32(360 / compass_points * (i % compass_points)).to_radians()
+  (angle.cos(), angle.sin())
+})
+
+const rings = in_groups(ring_groups, i => {
+  radius = ring_radii[i % ring_places / compass_points]
+  (radius, radius)
+})
 
 // Returns the cosine and sine of the direction in which a spot's surroundings are palest. That
 // turns with the animal, so it doesn't matter which way the animal faces.
-fn heading(plane: Plane, spot: Spot) -> (F32, F32) {
-  var right = F32(0), down = F32(0)
-  for ring in heading_rings {
-    for (x, y) in compass {
-      brightness = plane.sample(spot.x + spot.size * ring * x, spot.y + spot.size * ring * y)
-      right += brightness * x
-      down += brightness * y
+inline fn heading(plane: Plane, spot: Spot) -> (F32, F32) {
+  var pulls = [Places {}; ring_groups]
+  for group in 0..ring_groups {
+    (toward, ring) = (compass[group], rings[group])
+    var xs = [F32(0); sample_lanes], ys = [F32(0); sample_lanes]
+    for k in 0..sample_lanes {
+      xs[k] = spot.x + spot.size * ring.xs[k] * toward.xs[k]
+      ys[k] = spot.y + spot.size * ring.ys[k] * toward.ys[k]
     }
+
+    brightness = plane.sample(xs, ys)
+    for k in 0..sample_lanes {
+      pulls[group].xs[k] = brightness[k] * toward.xs[k]
+      pulls[group].ys[k] = brightness[k] * toward.ys[k]
+    }
+  }
+
+  var right = F32(0), down = F32(0)
+  for i in 0..ring_places {
+    right += pulls[i / sample_lanes].xs[i % sample_lanes]
+    down += pulls[i / sample_lanes].ys[i % sample_lanes]
   }
 
   angle = down.atan2(right)
@@ -61,20 +103,34 @@ fn heading(plane: Plane, spot: Spot) -> (F32, F32) {
 }
 
 // Each bit says which of two places is darker, which a change of light leaves as it was.
-fn describe(plane: Plane, spot: Spot) -> Descriptor {
+simd fn describe(plane: Plane, spot: Spot) -> Descriptor {
+  simd512.enable()
+  simd.enable_gathers()
   (cosine, sine) = heading(plane, spot)
-  brightness = places.map(
-    ((x, y)) => plane.sample(
-      spot.x + spot.size * (x * cosine - y * sine),
-      spot.y + spot.size * (x * sine + y * cosine),
-    )
-  )
+
+  // The spiral is here twice, so that a partner's place needn't wrap around.
+  var brightness = [F32(0); 2 * place_count]
+  for group in 0..place_count / sample_lanes {
+    places = sunflower[group]
+    var xs = [F32(0); sample_lanes], ys = [F32(0); sample_lanes]
+    for k in 0..sample_lanes {
+      xs[k] = spot.x + spot.size * (places.xs[k] * cosine - places.ys[k] * sine)
+      ys[k] = spot.y + spot.size * (places.xs[k] * sine + places.ys[k] * cosine)
+    }
+
+    samples = plane.sample(xs, ys)
+    for k in 0..sample_lanes { brightness[group * sample_lanes + k] = samples[k] }
+    for k in 0..sample_lanes {
+      brightness[place_count + group * sample_lanes + k] = samples[k]
+    }
+  }
 
   var descriptor = [u8(0); descriptor_bytes]
-  for bit in 0..descriptor_bits {
-    place = bit % place_count
-    partner = (place + partner_steps[bit / place_count]) % place_count
-    if brightness[place] < brightness[partner] { descriptor[bit / 8] |= u8(1 << (bit % 8)) }
+  for word in 0..descriptor_bytes / 2 {
+    place = 16 * word % place_count
+    partner = place + partner_steps[16 * word / place_count]
+    bits = masks.bitmask_x16(k => brightness[place + k] < brightness[partner + k])
+    descriptor[..].store_le16(2 * word, bits)
   }
 
   descriptor
@@ -85,5 +141,5 @@ pub fn of_picture(picture: Picture) -> Pattern {
   levels = Levels(picture)
   found = levels.spots()
   if found.size < min_spots { fail TooLittle.few_spots(found.size) }
-  found.first_items(max_spots).map(spot => describe(levels.plane(spot.level), spot))
+  parallel.map(found.first_items(max_spots), spot => describe(levels.plane(spot.level), spot))
 }

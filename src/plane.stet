@@ -53,16 +53,27 @@ pub fn Plane.scaled(picture: Picture) -> Plane {
 
 pub inline fn Plane.row(self, y: Int) -> [F32] { @values[y * side..][..side] }
 
-pub inline fn Plane.at(self, x: Int, y: Int) -> F32 { @values[y * side + x] }
+pub const sample_lanes = 16
 
-// Reads between pixels. Beyond the border, the nearest pixel is repeated.
-pub fn Plane.sample(self, x: F32, y: F32) -> F32 {
-  (left, top) = (x.to_int_clamped(0, side - 1), y.to_int_clamped(0, side - 1))
-  (right, bottom) = (min(left + 1, side - 1), min(top + 1, side - 1))
-  (across, down) = ((x - F32(left)).clamp(0.0, 1.0), (y - F32(top)).clamp(0.0, 1.0))
-  above = @at(left, top) + across * (@at(right, top) - @at(left, top))
-  below = @at(left, bottom) + across * (@at(right, bottom) - @at(left, bottom))
-  above + down * (below - above)
+pub type Samples = [F32; sample_lanes]
+
+// Reads between pixels, at several places. Beyond the border, the nearest pixel is repeated.
+pub inline fn Plane.sample(self, xs: Samples, ys: Samples) -> Samples {
+  values = @values[..side * side]
+  var samples: Samples = [0.0; sample_lanes]
+  for k in 0..sample_lanes {
+    left = i32(xs[k].to_int_clamped(0, side - 1))
+    top = i32(ys[k].to_int_clamped(0, side - 1))
+    (right, bottom) = (min(left + 1, side - 1), min(top + 1, side - 1))
+    (across, down) = ((xs[k] - F32(left)).clamp(0.0, 1.0), (ys[k] - F32(top)).clamp(0.0, 1.0))
+    (above_left, above_right) = (values[top * side + left], values[top * side + right])
+    (below_left, below_right) = (values[bottom * side + left], values[bottom * side + right])
+    above = above_left + across * (above_right - above_left)
+    below = below_left + across * (below_right - below_left)
+    samples[k] = above + down * (below - above)
+  }
+
+  samples
 }
 
 // A blur is worked out a tile at a time. Its sums stay in registers, and its rows share their

@@ -1,6 +1,10 @@
 import random
 import ./plain_pattern
 
+fn Plane.at(self, x: Int, y: Int) -> F32 { @row(y)[x] }
+
+fn Plane.sample_at(self, x: F32, y: F32) -> F32 { @sample([x; sample_lanes], [y; sample_lanes])[0] }
+
 type Side = Int where 1 <= it <= 40
 
 test "scaling averages the pixels that each new one covers" {
@@ -63,7 +67,7 @@ test "a patch is blurred as the whole plane would be" {
 
 test "samples blend their neighbors, and repeat the border" {
   plane = Plane { values: List.filled_by(side * side, i => F32(4 * (i % side) + 8 * (i / side))) }
-  expect plane.sample(0.25, 0.5) == 5.0
-  expect plane.sample(-3.0, -0.5) == 0.0
-  expect plane.sample(260.0, 0.5) == 4.0 * 255.0 + 4.0
+  expect plane.sample_at(0.25, 0.5) == 5.0
+  expect plane.sample_at(-3.0, -0.5) == 0.0
+  expect plane.sample_at(260.0, 0.5) == 4.0 * 255.0 + 4.0
 }

@@ -68,7 +68,7 @@ test "every spot is the plain version's, and so are its surroundings" {
     for degrees in 0..360 {
       angle = F32(degrees).to_radians()
       (x, y) = (F32(middle) + far * angle.cos(), F32(middle) + far * angle.sin())
-      expect levels.plane(level).sample(x, y) == plain.planes[level].sample(x, y)
+      expect levels.plane(level).sample([x; 16], [y; 16])[0] == plain.planes[level].sample(x, y)
     }
   }
 }
