@@ -160,5 +160,5 @@ pub fn photograph(animal: u32, sighting: u32) -> Picture {
     u16((255.0 * (light + scene.noise * day.normal())).round().to_int_clamped(0, 255))
   })
 
-  Picture { width: side, height: side, white: 255, pixels }
+  Picture(side, side, 255, pixels)
 }

@@ -6,7 +6,8 @@ import parallel
 import cpu/simd
 import cpu/simd512
 import ./hamming { Descriptor, descriptor_bytes }
-import ./picture { Picture }
+import ./picture { Format, Picture }
+import ./scaling
 import ./plane { Plane, Samples, sample_lanes }
 import ./spots { Levels, Spot }
 
@@ -136,9 +137,15 @@ simd fn describe(plane: Plane, spot: Spot) -> Descriptor {
   descriptor
 }
 
+pub fn is_too_small(format: Format) -> Bool { min(format.width, format.height) < min_side }
+
 pub fn of_picture(picture: Picture) -> Pattern {
-  if min(picture.width, picture.height) < min_side { fail TooLittle.too_small }
-  levels = Levels(picture)
+  if is_too_small(picture.format) { fail TooLittle.too_small }
+  of_scaled(scaling.scaled(picture))
+}
+
+pub fn of_scaled(take scaled: Plane) -> Pattern {
+  levels = Levels(scaled)
   found = levels.spots()
   if found.size < min_spots { fail TooLittle.few_spots(found.size) }
   parallel.map(found.first_items(max_spots), spot => describe(levels.plane(spot.level), spot))

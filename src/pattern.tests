@@ -10,15 +10,16 @@ fn shared_spots(seen: Picture, known: Picture, bits: Int) -> Int {
 
 fn redrawn(width: Size, height: Size, pixel_at: fn(Int, Int) -> u16) -> Picture {
   pixels = List.filled_by(width * height, i => pixel_at(i % width, i / width))
-  Picture { width, height, white: 255, pixels }
+  Picture(width, height, 255, pixels)
 }
 
 test "a quarter turn, a dimmer light or a finer camera hardly changes the descriptors" {
   shell = invent.photograph(1, 1)
+  pixels = plain_pattern.pixels(shell)
   changed = match each(0..3) {
-    0 => redrawn(320, 320, (x, y) => shell.pixels[x * 320 + 319 - y])
-    1 => Picture { ..shell, white: 4095 }
-    else => redrawn(960, 960, (x, y) => shell.pixels[y / 3 * 320 + x / 3])
+    0 => redrawn(320, 320, (x, y) => pixels[x * 320 + 319 - y])
+    1 => Picture(320, 320, 4095, pixels)
+    else => redrawn(960, 960, (x, y) => pixels[y / 3 * 320 + x / 3])
   }
 
   expect shared_spots(changed, shell, 2) >= 125
@@ -34,9 +35,10 @@ test "a repeat sighting shares many spots, and a stranger shares none" {
 fn on_pebbles(shell: Picture, ground: Int) -> Picture {
   var rng = random.new(ground)
   pebbles = rng.bytes(48 * 36)
+  pixels = plain_pattern.pixels(shell)
   redrawn(426, 320, (x, y) => {
     is_shell = (x - 213).pow(2) + (y - 160).pow(2) < 112 * 112
-    if is_shell { shell.pixels[y * 320 + x - 53] } else { u16(pebbles[y / 9 * 48 + x / 9]) }
+    if is_shell { pixels[y * 320 + x - 53] } else { u16(pebbles[y / 9 * 48 + x / 9]) }
   })
 }
 
@@ -96,5 +98,5 @@ test "any picture has the plain version's descriptors" (seed: Int, width: Side, 
     grays[i / width / block % period * period + i % width / block % period]
   })
 
-  expect_plain_answer(Picture { width, height, white: u16(white), pixels })
+  expect_plain_answer(Picture(width, height, u16(white), pixels))
 }

@@ -1,13 +1,49 @@
 // Grayscale pictures, and the PGM files that hold them.
 must not panic
 
-// Pixels go row by row from the top left. Black is 0, and white is `white`.
-pub data Picture { width: Size, height: Size, white: u16, pixels: List<u16> }
-  where width > 0,
-    height > 0,
-    white > 0,
-    pixels.size == width * height,
-    every pixel in pixels { pixel <= white }
+// Black is 0, and white is `white`.
+pub data Format { width: Size, height: Size, white: u16 } where width > 0, height > 0, white > 0
+
+// A *raster* has pixels as a binary file does: row by row from the top left, high byte first.
+pub data Picture { format: Format, raster: List<u8> }
+
+pub fn Format.pixel_bytes(self) -> Size {
+  claim 1 <= result <= 2
+
+  if @white < 256 { 1 } else { 2 }
+}
+
+// Returns the size of a whole raster, unless that's too large for an Int.
+pub fn Format.raster_bytes(self) -> Int? {
+  (try @width.checked_mul(@height)).checked_mul(@pixel_bytes())
+}
+
+// Returns whether a raster's bytes could stand for a pixel that's paler than white.
+pub fn Format.has_spare_values(self) -> Bool { @white != 255 and @white != 65_535 }
+
+pub simd fn Format.has_bad_pixel(self, raster: [u8]) -> Bool {
+  if not @has_spare_values() { return false }
+  var palest = u16(0)
+  if @pixel_bytes() == 1 {
+    for pixel in raster { palest = max(palest, u16(pixel)) }
+  } else {
+    for i in 0..raster.size / 2 { palest = max(palest, raster.load_be16(2 * i)) }
+  }
+
+  palest > @white
+}
+
+pub fn Picture.new(width: Size, height: Size, white: u16, pixels: [u16]) -> Picture {
+  require width > 0, height > 0, white > 0, pixels.size == width * height
+  require every pixel in pixels { pixel <= white }
+
+  var raster = List<u8>()
+  for pixel in pixels {
+    if white >= 256 { raster.put_be16(pixel) } else { raster.push(u8(pixel)) }
+  }
+
+  Picture { format: Format { width, height, white }, raster }
+}
 
 pub table Problem | message: Str {
   not_pgm         | "it isn't a grayscale PGM picture"
@@ -42,10 +78,30 @@ fn header_number(file: [u8], edit at: Size) -> Size {
   size
 }
 
-fn binary_pixels(raster: [u8], white: u16) -> List<u16> {
-  if white < 256 { return raster.map(byte => u16(byte)) }
-  if raster.size % 2 != 0 { fail Problem.cut_short }
-  List.filled_by(raster.size / 2, i => u16(raster[2 * i]) * 256 + u16(raster[2 * i + 1]))
+// `size` is where the pixels start.
+pub data Header { format: Format, is_text: Bool, size: Size }
+
+pub fn header(file: [u8]) -> Header {
+  claim if succeeds { result.size <= file.size }
+
+  ['P', kind, ..] = file else fail Problem.not_pgm
+  if kind != '5' and kind != '2' { fail Problem.not_pgm }
+
+  var at: Size = 2
+  width = header_number(file, edit at)
+  height = header_number(file, edit at)
+  white = u16.of(header_number(file, edit at)) else fail Problem.bad_header
+  separator = file.get(at) else fail Problem.cut_short
+  if not spaces.has(separator) { fail Problem.bad_header }
+  Header { format: Format { width, height, white }, is_text: kind == '2', size: at + 1 }
+}
+
+fn Format.check_count(self, pixels: Size) {
+  claim if succeeds { pixels == @width * @height }
+
+  promised = @width.checked_mul(@height) else fail Problem.cut_short
+  if pixels < promised { fail Problem.cut_short }
+  if pixels > promised { fail Problem.too_long }
 }
 
 fn text_pixels(raster: [u8]) -> List<u16> {
@@ -57,32 +113,23 @@ fn text_pixels(raster: [u8]) -> List<u16> {
 
 // Reads a binary (P5) or text (P2) PGM file, of 8 or 16 bits. Memory is allocated for the pixels
 // that are there, and never for those that the header promises.
-pub fn decode(file: [u8]) -> Picture {
-  ['P', kind, ..] = file else fail Problem.not_pgm
-  if kind != '5' and kind != '2' { fail Problem.not_pgm }
+pub fn decode(take file: List<u8>) -> Picture {
+  Header { format, is_text, size } = header(file)
+  if is_text {
+    pixels = text_pixels(file[size..])
+    format.check_count(pixels.size)
+    if pixels.any(pixel => pixel > format.white) { fail Problem.bad_pixel }
+    return Picture(format.width, format.height, format.white, pixels)
+  }
 
-  var at: Size = 2
-  width = header_number(file, edit at)
-  height = header_number(file, edit at)
-  white = u16.of(header_number(file, edit at)) else fail Problem.bad_header
-  separator = file.get(at) else fail Problem.cut_short
-  if not spaces.has(separator) { fail Problem.bad_header }
-
-  raster = file[at + 1..]
-  pixels = if kind == '5' { binary_pixels(raster, white) } else { text_pixels(raster) }
-  promised = width.checked_mul(height) else fail Problem.cut_short
-  if pixels.size < promised { fail Problem.cut_short }
-  if pixels.size > promised { fail Problem.too_long }
-  if pixels.any(pixel => pixel > white) { fail Problem.bad_pixel }
-  Picture { width, height, white, pixels }
+  file.remove_range(0, size)
+  if file.size % format.pixel_bytes() != 0 { fail Problem.cut_short }
+  format.check_count(file.size / format.pixel_bytes())
+  if format.has_bad_pixel(file) { fail Problem.bad_pixel }
+  Picture { format, raster: file }
 }
 
 // Writes a binary PGM file.
 pub fn Picture.encode(self) -> List<u8> {
-  var file = copy "P5\n{@width} {@height}\n{@white}\n".bytes
-  for pixel in @pixels {
-    if @white >= 256 { file.put_be16(pixel) } else { file.push(u8(pixel)) }
-  }
-
-  file
+  concat(["P5\n{@format.width} {@format.height}\n{@format.white}\n", @raster])
 }

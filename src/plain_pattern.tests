@@ -2,6 +2,12 @@
 // program has to give the same floats and bits. This calls none of its code.
 import ./picture { Picture }
 
+pub fn pixels(picture: Picture) -> List<u16> {
+  raster = picture.raster
+  if picture.format.white < 256 { return raster.map(byte => u16(byte)) }
+  List.filled_by(raster.size / 2, i => u16(raster[2 * i]) * 256 + u16(raster[2 * i + 1]))
+}
+
 pub data Plane { width: Size, height: Size, values: List<F32> }
   where width > 0, height > 0, values.size == width * height
 
@@ -28,21 +34,22 @@ fn footprints(old_size: Size, new_size: Size) -> List<Footprint> {
 pub fn Plane.scaled(picture: Picture, side: Size) -> Plane {
   require side > 0
 
-  square = min(picture.width, picture.height)
-  (left, top) = ((picture.width - square) / 2, (picture.height - square) / 2)
+  square = min(picture.format.width, picture.format.height)
+  (left, top) = ((picture.format.width - square) / 2, (picture.format.height - square) / 2)
   spans = footprints(square, side)
+  all_pixels = pixels(picture)
   var values = List<F32>(), line = List.filled(square, F32(0))
   for rows in spans {
     line.fill(0.0)
     for offset, share in rows.shares {
-      row = picture.pixels[(top + rows.first + offset) * picture.width + left..][..square]
+      row = all_pixels[(top + rows.first + offset) * picture.format.width + left..][..square]
       for x, pixel in row { line[x] += share * F32(pixel) }
     }
 
     for columns in spans {
       var sum = F32(0)
       for offset, share in columns.shares { sum += share * line[columns.first + offset] }
-      values.push(sum / F32(picture.white))
+      values.push(sum / F32(picture.format.white))
     }
   }
 

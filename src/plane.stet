@@ -2,54 +2,11 @@
 //
 // Saved descriptors depend on each float's last bit, so every sum here has to keep its order.
 import cpu/simd512
-import ./picture { Picture }
 
 pub const side = 256  // Every picture is scaled to this.
 pub const middle = side / 2
 
 pub data Plane { values: List<F32> } where values.size == side * side
-
-// The old pixels that lie under one new pixel, along one axis, and each one's share of it.
-type Footprint { first: Size, shares: List<F32> }
-
-fn footprints(old_size: Size, new_size: Size) -> List<Footprint> {
-  require old_size > 0, new_size > 0
-
-  // In these units, an old pixel is `new_size` long and a new one is `old_size` long.
-  List.filled_by(new_size, index => {
-    (start, end) = (index * old_size, (index + 1) * old_size)
-    first = start / new_size
-    shares = List.filled_by(end.ceil_div(new_size) - first, offset => {
-      pixel_start = (first + offset) * new_size
-      F32(min(pixel_start + new_size, end) - max(pixel_start, start)) / F32(old_size)
-    })
-
-    Footprint { first, shares }
-  })
-}
-
-// Scales the square in the middle of a picture, by averaging. White becomes 1.
-pub fn Plane.scaled(picture: Picture) -> Plane {
-  square = min(picture.width, picture.height)
-  (left, top) = ((picture.width - square) / 2, (picture.height - square) / 2)
-  spans = footprints(square, side)
-  var values = List<F32>(), line = List.filled(square, F32(0))
-  for rows in spans {
-    line.fill(0.0)
-    for offset, share in rows.shares {
-      row = picture.pixels[(top + rows.first + offset) * picture.width + left..][..square]
-      for x, pixel in row { line[x] += share * F32(pixel) }
-    }
-
-    for columns in spans {
-      var sum = F32(0)
-      for offset, share in columns.shares { sum += share * line[columns.first + offset] }
-      values.push(sum / F32(picture.white))
-    }
-  }
-
-  Plane { values }
-}
 
 pub inline fn Plane.row(self, y: Int) -> [F32] { @values[y * side..][..side] }
 

@@ -5,28 +5,6 @@ fn Plane.at(self, x: Int, y: Int) -> F32 { @row(y)[x] }
 
 fn Plane.sample_at(self, x: F32, y: F32) -> F32 { @sample([x; sample_lanes], [y; sample_lanes])[0] }
 
-type Side = Int where 1 <= it <= 40
-
-test "scaling averages the pixels that each new one covers" {
-  pixels = List.filled_by(384 * 384, i => [u16(3), 12, 0][i % 3])
-  plane = Plane.scaled(Picture { width: 384, height: 384, white: 12, pixels })
-  expect plane.at(0, 0).is_near(0.5, 1e-6)
-  expect plane.at(1, 0).is_near(1.0 / 3.0, 1e-6)
-  same_size = Picture { width: side, height: side, white: 12, pixels: pixels[..side * side] }
-  expect Plane.scaled(same_size).row(3)[..3] == [0.25, 1.0, 0.0]
-}
-
-test "only the square in the middle is kept" {
-  (width, height) = each((3, 1), (1, 3))
-  plane = Plane.scaled(Picture { width, height, white: 4, pixels: [0, 1, 4] })
-  expect plane.values.all(value => value == 0.25)
-}
-
-test "an even gray of any shape stays even" (width: Side, height: Side) {
-  picture = Picture { width, height, white: 1000, pixels: List.filled(width * height, u16(250)) }
-  expect Plane.scaled(picture).blurred(bell(2.0)).values.all(value => value.is_near(0.25, 1e-5))
-}
-
 test "a blurred point is a bell around it" {
   values = List.filled_by(side * side, i => if i == 7 * side + 9 { F32(1) } else { F32(0) })
   plane = Plane { values }.blurred(bell(2.0))

@@ -4,7 +4,6 @@
 import masks
 import parallel
 import cpu/simd512
-import ./picture { Picture }
 import ./plane { Plane, band_size, bell, middle, patch_width, side }
 
 // Spots are sought at several blurs, since each size of spot stands out best at one of them.
@@ -70,8 +69,8 @@ fn without_lighting(take plane: Plane) -> Plane {
   surface
 }
 
-pub fn Levels.new(picture: Picture) -> Levels {
-  surface = without_lighting(Plane.scaled(picture))
+pub fn Levels.new(take scaled: Plane) -> Levels {
+  surface = without_lighting(scaled)
   inner = parallel.filled_by(level_count - 2, i => surface.blurred(bells[i + 1], reaches[i + 1]))
   Levels { surface, inner }
 }

@@ -1,5 +1,9 @@
 import ./invent
+import ./picture { Picture }
 import ./plain_pattern
+import ./scaling
+
+fn levels_of(picture: Picture) -> Levels { Levels(scaling.scaled(picture)) }
 
 data Dot { x: F64, y: F64, radius: F64, depth: F64 }
 
@@ -13,7 +17,7 @@ fn dotted(marks: [Dot], exposure: F64 = 1.0) -> Picture {
     u16((30_000.0 * exposure * (1.0 - dark)).to_int_clamped(0, 65_535))
   })
 
-  Picture { width: 256, height: 256, white: 65_535, pixels }
+  Picture(256, 256, 65_535, pixels)
 }
 
 const dots = [
@@ -22,7 +26,7 @@ const dots = [
 ]
 
 test "dark and pale dots are found, with their places and sizes, in any light" {
-  spots = Levels(dotted(dots, each(1.0, 0.05))).spots()
+  spots = levels_of(dotted(dots, each(1.0, 0.05))).spots()
   expect spots.size == 2
   for i, dot in dots {
     expect F64(spots[i].x).is_near(dot.x, 0.1) and F64(spots[i].y).is_near(dot.y, 0.1)
@@ -31,20 +35,22 @@ test "dark and pale dots are found, with their places and sizes, in any light" {
 }
 
 test "a dot that's far from the middle is taken for the ground" {
-  expect Levels(dotted([Dot { ..dots[0], x: 40.0 }])).spots().is_empty()
+  expect levels_of(dotted([Dot { ..dots[0], x: 40.0 }])).spots().is_empty()
 }
 
-test "an even picture has no spots" { expect Levels(dotted([], each(0.0, 1.0))).spots().is_empty() }
+test "an even picture has no spots" {
+  expect levels_of(dotted([], each(0.0, 1.0))).spots().is_empty()
+}
 
 test "stripes aren't spots" {
   pixels = List.filled_by(256 * 256, i => if i % 16 < 6 { u16(20) } else { u16(200) })
-  expect Levels(Picture { width: 256, height: 256, white: 255, pixels }).spots().is_empty()
+  expect levels_of(Picture(256, 256, 255, pixels)).spots().is_empty()
 }
 
 test "a sliver of a picture has no spots" {
   (width, height) = each((1, 1), (1, 900), (900, 1))
   pixels = List.filled_by(width * height, i => u16(i * i % 251))
-  expect Levels(Picture { width, height, white: 255, pixels }).spots().is_empty()
+  expect levels_of(Picture(width, height, 255, pixels)).spots().is_empty()
 }
 
 // A board's spots come in twos and fours that are equally strong.
@@ -52,13 +58,9 @@ test "every spot is the plain version's, and so are its surroundings" {
   square = each(0, 4, 6, 16)
   board =
     List.filled_by(256 * 256, i => u16((i % 256 / max(square, 1) + i / 256 / max(square, 1)) % 2))
-  picture = if square == 0 {
-    invent.photograph(4, 1)
-  } else {
-    Picture { width: 256, height: 256, white: 1, pixels: board }
-  }
+  picture = if square == 0 { invent.photograph(4, 1) } else { Picture(256, 256, 1, board) }
 
-  (levels, plain) = (Levels(picture), plain_pattern.Levels(picture))
+  (levels, plain) = (levels_of(picture), plain_pattern.Levels(picture))
   expect levels.spots().map(spot => (spot.x, spot.y, spot.size, spot.level, spot.strength))
     == plain.spots().map(spot => (spot.x, spot.y, spot.size, spot.level, spot.strength))
 
