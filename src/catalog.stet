@@ -1,7 +1,8 @@
 // The known animals, and the file that keeps them.
 import bytes { Bytes }
 import crc
-import ./pattern { Pattern }
+import ./hamming { descriptor_bytes }
+import ./pattern { Pattern, max_spots, min_spots }
 
 pub type Name = Text where is_name(it), "has to be printable, with no space at either end"
 
@@ -11,10 +12,6 @@ fn is_name(text: Str) -> Bool {
     and not text.char_list().any(c => c.is_unsafe_to_print())
 }
 
-pub type Catalog { pub readonly animals: Map<Name, Pattern> }
-
-Catalog is Bytes { is_saved = true }
-
 pub data NameTaken { name: Text }
 
 pub table Problem | message: Str {
@@ -22,34 +19,150 @@ pub table Problem | message: Str {
   damaged         | "the catalog is damaged"
 }
 
-pub fn Catalog.new() -> Catalog { Catalog { animals: Map() } }
+// Several animals' descriptors, end to end. `ends` has the offset at which each animal's stop.
+pub type Patterns { pub readonly ends: List<Size> = [], pub readonly descriptors: List<u8> = [] }
 
-pub fn Catalog.add(edit self, name: Name, take pattern: Pattern) {
-  claim fails == (old @animals).has(name)
-  claim if fails { identical(self, old self) }
-  claim if succeeds {
-    @animals.get(name) == old pattern and @animals.size == old @animals.size + 1
-  }
+pub fn Patterns.new() -> Patterns { Patterns {} }
 
-  claim every known, kept in old @animals { @animals.get(known) == kept }
+pub fn Patterns.push(edit self, descriptors: [u8]) {
+  claim @descriptors == old @descriptors + descriptors
+  claim @ends == old @ends + [@descriptors.size]
 
-  if @animals.has(name) { fail NameTaken { name } }
-  @animals[name] = pattern
+  @descriptors.extend(descriptors)
+  @ends.push(@descriptors.size)
 }
 
-// The number stands for the way that descriptors are made, since two ways can't be compared.
-const signature = "tortoise catalog 1\n"
+fn start_of(ends: [Size], animal: Size) -> Size {
+  if animal == 0 { 0 } else { ends[animal - 1] }
+}
 
-// A file is the signature, a CRC-32 of the rest, and then the animals.
-pub fn Catalog.encode(self) -> List<u8> {
-  body = bytes.encode(self)
-  concat([signature, crc.crc32(0, body).le_bytes(), body])
+pub fn Patterns.get(self, animal: Size) -> [u8] {
+  @descriptors[start_of(@ends, animal)..@ends[animal]]
+}
+
+// The animals are numbered in the order that they were added in.
+pub type Catalog { pub readonly names: Set<Name>, pub readonly patterns: Patterns }
+  where names.size == patterns.ends.size
+
+pub fn Catalog.new() -> Catalog { Catalog { names: Set(), patterns: Patterns() } }
+
+pub fn Catalog.add(edit self, name: Name, descriptors: [u8]) {
+  claim fails == (old @names).has(name)
+  claim if fails { identical(self, old self) }
+  claim if succeeds {
+    @names.keys() == (old @names).keys() + [name]
+      and @patterns.descriptors == old @patterns.descriptors + descriptors
+      and @patterns.ends == old @patterns.ends + [@patterns.descriptors.size]
+  }
+
+  if @names.has(name) { fail NameTaken { name } }
+  @names.add(name)
+  @patterns.push(descriptors)
+}
+
+// A file has a front, and then each animal's descriptors, which can be read and checked in pieces.
+// The front is the signature, a CRC-32 of the rest of the front, the index's size, and the index.
+//
+// The number stands for the layout and for the way that descriptors are made, since two ways can't
+// be compared. 1 and 2 have the same descriptors.
+const signature = "tortoise catalog 2\n"
+const first_signature = "tortoise catalog 1\n"
+
+const index_start = signature.size + 4 + 8
+
+// Each animal's name, its number of descriptors, and their CRC-32.
+data Index { names: List<Str>, spots: [u8], checksums: List<u32> }
+
+Index is Bytes { is_saved = true }
+
+pub fn Catalog.encode(take self) -> List<u8> {
+  count = @names.size
+  spots = List.filled_by(count, i => u8(@patterns.get(i).size / descriptor_bytes))
+  index = bytes.encode(Index {
+    names: List.filled_by(count, i => @names.key_at(i)[..]),
+    spots,
+    checksums: List.filled_by(count, i => crc.crc32(0, @patterns.get(i))),
+  })
+
+  checked = concat([u64(index.size).le_bytes(), index])
+  var file = take @patterns.descriptors
+  file.replace_range(0, 0, concat([signature, crc.crc32(0, checked).le_bytes(), checked]))
+  file
+}
+
+// Returns how long a file's front is, given its first bytes and its size.
+pub fn front_size(head: [u8], file_size: Int) -> Size {
+  if not head.starts_with(signature) { fail Problem.not_catalog }
+  index_size =
+    Size.of(head.le64(index_start - 8) else fail Problem.damaged) else fail Problem.damaged
+  if index_size > file_size - index_start { fail Problem.damaged }
+  index_start + index_size
+}
+
+// What a file's front says. Offsets count from its end. The names haven't been checked yet.
+pub type Front {
+  pub readonly names: List<Str>,
+  pub readonly ends: List<Size>,
+  checksums: List<u32>,
+} where names.size == ends.size, checksums.size == ends.size
+
+pub fn Front.new(front: [u8], file_size: Int) -> Front {
+  require front.size >= index_start
+
+  if front.le32(signature.size) != crc.crc32(0, front[index_start - 8..]) { fail Problem.damaged }
+  Index { names, spots, checksums } =
+    bytes.try_decode<Index>(front[index_start..]) else fail Problem.not_catalog
+  if names.size != spots.size or checksums.size != spots.size { fail Problem.not_catalog }
+  var ends = List.filled(spots.size, Size(0)), end: Size = 0
+  for animal, count in spots {
+    if not (min_spots <= count <= max_spots) { fail Problem.not_catalog }
+    end += Int(count) * descriptor_bytes
+    ends[animal] = end
+  }
+
+  if front.size + end != file_size { fail Problem.damaged }
+  Front { names, ends, checksums }
+}
+
+pub fn Front.start(self, animal: Size) -> Size { start_of(@ends, animal) }
+
+pub fn Front.check_names(self) {
+  if not @names.all(is_name) or Set.of(@names).size != @names.size { fail Problem.not_catalog }
+}
+
+// Returns an animal's descriptors once they've been checked, from bytes that were read at `offset`.
+pub fn Front.checked(self, animal: Size, piece: [u8], offset: Size) -> [u8] {
+  descriptors = piece[@start(animal) - offset..@ends[animal] - offset]
+  if crc.crc32(0, descriptors) != @checksums[animal] { fail Problem.damaged }
+  descriptors
 }
 
 pub fn decode(file: [u8]) -> Catalog {
-  rest = file.strip_prefix(signature) else fail Problem.not_catalog
+  if file.strip_prefix(first_signature) is some(rest) { return decode_first(rest) }
+  size = front_size(file, file.size)
+  front = Front(file[..size], file.size)
+  front.check_names()
+  var catalog = Catalog()
+  for animal, name in front.names {
+    catalog.add(name, front.checked(animal, file[size..], 0)) catch NameTaken(_) {
+      panic("the names were checked")
+    }
+  }
+
+  catalog
+}
+
+// The first layout has a CRC-32 and then this. It's still read, and the next `add` replaces it.
+type FirstCatalog { animals: Map<Name, Pattern> }
+
+FirstCatalog is Bytes { is_saved = true }
+
+fn decode_first(rest: [u8]) -> Catalog {
   checksum = rest.le32(0) else fail Problem.damaged
   body = rest[4..]
   if crc.crc32(0, body) != checksum { fail Problem.damaged }
-  bytes.try_decode<Catalog>(body) else fail Problem.not_catalog
+  first = bytes.try_decode<FirstCatalog>(body) else fail Problem.not_catalog
+  var patterns = Patterns()
+  for _, pattern in first.animals { patterns.push(hamming.end_to_end(pattern)) }
+  Catalog { names: Set.of(first.animals.keys()), patterns }
 }

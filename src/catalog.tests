@@ -1,10 +1,14 @@
 import random
+import ./invent
 import ./plain
+
+// The first release saved this, from the pictures of invented animals 2 and 1.
+const first_sample: [u8] = embed "samples/version-1.catalog"
 
 fn two_animals() -> Catalog {
   var catalog = Catalog(), rng = random.new(1)
-  catalog.add("Zoë 2", plain.random_descriptors(edit rng, 32))
-  catalog.add("Ada", plain.random_descriptors(edit rng, 33))
+  catalog.add("Zoë 2", hamming.end_to_end(plain.random_descriptors(edit rng, 32)))
+  catalog.add("Ada", hamming.end_to_end(plain.random_descriptors(edit rng, 33)))
   catalog
 }
 
@@ -15,7 +19,7 @@ test "a catalog reads back as it was written" {
 
 test "a name that's taken keeps its animal" {
   var catalog = two_animals()
-  expect catalog.add("Ada", List.filled(32, [u8(7); 32])) fails NameTaken { name: "Ada" }
+  expect catalog.add("Ada", List.filled(32 * 32, u8(7))) fails NameTaken { name: "Ada" }
   expect catalog == two_animals()
 }
 
@@ -24,7 +28,7 @@ test "a name has to show up on a line of its own" {
 }
 
 test "a catalog is refused if any byte is changed, or it's cut anywhere, or it's longer" {
-  var file = two_animals().encode()
+  var file = each(two_animals().encode(), copy first_sample)
   for at in 0..file.size {
     expect decode(file[..at]) fails _
     file[at] ^= u8(1 << (at % 8))
@@ -33,4 +37,32 @@ test "a catalog is refused if any byte is changed, or it's cut anywhere, or it's
   }
 
   expect decode(file + [0]) fails :damaged
+}
+
+test "a catalog in the first layout still opens, and matches today's descriptors" {
+  var expected = Catalog()
+  for animal in [u32(2), 1] {
+    expected.add(
+      "shell-000{animal}",
+      hamming.end_to_end(pattern.of_picture(invent.photograph(animal, 1))),
+    )
+  }
+
+  expect decode(first_sample) == expected
+}
+
+// Returns a file whose checksums are right, whatever else is wrong with it.
+fn forged(names: [Str], spots: [u8]) -> List<u8> {
+  patterns = spots.map(count => List.filled(32 * Int(count), u8(1)))
+  checksums = patterns.map(descriptors => crc.crc32(0, descriptors))
+  index = bytes.encode(Index { names, spots, checksums })
+  checked = concat([u64(index.size).le_bytes(), index])
+  concat([signature, crc.crc32(0, checked).le_bytes(), checked, patterns.flatten()])
+}
+
+test "right checksums don't excuse a bad name, a name that's there twice, or a bad size" {
+  expect decode(forged(["a", "b"], [32, 128])).names.size == 2
+  expect decode(forged(["a", each("a", "", "b\n")], [32, 128])) fails :not_catalog
+  expect decode(forged(["a", "b"], [32, each(0, 31, 129)])) fails :not_catalog
+  expect decode(forged(["a"], [32, 32])) fails :not_catalog
 }

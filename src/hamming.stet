@@ -11,6 +11,7 @@
 //
 // and a half count is at most 2, so seven of them add up in half a byte. The odd nibbles are
 // counted once for each descriptor, and not for each pair.
+import arrays
 import cpu/simd512
 
 pub const descriptor_bytes = 32
@@ -20,6 +21,13 @@ pub const descriptor_bits = 8 * descriptor_bytes
 pub const lanes = 128
 
 pub type Descriptor = [u8; descriptor_bytes]
+
+pub fn end_to_end(descriptors: [Descriptor]) -> List<u8> {
+  var bytes = List<u8>()
+  bytes.reserve(descriptors.size * descriptor_bytes)
+  for descriptor in descriptors { bytes.extend(descriptor) }
+  bytes
+}
 
 // Plain counting, a bit at a time, which is what the vector code is held to.
 spec fn bit_differs(a: u8, b: u8, bit: u8) -> Int { Int((a & bit) != (b & bit)) }
@@ -45,6 +53,14 @@ spec fn leading_distance(a: Descriptor, b: Descriptor, bytes: Int) -> Int {
 
 pub spec fn distance(a: Descriptor, b: Descriptor) -> Int {
   leading_distance(a, b, descriptor_bytes)
+}
+
+// The descriptors that lie end to end in some bytes.
+pub spec fn descriptors_in(bytes: [u8]) -> List<Descriptor> {
+  List.filled_by(
+    bytes.size / descriptor_bytes,
+    i => arrays.filled_by(at => bytes[i * descriptor_bytes + at]),
+  )
 }
 
 // The distance from `seen` to the nearest of `known`.
@@ -105,11 +121,13 @@ inline fn look_up(pick: u8, seen: [Nibble; lanes]) -> [u8; lanes] {
 
 type OddNibbles = u8 where it <= nibbles
 
-inline fn odd_nibbles(descriptor: Descriptor) -> OddNibbles {
+inline fn odd_nibbles(descriptor: [u8]) -> OddNibbles {
+  require descriptor.size == descriptor_bytes
+
   // Each nibble's oddness is folded into one of its bits, which is another one for each word.
   var odd = u64(0)
   for word in 0..4 {
-    bits = descriptor[..].load_le64(8 * word)
+    bits = descriptor.load_le64(8 * word)
     pairs = bits ^ (bits >> 2)
     odd |= ((pairs ^ (pairs >> 1)) & 0x1111_1111_1111_1111) << word
   }
@@ -150,7 +168,9 @@ pub fn Probe.new(descriptors: [Descriptor]) -> Probe {
 // Two known descriptors, as the table that each row of a probe is looked up in.
 type Pair { picks: [u8; nibbles], odd: [OddNibbles; 2] }
 
-inline fn Pair.new(first: Descriptor, second: Descriptor) -> Pair {
+inline fn Pair.new(first: [u8], second: [u8]) -> Pair {
+  require first.size == descriptor_bytes, second.size == descriptor_bytes
+
   var picks = [u8(0); nibbles]
   for at in 0..descriptor_bytes { picks[at] = (first[at] & 15) | (second[at] <<% 4) }
   for at in 0..descriptor_bytes {
@@ -202,19 +222,24 @@ inline fn Probe.half_counts(self, pairs: [Pair]) -> [[[u8; lanes]; pairs_at_once
   [both, second]
 }
 
-// Returns the distance from each of the probe's descriptors to the nearest of `known`.
-pub simd fn Probe.nearest(self, known: [Descriptor]) -> List<u16> {
-  require 0 < known.size <= lanes
+// Returns the distance from each of the probe's descriptors to the nearest of those that lie end to
+// end in `known`.
+pub simd fn Probe.nearest(self, known: [u8]) -> List<u16> {
+  require 0 < known.size <= lanes * descriptor_bytes, known.size % descriptor_bytes == 0
   claim result.size == @descriptors.size
-  tested claim every i in 0..result.size { result[i] == least_distance(@descriptors[i], known) }
+  tested claim every i in 0..result.size {
+    result[i] == least_distance(@descriptors[i], descriptors_in(known))
+  }
 
   simd512.enable()
 
   var all_pairs = [Pair { picks: [0; nibbles], odd: [0; 2] }; lanes / 2]
-  batches = known.size.ceil_div(2 * pairs_at_once)
+  count = known.size / descriptor_bytes
+  batches = count.ceil_div(2 * pairs_at_once)
   for p in 0..batches * pairs_at_once {
     // Past the end, the last descriptor is repeated.
-    all_pairs[p] = Pair(known[min(2 * p, known.size - 1)], known[min(2 * p + 1, known.size - 1)])
+    (first, second) = (min(2 * p, count - 1), min(2 * p + 1, count - 1))
+    all_pairs[p] = Pair(known.chunk(first, descriptor_bytes), known.chunk(second, descriptor_bytes))
   }
 
   // A distance can be 256, which a byte can't hold, so what's kept is the least of

@@ -2,7 +2,7 @@ import random
 import ./plain
 
 fn fast_nearest(seen: [Descriptor], known: [Descriptor]) -> List<Int> {
-  Probe(seen).nearest(known).map(distance => Int(distance))
+  Probe(seen).nearest(end_to_end(known)).map(distance => Int(distance))
 }
 
 type Few = List<Descriptor> where 1 <= it.size <= 8

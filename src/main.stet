@@ -4,6 +4,7 @@ import cores
 import io
 import system
 import ./catalog { Catalog, Name }
+import ./hamming
 import ./invent
 import ./pattern { Pattern }
 import ./picture
@@ -88,7 +89,7 @@ fn save_animals(file: cli.File, names: [Name], patterns: [Pattern]) -> Size {
   io.update(file.path(), contents => {
     var known = if contents is some(saved) { decode_catalog(file, saved) } else { Catalog() }
     for i, name in names {
-      known.add(name, patterns[i]) catch _ {
+      known.add(name, hamming.end_to_end(patterns[i])) catch _ {
         fail Trouble {
           file: file.text(),
           message: "the name {name} is taken, so nothing was added",
@@ -96,7 +97,7 @@ fn save_animals(file: cli.File, names: [Name], patterns: [Pattern]) -> Size {
       }
     }
 
-    total = known.animals.size
+    total = known.names.size
     known.encode()
   })
 
@@ -116,7 +117,7 @@ fn add_animals(file: cli.File, pictures: Pictures, options: Add) {
 }
 
 fn list_animals(file: cli.File) {
-  for name in read_catalog(file).animals.keys().sorted() { Console.print(name) }
+  for name in read_catalog(file).names.keys().sorted() { Console.print(name) }
 }
 
 // Never replaces a file, since the folder may hold real pictures.

@@ -5,7 +5,9 @@ import ./plain_pattern
 
 // Returns how many of a picture's spots are within `bits` of one in the other picture.
 fn shared_spots(seen: Picture, known: Picture, bits: Int) -> Int {
-  hamming.Probe(of_picture(seen)).nearest(of_picture(known)).count(distance => distance <= bits)
+  hamming.Probe(of_picture(seen))
+    .nearest(hamming.end_to_end(of_picture(known)))
+    .count(distance => distance <= bits)
 }
 
 fn redrawn(width: Size, height: Size, pixel_at: fn(Int, Int) -> u16) -> Picture {

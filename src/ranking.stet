@@ -3,7 +3,7 @@ import masks
 import parallel
 import cpu/simd512
 import ./catalog { Catalog }
-import ./hamming { Descriptor, Probe }
+import ./hamming { Descriptor, Probe, descriptor_bytes, lanes }
 import ./pattern { Pattern }
 
 // Mud, glare and the ground spoil many of a picture's spots, so only its best matches count. Every
@@ -24,17 +24,18 @@ pub fn Candidate.is_close(self) -> Bool { @score <= cutoff * scored_spots }
 pub fn Candidate.distance(self) -> F64 { F64(@score) / F64(scored_spots) }
 
 // The score as plain counting gives it.
-spec fn plain_score(seen: [Descriptor], known: [Descriptor]) -> Int {
-  seen.map(spot => hamming.least_distance(spot, known)).sorted().first_items(32).sum()
+spec fn plain_score(seen: [Descriptor], known: [u8]) -> Int {
+  descriptors = hamming.descriptors_in(known)
+  seen.map(spot => hamming.least_distance(spot, descriptors)).sorted().first_items(32).sum()
 }
 
 // Adds up the least of the distances without sorting them, by searching for the last that counts.
 simd fn total_of_best(distances: [u16]) -> Int {
-  require scored_spots <= distances.size <= hamming.lanes
+  require scored_spots <= distances.size <= lanes
   tested claim result == distances.sorted()[..scored_spots].sum()
 
   simd512.enable()
-  var padded = [u16.max_value(); hamming.lanes]
+  var padded = [u16.max_value(); lanes]
   var all_bits = u16(0)
   for lane, distance in distances {
     padded[lane] = distance
@@ -45,7 +46,7 @@ simd fn total_of_best(distances: [u16]) -> Int {
   for bit in reverse 0..all_bits.bit_width() {
     guess = last | u16(1 << bit)
     var below = 0
-    for at in 0..hamming.lanes by 32 {
+    for at in 0..lanes by 32 {
       below += masks.bitmask_x32(k => padded[at + k] < guess).count_ones()
     }
 
@@ -54,23 +55,25 @@ simd fn total_of_best(distances: [u16]) -> Int {
 
   var total = u32(0)
   for distance in padded { total += u32(min(distance, last)) }
-  Int(total) - (hamming.lanes - scored_spots) * Int(last)
+  Int(total) - (lanes - scored_spots) * Int(last)
 }
 
-fn score(probe: Probe, known: Pattern) -> Int {
+fn score(probe: Probe, known: [u8]) -> Int {
   require probe.descriptors.size >= scored_spots
+  require 0 < known.size <= lanes * descriptor_bytes, known.size % descriptor_bytes == 0
   tested claim result == plain_score(probe.descriptors, known)
-  tested claim if probe.descriptors == known { result == 0 }
+  tested claim if probe.descriptors == hamming.descriptors_in(known) { result == 0 }
 
   total_of_best(probe.nearest(known))
 }
 
 // Returns every known animal, nearest first. Those that tie are in the byte order of their names.
 pub fn rank(known: Catalog, seen: Pattern) -> List<Candidate> {
-  tested claim result.size == known.animals.size
-  tested claim every name, entry in known.animals {
+  tested claim result.size == known.names.size
+  tested claim every i in 0..known.names.size {
     any candidate in result {
-      candidate.name == name and candidate.score == plain_score(seen, entry)
+      candidate.name == known.names.key_at(i)
+        and candidate.score == plain_score(seen, known.patterns.get(i))
     }
   }
 
@@ -79,18 +82,18 @@ pub fn rank(known: Catalog, seen: Pattern) -> List<Candidate> {
   }
 
   // A picture that's in the catalog is never taken for a stranger.
-  tested claim every name, entry in known.animals {
-    if entry == seen {
+  tested claim every i in 0..known.names.size {
+    if hamming.descriptors_in(known.patterns.get(i)) == seen {
       any candidate in result {
-        candidate.name == name and candidate.score == 0 and candidate.is_close()
+        candidate.name == known.names.key_at(i) and candidate.score == 0 and candidate.is_close()
       }
     }
   }
 
   probe = Probe(seen)
-  scores = parallel.filled_by(known.animals.size, i => score(probe, known.animals.value_at(i)))
+  scores = parallel.filled_by(known.names.size, i => score(probe, known.patterns.get(i)))
   var ranked =
-    List.filled_by(scores.size, i => Candidate { name: known.animals.key_at(i), score: scores[i] })
+    List.filled_by(scores.size, i => Candidate { name: known.names.key_at(i), score: scores[i] })
   ranked.sort_by(candidate => (candidate.score, candidate.name))
   ranked
 }

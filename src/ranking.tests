@@ -3,7 +3,7 @@ import ./plain
 
 fn ranked(seen: Pattern, animals: [(Text, List<Descriptor>)]) -> List<(Int, Text)> {
   var known = Catalog()
-  for (name, descriptors) in animals { known.add(name, descriptors) }
+  for (name, descriptors) in animals { known.add(name, hamming.end_to_end(descriptors)) }
   rank(known, seen).map(candidate => (candidate.score, copy candidate.name))
 }
 
