@@ -68,7 +68,8 @@ pub fn Catalog.add(edit self, name: Name, descriptors: [u8]) {
 const signature = "tortoise catalog 2\n"
 const first_signature = "tortoise catalog 1\n"
 
-const index_start = signature.size + 4 + 8
+// What comes before the index.
+pub const head_size = signature.size + 4 + 8
 
 // Each animal's name, its number of descriptors, and their CRC-32.
 data Index { names: List<Str>, spots: [u8], checksums: List<u32> }
@@ -93,10 +94,9 @@ pub fn Catalog.encode(take self) -> List<u8> {
 // Returns how long a file's front is, given its first bytes and its size.
 pub fn front_size(head: [u8], file_size: Int) -> Size {
   if not head.starts_with(signature) { fail Problem.not_catalog }
-  index_size =
-    Size.of(head.le64(index_start - 8) else fail Problem.damaged) else fail Problem.damaged
-  if index_size > file_size - index_start { fail Problem.damaged }
-  index_start + index_size
+  index_size = Size.of(head.le64(head_size - 8) else fail Problem.damaged) else fail Problem.damaged
+  if index_size > file_size - head_size { fail Problem.damaged }
+  head_size + index_size
 }
 
 // What a file's front says. Offsets count from its end. The names haven't been checked yet.
@@ -107,11 +107,11 @@ pub type Front {
 } where names.size == ends.size, checksums.size == ends.size
 
 pub fn Front.new(front: [u8], file_size: Int) -> Front {
-  require front.size >= index_start
+  require front.size >= head_size
 
-  if front.le32(signature.size) != crc.crc32(0, front[index_start - 8..]) { fail Problem.damaged }
+  if front.le32(signature.size) != crc.crc32(0, front[head_size - 8..]) { fail Problem.damaged }
   Index { names, spots, checksums } =
-    bytes.try_decode<Index>(front[index_start..]) else fail Problem.not_catalog
+    bytes.try_decode<Index>(front[head_size..]) else fail Problem.not_catalog
   if names.size != spots.size or checksums.size != spots.size { fail Problem.not_catalog }
   var ends = List.filled(spots.size, Size(0)), end: Size = 0
   for animal, count in spots {

@@ -8,7 +8,7 @@ import ./hamming
 import ./invent
 import ./pattern { Pattern }
 import ./picture
-import ./ranking
+import ./ranking { Ranking }
 import ./report
 
 // Tells whether a tortoise has been seen before, from a picture of its shell.
@@ -64,13 +64,61 @@ fn decode_catalog(file: cli.File, saved: [u8]) -> Catalog {
 
 fn read_catalog(file: cli.File) -> Catalog { decode_catalog(file, io.read(file.path())) }
 
+// Returns whether a file is an ordinary one, which can be read in any order and more than once.
+// If that can't be told, reading the file will say why.
+fn is_file_over(path: Path, size: Size) -> Bool {
+  stat = io.stat(path) catch _ { none }
+  stat is some(found) and found.kind is :file and found.size > size
+}
+
+// A file that should be read whole, which will say what's wrong with it if anything is.
+type Unusual {}
+
+fn read_piece(file: io.File, start: Size, end: Size) -> List<u8> {
+  file.read_exact(start, end - start) else fail Unusual {}
+}
+
+const animals_in_piece = 16  // Their descriptors stay in a core's cache until they're compared.
+
+// Ranks a catalog as all cores read it, a piece at a time.
+fn rank_in_pieces(file: io.File, seen: Pattern, top: Positive) -> Ranking {
+  file_size = file.size()
+  size = catalog.front_size(read_piece(file, 0, catalog.head_size), file_size)
+  saved_front = read_piece(file, 0, size)
+  front = catalog.Front(saved_front, file_size)
+  probe = hamming.Probe(seen)
+  count = front.names.size
+  firsts = List.filled_by(count.ceil_div(animals_in_piece), i => i * animals_in_piece)
+  scores = cores.map(firsts, first => {
+    if first == 0 { front.check_names() }
+    end = min(first + animals_in_piece, count)
+    piece = read_piece(file, size + front.start(first), size + front.start(end))
+    ranking.score_piece(probe, front, first, end, piece)
+  })
+
+  Ranking(front.names, scores.flatten(), top)
+}
+
+fn rank_catalog(file: cli.File, seen: Pattern, top: Positive) -> Ranking {
+  if is_file_over(file.path(), 0) {
+    {
+      return rank_in_pieces(io.open(file.path()), seen, top)
+    } catch e {
+      match e {
+        io.Error(error) => fail error
+        Unusual(_) | catalog.Problem(_) => {}
+      }
+    }
+  }
+
+  ranking.rank(read_catalog(file), seen, top)
+}
+
 // Prints the likeliest animals, and returns whether any looks close.
 fn identify(file: cli.File, shell: cli.File, options: Identify) -> Bool {
-  seen = read_pattern(shell)
-  known = read_catalog(file)
-  ranked = ranking.rank(known, seen)
-  Console.print(report.text(ranked, options.top))
-  ranked.any(candidate => candidate.is_close())
+  ranked = rank_catalog(file, read_pattern(shell), options.top)
+  Console.print(report.text(ranked))
+  ranked.close > 0
 }
 
 // Returns the file's name, without its folder or its extension.

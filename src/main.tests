@@ -179,3 +179,43 @@ test "there's no verdict without a whole catalog and a usable picture" with scen
       == trouble(`"site": the catalog is damaged`)
   })
 }
+
+// A catalog of three pieces. Only its last animal is from a picture, which is the one in `cy`.
+fn crowd() -> Catalog {
+  var known = Catalog(), rng = random.new(1)
+  for i in 0..2 * animals_in_piece { known.add("animal {i}", rng.bytes(32 * (32 + 3 * i))) }
+  known.add("cy", hamming.end_to_end(pattern.of_picture(picture.decode(specks(3)))))
+  known
+}
+
+test "a catalog that's read in pieces is ranked as it would be whole" with scenarios {
+  with_tool(() => {
+    write_file("site", crowd().encode())
+    whole = ranking.rank(crowd(), pattern.of_picture(picture.decode(specks(3))), 99)
+    expect run_command("identify site cy --top 99")
+      == CommandResult { stdout: report.text(whole) + "\n" }
+  })
+}
+
+test "damage to any piece of a catalog is noticed" with scenarios {
+  with_tool(() => {
+    var saved = crowd().encode()
+    saved[each(20, 25, 40, 2000, saved.size / 2, saved.size - 1)] ^= 4
+    write_file("site", saved)
+    expect run_command("identify site cy") == trouble(`"site": the catalog is damaged`)
+  })
+}
+
+const first_sample: [u8] = embed "samples/version-1.catalog"
+const first_release_answer = "   1     22.88  close  shell-0001"
+
+test "a catalog in the first layout can be searched and added to" with scenarios {
+  with_tool(() => {
+    write_file("site", first_sample)
+    write_file("seen", invent.photograph(1, 2).encode())
+    expect run_command("identify site seen --top 1").stdout.lines()[2] == first_release_answer
+    expect run_command("add site cy").stdout == "Added 1 animal. The catalog has 3.\n"
+    expect run_command("identify site seen --top 1").stdout.lines()[2] == first_release_answer
+    expect run_command("list site").stdout == "cy\nshell-0001\nshell-0002\n"
+  })
+}

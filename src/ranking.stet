@@ -1,8 +1,9 @@
 // Ranks the known animals by how near their patterns are to one that has just been seen.
 import masks
 import parallel
+import sorted
 import cpu/simd512
-import ./catalog { Catalog }
+import ./catalog { Catalog, Front }
 import ./hamming { Descriptor, Probe, descriptor_bytes, lanes }
 import ./pattern { Pattern }
 
@@ -16,9 +17,11 @@ pub const cutoff = 55
 
 // `score` is the total distance of the best-matched spots. It stays a whole number, so that no
 // rounding can make or break a tie.
-pub data Candidate { name: Str, score: Int }
+pub data Candidate { name: Text, score: Int }
 
-pub fn Candidate.is_close(self) -> Bool { @score <= cutoff * scored_spots }
+fn looks_close(score: Int) -> Bool { score <= cutoff * scored_spots }
+
+pub fn Candidate.is_close(self) -> Bool { looks_close(@score) }
 
 // Returns the score as a mean for each spot, in bits.
 pub fn Candidate.distance(self) -> F64 { F64(@score) / F64(scored_spots) }
@@ -67,33 +70,64 @@ fn score(probe: Probe, known: [u8]) -> Int {
   total_of_best(probe.nearest(known))
 }
 
-// Returns every known animal, nearest first. Those that tie are in the byte order of their names.
-pub fn rank(known: Catalog, seen: Pattern) -> List<Candidate> {
-  tested claim result.size == known.names.size
-  tested claim every i in 0..known.names.size {
-    any candidate in result {
-      candidate.name == known.names.key_at(i)
-        and candidate.score == plain_score(seen, known.patterns.get(i))
+// Of all the `animals` in a catalog, `close` look close. The likeliest come nearest first, and
+// those that tie are in the byte order of their names.
+pub data Ranking { animals: Size, close: Size, likeliest: List<Candidate> }
+
+// Ranks animals by their scores, and keeps the first `top`.
+pub fn Ranking.new(names: [Str], scores: [Int], top: Size) -> Ranking {
+  require names.size == scores.size, top > 0
+  claim result.animals == scores.size and result.close == scores.count(looks_close)
+  tested claim result.likeliest.map(candidate => (candidate.score, candidate.name[..]))
+    == List.filled_by(scores.size, i => (scores[i], names[i])).sorted().first_items(top)
+
+  // Only those that score as well as the last to be kept are sorted.
+  var likeliest = List<Candidate>()
+  if not scores.is_empty() {
+    var arranged = copy scores
+    last = min(top, scores.size) - 1
+    sorted.select_nth(edit arranged, last, (a, b) => a < b)
+    for i, score in scores {
+      if score <= arranged[last] { likeliest.push(Candidate { name: names[i], score }) }
     }
   }
 
-  tested claim every i in 1..result.size {
-    (result[i - 1].score, result[i - 1].name) <= (result[i].score, result[i].name)
-  }
+  likeliest.sort_by(candidate => (candidate.score, candidate.name[..]))
+  likeliest.truncate(top)
+  Ranking { animals: scores.size, close: scores.count(looks_close), likeliest }
+}
+
+// Scores the animals from `first` up to `end`, given the piece of a file that has their
+// descriptors.
+pub fn score_piece(probe: Probe, front: Front, first: Size, end: Size, piece: [u8]) -> List<Int> {
+  List.filled_by(
+    end - first,
+    i => score(probe, front.checked(first + i, piece, front.start(first))),
+  )
+}
+
+pub fn rank(known: Catalog, seen: Pattern, top: Size) -> Ranking {
+  require top > 0
+  tested claim result.likeliest.map(candidate => (candidate.score, candidate.name[..]))
+    == List
+      .filled_by(known.names.size, i => {
+        (plain_score(seen, known.patterns.get(i)), known.names.key_at(i)[..])
+      })
+      .sorted()
+      .first_items(top)
 
   // A picture that's in the catalog is never taken for a stranger.
   tested claim every i in 0..known.names.size {
     if hamming.descriptors_in(known.patterns.get(i)) == seen {
-      any candidate in result {
-        candidate.name == known.names.key_at(i) and candidate.score == 0 and candidate.is_close()
-      }
+      result.close > 0
+        and result.likeliest[0].score == 0
+        and if top >= known.names.size {
+          result.likeliest.has(Candidate { name: known.names.key_at(i), score: 0 })
+        }
     }
   }
 
   probe = Probe(seen)
   scores = parallel.filled_by(known.names.size, i => score(probe, known.patterns.get(i)))
-  var ranked =
-    List.filled_by(scores.size, i => Candidate { name: known.names.key_at(i), score: scores[i] })
-  ranked.sort_by(candidate => (candidate.score, candidate.name))
-  ranked
+  Ranking(List.filled_by(scores.size, i => known.names.key_at(i)[..]), scores, top)
 }

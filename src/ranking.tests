@@ -4,7 +4,7 @@ import ./plain
 fn ranked(seen: Pattern, animals: [(Text, List<Descriptor>)]) -> List<(Int, Text)> {
   var known = Catalog()
   for (name, descriptors) in animals { known.add(name, hamming.end_to_end(descriptors)) }
-  rank(known, seen).map(candidate => (candidate.score, copy candidate.name))
+  rank(known, seen, 99).likeliest.map(candidate => (candidate.score, copy candidate.name))
 }
 
 type Spots = Int where 32 <= it <= 128
@@ -48,4 +48,17 @@ test "only the 32 best-matched spots count" {
 test "the cutoff itself is close" {
   expect Candidate { name: "a", score: 55 * 32 }.is_close()
   expect not Candidate { name: "a", score: 55 * 32 + 1 }.is_close()
+}
+
+test "the likeliest are the start of the whole ranking, even among ties" (
+  draws: List<u8>,
+  top: u8,
+) {
+  scores = draws.map(draw => 55 * 32 - 1 + Int(draw) % 4)
+  names = List.filled_by(draws.size, i => "{draws[i] / 4}-{i}")
+  whole = List.filled_by(draws.size, i => (scores[i], copy names[i])).sorted()
+  kept = 1 + top % 8
+  ranking = Ranking(names.map(name => name[..]), scores, kept)
+  expect ranking.likeliest.map(one => (one.score, copy one.name)) == whole.first_items(kept)
+  expect ranking.close == draws.count(draw => draw % 4 < 2)
 }

@@ -1,11 +1,11 @@
-const ranked = [
-  Candidate { name: "Ada", score: 1 },
-  Candidate { name: "Old Bo", score: 1760 },
-  Candidate { name: "Cy", score: 1761 },
-]
+// Reports on the animals from `first` on.
+fn shown(top: Size, first: Size = 0) -> Text {
+  names: List<Str> = ["Ada", "Old Bo", "Cy"]
+  text(Ranking(names[first..], [1, 1760, 1761][first..], top))
+}
 
 test "each animal has a line, and a distance that isn't zero never shows as zero" {
-  expect text(ranked, 5) == """
+  expect shown(5) == """
     2 known animals look close (distance 55 or less), of 3 in the catalog.
     rank  distance  looks  animal
        1      0.03  close  Ada
@@ -15,11 +15,10 @@ test "each animal has a line, and a distance that isn't zero never shows as zero
 }
 
 test "the verdict counts close animals that aren't shown" {
-  expect text(ranked, 1).lines() == text(ranked, 5).lines()[..3]
+  expect shown(1).lines() == shown(5).lines()[..3]
 }
 
 test "a note says when none looks close" {
-  expect text(ranked[2..], 5)
-    .starts_with("No known animal looks close (distance 55 or less), of 1 ")
-  expect text([], 5) == "No known animal looks close, since the catalog is empty."
+  expect shown(5, first: 2).starts_with("No known animal looks close (distance 55 or less), of 1 ")
+  expect shown(5, first: 3) == "No known animal looks close, since the catalog is empty."
 }
