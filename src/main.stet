@@ -7,9 +7,11 @@ import ./catalog { Catalog, Name }
 import ./hamming
 import ./invent
 import ./pattern { Pattern }
-import ./picture
+import ./picture { Header }
+import ./plane { Plane }
 import ./ranking { Ranking }
 import ./report
+import ./scaling { Scaler }
 
 // Tells whether a tortoise has been seen before, from a picture of its shell.
 type Command =
@@ -48,22 +50,6 @@ Trouble is Shown {
   fn text(self) -> LogLine { "{@file}: {system.unquoted_line(@message)}" }
 }
 
-fn read_pattern(file: cli.File) -> Pattern {
-  shell = picture.decode(io.read(file.path())) catch picture.Problem(problem) {
-    fail Trouble { file: file.text(), message: problem.message }
-  }
-
-  pattern.of_picture(shell) catch e { fail Trouble { file: file.text(), message: e.message() } }
-}
-
-fn decode_catalog(file: cli.File, saved: [u8]) -> Catalog {
-  catalog.decode(saved) catch problem {
-    fail Trouble { file: file.text(), message: problem.message }
-  }
-}
-
-fn read_catalog(file: cli.File) -> Catalog { decode_catalog(file, io.read(file.path())) }
-
 // Returns whether a file is an ordinary one, which can be read in any order and more than once.
 // If that can't be told, reading the file will say why.
 fn is_file_over(path: Path, size: Size) -> Bool {
@@ -77,6 +63,92 @@ type Unusual {}
 fn read_piece(file: io.File, start: Size, end: Size) -> List<u8> {
   file.read_exact(start, end - start) else fail Unusual {}
 }
+
+const large_picture_bytes = 256 * 1024  // A smaller picture is quicker to read whole.
+const header_bytes = 4096               // So is a picture with a longer header.
+const piece_bytes = 64 * 1024
+const band_rows = 4
+
+// Reads some of a picture's pixels, and checks them.
+fn read_pixels(file: io.File, header: Header, start: Size, end: Size) -> List<u8> {
+  pixels = read_piece(file, header.size + start, header.size + end)
+  if header.format.has_bad_pixel(pixels) { fail Unusual {} }
+  pixels
+}
+
+// Scales a binary picture as all cores read it, a few rows at a time.
+fn scale_in_pieces(file: io.File) -> Plane {
+  header = picture.header(read_piece(file, 0, header_bytes))
+  raster_bytes = file.size() - header.size
+  if header.is_text or header.format.raster_bytes() != raster_bytes { fail Unusual {} }
+  if pattern.is_too_small(header.format) { fail Unusual {} }
+
+  scaler = Scaler(header.format)
+  if header.format.has_spare_values() {
+    // The rows above and below the square aren't used, but have to be sound too.
+    margins = [(0, scaler.bytes_under(0).0), (scaler.bytes_under(plane.side - 1).1, raster_bytes)]
+    for (start, end) in margins {
+      for at in start..end by piece_bytes {
+        _ = read_pixels(file, header, at, min(at + piece_bytes, end))
+      }
+    }
+  }
+
+  var values = List<F32>()
+  values.reserve(plane.side * plane.side)
+  bands = List.filled_by(plane.side / band_rows, i => i * band_rows)
+  Plane {
+    values: cores.fold(
+      bands,
+      :in_order,
+      values,
+      first => {
+        var band = List.filled(band_rows * plane.side, F32(0)), line = scaler.new_line()
+        for row in 0..band_rows {
+          (start, end) = scaler.bytes_under(first + row)
+          under = read_pixels(file, header, start, end)
+          scaler.scale_row(first + row, under, edit line, edit band.chunk(row, plane.side))
+        }
+
+        band
+      },
+      (edit all, take band) => all.extend(band),
+    ),
+  }
+}
+
+// Returns none for a picture that's small, or that has to be read whole for another reason.
+fn scale_large(path: Path) -> Plane? {
+  if not is_file_over(path, large_picture_bytes) { return none }
+  file = io.open(path)
+  file.fail_if_changed(() => scale_in_pieces(file)) catch e {
+    match e {
+      io.Error(error) if error.reason is not :changed => fail error
+      else => return none
+    }
+  }
+}
+
+fn read_pattern(file: cli.File) -> Pattern {
+  {
+    if scale_large(file.path()) is some(scaled) { return pattern.of_scaled(scaled) }
+    pattern.of_picture(picture.decode(io.read(file.path())))
+  } catch e {
+    match e {
+      picture.Problem(problem) => fail Trouble { file: file.text(), message: problem.message }
+      pattern.TooLittle(lack) => fail Trouble { file: file.text(), message: lack.message() }
+      io.Error(error) => fail error
+    }
+  }
+}
+
+fn decode_catalog(file: cli.File, saved: [u8]) -> Catalog {
+  catalog.decode(saved) catch problem {
+    fail Trouble { file: file.text(), message: problem.message }
+  }
+}
+
+fn read_catalog(file: cli.File) -> Catalog { decode_catalog(file, io.read(file.path())) }
 
 const animals_in_piece = 16  // Their descriptors stay in a core's cache until they're compared.
 

@@ -219,3 +219,52 @@ test "a catalog in the first layout can be searched and added to" with scenarios
     expect run_command("list site").stdout == "cy\nshell-0001\nshell-0002\n"
   })
 }
+
+// A picture that's large enough to be read in pieces.
+fn large_specks(width: Size, height: Size, white: u16) -> picture.Picture {
+  var rng = random.new(1)
+  grays = List.filled_by(64 * 64, _ => u16(rng.below(Int(white) + 1)))
+  pixels = List.filled_by(width * height, i => grays[i / width / 7 % 64 * 64 + i % width / 7 % 64])
+  picture.Picture(width, height, white, pixels)
+}
+
+fn expect_added_as(file: [u8], shell: picture.Picture) {
+  write_file("large", file)
+  expect run_command("add site large").exit_code == 0
+  saved = catalog.decode(read_file_bytes("site") else panic("it was just added to"))
+  expect saved.patterns.get(0) == hamming.end_to_end(pattern.of_picture(shell))
+}
+
+test "a picture that's read in pieces has the pattern that it would whole" with scenarios {
+  (width, height, white) = each((700, 401, 255), (401, 700, 200), (200, 701, 4095))
+  shell = large_specks(width, height, u16(white))
+  with_tool(() => expect_added_as(shell.encode(), shell))
+}
+
+test "a large picture may be text, or have a long header" with scenarios {
+  shell = large_specks(600, 500, 255)
+  file = if each(true, false) {
+    concat(["P2 600 500 255\n", shell.raster.map(pixel => "{pixel}").join(" ")])
+  } else {
+    concat(["P5 600 500 #", "-".repeat(header_bytes), "\n255\n", shell.raster])
+  }
+
+  with_tool(() => expect_added_as(file, shell))
+}
+
+test "a large picture is refused for what a small one is, wherever the fault lies" with scenarios {
+  whole = large_specks(401, 700, 200).encode()
+  var bad_pixel = copy whole
+  bad_pixel[each(20, whole.size / 2, whole.size - 1)] = 201
+  with_tool(() => {
+    for (file, message) in [
+      (copy bad_pixel, picture.Problem.bad_pixel.message),
+      (copy whole[..whole.size - 1], picture.Problem.cut_short.message),
+      (whole + [0], picture.Problem.too_long.message),
+      (large_specks(63, 5000, 255).encode(), "it has to be at least 64 pixels each way"),
+    ] {
+      write_file("large", file)
+      expect run_command("add site large") == trouble("\"large\": {message}")
+    }
+  })
+}
