@@ -20,9 +20,16 @@ pub table Problem | message: Str {
 }
 
 // Several animals' descriptors, end to end. `ends` has the offset at which each animal's stop.
-pub type Patterns { pub readonly ends: List<Size> = [], pub readonly descriptors: List<u8> = [] }
+pub type Patterns { pub readonly ends: List<Size>, pub readonly descriptors: List<u8> }
 
-pub fn Patterns.new() -> Patterns { Patterns {} }
+// Leaves room for a file's front too, unless the names are long, so that saving needn't copy them.
+pub fn Patterns.new(room_for: Size = 0) -> Patterns {
+  claim result.ends.is_empty()
+
+  var descriptors = List<u8>()
+  descriptors.reserve_exact(room_for * (max_spots * descriptor_bytes + 256))
+  Patterns { ends: [], descriptors }
+}
 
 pub fn Patterns.push(edit self, descriptors: [u8]) {
   claim @descriptors == old @descriptors + descriptors
@@ -45,6 +52,17 @@ pub type Catalog { pub readonly names: Set<Name>, pub readonly patterns: Pattern
   where names.size == patterns.ends.size
 
 pub fn Catalog.new() -> Catalog { Catalog { names: Set(), patterns: Patterns() } }
+
+pub fn Catalog.of(names: [Name], take patterns: Patterns) -> Catalog {
+  require names.size == patterns.ends.size
+
+  var seen = Set<Name>()
+  for name in names {
+    if not seen.add(name) { fail NameTaken { name } }
+  }
+
+  Catalog { names: seen, patterns }
+}
 
 pub fn Catalog.add(edit self, name: Name, descriptors: [u8]) {
   claim fails == (old @names).has(name)
@@ -142,14 +160,9 @@ pub fn decode(file: [u8]) -> Catalog {
   size = front_size(file, file.size)
   front = Front(file[..size], file.size)
   front.check_names()
-  var catalog = Catalog()
-  for animal, name in front.names {
-    catalog.add(name, front.checked(animal, file[size..], 0)) catch NameTaken(_) {
-      panic("the names were checked")
-    }
-  }
-
-  catalog
+  var patterns = Patterns(room_for: front.names.size)
+  for animal in 0..front.names.size { patterns.push(front.checked(animal, file[size..], 0)) }
+  Catalog { names: Set.of(front.names.map(name => Name(name))), patterns }
 }
 
 // The first layout has a CRC-32 and then this. It's still read, and the next `add` replaces it.
@@ -162,7 +175,7 @@ fn decode_first(rest: [u8]) -> Catalog {
   body = rest[4..]
   if crc.crc32(0, body) != checksum { fail Problem.damaged }
   first = bytes.try_decode<FirstCatalog>(body) else fail Problem.not_catalog
-  var patterns = Patterns()
+  var patterns = Patterns(room_for: first.animals.size)
   for _, pattern in first.animals { patterns.push(hamming.end_to_end(pattern)) }
   Catalog { names: Set.of(first.animals.keys()), patterns }
 }

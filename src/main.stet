@@ -3,7 +3,7 @@ import cli
 import cores
 import io
 import system
-import ./catalog { Catalog, Name }
+import ./catalog { Catalog, Name, Patterns }
 import ./hamming
 import ./invent
 import ./pattern { Pattern }
@@ -200,21 +200,16 @@ fn name_after(file: cli.File) -> Name {
   Name.of(stem) else fail Trouble { file: path, message: "its name won't do, so give a --name" }
 }
 
-// Adds all of the animals or none, and starts the catalog if there's no such file. Returns how many
-// it then has.
-fn save_animals(file: cli.File, names: [Name], patterns: [Pattern]) -> Size {
-  require names.size == patterns.size
+fn name_is_taken(file: cli.File, name: Str) -> Trouble {
+  Trouble { file: file.text(), message: "the name {name} is taken, so nothing was added" }
+}
 
+fn add_to_saved(file: cli.File, names: [Name], patterns: Patterns) -> Size {
   var total: Size = 0
   io.update(file.path(), contents => {
     var known = if contents is some(saved) { decode_catalog(file, saved) } else { Catalog() }
     for i, name in names {
-      known.add(name, hamming.end_to_end(patterns[i])) catch _ {
-        fail Trouble {
-          file: file.text(),
-          message: "the name {name} is taken, so nothing was added",
-        }
-      }
+      known.add(name, patterns.get(i)) catch _ { fail name_is_taken(file, name) }
     }
 
     total = known.names.size
@@ -224,13 +219,41 @@ fn save_animals(file: cli.File, names: [Name], patterns: [Pattern]) -> Size {
   total
 }
 
+// Adds all of the animals or none, and starts the catalog if there's no such file. Returns how many
+// it then has.
+fn save_animals(file: cli.File, names: [Name], take patterns: Patterns) -> Size {
+  require names.size == patterns.ends.size
+
+  if io.exists(file.path()) { return add_to_saved(file, names, patterns) }
+
+  // A new catalog is made in the patterns' own memory, which an update would have to copy.
+  contents =
+    (Catalog.of(names, patterns) catch taken { fail name_is_taken(file, taken.name) }).encode()
+  io.save_new(file.path(), contents) catch io.Error { reason: :exists, .. } {
+    // A colleague has just started it.
+    return add_to_saved(file, names, decode_catalog(file, contents).patterns)
+  }
+
+  names.size
+}
+
+fn read_patterns(pictures: Pictures) -> Patterns {
+  cores.fold(
+    pictures,
+    :in_order,
+    Patterns(room_for: pictures.size),
+    shell => hamming.end_to_end(read_pattern(shell)),
+    (edit patterns, take descriptors) => patterns.push(descriptors),
+  )
+}
+
 fn add_animals(file: cli.File, pictures: Pictures, options: Add) {
   if options.name is not none and pictures.size > 1 {
     fail cli.invalid("tortoise", "--name is for one picture at a time")
   }
 
   names = pictures.map(shell => options.name else name_after(shell))
-  total = save_animals(file, names, cores.map(pictures, read_pattern))
+  total = save_animals(file, names, read_patterns(pictures))
   Console.print(
     "Added {names.size.with_noun("animal", "animals")}. The catalog has {total.with_commas()}."
   )
@@ -256,9 +279,8 @@ fn run(command: Command) -> u8 {
   // Only `add` can change a file, and `invent` only makes new ones.
   claim never uses files except [files.read, io.update, io.make_folders, io.save_new]
   claim if command is not :add(_, _, _) { io.update never called }
-  claim if command is not :invent(_, _) {
-    io.make_folders never called and io.save_new never called
-  }
+  claim if command is not :invent(_, _) { io.make_folders never called }
+  claim if command is :identify(_, _, _) | :list(_) { io.save_new never called }
 
   match command {
     :identify(file, shell, options) => if not identify(file, shell, options) {

@@ -82,6 +82,14 @@ test "an add that's refused adds nothing" with scenarios {
   })
 }
 
+test "a first add that's refused starts no catalog" with scenarios {
+  with_tool(() => {
+    expect run_command("add site cy ada.pgm cy")
+      == trouble(`"site": the name cy is taken, so nothing was added`)
+    expect read_file_bytes("site") is none
+  })
+}
+
 test "a file that isn't a catalog is never written over" with scenarios {
   with_tool(() => {
     expect run_command("add blank.pgm cy")
@@ -114,7 +122,9 @@ fn main_without_pictures() -> u8 {
   :add(file, pictures, _) = command else return main()
   {
     names = pictures.map(name_after)
-    _ = save_animals(file, names, names.map(name => List.filled(32, [name[0]; 32])))
+    var patterns = Patterns()
+    for name in names { patterns.push(List.filled(32 * 32, name[0])) }
+    _ = save_animals(file, names, patterns)
     0
   } catch e {
     io.report(exit_trouble, "tortoise: {e}")
@@ -123,7 +133,7 @@ fn main_without_pictures() -> u8 {
 
 test "whatever fails during a save, the catalog is the old one or the new one" with scenarios {
   scenarios.run(main_without_pictures, autostart: false, () => {
-    expect run_command("add site ada").exit_code == 0
+    if each(true, false) { expect run_command("add site ada").exit_code == 0 }
     check_all_or_nothing("add site bo cy", reads: ["list site"])
   })
 }

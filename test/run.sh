@@ -42,5 +42,20 @@ wait
 expect_exit 0 "$PROGRAM" list site
 [ "$(wc -l < out)" -eq 10 ] || { echo "expected 10 animals, but got: $(cat out)"; exit 1; }
 
+# Nor is one lost when they all start the same catalog.
+for round in 1 2 3 4 5 6 7 8 9 10; do
+  for colleague in 1 2 3 4 5 6 7 8; do
+    "$PROGRAM" add "new-$round" later/shell-0003.pgm --name "by-$colleague" > /dev/null &
+  done
+  wait
+  expect_exit 0 "$PROGRAM" list "new-$round"
+  [ "$(wc -l < out)" -eq 8 ] || { echo "expected 8 animals, but got: $(cat out)"; exit 1; }
+done
+
+# A pipe can't be read in pieces, and gives the same answer.
+expect_exit 0 "$PROGRAM" identify site later/shell-0002.pgm
+cat site | "$PROGRAM" identify /dev/stdin later/shell-0002.pgm | cmp - out
+cat later/shell-0002.pgm | "$PROGRAM" identify site /dev/stdin | cmp - out
+
 expect_exit 0 "$PROGRAM" --help
 expect_text out usage
