@@ -121,18 +121,21 @@ inline fn look_up(pick: u8, seen: [Nibble; lanes]) -> [u8; lanes] {
 
 type OddNibbles = u8 where it <= nibbles
 
+// XORs neighboring runs of bits. The first word's go where `mask` is set, and the second's between.
+inline fn folded(first: u64, second: u64, run: Int, mask: u64) -> u64 {
+  require 1 <= run <= 2
+
+  ((first ^ (first >> run)) & mask) | ((second ^ (second <<% run)) & ~mask)
+}
+
 inline fn odd_nibbles(descriptor: [u8]) -> OddNibbles {
   require descriptor.size == descriptor_bytes
 
-  // Each nibble's oddness is folded into one of its bits, which is another one for each word.
-  var odd = u64(0)
-  for word in 0..4 {
-    bits = descriptor.load_le64(8 * word)
-    pairs = bits ^ (bits >> 2)
-    odd |= ((pairs ^ (pairs >> 1)) & 0x1111_1111_1111_1111) << word
-  }
-
-  u8(odd.count_ones())
+  // Four words are folded into two and then one, which has a bit for each nibble. This runs beside
+  // the shuffles, on parts of the processor that they don't use.
+  ab = folded(descriptor.load_le64(0), descriptor.load_le64(8), 2, 0x3333_3333_3333_3333)
+  cd = folded(descriptor.load_le64(16), descriptor.load_le64(24), 2, 0x3333_3333_3333_3333)
+  u8(folded(ab, cd, 1, 0x5555_5555_5555_5555).count_ones())
 }
 
 // Descriptors that have been split into nibbles and turned on their side. The low nibbles have a
@@ -166,9 +169,9 @@ pub fn Probe.new(descriptors: [Descriptor]) -> Probe {
 }
 
 // Two known descriptors, as the table that each row of a probe is looked up in.
-type Pair { picks: [u8; nibbles], odd: [OddNibbles; 2] }
+type Pair = [u8; nibbles]
 
-inline fn Pair.new(first: [u8], second: [u8]) -> Pair {
+inline fn pair_of(first: [u8], second: [u8]) -> Pair {
   require first.size == descriptor_bytes, second.size == descriptor_bytes
 
   var picks = [u8(0); nibbles]
@@ -177,11 +180,18 @@ inline fn Pair.new(first: [u8], second: [u8]) -> Pair {
     picks[descriptor_bytes + at] = (first[at] >> 4) | (second[at] & 0xf0)
   }
 
-  Pair { picks, odd: [odd_nibbles(first), odd_nibbles(second)] }
+  picks
 }
 
 const pairs_at_once = 4  // They share each load of a probe's row, and fill the registers.
 const rows_at_once = 7   // With more, a half byte could overflow.
+
+const batch_size = 2 * pairs_at_once
+
+// The last batch is filled out with the last descriptor, which changes no least distance.
+inline fn nth_or_last(known: [u8], n: Size) -> [u8] {
+  known[min(n * descriptor_bytes, known.size - descriptor_bytes)..][..descriptor_bytes]
+}
 
 // The first counts replace the totals, since the compiler would keep an addition to zero. A guard
 // would double the work, and only `both`, below, can wrap.
@@ -203,7 +213,7 @@ inline fn Probe.half_counts(self, pairs: [Pair]) -> [[[u8; lanes]; pairs_at_once
       row = group * rows_at_once + step
       if row < nibbles {
         for p in 0..pairs_at_once {
-          tally(edit sums[p], look_up(pairs[p].picks[row], @rows[row]), step == 0)
+          tally(edit sums[p], look_up(pairs[p][row], @rows[row]), step == 0)
         }
       }
     }
@@ -233,25 +243,26 @@ pub simd fn Probe.nearest(self, known: [u8]) -> List<u16> {
 
   simd512.enable()
 
-  var all_pairs = [Pair { picks: [0; nibbles], odd: [0; 2] }; lanes / 2]
-  count = known.size / descriptor_bytes
-  batches = count.ceil_div(2 * pairs_at_once)
+  var all_pairs: [Pair; lanes / 2] = [[0; nibbles]; lanes / 2]
+  batches = known.size.ceil_div(batch_size * descriptor_bytes)
   for p in 0..batches * pairs_at_once {
-    // Past the end, the last descriptor is repeated.
-    (first, second) = (min(2 * p, count - 1), min(2 * p + 1, count - 1))
-    all_pairs[p] = Pair(known.chunk(first, descriptor_bytes), known.chunk(second, descriptor_bytes))
+    all_pairs[p] = pair_of(nth_or_last(known, 2 * p), nth_or_last(known, 2 * p + 1))
   }
 
   // A distance can be 256, which a byte can't hold, so what's kept is the least of
   // `half counts + 32 - known odd nibbles / 2`. There's one for each remainder of that division.
   var least = [[u8(255); lanes]; 2]
   for batch in 0..batches {
-    pairs = all_pairs[batch * pairs_at_once..][..pairs_at_once]
-    counts = @half_counts(pairs)
+    var odds: [OddNibbles; batch_size] = [0; batch_size]
+    for i in 0..batch_size {
+      odds[i] = odd_nibbles(nth_or_last(known, batch * batch_size + i))
+    }
+
+    counts = @half_counts(all_pairs[batch * pairs_at_once..][..pairs_at_once])
     for which in 0..2 {
       for p in 0..pairs_at_once {
-        odd = pairs[p].odd[which]
-        lift = 32 - odd / 2
+        odd = odds[2 * p + which]
+        lift = 32 - odd / 2  // With the counts, that makes at most 160.
         edit kept = least[odd % 2]
         for lane in 0..lanes { kept[lane] = min(kept[lane], counts[which][p][lane] +% lift) }
       }

@@ -67,7 +67,7 @@ fn read_piece(file: io.File, start: Size, end: Size) -> List<u8> {
 const large_picture_bytes = 256 * 1024  // A smaller picture is quicker to read whole.
 const header_bytes = 4096               // So is a picture with a longer header.
 const piece_bytes = 64 * 1024
-const band_rows = 4
+const band_rows = 8
 
 // Reads some of a picture's pixels, and checks them.
 fn read_pixels(file: io.File, header: Header, start: Size, end: Size) -> List<u8> {
@@ -150,7 +150,7 @@ fn decode_catalog(file: cli.File, saved: [u8]) -> Catalog {
 
 fn read_catalog(file: cli.File) -> Catalog { decode_catalog(file, io.read(file.path())) }
 
-const animals_in_piece = 16  // Their descriptors stay in a core's cache until they're compared.
+const animals_in_piece = 32  // Their descriptors stay in a core's cache until they're compared.
 
 // Ranks a catalog as all cores read it, a piece at a time.
 fn rank_in_pieces(file: io.File, seen: Pattern, top: Positive) -> Ranking {
