@@ -19,7 +19,7 @@ pub table Problem | message: Str {
   damaged         | "the catalog is damaged"
 }
 
-// Several animals' descriptors, end to end. `ends` has the offset at which each animal's stop.
+// Several animals' descriptors, end to end. `ends` has where each animal's stop.
 pub type Patterns { pub readonly ends: List<Size>, pub readonly descriptors: List<u8> }
 
 // Leaves room for a file's front too, unless the names are long, so that saving needn't copy them.
@@ -31,7 +31,13 @@ pub fn Patterns.new(room_for: Size = 0) -> Patterns {
   Patterns { ends: [], descriptors }
 }
 
+fn is_pattern(descriptors: [u8]) -> Bool {
+  descriptors.size % descriptor_bytes == 0
+    and min_spots <= descriptors.size / descriptor_bytes <= max_spots
+}
+
 pub fn Patterns.push(edit self, descriptors: [u8]) {
+  require is_pattern(descriptors)
   claim @descriptors == old @descriptors + descriptors
   claim @ends == old @ends + [@descriptors.size]
 
@@ -65,6 +71,7 @@ pub fn Catalog.of(names: [Name], take patterns: Patterns) -> Catalog {
 }
 
 pub fn Catalog.add(edit self, name: Name, descriptors: [u8]) {
+  require is_pattern(descriptors)
   claim fails == (old @names).has(name)
   claim if fails { identical(self, old self) }
   claim if succeeds {

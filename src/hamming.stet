@@ -11,7 +11,6 @@
 //
 // and a half count is at most 2, so seven of them add up in half a byte. The odd nibbles are
 // counted once for each descriptor, and not for each pair.
-import arrays
 import cpu/simd512
 
 pub const descriptor_bytes = 32
@@ -55,12 +54,17 @@ pub spec fn distance(a: Descriptor, b: Descriptor) -> Int {
   leading_distance(a, b, descriptor_bytes)
 }
 
+fn nth_descriptor(bytes: [u8], n: Size) -> Descriptor {
+  require (n + 1) * descriptor_bytes <= bytes.size
+
+  var descriptor = [u8(0); descriptor_bytes]
+  for at in 0..descriptor_bytes { descriptor[at] = bytes[n * descriptor_bytes + at] }
+  descriptor
+}
+
 // The descriptors that lie end to end in some bytes.
 pub spec fn descriptors_in(bytes: [u8]) -> List<Descriptor> {
-  List.filled_by(
-    bytes.size / descriptor_bytes,
-    i => arrays.filled_by(at => bytes[i * descriptor_bytes + at]),
-  )
+  List.filled_by(bytes.size / descriptor_bytes, n => nth_descriptor(bytes, n))
 }
 
 // The distance from `seen` to the nearest of `known`.

@@ -50,8 +50,8 @@ Trouble is Shown {
   fn text(self) -> LogLine { "{@file}: {system.unquoted_line(@message)}" }
 }
 
-// Returns whether a file is an ordinary one, which can be read in any order and more than once.
-// If that can't be told, reading the file will say why.
+// Returns whether a file has more than `size` bytes, and isn't a pipe or the like, which can only
+// be read once and in order. If that can't be told, reading the file will say why.
 fn is_file_over(path: Path, size: Size) -> Bool {
   stat = io.stat(path) catch _ { none }
   stat is some(found) and found.kind is :file and found.size > size
@@ -66,14 +66,31 @@ fn read_piece(file: io.File, start: Size, end: Size) -> List<u8> {
 
 const large_picture_bytes = 256 * 1024  // A smaller picture is quicker to read whole.
 const header_bytes = 4096               // So is a picture with a longer header.
-const piece_bytes = 64 * 1024
-const band_rows = 8
+const margin_piece_bytes = 64 * 1024
+const band_rows = 8  // A core makes this many of a plane's rows at a time.
 
 // Reads some of a picture's pixels, and checks them.
 fn read_pixels(file: io.File, header: Header, start: Size, end: Size) -> List<u8> {
   pixels = read_piece(file, header.size + start, header.size + end)
   if header.format.has_bad_pixel(pixels) { fail Unusual {} }
   pixels
+}
+
+fn check_margin(file: io.File, header: Header, start: Size, end: Size) {
+  for at in start..end by margin_piece_bytes {
+    _ = read_pixels(file, header, at, min(at + margin_piece_bytes, end))
+  }
+}
+
+fn scale_band(file: io.File, header: Header, scaler: Scaler, first: Size) -> List<F32> {
+  var band = List.filled(band_rows * plane.side, F32(0)), line = scaler.new_line()
+  for row in 0..band_rows {
+    (start, end) = scaler.bytes_under(first + row)
+    under = read_pixels(file, header, start, end)
+    scaler.scale_row(first + row, under, edit line, edit band.chunk(row, plane.side))
+  }
+
+  band
 }
 
 // Scales a binary picture as all cores read it, a few rows at a time.
@@ -86,35 +103,21 @@ fn scale_in_pieces(file: io.File) -> Plane {
   scaler = Scaler(header.format)
   if header.format.has_spare_values() {
     // The rows above and below the square aren't used, but have to be sound too.
-    margins = [(0, scaler.bytes_under(0).0), (scaler.bytes_under(plane.side - 1).1, raster_bytes)]
-    for (start, end) in margins {
-      for at in start..end by piece_bytes {
-        _ = read_pixels(file, header, at, min(at + piece_bytes, end))
-      }
-    }
+    check_margin(file, header, 0, scaler.bytes_under(0).0)
+    check_margin(file, header, scaler.bytes_under(plane.side - 1).1, raster_bytes)
   }
 
-  var values = List<F32>()
-  values.reserve(plane.side * plane.side)
-  bands = List.filled_by(plane.side / band_rows, i => i * band_rows)
-  Plane {
-    values: cores.fold(
-      bands,
-      :in_order,
-      values,
-      first => {
-        var band = List.filled(band_rows * plane.side, F32(0)), line = scaler.new_line()
-        for row in 0..band_rows {
-          (start, end) = scaler.bytes_under(first + row)
-          under = read_pixels(file, header, start, end)
-          scaler.scale_row(first + row, under, edit line, edit band.chunk(row, plane.side))
-        }
+  var room = List<F32>()
+  room.reserve(plane.side * plane.side)
+  values = cores.fold(
+    List.filled_by(plane.side / band_rows, i => i * band_rows),
+    :in_order,
+    room,
+    first => scale_band(file, header, scaler, first),
+    (edit all, take band) => all.extend(band),
+  )
 
-        band
-      },
-      (edit all, take band) => all.extend(band),
-    ),
-  }
+  Plane { values }
 }
 
 // Returns none for a picture that's small, or that has to be read whole for another reason.
@@ -227,8 +230,8 @@ fn save_animals(file: cli.File, names: [Name], take patterns: Patterns) -> Size 
   if io.exists(file.path()) { return add_to_saved(file, names, patterns) }
 
   // A new catalog is made in the patterns' own memory, which an update would have to copy.
-  contents =
-    (Catalog.of(names, patterns) catch taken { fail name_is_taken(file, taken.name) }).encode()
+  known = Catalog.of(names, patterns) catch taken { fail name_is_taken(file, taken.name) }
+  contents = known.encode()
   io.save_new(file.path(), contents) catch io.Error { reason: :exists, .. } {
     // A colleague has just started it.
     return add_to_saved(file, names, decode_catalog(file, contents).patterns)
