@@ -29,5 +29,6 @@
   mistyped path can't pass for "none looks close".
 - A PGM file has to hold exactly one picture.
 - `invent` never replaces a file. It stops at one that exists, and keeps those that it has saved.
-- A change to how descriptors are made needs a new number in the catalog's signature. Catalogs
-  don't hold the pictures, so keep those, to add them again.
+- A change to how descriptors are made, even in a float's last bit, needs a new number in the
+  catalog's signature. Catalogs don't hold the pictures, so keep those, to add them again. Numbers 1
+  and 2 differ only in the file's layout.
