@@ -1,4 +1,6 @@
 // Ranks the known animals by how near their patterns are to one that has just been seen.
+part proofs/ranking
+
 import masks
 import parallel
 import sorted
@@ -32,42 +34,77 @@ spec fn plain_score(seen: [Descriptor], known: [u8]) -> Int {
   seen.map(spot => hamming.least_distance(spot, descriptors)).sorted().first_items(32).sum()
 }
 
+inline fn count_below(padded: [u16; lanes], limit: u16) -> Int {
+  claim result == below(padded, limit)
+
+  var count = 0
+  for at in 0..lanes by 32 {
+    invariant count == below(padded[..at], limit)
+
+    mask = masks.bitmask_x32(k => padded[at + k] < limit)
+    proof ones_are_those_below(mask, padded[at..at + 32], limit, 32)
+    prove padded[..at + 32] == padded[..at] + padded[at..at + 32]
+    count += mask.count_ones()
+  }
+
+  count
+}
+
 // Adds up the least of the distances without sorting them, by searching for the last that counts.
 simd fn total_of_best(distances: [u16]) -> Int {
   require scored_spots <= distances.size <= lanes
-  tested claim result == distances.sorted()[..scored_spots].sum()
+  claim result == distances.sorted()[..scored_spots].sum()
 
   simd512.enable()
   var padded = [u16.max_value(); lanes]
   var all_bits = u16(0)
   for lane, distance in distances {
+    invariant every i in 0..lanes {
+      padded[i] == if i < lane { distances[i] } else { u16.max_value() }
+    }
+
+    invariant every i in 0..lane { distances[i] <= all_bits }
+
     padded[lane] = distance
     all_bits |= distance
   }
 
+  spec in_order = distances.sorted()
+  spec wanted = in_order[scored_spots - 1]
+  prove wanted <= all_bits
   var last = u16(0)
   for bit in reverse 0..all_bits.bit_width() {
-    guess = last | u16(1 << bit)
-    var below = 0
-    for at in 0..lanes by 32 {
-      below += masks.bitmask_x32(k => padded[at + k] < guess).count_ones()
-    }
+    invariant last == (u32(wanted) >> bit) << bit
 
-    last = if below < scored_spots { guess } else { last }
+    guess = last | u16(1 << bit)
+    proof padding_changes_nothing(distances, padded, guess)
+    proof few_are_below(in_order, guess)
+    last = if count_below(padded, guess) < scored_spots { guess } else { last }
   }
 
   var total = u32(0)
-  for distance in padded { total += u32(min(distance, last)) }
+  for lane, distance in padded {
+    invariant total == capped(padded[..lane], last)
+
+    total += u32(min(distance, last))
+  }
+
+  proof padding_changes_nothing(distances, padded, last)
+  proof best_are_not_capped(in_order)
   Int(total) - (lanes - scored_spots) * Int(last)
 }
 
 fn score(probe: Probe, known: [u8]) -> Int {
   require probe.descriptors.size >= scored_spots
   require 0 < known.size <= lanes * descriptor_bytes, known.size % descriptor_bytes == 0
-  tested claim result == plain_score(probe.descriptors, known)
-  tested claim if probe.descriptors == hamming.descriptors_in(known) { result == 0 }
+  claim result == plain_score(probe.descriptors, known)
+  claim if probe.descriptors == hamming.descriptors_in(known) { result == 0 }
 
-  total_of_best(probe.nearest(known))
+  nearest = probe.nearest(known)
+  spec plain =
+    probe.descriptors.map(spot => hamming.least_distance(spot, hamming.descriptors_in(known)))
+  proof sorts_agree(nearest, plain)
+  total_of_best(nearest)
 }
 
 // Of all the `animals` in a catalog, `close` look close. The likeliest come nearest first, and
