@@ -19,7 +19,14 @@ pub const cutoff = 55
 
 // `score` is the total distance of the best-matched spots. It stays a whole number, so that no
 // rounding can make or break a tie.
-pub data Candidate { name: Text, score: Int }
+pub data Candidate { score: Int, name: Text }
+
+Candidate is Ordered
+
+// The nearer comes first, and those that tie are in the byte order of their names.
+pub proof fn ties_go_by_name(a: Candidate, b: Candidate) {
+  claim (a < b) == (a.score < b.score or (a.score == b.score and a.name.bytes < b.name.bytes))
+}
 
 fn looks_close(score: Int) -> Bool { score <= cutoff * scored_spots }
 
@@ -111,25 +118,50 @@ fn score(probe: Probe, known: [u8]) -> Int {
 // those that tie are in the byte order of their names.
 pub data Ranking { animals: Size, close: Size, likeliest: List<Candidate> }
 
+// Returns a score that at least `top` of the animals do as well as, or all of them.
+fn worst_kept(scores: [Int], top: Size) -> Int {
+  require not scores.is_empty(), top > 0
+  claim scores.count(score => score <= result) >= min(top, scores.size)
+
+  var arranged = copy scores
+  kept = min(top, scores.size)
+  sorted.select_nth(edit arranged, kept - 1, (a, b) => a < b)
+
+  // That's `arranged[kept - 1]`, but this way nothing rests on how select_nth arranged them.
+  worst = arranged[..kept].max() else never
+  prove arranged == arranged[..kept] + arranged[kept..]
+  prove arranged[..kept].count(score => score <= worst) == kept
+  worst
+}
+
+// Whether this is what counting and sorting all of the candidates gives.
+pub spec fn Ranking.is_of(self, all: [Candidate], top: Size) -> Bool {
+  @animals == all.size
+    and @close == all.count(candidate => candidate.score <= 55 * 32)
+    and all.size <= Size.max_items()
+    and @likeliest == all.sorted().first_items(top)
+}
+
 // Ranks animals by their scores, and keeps the first `top`.
 pub fn Ranking.new(names: [Str], scores: [Int], top: Size) -> Ranking {
   require names.size == scores.size, top > 0
+  spec all = range_list(0, scores.size).map(i => Candidate { score: scores[i], name: names[i] })
   claim result.animals == scores.size and result.close == scores.count(looks_close)
-  tested claim result.likeliest.map(candidate => (candidate.score, candidate.name[..]))
-    == List.filled_by(scores.size, i => (scores[i], names[i])).sorted().first_items(top)
+  claim result.is_of(all, top)
 
   // Only those that score as well as the last to be kept are sorted.
   var likeliest = List<Candidate>()
-  if not scores.is_empty() {
-    var arranged = copy scores
-    last = min(top, scores.size) - 1
-    sorted.select_nth(edit arranged, last, (a, b) => a < b)
-    for i, score in scores {
-      if score <= arranged[last] { likeliest.push(Candidate { name: names[i], score }) }
-    }
+  worst = if scores.is_empty() { 0 } else { worst_kept(scores, top) }
+  for i, score in scores {
+    invariant likeliest == all[..i].filter(candidate => candidate.score <= worst)
+    invariant likeliest.size == scores[..i].count(each => each <= worst)
+
+    if score <= worst { likeliest.push(Candidate { score, name: names[i] }) }
   }
 
-  likeliest.sort_by(candidate => (candidate.score, candidate.name[..]))
+  proof the_best_come_first(all, worst, top)
+  prove scores == all.map(candidate => candidate.score)
+  likeliest.sort()
   likeliest.truncate(top)
   Ranking { animals: scores.size, close: scores.count(looks_close), likeliest }
 }

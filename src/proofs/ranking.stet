@@ -62,3 +62,22 @@ proof fn sorts_agree(narrow: [u16], wide: [Int]) {
   permutation_map(narrow.sorted(), narrow, distance => Int(distance))
   prove narrow.sorted().map(distance => Int(distance)) == wide.sorted()
 }
+
+proof fn the_best_come_first(all: [Candidate], worst: Int, top: Size) {
+  spec best = all.filter(candidate => candidate.score <= worst)
+  spec rest = all.filter(candidate => candidate.score > worst)
+
+  require best.size >= min(top, all.size), all.size <= Size.max_items()
+
+  claim all.sorted().first_items(top) == best.sorted().first_items(top)
+
+  permutation_partition(
+    all,
+    candidate => candidate.score <= worst,
+    candidate => candidate.score > worst,
+  )
+  prove every candidate in best.sorted() { candidate.score <= worst }
+  prove every candidate in rest.sorted() { candidate.score > worst }
+  prove is_permutation(best.sorted() + rest.sorted(), all)
+  prove all.sorted() == best.sorted() + rest.sorted()
+}
