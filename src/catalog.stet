@@ -19,8 +19,35 @@ pub table Problem | message: Str {
   damaged         | "the catalog is damaged"
 }
 
+pub spec fn is_pattern_size(bytes: Int) -> Bool {
+  bytes % descriptor_bytes == 0 and min_spots <= bytes / descriptor_bytes <= max_spots
+}
+
+fn is_pattern(descriptors: [u8]) -> Bool {
+  claim result == is_pattern_size(descriptors.size)
+
+  descriptors.size % descriptor_bytes == 0
+    and min_spots <= descriptors.size / descriptor_bytes <= max_spots
+}
+
+fn start_of(ends: [Size], animal: Size) -> Size {
+  require animal <= ends.size
+  claim never panics
+
+  if animal == 0 { 0 } else { ends[animal - 1] }
+}
+
 // Several animals' descriptors, end to end. `ends` has where each animal's stop.
 pub type Patterns { pub readonly ends: List<Size>, pub readonly descriptors: List<u8> }
+  // Each animal has a pattern's size, and no byte is left over.
+  claim every i, end in @ends {
+    is_pattern_size(end - start_of(@ends, i)) and end <= @descriptors.size
+  }
+  claim start_of(@ends, @ends.size) == @descriptors.size
+
+pub spec fn Patterns.all(self) -> List<List<u8>> {
+  range_list(0, @ends.size).map(i => @descriptors[start_of(@ends, i)..@ends[i]])
+}
 
 // Leaves room for a file's front too, unless the names are long, so that saving needn't copy them.
 pub fn Patterns.new(room_for: Size = 0) -> Patterns {
@@ -31,39 +58,54 @@ pub fn Patterns.new(room_for: Size = 0) -> Patterns {
   Patterns { ends: [], descriptors }
 }
 
-fn is_pattern(descriptors: [u8]) -> Bool {
-  descriptors.size % descriptor_bytes == 0
-    and min_spots <= descriptors.size / descriptor_bytes <= max_spots
-}
-
 pub fn Patterns.push(edit self, descriptors: [u8]) {
   require is_pattern(descriptors)
   claim @descriptors == old @descriptors + descriptors
   claim @ends == old @ends + [@descriptors.size]
+  claim @all() == (old self).all() + [descriptors]
 
   @descriptors.extend(descriptors)
   @ends.push(@descriptors.size)
 }
 
-fn start_of(ends: [Size], animal: Size) -> Size {
-  if animal == 0 { 0 } else { ends[animal - 1] }
+pub fn Patterns.get(self, animal: Size) -> [u8] {
+  require animal < @ends.size
+  claim result == @all()[animal] and is_pattern_size(result.size)
+
+  @descriptors[start_of(@ends, animal)..@ends[animal]]
 }
 
-pub fn Patterns.get(self, animal: Size) -> [u8] {
-  @descriptors[start_of(@ends, animal)..@ends[animal]]
+// Claims speak of a catalog, in memory or in a file, as a list of these.
+pub data Animal { name: Text, descriptors: List<u8> }
+
+// Gives each name the pattern that's in the same position.
+pub spec fn named(names: [Name], patterns: Patterns) -> List<Animal> {
+  require names.size == patterns.ends.size
+
+  range_list(0, names.size).map(i => Animal { name: names[i], descriptors: patterns.all()[i] })
 }
 
 // The animals are numbered in the order that they were added in.
 pub type Catalog { pub readonly names: Set<Name>, pub readonly patterns: Patterns }
   where names.size == patterns.ends.size
 
-pub fn Catalog.new() -> Catalog { Catalog { names: Set(), patterns: Patterns() } }
+pub spec fn Catalog.animals(self) -> List<Animal> { named(@names.keys(), @patterns) }
+
+pub fn Catalog.new() -> Catalog {
+  claim result.animals().is_empty()
+
+  Catalog { names: Set(), patterns: Patterns() }
+}
 
 pub fn Catalog.of(names: [Name], take patterns: Patterns) -> Catalog {
   require names.size == patterns.ends.size
+  claim succeeds == names.all_distinct(name => name)
+  claim if succeeds { result.animals() == named(names, patterns) }
 
   var seen = Set<Name>()
-  for name in names {
+  for i, name in names {
+    invariant seen.keys() == names[..i]
+
     if not seen.add(name) { fail NameTaken { name } }
   }
 
@@ -74,10 +116,10 @@ pub fn Catalog.add(edit self, name: Name, descriptors: [u8]) {
   require is_pattern(descriptors)
   claim fails == (old @names).has(name)
   claim if fails { identical(self, old self) }
+
+  // Each known name keeps its pattern.
   claim if succeeds {
-    @names.keys() == (old @names).keys() + [name]
-      and @patterns.descriptors == old @patterns.descriptors + descriptors
-      and @patterns.ends == old @patterns.ends + [@patterns.descriptors.size]
+    @animals() == (old self).animals() + [Animal { name, descriptors }]
   }
 
   if @names.has(name) { fail NameTaken { name } }
