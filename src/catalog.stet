@@ -1,4 +1,6 @@
 // The known animals, and the file that keeps them.
+part layout
+
 import bytes { Bytes }
 import crc
 import ./hamming { descriptor_bytes }
@@ -160,6 +162,14 @@ pub fn Catalog.encode(take self) -> List<u8> {
 
 // Returns how long a file's front is, given its first bytes and its size.
 pub fn front_size(head: [u8], file_size: Int) -> Size {
+  claim every file: List<u8> {
+    if head.is_prefix_of(file) and head.size >= head_size and file.size == file_size {
+      if succeeds { front_end(file) == result } else { front_end(file) is none }
+    }
+  }
+
+  claim if succeeds { head_size <= result <= file_size and head.size >= head_size }
+
   if not head.starts_with(signature) { fail Problem.not_catalog }
   index_size = Size.of(head.le64(head_size - 8) else fail Problem.damaged) else fail Problem.damaged
   if index_size > file_size - head_size { fail Problem.damaged }
@@ -171,10 +181,31 @@ pub type Front {
   pub readonly names: List<Str>,
   pub readonly ends: List<Size>,
   checksums: List<u32>,
+  spots: ProofOnly<List<u8>>,
 } where names.size == ends.size, checksums.size == ends.size
+  claim @spots.size == @ends.size
+  claim every i, end in @ends {
+    end == offset(@spots, i + 1) and min_spots <= @spots[i] <= max_spots
+  }
+
+pub spec fn Front.is_of(self, file: [u8], size: Int) -> Bool {
+  front_end(file) == size
+    and index_in(file[..size]) is some(index)
+    and index.names == @names
+    and index.checksums == @checksums
+    and index.spots == @spots
+    and size + offset(@spots, @spots.size) == file.size
+}
 
 pub fn Front.new(front: [u8], file_size: Int) -> Front {
   require front.size >= head_size
+  claim succeeds == (index_in(front) is some(index) and is_whole(index, file_size - front.size))
+  claim if succeeds {
+    index_in(front) is some(index)
+      and index.names == result.names
+      and index.checksums == result.checksums
+      and index.spots == result.spots
+  }
 
   if front.le32(signature.size) != crc.crc32(0, front[head_size - 8..]) { fail Problem.damaged }
   Index { names, spots, checksums } =
@@ -182,36 +213,64 @@ pub fn Front.new(front: [u8], file_size: Int) -> Front {
   if names.size != spots.size or checksums.size != spots.size { fail Problem.not_catalog }
   var ends = List.filled(spots.size, Size(0)), end: Size = 0
   for animal, count in spots {
+    invariant end == offset(spots, animal)
+    invariant every i in 0..animal {
+      ends[i] == offset(spots, i + 1) and min_spots <= spots[i] <= max_spots
+    }
+
     if not (min_spots <= count <= max_spots) { fail Problem.not_catalog }
     end += Int(count) * descriptor_bytes
     ends[animal] = end
   }
 
   if front.size + end != file_size { fail Problem.damaged }
-  Front { names, ends, checksums }
+  Front { names, ends, checksums, spots: proof_only(spots) }
 }
 
-pub fn Front.start(self, animal: Size) -> Size { start_of(@ends, animal) }
+pub fn Front.start(self, animal: Size) -> Size {
+  require animal <= @ends.size
+  claim result == offset(@spots, animal)
+
+  start_of(@ends, animal)
+}
 
 pub fn Front.check_names(self) {
+  claim succeeds == are_names(@names)
+
   if not @names.all(is_name) or Set.of(@names).size != @names.size { fail Problem.not_catalog }
 }
 
-// Returns an animal's descriptors once they've been checked, from bytes that were read at `offset`.
-pub fn Front.checked(self, animal: Size, piece: [u8], offset: Size) -> [u8] {
-  descriptors = piece[@start(animal) - offset..@ends[animal] - offset]
+// Returns an animal's descriptors once they've been checked, from bytes that were read at `start`.
+pub fn Front.checked(self, animal: Size, piece: [u8], start: Size) -> [u8] {
+  require animal < @ends.size, start <= @start(animal), @ends[animal] - start <= piece.size
+  spec own = piece[offset(@spots, animal) - start..offset(@spots, animal + 1) - start]
+  claim succeeds == (crc.crc32(0, own) == @checksums[animal])
+  claim if succeeds { result == own and is_pattern_size(result.size) }
+
+  descriptors = piece[@start(animal) - start..@ends[animal] - start]
   if crc.crc32(0, descriptors) != @checksums[animal] { fail Problem.damaged }
   descriptors
 }
 
 pub fn decode(file: [u8]) -> Catalog {
+  claim if succeeds { animals_in(file) == result.animals() } else { animals_in(file) is none }
+
   if file.strip_prefix(first_signature) is some(rest) { return decode_first(rest) }
   size = front_size(file, file.size)
   front = Front(file[..size], file.size)
   front.check_names()
   var patterns = Patterns(room_for: front.names.size)
-  for animal in 0..front.names.size { patterns.push(front.checked(animal, file[size..], 0)) }
-  Catalog { names: Set.of(front.names.map(name => Name(name))), patterns }
+  for animal in 0..front.names.size {
+    invariant patterns.ends.size == animal
+    invariant every i in 0..animal {
+      patterns.all()[i] == saved_pattern(front.spots, file[size..], i)
+        and crc.crc32(0, saved_pattern(front.spots, file[size..], i)) == front.checksums[i]
+    }
+
+    patterns.push(front.checked(animal, file[size..], 0))
+  }
+
+  Catalog.of(front.names.map(name => Name(name)), patterns) catch _ { never }
 }
 
 // The first layout has a CRC-32 and then this. It's still read, and the next `add` replaces it.
@@ -220,11 +279,25 @@ type FirstCatalog { animals: Map<Name, Pattern> }
 FirstCatalog is Bytes { is_saved = true }
 
 fn decode_first(rest: [u8]) -> Catalog {
+  claim if succeeds {
+    first_animals_in(rest) == result.animals()
+  } else {
+    first_animals_in(rest) is none
+  }
+
   checksum = rest.le32(0) else fail Problem.damaged
   body = rest[4..]
   if crc.crc32(0, body) != checksum { fail Problem.damaged }
   first = bytes.try_decode<FirstCatalog>(body) else fail Problem.not_catalog
   var patterns = Patterns(room_for: first.animals.size)
-  for _, pattern in first.animals { patterns.push(hamming.end_to_end(pattern)) }
-  Catalog { names: Set.of(first.animals.keys()), patterns }
+  for i in 0..first.animals.size {
+    invariant patterns.ends.size == i
+    invariant every j in 0..i {
+      patterns.all()[j] == hamming.joined(first.animals.value_at(j))
+    }
+
+    patterns.push(hamming.end_to_end(first.animals.value_at(i)))
+  }
+
+  Catalog.of(first.animals.keys(), patterns) catch _ { never }
 }

@@ -23,10 +23,30 @@ pub const lanes = 128
 
 pub type Descriptor = [u8; descriptor_bytes]
 
+pub spec fn joined(descriptors: [Descriptor]) -> List<u8> {
+  claim result.size == descriptors.size * descriptor_bytes
+  claim every at, byte in result {
+    byte == descriptors[at / descriptor_bytes][at % descriptor_bytes]
+  }
+
+  range_list(0, descriptors.size * descriptor_bytes)
+    .map(at => descriptors[at / descriptor_bytes][at % descriptor_bytes])
+}
+
 pub fn end_to_end(descriptors: [Descriptor]) -> List<u8> {
+  claim result == joined(descriptors)
+
   var bytes = List<u8>()
   bytes.reserve(descriptors.size * descriptor_bytes)
-  for descriptor in descriptors { bytes.extend(descriptor) }
+  for done, descriptor in descriptors {
+    invariant bytes.size == done * descriptor_bytes
+    invariant every at, byte in bytes {
+      byte == descriptors[at / descriptor_bytes][at % descriptor_bytes]
+    }
+
+    bytes.extend(descriptor)
+  }
+
   bytes
 }
 

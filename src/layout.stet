@@ -1,0 +1,69 @@
+// What a catalog's file means, for claims. Every way to read or write one is held to this.
+part of catalog
+
+// The animals in a file, in the order that they were added in. It's none if the file isn't a
+// catalog, or if any of it is damaged.
+pub spec fn animals_in(file: [u8]) -> List<Animal>? {
+  if file.size > Size.max_items() { return none }
+  if file.starts_with(first_signature) { return first_animals_in(file[first_signature.size..]) }
+  size = try front_end(file)
+  index = try index_in(file[..size])
+  body = file[size..]
+  if not (is_whole(index, body.size) and are_names(index.names) and is_intact(index, body)) {
+    return none
+  }
+
+  range_list(0, index.names.size).map(i => {
+    Animal { name: index.names[i], descriptors: saved_pattern(index.spots, body, i) }
+  })
+}
+
+pub spec fn front_end(file: [u8]) -> Int? {
+  claim if result is some(size) { head_size <= size <= file.size }
+
+  if file.size < head_size or not file.starts_with(signature) { return none }
+  size = head_size + file.load_le64(head_size - 8)
+  if size <= file.size { size } else { none }
+}
+
+spec fn index_in(front: [u8]) -> Index? {
+  if not (head_size <= front.size <= Size.max_items()) { return none }
+  if front.load_le32(signature.size) != crc.crc32(0, front[head_size - 8..]) { return none }
+  bytes.try_decode<Index>(front[head_size..])
+}
+
+// Where an animal's descriptors start, counting from the end of the front.
+spec fn offset(spots: [u8], animal: Int) -> Int {
+  descriptor_bytes * spots[..animal.clamp(0, spots.size)].sum()
+}
+
+spec fn saved_pattern(spots: [u8], body: [u8], animal: Int) -> [u8] {
+  claim result.size <= 255 * descriptor_bytes
+
+  (start, end) = (offset(spots, animal), offset(spots, animal + 1))
+  if 0 <= start <= end <= body.size { body[start..end] } else { [] }
+}
+
+spec fn is_whole(index: Index, body_size: Int) -> Bool {
+  index.names.size == index.spots.size == index.checksums.size
+    and (every count in index.spots { min_spots <= count <= max_spots })
+    and offset(index.spots, index.spots.size) == body_size
+}
+
+pub spec fn are_names(names: [Str]) -> Bool {
+  (every name in names { is_name(name) }) and names.all_distinct(name => name)
+}
+
+spec fn is_intact(index: Index, body: [u8]) -> Bool {
+  every i, checksum in index.checksums {
+    crc.crc32(0, saved_pattern(index.spots, body, i)) == checksum
+  }
+}
+
+spec fn first_animals_in(rest: [u8]) -> List<Animal>? {
+  if not (4 <= rest.size <= Size.max_items()) { return none }
+  if rest.load_le32(0) != crc.crc32(0, rest[4..]) { return none }
+  first = try bytes.try_decode<FirstCatalog>(rest[4..])
+  first.animals.entry_list()
+    .map(entry => Animal { name: entry.key, descriptors: hamming.joined(entry.value) })
+}
