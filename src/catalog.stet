@@ -1,5 +1,5 @@
 // The known animals, and the file that keeps them.
-part layout
+part layout, proofs/catalog
 
 import bytes { Bytes }
 import crc
@@ -145,18 +145,49 @@ data Index { names: List<Str>, spots: [u8], checksums: List<u32> }
 
 Index is Bytes { is_saved = true }
 
-pub fn Catalog.encode(take self) -> List<u8> {
+fn encode_front(index: Index) -> List<u8> {
+  claim front_end(result) == result.size and result.starts_with(signature)
+  claim index_in(result) == index
+
+  saved = bytes.encode(index)
+  checked = concat([u64(saved.size).le_bytes(), saved])
+  front = concat([signature, crc.crc32(0, checked).le_bytes(), checked])
+  prove front[head_size - 8..] == checked and front[head_size..] == saved
+  front
+}
+
+fn Catalog.front(self) -> List<u8> {
+  spec body = @patterns.descriptors
+  claim front_end(result) == result.size and result.starts_with(signature)
+  claim index_in(result) is some(index)
+    and is_sound(index, body)
+    and listed(index, body) == @animals()
+
   count = @names.size
   spots = List.filled_by(count, i => u8(@patterns.get(i).size / descriptor_bytes))
-  index = bytes.encode(Index {
+  prove every i in 0..count + 1 { offset(spots, i) == start_of(@patterns.ends, i) }
+  prove every i in 0..count { saved_pattern(spots, body, i) == @patterns.all()[i] }
+  index = Index {
     names: List.filled_by(count, i => @names.key_at(i)[..]),
     spots,
     checksums: List.filled_by(count, i => crc.crc32(0, @patterns.get(i))),
-  })
+  }
 
-  checked = concat([u64(index.size).le_bytes(), index])
+  prove is_whole(index, body.size)
+  prove are_names(index.names)
+  prove is_intact(index, body)
+  prove listed(index, body) == @animals()
+  encode_front(index)
+}
+
+pub fn Catalog.encode(take self) -> List<u8> {
+  // What's saved reads back the same.
+  claim animals_in(result) == @animals()
+
+  front = @front()
+  proof front_and_body(front, @patterns.descriptors)
   var file = take @patterns.descriptors
-  file.replace_range(0, 0, concat([signature, crc.crc32(0, checked).le_bytes(), checked]))
+  file.replace_range(0, 0, front)
   file
 }
 

@@ -8,11 +8,14 @@ pub spec fn animals_in(file: [u8]) -> List<Animal>? {
   if file.starts_with(first_signature) { return first_animals_in(file[first_signature.size..]) }
   size = try front_end(file)
   index = try index_in(file[..size])
-  body = file[size..]
-  if not (is_whole(index, body.size) and are_names(index.names) and is_intact(index, body)) {
-    return none
-  }
+  if is_sound(index, file[size..]) { listed(index, file[size..]) } else { none }
+}
 
+spec fn is_sound(index: Index, body: [u8]) -> Bool {
+  is_whole(index, body.size) and are_names(index.names) and is_intact(index, body)
+}
+
+spec fn listed(index: Index, body: [u8]) -> List<Animal> {
   range_list(0, index.names.size).map(i => {
     Animal { name: index.names[i], descriptors: saved_pattern(index.spots, body, i) }
   })
