@@ -91,6 +91,12 @@ pub spec fn descriptors_in(bytes: [u8]) -> List<Descriptor> {
   range_list(0, bytes.size / descriptor_bytes).map(n => nth_descriptor(bytes, n))
 }
 
+pub proof fn joined_reads_back(descriptors: [Descriptor]) {
+  claim descriptors_in(joined(descriptors)) == descriptors
+
+  prove every n in 0..descriptors.size { nth_descriptor(joined(descriptors), n) == descriptors[n] }
+}
+
 // The distance from `seen` to the nearest of `known`.
 pub spec fn least_distance(seen: Descriptor, known: [Descriptor]) -> Int {
   claim 0 <= result <= descriptor_bits

@@ -5,7 +5,7 @@ import masks
 import parallel
 import sorted
 import cpu/simd512
-import ./catalog { Catalog, Front }
+import ./catalog { Animal, Catalog, Front }
 import ./hamming { Descriptor, Probe, descriptor_bytes, lanes }
 import ./pattern { Pattern }
 
@@ -37,6 +37,8 @@ pub fn Candidate.distance(self) -> F64 { F64(@score) / F64(scored_spots) }
 
 // The score as plain counting gives it.
 spec fn plain_score(seen: [Descriptor], known: [u8]) -> Int {
+  claim 0 <= result <= 32 * 256
+
   descriptors = hamming.descriptors_in(known)
   seen.map(spot => hamming.least_distance(spot, descriptors)).sorted().first_items(32).sum()
 }
@@ -142,10 +144,16 @@ pub spec fn Ranking.is_of(self, all: [Candidate], top: Size) -> Bool {
     and @likeliest == all.sorted().first_items(top)
 }
 
+spec fn candidates(names: [Str], scores: [Int]) -> List<Candidate> {
+  require names.size == scores.size
+
+  range_list(0, scores.size).map(i => Candidate { score: scores[i], name: names[i] })
+}
+
 // Ranks animals by their scores, and keeps the first `top`.
 pub fn Ranking.new(names: [Str], scores: [Int], top: Size) -> Ranking {
   require names.size == scores.size, top > 0
-  spec all = range_list(0, scores.size).map(i => Candidate { score: scores[i], name: names[i] })
+  spec all = candidates(names, scores)
   claim result.animals == scores.size and result.close == scores.count(looks_close)
   claim result.is_of(all, top)
 
@@ -175,28 +183,70 @@ pub fn score_piece(probe: Probe, front: Front, first: Size, end: Size, piece: [u
   )
 }
 
+spec fn plain_candidates(seen: [Descriptor], animals: [Animal]) -> List<Candidate> {
+  animals.map(animal => Candidate {
+    score: plain_score(seen, animal.descriptors),
+    name: animal.name,
+  })
+}
+
+// Whether this is the ranking that plain counting gives, with each animal scored once, from its own
+// descriptors and under its own name.
+pub spec fn Ranking.is_plain(self, seen: [Descriptor], animals: [Animal], top: Size) -> Bool {
+  @is_of(plain_candidates(seen, animals), top)
+}
+
+// A picture that's in the catalog is never taken for a stranger. It's at zero from its own entry,
+// and only others at zero, whose names come first, can keep that from being shown.
+pub proof fn own_entry_is_at_zero(
+  ranking: Ranking,
+  seen: Pattern,
+  animals: [Animal],
+  own: Animal,
+  top: Size,
+) {
+  require ranking.is_plain(seen, animals, top), top > 0
+  require animals.has(own), own.descriptors == hamming.joined(seen)
+  claim ranking.close > 0 and ranking.likeliest.size > 0 and ranking.likeliest[0].score == 0
+  claim ranking.likeliest.has(Candidate { score: 0, name: own.name })
+    or (ranking.likeliest.size == top < animals.size
+      and every other in ranking.likeliest { other.score == 0 and other.name < own.name })
+
+  all = plain_candidates(seen, animals)
+  hamming.joined_reads_back(seen)
+  prove plain_score(seen, own.descriptors) == 0
+  prove all.has(Candidate { score: 0, name: own.name })
+  prove every candidate in all.sorted() { candidate.score >= 0 }
+  prove all.sorted().has(Candidate { score: 0, name: own.name })
+}
+
+// Nor does the order that the animals were added in matter.
+pub proof fn order_is_ignored(
+  a: Ranking,
+  b: Ranking,
+  seen: Pattern,
+  animals: [Animal],
+  shuffled: [Animal],
+  top: Size,
+) {
+  require a.is_plain(seen, animals, top),
+    b.is_plain(seen, shuffled, top),
+    is_permutation(animals, shuffled)
+  claim a == b
+
+  permutation_map(animals, shuffled, animal => Candidate {
+    score: plain_score(seen, animal.descriptors),
+    name: animal.name,
+  })
+}
+
 pub fn rank(known: Catalog, seen: Pattern, top: Size) -> Ranking {
   require top > 0
-  tested claim result.likeliest.map(candidate => (candidate.score, candidate.name[..]))
-    == List
-      .filled_by(known.names.size, i => {
-        (plain_score(seen, known.patterns.get(i)), known.names.key_at(i)[..])
-      })
-      .sorted()
-      .first_items(top)
-
-  // A picture that's in the catalog is never taken for a stranger.
-  tested claim every i in 0..known.names.size {
-    if hamming.descriptors_in(known.patterns.get(i)) == seen {
-      result.close > 0
-        and result.likeliest[0].score == 0
-        and if top >= known.names.size {
-          result.likeliest.has(Candidate { name: known.names.key_at(i), score: 0 })
-        }
-    }
-  }
+  claim result.is_plain(seen, known.animals(), top)
 
   probe = Probe(seen)
   scores = parallel.filled_by(known.names.size, i => score(probe, known.patterns.get(i)))
-  Ranking(List.filled_by(scores.size, i => known.names.key_at(i)[..]), scores, top)
+  names = List.filled_by(scores.size, i => known.names.key_at(i)[..])
+  prove candidates(names, scores) == plain_candidates(seen, known.animals())
+  Ranking(names, scores, top)
 }
