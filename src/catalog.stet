@@ -220,12 +220,24 @@ pub type Front {
   }
 
 pub spec fn Front.is_of(self, file: [u8], size: Int) -> Bool {
+  opaque
+
+  claim if result { 0 <= size <= file.size }
+
   front_end(file) == size
     and index_in(file[..size]) is some(index)
     and index.names == @names
     and index.checksums == @checksums
     and index.spots == @spots
     and size + offset(@spots, @spots.size) == file.size
+}
+
+pub spec fn Front.pattern(self, body: [u8], animal: Int) -> [u8] {
+  saved_pattern(@spots, body, animal)
+}
+
+pub spec fn Front.is_intact(self, body: [u8], animal: Int) -> Bool {
+  @checksums.get(animal) == crc.crc32(0, @pattern(body, animal))
 }
 
 pub fn Front.new(front: [u8], file_size: Int) -> Front {

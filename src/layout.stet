@@ -54,6 +54,8 @@ spec fn is_whole(index: Index, body_size: Int) -> Bool {
 }
 
 pub spec fn are_names(names: [Str]) -> Bool {
+  opaque
+
   (every name in names { is_name(name) }) and names.all_distinct(name => name)
 }
 

@@ -3,13 +3,13 @@ import cli
 import cores
 import io
 import system
-import ./catalog { Catalog, Name, Patterns }
-import ./hamming
+import ./catalog { Catalog, Front, Name, Patterns }
+import ./hamming { Probe }
 import ./invent
 import ./pattern { Pattern }
 import ./picture { Header }
 import ./plane { Plane }
-import ./ranking { Ranking }
+import ./ranking { Ranking, animals_in_piece }
 import ./report
 import ./scaling { Scaler }
 
@@ -61,6 +61,13 @@ fn is_file_over(path: Path, size: Size) -> Bool {
 type Unusual {}
 
 fn read_piece(file: io.File, start: Size, end: Size) -> List<u8> {
+  claim if succeeds { result.size == end - start }
+  claim every contents: List<u8> {
+    if succeeds and start < end and io.holds(file.name, contents) {
+      end <= contents.size and result == contents[start..end]
+    }
+  }
+
   file.read_exact(start, end - start) else fail Unusual {}
 }
 
@@ -153,28 +160,81 @@ fn decode_catalog(file: cli.File, saved: [u8]) -> Catalog {
 
 fn read_catalog(file: cli.File) -> Catalog { decode_catalog(file, io.read(file.path())) }
 
-const animals_in_piece = 32  // Their descriptors stay in a core's cache until they're compared.
+// Returns the scores of a piece's animals. `size` is the size of the file's front.
+fn read_scores(file: io.File, front: Front, size: Size, probe: Probe, piece: Size) -> List<Int> {
+  require piece < ranking.piece_count(front), probe.descriptors.size >= pattern.min_spots
+  claim if succeeds and piece == 0 { catalog.are_names(front.names) }
+  claim every contents: List<u8> {
+    if succeeds and io.holds(file.name, contents) and front.is_of(contents, size) {
+      ranking.is_piece_scored(result, probe.descriptors, front, contents[size..], piece)
+    }
+  }
 
-// Ranks a catalog as all cores read it, a piece at a time.
+  if piece == 0 { front.check_names() }
+  first = piece * animals_in_piece
+  end = min(first + animals_in_piece, front.names.size)
+  proof front.starts_rise(first, end)
+  descriptors = read_piece(file, size + front.start(first), size + front.start(end))
+  ranking.score_piece(probe, front, first, end, descriptors)
+}
+
+// Scores a catalog's animals as all cores read it, a piece at a time.
+fn score_in_pieces(file: io.File, front: Front, size: Size, probe: Probe) -> List<List<Int>> {
+  require probe.descriptors.size >= pattern.min_spots
+  claim if succeeds { catalog.are_names(front.names) }
+  claim every contents: List<u8> {
+    if succeeds and io.holds(file.name, contents) and front.is_of(contents, size) {
+      ranking.are_pieces_scored(result, probe.descriptors, front, contents[size..])
+    }
+  }
+
+  pieces = List.filled_by(ranking.piece_count(front), piece => Size(piece))
+  scores = cores.map(pieces, piece => read_scores(file, front, size, probe, piece))
+  prove every i, piece in pieces { piece == i }
+  prove if pieces.size > 0 {
+    pieces[0] == 0 and scores[0].size >= 0 and catalog.are_names(front.names)
+  }
+
+  prove every contents: List<u8> {
+    if io.holds(file.name, contents) and front.is_of(contents, size) {
+      every i, piece in pieces {
+        ranking.is_piece_scored(scores[i], probe.descriptors, front, contents[size..], piece)
+      }
+    }
+  }
+
+  scores
+}
+
 fn rank_in_pieces(file: io.File, seen: Pattern, top: Positive) -> Ranking {
+  claim never uses files except [files.read]
+  claim every contents: List<u8> {
+    if succeeds and io.holds(file.name, contents) { result.is_of_file(seen, contents, top) }
+  }
+
   file_size = file.size()
   size = catalog.front_size(read_piece(file, 0, catalog.head_size), file_size)
   saved_front = read_piece(file, 0, size)
-  front = catalog.Front(saved_front, file_size)
-  probe = hamming.Probe(seen)
-  count = front.names.size
-  firsts = List.filled_by(count.ceil_div(animals_in_piece), i => i * animals_in_piece)
-  scores = cores.map(firsts, first => {
-    if first == 0 { front.check_names() }
-    end = min(first + animals_in_piece, count)
-    piece = read_piece(file, size + front.start(first), size + front.start(end))
-    ranking.score_piece(probe, front, first, end, piece)
-  })
+  front = Front(saved_front, file_size)
+  prove every contents: List<u8> {
+    if io.holds(file.name, contents) { front.is_of(contents, size) }
+  }
 
-  Ranking(front.names, scores.flatten(), top)
+  ranking.rank_pieces(front, score_in_pieces(file, front, size, Probe(seen)), top)
+}
+
+// Whether all that has been read of a file so far, whole or in pieces, agrees with `contents`.
+spec fn has_only_read(path: Path, contents: [u8]) -> Bool {
+  io.holds(path.display(), contents)
+    and every io.read(from, _) returned whole { from != path or whole == contents }
 }
 
 fn rank_catalog(file: cli.File, seen: Pattern, top: Positive) -> Ranking {
+  claim never uses files except [files.read]
+  claim every contents: List<u8> {
+    if succeeds and has_only_read(file.path(), contents) { result.is_of_file(seen, contents, top) }
+  }
+
   if is_file_over(file.path(), 0) {
     {
       return rank_in_pieces(io.open(file.path()), seen, top)

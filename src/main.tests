@@ -1,9 +1,12 @@
 // These tests run the real main on a simulated machine.
+import crc
 import random
 import server/scenarios {
   CommandResult, check_all_or_nothing, check_concurrent, read_file, read_file_bytes, run_command,
   write_file,
 }
+import system { FakeDisk }
+import ./plain
 
 // A small picture of random specks. It's much quicker to make than a shell, which matters in the
 // tests that run a command hundreds of times.
@@ -204,6 +207,35 @@ test "a catalog that's read in pieces is ranked as it would be whole" with scena
     whole = ranking.rank(crowd(), pattern.of_picture(picture.decode(specks(3))), 99)
     expect run_command("identify site cy --top 99")
       == CommandResult { stdout: report.text(whole) + "\n" }
+  })
+}
+
+// A catalog that the pieces refused would be read whole, and only be slower.
+test "the pieces answer by themselves, as plain counting does, wherever the last one ends"
+    with Fs, Disk, FileInfo, FileControl = FakeDisk.new() {
+  var known = Catalog(), rng = random.new(1)
+  seen = plain.random_descriptors(edit rng, 32)
+  animals = List.filled_by(each(0, 1, 32, 33, 64), i => {
+    ("animal {i}", plain.random_descriptors(edit rng, 32 + i % 3))
+  })
+
+  for (name, descriptors) in animals { known.add(name, hamming.end_to_end(descriptors)) }
+  Fs.files["site"] = known.encode()
+  ranked = rank_in_pieces(io.open("site"), seen, 99)
+  expect ranked.likeliest.map(one => (one.score, copy one.name)) == plain.ranking(seen, animals)
+}
+
+test "right checksums don't excuse a bad name in a catalog that's read in pieces" with scenarios {
+  var saved = crowd().encode()
+  at = saved.find_bytes("animal 63") else panic("the crowd has that many")
+  saved[at + 8] = each('2', '\n', ' ')
+  checked = catalog.head_size - 8
+  checksum = crc.crc32(0, saved[checked..catalog.front_size(saved, saved.size)])
+  saved[..].store_le32(checked - 4, checksum)
+  with_tool(() => {
+    write_file("site", saved)
+    expect run_command("identify site cy")
+      == trouble(`"site": it isn't a catalog that this version can read`)
   })
 }
 

@@ -81,3 +81,48 @@ proof fn the_best_come_first(all: [Candidate], worst: Int, top: Size) {
   prove is_permutation(best.sorted() + rest.sorted(), all)
   prove all.sorted() == best.sorted() + rest.sorted()
 }
+
+proof fn pieces_add_up(
+  pieces: [List<Int>],
+  seen: [Descriptor],
+  front: Front,
+  body: [u8],
+  count: Int,
+) {
+  require count >= 0, pieces.size == count.ceil_div(animals_in_piece)
+  require every i, scores in pieces {
+    are_scores(
+      scores,
+      seen,
+      front,
+      body,
+      i * animals_in_piece,
+      min((i + 1) * animals_in_piece, count),
+    )
+  }
+
+  claim are_scores(pieces.flat_map(scores => scores), seen, front, body, 0, count)
+
+  if pieces.size > 0 {
+    earlier = pieces.size - 1
+    pieces_add_up(pieces[..earlier], seen, front, body, earlier * animals_in_piece)
+    prove pieces.flat_map(scores => scores)
+      == pieces[..earlier].flat_map(scores => scores) + pieces[earlier]
+  }
+}
+
+proof fn scores_are_the_files(
+  front: Front,
+  scores: [Int],
+  seen: [Descriptor],
+  file: List<u8>,
+  size: Size,
+) {
+  require file.size <= Size.max_items()
+  require front.is_of(file, size), catalog.are_names(front.names)
+  require are_scores(scores, seen, front, file[size..], 0, front.names.size)
+  claim catalog.animals_in(file) is some(animals)
+    and candidates(front.names, scores) == plain_candidates(seen, animals)
+
+  front.describes(file, size)
+}
