@@ -249,8 +249,29 @@ fn rank_catalog(file: cli.File, seen: Pattern, top: Positive) -> Ranking {
   ranking.rank(read_catalog(file), seen, top)
 }
 
+// Whether all that has been printed is the report on the plain ranking of a picture's pattern
+// against a catalog's file, and `is_any_close` is what that says.
+spec fn has_identified(file: cli.File, shell: cli.File, top: Size, is_any_close: Bool) -> Bool {
+  any read_pattern(from) returned seen {
+    from == shell and any report.text(ranked) returned text {
+      io.printed() == text.bytes + ['\n']
+        and is_any_close == (ranked.close > 0)
+        and is_any_close != text.starts_with("No known animal looks close")
+        and every contents: List<u8> {
+          if has_only_read(file.path(), contents) { ranked.is_of_file(seen, contents, top) }
+        }
+    }
+  }
+}
+
 // Prints the likeliest animals, and returns whether any looks close.
 fn identify(file: cli.File, shell: cli.File, options: Identify) -> Bool {
+  claim if succeeds {
+    has_identified(file, shell, options.top, result)
+  } else {
+    Console.print never called
+  }
+
   ranked = rank_catalog(file, read_pattern(shell), options.top)
   Console.print(report.text(ranked))
   ranked.close > 0
@@ -345,6 +366,13 @@ fn run(command: Command) -> u8 {
   claim if command is not :invent(_, _) { io.make_folders never called }
   claim if command is :identify(_, _, _) | :list(_) { io.save_new never called }
 
+  // `identify` exits with 0 if an animal looks close, and 1 if none does.
+  claim if succeeds and command is :identify(file, shell, options) {
+    result <= 1 and has_identified(file, shell, options.top, result == 0)
+  }
+
+  claim if succeeds and command is not :identify(_, _, _) { result == 0 }
+
   match command {
     :identify(file, shell, options) => if not identify(file, shell, options) {
       return exit_none_close
@@ -358,6 +386,9 @@ fn run(command: Command) -> u8 {
 }
 
 fn main() -> u8 {
+  claim every run(_) returned code { result == code }
+  claim if run failed _ { result == 2 }
+
   command = cli.read<Command>("tortoise") catch e { return cli.report(e) }
   run(command) catch e { io.report(exit_trouble, "tortoise: {e}") }
 }

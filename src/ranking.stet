@@ -118,7 +118,7 @@ fn score(probe: Probe, known: [u8]) -> Int {
 
 // Of all the `animals` in a catalog, `close` look close. The likeliest come nearest first, and
 // those that tie are in the byte order of their names.
-pub data Ranking { animals: Size, close: Size, likeliest: List<Candidate> }
+pub data Ranking { animals: Size, close: Size, likeliest: List<Candidate> } where close <= animals
 
 // Returns a score that at least `top` of the animals do as well as, or all of them.
 fn worst_kept(scores: [Int], top: Size) -> Int {

@@ -22,3 +22,11 @@ test "a note says when none looks close" {
   expect shown(5, first: 2).starts_with("No known animal looks close (distance 55 or less), of 1 ")
   expect shown(5, first: 3) == "No known animal looks close, since the catalog is empty."
 }
+
+test "every score is shown as its mean, to the nearest hundredth" {
+  for score in 0..=32 * 256 {
+    hundredths = (100 * score + 16) / 32
+    shown_distance = row(1, Candidate { score, name: "Ada" }).words().get(1)
+    expect shown_distance == "{hundredths / 100}.{(hundredths % 100).zero_pad(2)}"
+  }
+}
