@@ -288,16 +288,49 @@ fn name_is_taken(file: cli.File, name: Str) -> Trouble {
   Trouble { file: file.text(), message: "the name {name} is taken, so nothing was added" }
 }
 
+// Returns a saved catalog with some animals added, and how many it then has.
+fn with_added(file: cli.File, saved: [u8]?, names: [Name], patterns: Patterns) -> (List<u8>, Size) {
+  require names.size == patterns.ends.size
+  spec had = if saved is some(contents) { catalog.animals_in(contents) } else { some([]) }
+
+  // Those that were there stay as they were, and a damaged catalog isn't written over.
+  claim if succeeds {
+    had is some(animals)
+      and catalog.animals_in(result.0) == animals + catalog.named(names, patterns)
+      and result.1 == animals.size + names.size
+  }
+
+  var known = if saved is some(contents) { decode_catalog(file, contents) } else { Catalog() }
+  spec before = known.animals()
+  for i, name in names {
+    invariant known.animals() == before + catalog.named(names, patterns)[..i]
+
+    known.add(name, patterns.get(i)) catch _ { fail name_is_taken(file, name) }
+  }
+
+  total = known.names.size
+  (known.encode(), total)
+}
+
 fn add_to_saved(file: cli.File, names: [Name], patterns: Patterns) -> Size {
+  require names.size == patterns.ends.size
+  claim before io.update(path, _, _, _) { path == file.path() }
+  claim if succeeds { io.update returned _ }
+
   var total: Size = 0
-  io.update(file.path(), contents => {
-    var known = if contents is some(saved) { decode_catalog(file, saved) } else { Catalog() }
-    for i, name in names {
-      known.add(name, patterns.get(i)) catch _ { fail name_is_taken(file, name) }
+  io.update(file.path(), saved => {
+    claim if succeeds and saved is some(contents) {
+      catalog.animals_in(contents) is some(animals)
+        and catalog.animals_in(result) == animals + catalog.named(names, patterns)
     }
 
-    total = known.names.size
-    known.encode()
+    claim if succeeds and saved is none {
+      catalog.animals_in(result) == catalog.named(names, patterns)
+    }
+
+    (updated, count) = with_added(file, saved, names, patterns)
+    total = count
+    updated
   })
 
   total
@@ -307,6 +340,17 @@ fn add_to_saved(file: cli.File, names: [Name], patterns: Patterns) -> Size {
 // it then has.
 fn save_animals(file: cli.File, names: [Name], take patterns: Patterns) -> Size {
   require names.size == patterns.ends.size
+  spec wanted = catalog.named(names, old patterns)
+  claim never uses files except [files.read, add_to_saved, io.save_new]
+  claim before io.save_new(path, contents) {
+    path == file.path() and catalog.animals_in(contents) == wanted
+  }
+
+  claim before add_to_saved(to, new_names, new_patterns) {
+    to == file and catalog.named(new_names, new_patterns) == wanted
+  }
+
+  claim if succeeds { io.save_new returned _ or add_to_saved returned _ }
 
   if io.exists(file.path()) { return add_to_saved(file, names, patterns) }
 
@@ -322,6 +366,14 @@ fn save_animals(file: cli.File, names: [Name], take patterns: Patterns) -> Size 
 }
 
 fn read_patterns(pictures: Pictures) -> Patterns {
+  claim if succeeds {
+    result.ends.size == pictures.size and every i, shell in pictures {
+      any read_pattern(from) returned seen {
+        from == shell and result.all()[i] == hamming.joined(seen)
+      }
+    }
+  }
+
   cores.fold(
     pictures,
     :in_order,
@@ -332,6 +384,17 @@ fn read_patterns(pictures: Pictures) -> Patterns {
 }
 
 fn add_animals(file: cli.File, pictures: Pictures, options: Add) {
+  // Each picture's pattern goes in under that picture's name, and that's only said once it's saved.
+  claim before save_animals(to, names, patterns) {
+    to == file
+      and (any read_patterns(from) returned made { from == pictures and identical(made, patterns) })
+      and names.size == pictures.size
+      and every i, shell in pictures { names[i] == (options.name else name_after(shell)) }
+  }
+
+  claim before Console.print(_) { save_animals returned _ }
+  claim never uses files except [files.read, save_animals]
+
   if options.name is not none and pictures.size > 1 {
     fail cli.invalid("tortoise", "--name is for one picture at a time")
   }
@@ -365,6 +428,8 @@ fn run(command: Command) -> u8 {
   claim if command is not :add(_, _, _) { io.update never called }
   claim if command is not :invent(_, _) { io.make_folders never called }
   claim if command is :identify(_, _, _) | :list(_) { io.save_new never called }
+
+  claim never uses io.update except [add_to_saved]
 
   // `identify` exits with 0 if an animal looks close, and 1 if none does.
   claim if succeeds and command is :identify(file, shell, options) {
