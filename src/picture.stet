@@ -5,16 +5,35 @@ must not panic
 pub data Format { width: Size, height: Size, white: u16 } where width > 0, height > 0, white > 0
 
 // A *raster* has pixels as a binary file does: row by row from the top left, high byte first.
-pub data Picture { format: Format, raster: List<u8> }
+pub type Picture { pub readonly format: Format, pub readonly raster: List<u8> }
+  // It has a pixel for each place, and none is paler than white.
+  claim @raster.size == @format.width * @format.height * @format.depth()
+  claim @format.is_sound(@raster)
+
+pub spec fn Format.depth(self) -> Int {
+  if @white < 256 { 1 } else { 2 }
+}
+
+spec fn Format.pixel(self, raster: [u8], i: Int) -> Int {
+  require 0 <= i < raster.size / @depth()
+
+  if @white < 256 { raster[i] } else { 256 * raster[2 * i] + raster[2 * i + 1] }
+}
+
+pub spec fn Format.is_sound(self, raster: [u8]) -> Bool {
+  every i in 0..raster.size / @depth() { @pixel(raster, i) <= @white }
+}
 
 pub fn Format.pixel_bytes(self) -> Size {
-  claim 1 <= result <= 2
+  claim 1 <= result <= 2 and result == @depth()
 
   if @white < 256 { 1 } else { 2 }
 }
 
 // Returns the size of a whole raster, unless that's too large for an Int.
 pub fn Format.raster_bytes(self) -> Int? {
+  claim if result is some(bytes) { bytes == @width * @height * @depth() }
+
   (try @width.checked_mul(@height)).checked_mul(@pixel_bytes())
 }
 
@@ -22,12 +41,22 @@ pub fn Format.raster_bytes(self) -> Int? {
 pub fn Format.has_spare_values(self) -> Bool { @white != 255 and @white != 65_535 }
 
 pub simd fn Format.has_bad_pixel(self, raster: [u8]) -> Bool {
+  claim result == not @is_sound(raster)
+
   if not @has_spare_values() { return false }
   var palest = u16(0)
   if @pixel_bytes() == 1 {
-    for pixel in raster { palest = max(palest, u16(pixel)) }
+    for i, pixel in raster {
+      invariant (palest <= @white) == every j in 0..i { @pixel(raster, j) <= @white }
+
+      palest = max(palest, u16(pixel))
+    }
   } else {
-    for i in 0..raster.size / 2 { palest = max(palest, raster.load_be16(2 * i)) }
+    for i in 0..raster.size / 2 {
+      invariant (palest <= @white) == every j in 0..i { @pixel(raster, j) <= @white }
+
+      palest = max(palest, raster.load_be16(2 * i))
+    }
   }
 
   palest > @white
@@ -36,13 +65,19 @@ pub simd fn Format.has_bad_pixel(self, raster: [u8]) -> Bool {
 pub fn Picture.new(width: Size, height: Size, white: u16, pixels: [u16]) -> Picture {
   require width > 0, height > 0, white > 0, pixels.size == width * height
   require every pixel in pixels { pixel <= white }
+  claim result.format == Format { width, height, white }
+  claim every i, pixel in pixels { result.format.pixel(result.raster, i) == pixel }
 
+  format = Format { width, height, white }
   var raster = List<u8>()
-  for pixel in pixels {
+  for done, pixel in pixels {
+    invariant raster.size == done * format.depth()
+    invariant every i in 0..done { format.pixel(raster, i) == pixels[i] }
+
     if white >= 256 { raster.put_be16(pixel) } else { raster.push(u8(pixel)) }
   }
 
-  Picture { format: Format { width, height, white }, raster }
+  Picture { format, raster }
 }
 
 pub table Problem | message: Str {
@@ -114,6 +149,12 @@ fn text_pixels(raster: [u8]) -> List<u16> {
 // Reads a binary (P5) or text (P2) PGM file, of 8 or 16 bits. Memory is allocated for the pixels
 // that are there, and never for those that the header promises.
 pub fn decode(take file: List<u8>) -> Picture {
+  claim if succeeds {
+    header(old file) returns found
+      and result.format == found.format
+      and (found.is_text or result.raster == (old file)[found.size..])
+  }
+
   Header { format, is_text, size } = header(file)
   if is_text {
     pixels = text_pixels(file[size..])
