@@ -129,6 +129,8 @@ fn scale_in_pieces(file: io.File) -> Plane {
 
 // Returns none for a picture that's small, or that has to be read whole for another reason.
 fn scale_large(path: Path) -> Plane? {
+  claim never panics
+
   if not is_file_over(path, large_picture_bytes) { return none }
   file = io.open(path)
   file.fail_if_changed(() => scale_in_pieces(file)) catch e {
