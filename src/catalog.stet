@@ -185,7 +185,6 @@ pub fn Catalog.encode(take self) -> List<u8> {
   claim animals_in(result) == @animals()
 
   front = @front()
-  proof front_and_body(front, @patterns.descriptors)
   var file = take @patterns.descriptors
   file.replace_range(0, 0, front)
   file

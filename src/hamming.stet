@@ -38,14 +38,7 @@ pub fn end_to_end(descriptors: [Descriptor]) -> List<u8> {
 
   var bytes = List<u8>()
   bytes.reserve(descriptors.size * descriptor_bytes)
-  for done, descriptor in descriptors {
-    invariant bytes.size == done * descriptor_bytes
-    invariant every at, byte in bytes {
-      byte == descriptors[at / descriptor_bytes][at % descriptor_bytes]
-    }
-
-    bytes.extend(descriptor)
-  }
+  for descriptor in descriptors { bytes.extend(descriptor) }
 
   bytes
 }
@@ -93,8 +86,6 @@ pub spec fn descriptors_in(bytes: [u8]) -> List<Descriptor> {
 
 pub proof fn joined_reads_back(descriptors: [Descriptor]) {
   claim descriptors_in(joined(descriptors)) == descriptors
-
-  prove every n in 0..descriptors.size { nth_descriptor(joined(descriptors), n) == descriptors[n] }
 }
 
 // The distance from `seen` to the nearest of `known`.
@@ -318,12 +309,12 @@ inline fn Probe.half_counts(self, pairs: [Pair]) -> Counts {
   for group in 0..nibbles.ceil_div(rows_at_once) {
     spec start = min(group * rows_at_once, nibbles)
 
+    // `both` is right but for multiples of 256, and `second` is exact.
     invariant every p in 0..pairs_at_once { @has_totals(both[p], second[p], pairs[p], start) }
 
     spec end = min(start + rows_at_once, nibbles)
     sums = @group_sums(pairs, group * rows_at_once)
     for p in 0..pairs_at_once {
-      invariant every q in 0..p { @has_totals(both[q], second[q], pairs[q], end) }
       invariant every q in p..pairs_at_once { @has_totals(both[q], second[q], pairs[q], start) }
 
       proof @high_halves_are_seconds(sums[p], pairs[p], start, end)
@@ -333,14 +324,7 @@ inline fn Probe.half_counts(self, pairs: [Pair]) -> Counts {
     }
   }
 
-  for p in 0..pairs_at_once {
-    invariant every q in p..pairs_at_once { @has_totals(both[q], second[q], pairs[q], nibbles) }
-    invariant every q in 0..p {
-      every lane in 0..lanes { both[q][lane] == @total(lane, pairs[q], 0, nibbles) }
-    }
-
-    remove_seconds(edit both[p], second[p])
-  }
+  for p in 0..pairs_at_once { remove_seconds(edit both[p], second[p]) }
 
   [both, second]
 }
@@ -363,10 +347,6 @@ inline fn keep_least(edit least: Least, counts: Counts, odds: Odds) {
   }
 
   for which in 0..2 {
-    invariant every lane in 0..lanes {
-      merged(least, lane) == least_after(old least, counts, odds, lane, pairs_at_once * which)
-    }
-
     for p in 0..pairs_at_once {
       invariant every lane in 0..lanes {
         merged(least, lane) == least_after(old least, counts, odds, lane, pairs_at_once * which + p)
@@ -404,14 +384,11 @@ pub simd fn Probe.nearest(self, known: [u8]) -> List<u16> {
 
   var least = [[u8(255); lanes]; 2]
   for batch in 0..batches {
+    // Each lane has the least of its distances so far.
     invariant @has_least(least, known, batch * batch_size)
 
     var odds: Odds = [0; batch_size]
     for i in 0..batch_size {
-      invariant every j in 0..i {
-        odds[j] == odd_total(padded_nth(known, batch * batch_size + j), descriptor_bytes)
-      }
-
       odds[i] = odd_nibbles(nth_or_last(known, batch * batch_size + i))
     }
 

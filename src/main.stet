@@ -175,7 +175,6 @@ fn read_scores(file: io.File, front: Front, size: Size, probe: Probe, piece: Siz
   if piece == 0 { front.check_names() }
   first = piece * animals_in_piece
   end = min(first + animals_in_piece, front.names.size)
-  proof front.starts_rise(first, end)
   descriptors = read_piece(file, size + front.start(first), size + front.start(end))
   ranking.score_piece(probe, front, first, end, descriptors)
 }
@@ -218,9 +217,6 @@ fn rank_in_pieces(file: io.File, seen: Pattern, top: Positive) -> Ranking {
   size = catalog.front_size(read_piece(file, 0, catalog.head_size), file_size)
   saved_front = read_piece(file, 0, size)
   front = Front(saved_front, file_size)
-  prove every contents: List<u8> {
-    if io.holds(file.name, contents) { front.is_of(contents, size) }
-  }
 
   ranking.rank_pieces(front, score_in_pieces(file, front, size, Probe(seen)), top)
 }

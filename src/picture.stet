@@ -46,17 +46,9 @@ pub simd fn Format.has_bad_pixel(self, raster: [u8]) -> Bool {
   if not @has_spare_values() { return false }
   var palest = u16(0)
   if @pixel_bytes() == 1 {
-    for i, pixel in raster {
-      invariant (palest <= @white) == every j in 0..i { @pixel(raster, j) <= @white }
-
-      palest = max(palest, u16(pixel))
-    }
+    for pixel in raster { palest = max(palest, u16(pixel)) }
   } else {
-    for i in 0..raster.size / 2 {
-      invariant (palest <= @white) == every j in 0..i { @pixel(raster, j) <= @white }
-
-      palest = max(palest, raster.load_be16(2 * i))
-    }
+    for i in 0..raster.size / 2 { palest = max(palest, raster.load_be16(2 * i)) }
   }
 
   palest > @white
@@ -72,7 +64,6 @@ pub fn Picture.new(width: Size, height: Size, white: u16, pixels: [u16]) -> Pict
   var raster = List<u8>()
   for done, pixel in pixels {
     invariant raster.size == done * format.depth()
-    invariant every i in 0..done { format.pixel(raster, i) == pixels[i] }
 
     if white >= 256 { raster.put_be16(pixel) } else { raster.push(u8(pixel)) }
   }

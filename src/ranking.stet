@@ -52,7 +52,6 @@ inline fn count_below(padded: [u16; lanes], limit: u16) -> Int {
 
     mask = masks.bitmask_x32(k => padded[at + k] < limit)
     proof ones_are_those_below(mask, padded[at..at + 32], limit, 32)
-    prove padded[..at + 32] == padded[..at] + padded[at..at + 32]
     count += mask.count_ones()
   }
 
@@ -131,7 +130,6 @@ fn worst_kept(scores: [Int], top: Size) -> Int {
 
   // That's `arranged[kept - 1]`, but this way nothing rests on how select_nth arranged them.
   worst = arranged[..kept].max() else never
-  prove arranged == arranged[..kept] + arranged[kept..]
   prove arranged[..kept].count(score => score <= worst) == kept
   worst
 }
@@ -253,9 +251,7 @@ pub proof fn own_entry_is_at_zero(
   all = plain_candidates(seen, animals)
   hamming.joined_reads_back(seen)
   prove plain_score(seen, own.descriptors) == 0
-  prove all.has(Candidate { score: 0, name: own.name })
   prove every candidate in all.sorted() { candidate.score >= 0 }
-  prove all.sorted().has(Candidate { score: 0, name: own.name })
 }
 
 // Nor does the order that the animals were added in matter.

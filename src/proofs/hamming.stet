@@ -147,10 +147,7 @@ proof fn Probe.totals_agree(self, lane: Int, pair: Pair, which: Int, known: Desc
   require 0 <= lane < @descriptors.size, 0 <= rows <= nibbles, holds_at(pair, which, known)
   claim @total(lane, pair, which, rows) == half_total(@descriptors[lane], known, rows)
 
-  if rows > 0 {
-    @totals_agree(lane, pair, which, known, rows - 1)
-    prove @rows[rows - 1][lane] == nibble_at(@descriptors[lane], rows - 1)
-  }
+  if rows > 0 { @totals_agree(lane, pair, which, known, rows - 1) }
 }
 
 proof fn Probe.total_gives_distance(self, lane: Int, pair: Pair, which: Int, known: Descriptor) {
@@ -219,8 +216,6 @@ proof fn all_take_a_turn(least: Least, counts: Counts, odds: Odds, lane: Int) {
   claim every i in 0..batch_size { after <= counted(counts, odds, lane, i) }
   claim after == merged(least, lane)
     or any i in 0..batch_size { after == counted(counts, odds, lane, i) }
-
-  unfold least_after(least, counts, odds, lane, batch_size) 9
 }
 
 proof fn padding_is_no_nearer(seen: Descriptor, known: [u8], n: Int) {
@@ -265,8 +260,5 @@ proof fn Probe.batch_keeps_least(
     }
   } by {
     all_take_a_turn(before, counts, odds, lane)
-    if n >= done {
-      prove merged(after, lane) <= counted(counts, odds, lane, n - done)
-    }
   }
 }

@@ -34,10 +34,8 @@ proof fn few_are_below(in_order: [u16], limit: Int) {
 
   if limit <= in_order[scored_spots - 1] {
     prove in_order == in_order[..scored_spots - 1] + in_order[scored_spots - 1..]
-    prove below(in_order[scored_spots - 1..], limit) == 0
   } else {
     prove in_order == in_order[..scored_spots] + in_order[scored_spots..]
-    prove below(in_order[..scored_spots], limit) == scored_spots
   }
 }
 
@@ -78,7 +76,6 @@ proof fn the_best_come_first(all: [Candidate], worst: Int, top: Size) {
   )
   prove every candidate in best.sorted() { candidate.score <= worst }
   prove every candidate in rest.sorted() { candidate.score > worst }
-  prove is_permutation(best.sorted() + rest.sorted(), all)
   prove all.sorted() == best.sorted() + rest.sorted()
 }
 
@@ -106,8 +103,6 @@ proof fn pieces_add_up(
   if pieces.size > 0 {
     earlier = pieces.size - 1
     pieces_add_up(pieces[..earlier], seen, front, body, earlier * animals_in_piece)
-    prove pieces.flat_map(scores => scores)
-      == pieces[..earlier].flat_map(scores => scores) + pieces[earlier]
   }
 }
 
