@@ -1,5 +1,5 @@
 // Ranks the known animals by how near their patterns are to one that has just been seen.
-part proofs/ranking
+part pieces, proofs/ranking
 
 import masks
 import parallel
@@ -172,53 +172,6 @@ pub fn Ranking.new(names: [Str], scores: [Int], top: Size) -> Ranking {
   Ranking { animals: scores.size, close: scores.count(looks_close), likeliest }
 }
 
-pub const animals_in_piece = 32  // Their descriptors stay in a core's cache until they're compared.
-
-// Scores the animals from `first` up to `end`, given the piece of a file that has their
-// descriptors.
-pub fn score_piece(probe: Probe, front: Front, first: Size, end: Size, piece: [u8]) -> List<Int> {
-  require probe.descriptors.size >= scored_spots, first <= end <= front.names.size
-  require piece.size == front.start(end) - front.start(first)
-  claim every body: List<u8> {
-    if succeeds
-        and front.start(end) <= body.size
-        and piece == body[front.start(first)..front.start(end)] {
-      are_scores(result, probe.descriptors, front, body, first, end)
-    }
-  }
-
-  var scores = List<Int>()
-  scores.reserve(end - first)
-  for animal in first..end {
-    invariant every body: List<u8> {
-      if front.start(end) <= body.size and piece == body[front.start(first)..front.start(end)] {
-        are_scores(scores, probe.descriptors, front, body, first, animal)
-      }
-    }
-
-    scores.push(score(probe, front.checked(animal, piece, front.start(first))))
-  }
-
-  scores
-}
-
-// Whether the animals from `first` up to `end` are undamaged, and these are their scores.
-pub spec fn are_scores(
-  scores: [Int],
-  seen: [Descriptor],
-  front: Front,
-  body: [u8],
-  first: Int,
-  end: Int,
-) -> Bool {
-  opaque
-
-  scores.size == end - first and every animal in first..end {
-    front.is_intact(body, animal)
-      and scores[animal - first] == plain_score(seen, front.pattern(body, animal))
-  }
-}
-
 spec fn plain_candidates(seen: [Descriptor], animals: [Animal]) -> List<Candidate> {
   animals.map(animal => Candidate {
     score: plain_score(seen, animal.descriptors),
@@ -254,7 +207,7 @@ pub proof fn own_entry_is_at_zero(
   prove every candidate in all.sorted() { candidate.score >= 0 }
 }
 
-// Nor does the order that the animals were added in matter.
+// The order that the animals were added in makes no difference.
 pub proof fn order_is_ignored(
   a: Ranking,
   b: Ranking,
@@ -288,48 +241,4 @@ pub fn rank(known: Catalog, seen: Pattern, top: Size) -> Ranking {
 // Whether a file is an undamaged catalog, and this is the plain ranking of its animals.
 pub spec fn Ranking.is_of_file(self, seen: [Descriptor], file: [u8], top: Size) -> Bool {
   catalog.animals_in(file) is some(animals) and @is_plain(seen, animals, top)
-}
-
-pub fn piece_count(front: Front) -> Size { front.names.size.ceil_div(animals_in_piece) }
-
-pub spec fn is_piece_scored(
-  scores: [Int],
-  seen: [Descriptor],
-  front: Front,
-  body: [u8],
-  piece: Int,
-) -> Bool {
-  first = piece * animals_in_piece
-  are_scores(scores, seen, front, body, first, min(first + animals_in_piece, front.names.size))
-}
-
-pub spec fn are_pieces_scored(
-  pieces: [List<Int>],
-  seen: [Descriptor],
-  front: Front,
-  body: [u8],
-) -> Bool {
-  pieces.size == piece_count(front)
-    and every piece, scores in pieces { is_piece_scored(scores, seen, front, body, piece) }
-}
-
-// Ranks a file's animals once all of its pieces have been scored.
-pub fn rank_pieces(front: Front, pieces: [List<Int>], top: Size) -> Ranking {
-  require top > 0
-  claim every seen: Pattern {
-    every file: List<u8> {
-      every size: Size {
-        if front.is_of(file, size)
-            and catalog.are_names(front.names)
-            and are_pieces_scored(pieces, seen, front, file[size..]) {
-          result.is_of_file(seen, file, top)
-        }
-      }
-    }
-  } by {
-    pieces_add_up(pieces, seen, front, file[size..], front.names.size)
-    scores_are_the_files(front, pieces.flat_map(scores => scores), seen, file, size)
-  }
-
-  Ranking(front.names, pieces.flatten(), top)
 }
