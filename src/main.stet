@@ -102,6 +102,10 @@ fn scale_band(file: io.File, header: Header, scaler: Scaler, first: Size) -> Lis
 
 // Scales a binary picture as all cores read it, a few rows at a time.
 fn scale_in_pieces(file: io.File) -> Plane {
+  claim if succeeds {
+    any picture.header(_) returned found { min(found.format.width, found.format.height) >= 64 }
+  }
+
   header = picture.header(read_piece(file, 0, header_bytes))
   raster_bytes = file.size() - header.size
   if header.is_text or header.format.raster_bytes() != raster_bytes { fail Unusual {} }

@@ -140,6 +140,8 @@ simd fn describe(plane: Plane, spot: Spot) -> Descriptor {
 pub fn is_too_small(format: Format) -> Bool { min(format.width, format.height) < min_side }
 
 pub fn of_picture(picture: Picture) -> Pattern {
+  claim if min(picture.format.width, picture.format.height) < 64 { fails :too_small }
+
   if is_too_small(picture.format) { fail TooLittle.too_small }
   of_scaled(scaling.scaled(picture))
 }
