@@ -66,22 +66,56 @@ A catalog from the first release still opens, and takes 17 ms to search until th
 in the new layout. The first release can't read that.
 
 ## What's proved, and what's tested
-Proved, for every call that returns:
-- Adding an animal to a catalog in memory keeps all of the others as they were, and is refused just
-  when the name is taken. Starting a catalog from several animals is only tested.
-- Given the animals' scores, the verdict counts all that look close, whether or not they're shown.
-- A nibble's lookup gives the same entry with AVX-512 as without.
+`stet prove --list-claims` has the exact words. Unless it's about panics, a claim covers the calls
+that return. No claim is left to tests.
+
+Proved about matching:
+- The vector code's distances are exactly those of counting bit by bit, with AVX-512 or without, and
+  an animal's score is the total of its 32 least.
+- `identify` ranks every animal in the catalog's file once, from its own descriptors and under its
+  own name, whether it reads the file whole or in pieces. Those shown are the start of the ranking
+  by score and then name, and the order that they were added in makes no difference.
+- If a picture's descriptors are an entry's, that entry is at zero and the verdict is that an animal
+  looks close. Only others at zero, with earlier names, can push it out of those shown.
+- `identify` prints that ranking's report and nothing else. The verdict counts all that look close,
+  shown or not, and each row ends with its animal's name and the right one of `close` and `far`.
+- `identify` exits with 0 if an animal looks close, and with 1 if none does. A command that fails
+  after its arguments were accepted exits with 2, and `identify` has then printed no ranking.
+- No ranking comes from a catalog with a wrong size, a wrong checksum or a repeated name.
+
+Proved about catalogs:
+- A catalog reads back as it was saved. In either layout, a file decodes just when it's undamaged
+  (src/layout.stet says what that means).
+- What `add` saves is the animals that were there, unchanged, and then each new picture's pattern
+  under its name. It doesn't save over a damaged catalog, and only reports success after the save.
+- A name is refused just when it's taken, and every animal has 32 to 128 whole descriptors.
 - `identify` and `list` write no file, and `invent` only asks for new files and folders.
-- No file can make src/picture.stet panic as it reads a header, checks pixels or decodes a picture.
-  Reading a large picture in pieces, and scaling it, are only tested.
+
+Proved about pictures:
+- A decoded picture has a pixel for each place, and none paler than white. A binary one has its
+  file's own pixels.
+- No file can cause a panic as a picture is decoded or scaled, whole or in pieces.
+- Both ways refuse a picture that's under 64 pixels either way.
+
+Where the proofs stop:
+- They take it that the catalog's file isn't changed in place while `identify` reads it. `add` never
+  does that, since it replaces the file.
+- They take Stet's libraries at their word, such as that `cores.map` gives a plain loop's results.
+- Damage that leaves every CRC-32 right can't be seen.
+- They start from a picture's descriptors, and say nothing of how those are found.
+
+Checked at run time: a pattern has 32 to 128 spots. Outside the decoding and scaling of pictures, an
+index or a sum that isn't proved safe is tested too, and would stop the program.
 
 Only tested:
-- That the vector code's distances are exactly those of counting bit by bit.
-- That the animals shown are the start of the ranking that plain counting gives, in order of score
-  and then name, and that a picture is at distance zero from its own entry.
-- That a picture gives the same descriptors as the plain code that the first catalogs were saved
-  with (src/plain_pattern.tests), and how well those tell animals apart.
-- That the catalog reads back as it was saved, and that a damaged one is refused, by CRC-32s that are
-  checked at each read.
+- That a picture gives the same descriptors each time, whether it's read whole or in pieces, and the
+  same as the plain code that the first catalogs were saved with (src/plain_pattern.tests). "A
+  picture is at zero from its own entry" rests on this.
+- How well the descriptors tell animals apart, and that finding them never panics.
+- That a picture with too few spots is refused, and a large one with a pixel paler than white.
+- That good pictures are accepted, and that `identify` and `add` succeed when nothing is wrong.
 - That an `add` is all or nothing through a kill, a power loss, a failing disk or another `add`.
-- Reading the right pixels from a PGM file, printing the ranking, and the exit codes.
+- Reading the numbers in a PGM header or a text picture, which names are allowed, and naming an
+  animal after its file.
+- The rest of the report, including each distance's digits, which are tried for every score, and
+  what `list` prints.
