@@ -138,7 +138,9 @@ fn plain_look_up(pick: u8, seen: [Nibble; lanes]) -> Lanes {
 // One shuffle looks up a whole vector of nibbles. AVX-512's reads a table of 64 bytes, and would
 // need a second instruction for a shorter one. Other processors' read 16.
 inline fn look_up(pick: u8, seen: [Nibble; lanes]) -> Lanes {
-  claim same as plain_look_up
+  claim never panics
+  claim terminates
+  claim result == plain_look_up(pick, seen)
   claim every lane in 0..lanes {
     result[lane] == half(seen[lane], pick % 16) + 16 * half(seen[lane], pick / 16)
   }
