@@ -88,7 +88,7 @@ Proved about catalogs:
   (src/layout.stet says what that means).
 - What `add` saves is the animals that were there, unchanged, and then each new picture's pattern
   under its name. It doesn't save over a damaged catalog, and only reports success after the save.
-- A name is refused just when it's taken, and every animal has 32 to 128 whole descriptors.
+- A catalog refuses a valid name just when it's taken. Every animal has 32 to 128 descriptors.
 - `identify` and `list` write no file, and `invent` only asks for new files and folders.
 
 Proved about pictures:
