@@ -193,6 +193,18 @@ test "there's no verdict without a whole catalog and a usable picture" with scen
   })
 }
 
+// A board's squares all look alike, and one of this animal's spots happens to look like them.
+test "a checkered calibration board isn't taken for a known animal" with scenarios {
+  squares = List.filled_by(320 * 320, i => u8(60 + 120 * ((i % 320 / 30 + i / 320 / 30) % 2)))
+  with_tool(() => {
+    write_file("board.pgm", concat(["P5 320 320 255\n", squares]))
+    write_file("di.pgm", invent.photograph(1893, 1).encode())
+    expect run_command("add site di.pgm").exit_code == 0
+    expect run_command(each("identify site board.pgm", "add site board.pgm"))
+      == trouble(`"board.pgm": its spots repeat, so it shows 2 different ones, and 32 are needed`)
+  })
+}
+
 // A catalog of three pieces. Only its last animal is from a picture, which is the one in `cy`.
 fn crowd() -> Catalog {
   var known = Catalog(), rng = random.new(1)
