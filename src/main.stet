@@ -146,6 +146,8 @@ fn scale_large(path: Path) -> Plane? {
 }
 
 fn read_pattern(file: cli.File) -> Pattern {
+  claim if succeeds { pattern.are_different(result) }
+
   {
     if scale_large(file.path()) is some(scaled) { return pattern.of_scaled(scaled) }
     pattern.of_picture(picture.decode(io.read(file.path())))

@@ -16,6 +16,17 @@ pub const max_spots = hamming.lanes
 
 pub type Pattern = List<Descriptor> where min_spots <= it.size <= max_spots
 
+// Spots that are this near to each other, in bits, look alike. It's as near as a match has to be.
+const alike_bits = 55
+
+// Whether no spot is there twice. If one were, a single chance likeness to a known animal's spot
+// would count as often, and could make a match by itself.
+pub spec fn are_different(descriptors: [Descriptor]) -> Bool {
+  every i, spot in descriptors {
+    every earlier in descriptors[..i] { hamming.distance(earlier, spot) > alike_bits }
+  }
+}
+
 // When a tiny picture is enlarged, its pixels' corners pass for spots, and they all look alike.
 // Pictures of 16 by 16 random pixels matched each other.
 const min_side = 64
@@ -141,12 +152,15 @@ pub fn is_too_small(format: Format) -> Bool { min(format.width, format.height) <
 
 pub fn of_picture(picture: Picture) -> Pattern {
   claim if min(picture.format.width, picture.format.height) < 64 { fails :too_small }
+  claim if succeeds { are_different(result) }
 
   if is_too_small(picture.format) { fail TooLittle.too_small }
   of_scaled(scaling.scaled(picture))
 }
 
 pub fn of_scaled(take scaled: Plane) -> Pattern {
+  claim if succeeds { are_different(result) }
+
   levels = Levels(scaled)
   found = levels.spots()
   if found.size < min_spots { fail TooLittle.few_spots(found.size) }
