@@ -27,6 +27,8 @@
   under another name. That's the ecologist's call.
 - `add` starts a catalog that's missing, but for `identify` and `list` that's an error, so a
   mistyped path can't pass for "none looks close".
+- Earlier releases saved a picture's repeated spots too. Such an entry still matches its picture at
+  zero, unless that has fewer than 32 different spots, and so is refused.
 - A PGM file has to hold exactly one picture.
 - `invent` never replaces a file. It stops at one that exists, and keeps those that it has saved.
 - A change to how descriptors are made, even in a float's last bit, needs a new number in the

@@ -34,13 +34,14 @@ Every command exits with 2 for trouble.
 Pictures are PGM files (P5 or P2, 8 or 16 bits), at least 64 pixels each way, and better 256 or more.
 **Center the shell, and have its length nearly fill the picture's shorter side.** It may face any
 way. Spots are taken from a disc in the middle, five eighths as wide as that side, so keep labels and
-rulers out of it. A picture with fewer than 32 spots is refused.
+rulers out of it. A picture with fewer than 32 different spots is refused.
 
 ## How it matches
 1. The picture is scaled to 256 by 256 (src/scaling.stet), its lighting is taken out, and the 128
    strongest dark or pale spots are kept (src/spots.stet).
 2. Each spot gets a 256-bit descriptor. A bit says which of two places near the spot is darker, and
-   the places turn and scale with the spot (src/pattern.stet).
+   the places turn and scale with the spot. A spot within 55 bits of a stronger one is a repeat, and
+   is left out (src/pattern.stet).
 3. Each descriptor is paired with the nearest of a known animal's, by Hamming distance. Bytes are
    split into nibbles, which vector shuffles look up in tables of 16 entries. Each entry serves
    two known descriptors at once (src/hamming.stet).
@@ -48,7 +49,7 @@ rulers out of it. A picture with fewer than 32 spots is refused.
    ties go by name, in byte order (src/ranking.stet).
 
 Among 2,000 invented animals, all of 2,000 repeat sightings ranked their own animal first, at 10 to
-44. None of 2,000 strangers came nearer than 65. **It hasn't been tried on real shells.**
+44. None of 2,000 strangers came nearer than 66. **It hasn't been tried on real shells.**
 
 ## Speed
 With 2,000 animals, on four cores with AVX-512:
@@ -75,7 +76,7 @@ Proved about matching:
 - `identify` ranks every animal in the catalog's file once, from its own descriptors and under its
   own name, whether it reads the file whole or in pieces. Those shown are the start of the ranking
   by score and then name, and the order that they were added in makes no difference.
-- If a picture's descriptors are an entry's, that entry is at zero and the verdict is that an animal
+- If an entry has all of a picture's descriptors, it's at zero and the verdict is that an animal
   looks close. Only others at zero, with earlier names, can push it out of those shown.
 - `identify` prints that ranking's report and nothing else. The verdict counts all that look close,
   shown or not, and each row ends with its animal's name and the right one of `close` and `far`.
@@ -96,13 +97,15 @@ Proved about pictures:
   file's own pixels.
 - No file can cause a panic as a picture is decoded or scaled, whole or in pieces.
 - Both ways refuse a picture that's under 64 pixels either way.
+- The descriptors that a picture is added or looked up by all differ by more than 55 bits, so a spot
+  that repeats only counts once.
 
 Where the proofs stop:
 - They take it that the catalog's file isn't changed in place while `identify` reads it. `add` never
   does that, since it replaces the file.
 - They take Stet's libraries at their word, such as that `cores.map` gives a plain loop's results.
 - Damage that leaves every CRC-32 right can't be seen.
-- They start from a picture's descriptors, and say nothing of how those are found.
+- They say nothing of how spots are found and described.
 
 Checked at run time: a pattern has 32 to 128 spots. Outside the decoding and scaling of pictures, an
 index or a sum that isn't proved safe is tested too, and would stop the program.
@@ -112,7 +115,7 @@ Only tested:
   same as the plain code that the first catalogs were saved with (src/plain_pattern.tests). "A
   picture is at zero from its own entry" rests on this.
 - How well the descriptors tell animals apart, and that finding them never panics.
-- That a picture with too few spots is refused, and a large one with a pixel paler than white.
+- That a picture with too few different spots is refused, and a large one with a pixel paler than white.
 - That good pictures are accepted, and that `identify` and `add` succeed when nothing is wrong.
 - That an `add` is all or nothing through a kill, a power loss, a failing disk or another `add`.
 - Reading the numbers in a PGM header or a text picture, which names are allowed, and naming an

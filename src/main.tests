@@ -7,6 +7,7 @@ import server/scenarios {
 }
 import system { FakeDisk }
 import ./plain
+import ./plain_pattern
 
 // A small picture of random specks. It's much quicker to make than a shell, which matters in the
 // tests that run a command hundreds of times.
@@ -202,6 +203,22 @@ test "a checkered calibration board isn't taken for a known animal" with scenari
     expect run_command("add site di.pgm").exit_code == 0
     expect run_command(each("identify site board.pgm", "add site board.pgm"))
       == trouble(`"board.pgm": its spots repeat, so it shows 2 different ones, and 32 are needed`)
+  })
+}
+
+test "a picture is at zero from an entry that was saved with its repeats" with scenarios {
+  var rng = random.new(1)
+  tile = rng.bytes(24 * 64)
+  file = concat(["P5 64 64 255\n", List.filled_by(64 * 64, i => tile[i / 64 * 24 + i % 64 % 24])])
+  with_repeats = plain_pattern.descriptors(picture.decode(file))
+  expect pattern.of_picture(picture.decode(file)).size < with_repeats.size
+
+  var known = Catalog()
+  known.add("di", hamming.end_to_end(with_repeats))
+  with_tool(() => {
+    write_file("site", known.encode())
+    write_file("di.pgm", file)
+    expect run_command("identify site di.pgm").stdout.lines()[2] == "   1      0.00  close  di"
   })
 }
 

@@ -5,7 +5,7 @@ import masks
 import parallel
 import cpu/simd
 import cpu/simd512
-import ./hamming { Descriptor, descriptor_bytes }
+import ./hamming { Descriptor, Probe, descriptor_bytes }
 import ./picture { Format, Picture }
 import ./scaling
 import ./plane { Plane, Samples, sample_lanes }
@@ -31,12 +31,16 @@ pub spec fn are_different(descriptors: [Descriptor]) -> Bool {
 // Pictures of 16 by 16 random pixels matched each other.
 const min_side = 64
 
-pub type TooLittle = too_small | few_spots(Size)
+pub type TooLittle = too_small | few_spots(Size) | repeats(Size)
 
 pub fn TooLittle.message(self) -> Text {
   match self {
     :too_small => "it has to be at least {min_side} pixels each way"
     :few_spots(found) => "it shows {found.with_noun("spot", "spots")}, and {min_spots} are needed"
+    :repeats(different) => {
+      shown = different.with_noun("different one", "different ones")
+      "its spots repeat, so it shows {shown}, and {min_spots} are needed"
+    }
   }
 }
 
@@ -158,11 +162,39 @@ pub fn of_picture(picture: Picture) -> Pattern {
   of_scaled(scaling.scaled(picture))
 }
 
-pub fn of_scaled(take scaled: Plane) -> Pattern {
-  claim if succeeds { are_different(result) }
-
+// Describes the strongest spots, strongest first.
+fn describe_strongest(take scaled: Plane) -> Pattern {
   levels = Levels(scaled)
   found = levels.spots()
   if found.size < min_spots { fail TooLittle.few_spots(found.size) }
   parallel.map(found.first_items(max_spots), spot => describe(levels.plane(spot.level), spot))
+}
+
+// Leaves out each spot that looks like an earlier one.
+fn without_repeats(all: Pattern) -> List<Descriptor> {
+  claim are_different(result)
+  claim result.size <= all.size and every spot in result { all.has(spot) }
+  claim if are_different(all) { result == all }
+
+  probe = Probe(all)
+  var kept = List<Descriptor>()
+  for i, spot in all {
+    invariant are_different(kept) and kept.size <= i
+    invariant every one in kept { all[..i].has(one) }
+    invariant if are_different(all) { kept == all[..i] }
+
+    distances = probe.nearest(spot)
+    prove hamming.descriptors_in(spot) == [spot]
+    if distances[..i].all(distance => distance > alike_bits) { kept.push(spot) }
+  }
+
+  kept
+}
+
+pub fn of_scaled(take scaled: Plane) -> Pattern {
+  claim if succeeds { are_different(result) }
+
+  different = without_repeats(describe_strongest(scaled))
+  if different.size < min_spots { fail TooLittle.repeats(different.size) }
+  different
 }

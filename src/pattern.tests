@@ -1,6 +1,7 @@
 import crc
 import random
 import ./invent
+import ./plain
 import ./plain_pattern
 
 // Returns how many of a picture's spots are within `bits` of one in the other picture.
@@ -54,6 +55,15 @@ test "a blank picture has no pattern" {
   expect of_picture(redrawn(64, 64, (_, _) => 128)) fails :few_spots(0)
 }
 
+test "spots look alike up to 55 bits apart" {
+  var rng = random.new(1)
+  spots = plain.random_descriptors(edit rng, 32)
+  var twin = spots[7]
+  bits = each(0, 55, 56)
+  for bit in 0..bits { twin[bit / 8] ^= u8(1 << (bit % 8)) }
+  expect without_repeats(spots + [twin]) == if bits == 56 { spots + [twin] } else { copy spots }
+}
+
 test "a tiny picture has no pattern, however busy it is" {
   (width, height) = each((16, 16), (900, 12), (900, 63), (63, 900))
   expect of_picture(
@@ -78,8 +88,15 @@ fn expect_plain_answer(picture: Picture) {
   expected = plain_pattern.descriptors(picture)
   if expected.size < min_spots {
     expect of_picture(picture) fails TooLittle.few_spots(expected.size)
+    return
+  }
+
+  expect describe_strongest(scaling.scaled(picture)) == expected
+  different = plain.without_repeats(expected)
+  if different.size < min_spots {
+    expect of_picture(picture) fails TooLittle.repeats(different.size)
   } else {
-    expect of_picture(picture) == expected
+    expect of_picture(picture) == different
   }
 }
 

@@ -16,6 +16,16 @@ pub fn nearest(seen: [[u8; 32]], known: [[u8; 32]]) -> List<Int> {
   seen.map(a => known.map(b => distance(a, b)).min() else panic("nothing is known"))
 }
 
+// Leaves out each descriptor that's within 55 bits of an earlier one.
+pub fn without_repeats(all: [[u8; 32]]) -> List<[u8; 32]> {
+  var kept = List<[u8; 32]>()
+  for i, spot in all {
+    if not all[..i].any(earlier => distance(earlier, spot) <= 55) { kept.push(spot) }
+  }
+
+  kept
+}
+
 pub fn random_descriptors(edit rng: random.Rng, count: Size) -> List<[u8; 32]> {
   var descriptors = List.filled(count, [u8(0); 32])
   for edit descriptor in descriptors { descriptor[..].copy_from(rng.bytes(32)) }

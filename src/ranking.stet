@@ -186,23 +186,26 @@ pub spec fn Ranking.is_plain(self, seen: [Descriptor], animals: [Animal], top: S
 }
 
 // A picture that's in the catalog is never taken for a stranger. It's at zero from its own entry,
-// and only others at zero, whose names come first, can keep that from being shown.
+// and only others at zero, whose names come first, can keep that from being shown. The entry may
+// have more spots than are `seen` today, since earlier releases saved those that repeat.
 pub proof fn own_entry_is_at_zero(
   ranking: Ranking,
   seen: Pattern,
   animals: [Animal],
   own: Animal,
+  saved: Pattern,
   top: Size,
 ) {
   require ranking.is_plain(seen, animals, top), top > 0
-  require animals.has(own), own.descriptors == hamming.joined(seen)
+  require animals.has(own), own.descriptors == hamming.joined(saved)
+  require every spot in seen { saved.has(spot) }
   claim ranking.close > 0 and ranking.likeliest.size > 0 and ranking.likeliest[0].score == 0
   claim ranking.likeliest.has(Candidate { score: 0, name: own.name })
     or (ranking.likeliest.size == top < animals.size
       and every other in ranking.likeliest { other.score == 0 and other.name < own.name })
 
   all = plain_candidates(seen, animals)
-  hamming.joined_reads_back(seen)
+  hamming.joined_reads_back(saved)
   prove plain_score(seen, own.descriptors) == 0
   prove every candidate in all.sorted() { candidate.score >= 0 }
 }
