@@ -86,6 +86,16 @@ test "an add that's refused adds nothing" with scenarios {
   })
 }
 
+test "a name that's blank, or pasted with a space that doesn't show, is refused" with scenarios {
+  name = each("ada\u{a0}", "\u{feff}ada", "\u{3000}", "\u{200b}")
+  with_tool(() => {
+    expect run_command("add site ada.pgm").exit_code == 0
+    write_file("{name}.pgm", specks(2))
+    expect run_command(each("add site cy --name {name}", "add site {name}.pgm")).exit_code == 2
+    expect run_command("list site").stdout == "ada\n"
+  })
+}
+
 test "a first add that's refused starts no catalog" with scenarios {
   with_tool(() => {
     expect run_command("add site cy ada.pgm cy")
