@@ -96,6 +96,44 @@ test "a name that's blank, or pasted with a space that doesn't show, is refused"
   })
 }
 
+// The spaces beyond ASCII, and the marks that take no room and stand by themselves.
+fn blanks() -> List<Char> {
+  codes = List.filled_by(0x1_0000, i => u32(128 + i))
+  spaces = codes.filter_map(code => Char.of(code)).filter(c => c.is_space())
+  spaces + "\u{ad}\u{180e}\u{200b}\u{2060}\u{3164}\u{feff}".char_list()
+}
+
+test "no new name starts or ends with a blank of any kind" with scenarios {
+  with_tool(() => {
+    for name in blanks().flat_map(c => ["{c}", "{c}a", "a{c}"]) {
+      write_file("{name}.pgm", specks(2))
+      expect run_command("add site cy --name {name}").exit_code == 2
+      expect run_command("add site {name}.pgm").exit_code == 2
+    }
+
+    expect read_file_bytes("site") is none
+  })
+}
+
+test "a new name may have a space inside, or end in an accent or an emoji" with scenarios {
+  name = each("Old\u{a0}Bo", "Zoe\u{308}", "\u{2764}\u{fe0f}", "亀")
+  with_tool(() => {
+    expect run_command("add site cy --name {name}").exit_code == 0
+    expect run_command("list site").stdout == "{name}\n"
+  })
+}
+
+test "a catalog that already has a name with a blank end can still be used" with scenarios {
+  var known = Catalog()
+  known.add("cy\u{a0}", hamming.end_to_end(pattern.of_picture(picture.decode(specks(3)))))
+  with_tool(() => {
+    write_file("site", known.encode())
+    expect run_command("identify site cy").exit_code == 0
+    expect run_command("add site ada.pgm").exit_code == 0
+    expect run_command("list site").stdout == "ada\ncy\u{a0}\n"
+  })
+}
+
 test "a first add that's refused starts no catalog" with scenarios {
   with_tool(() => {
     expect run_command("add site cy ada.pgm cy")
