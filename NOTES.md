@@ -21,8 +21,8 @@
 6. I'm never given a match from a damaged catalog, or for a picture that shows too little to tell.
 
 ## Other rules
-- A name is printable text with no space at either end. Names are compared byte by byte, so `Ada`
-  and `ada` are two animals.
+- A name is printable text with no space or invisible mark at either end, though one that an earlier
+  release saved may have those. Names are compared byte by byte, so `Ada` and `ada` are two animals.
 - `add` doesn't refuse a picture that looks like a known animal, or even one that's already there
   under another name. That's the ecologist's call.
 - `add` starts a catalog that's missing, but for `identify` and `list` that's an error, so a

@@ -3,6 +3,7 @@ part layout, proofs/catalog
 
 import bytes { Bytes }
 import crc
+import unicode
 import ./hamming { descriptor_bytes }
 import ./pattern { Pattern, max_spots, min_spots }
 
@@ -12,6 +13,19 @@ fn is_name(text: Str) -> Bool {
   not text.is_empty()
     and text.trim() == text
     and not text.char_list().any(c => c.is_unsafe_to_print())
+}
+
+// What an animal may be named today. A file is only held to `Name`, since earlier releases let
+// through the blanks that aren't ASCII.
+pub type NewName = Text where is_new_name(it), "has to be printable, with no space at either end"
+
+fn is_new_name(text: Str) -> Bool {
+  shown = unicode.graphemes(text).map(is_visible)
+  is_name(text) and shown.first() == true and shown.last() == true
+}
+
+fn is_visible(grapheme: Str) -> Bool {
+  grapheme.char_list().any(c => not c.is_space() and not unicode.is_default_ignorable(c))
 }
 
 pub data NameTaken { name: Text }

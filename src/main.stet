@@ -3,7 +3,7 @@ import cli
 import cores
 import io
 import system
-import ./catalog { Catalog, Front, Name, Patterns }
+import ./catalog { Catalog, Front, Name, NewName, Patterns }
 import ./hamming { Probe }
 import ./invent
 import ./pattern { Pattern }
@@ -27,7 +27,7 @@ data Identify {
 }
 
 data Add {
-  name: Name?,  // the animal's name, in place of its picture's file name
+  name: NewName?,  // the animal's name, in place of its picture's file name
 }
 
 data Invent {
@@ -282,10 +282,10 @@ fn identify(file: cli.File, shell: cli.File, options: Identify) -> Bool {
 }
 
 // Returns the file's name, without its folder or its extension.
-fn name_after(file: cli.File) -> Name {
+fn name_after(file: cli.File) -> NewName {
   path = file.text()
   (stem, _) = (path.cut_last('/').1 else path).cut_last('.')
-  Name.of(stem) else fail Trouble { file: path, message: "its name won't do, so give a --name" }
+  NewName.of(stem) else fail Trouble { file: path, message: "its name won't do, so give a --name" }
 }
 
 fn name_is_taken(file: cli.File, name: Str) -> Trouble {
@@ -403,7 +403,7 @@ fn add_animals(file: cli.File, pictures: Pictures, options: Add) {
     fail cli.invalid("tortoise", "--name is for one picture at a time")
   }
 
-  names = pictures.map(shell => options.name else name_after(shell))
+  names = pictures.map(shell => Name(options.name else name_after(shell)))
   total = save_animals(file, names, read_patterns(pictures))
   Console.print(
     "Added {names.size.with_noun("animal", "animals")}. The catalog has {total.with_commas()}."

@@ -173,7 +173,7 @@ fn main_without_pictures() -> u8 {
   command = cli.read<Command>("tortoise") catch e { return cli.report(e) }
   :add(file, pictures, _) = command else return main()
   {
-    names = pictures.map(name_after)
+    names = pictures.map(shell => Name(name_after(shell)))
     var patterns = Patterns()
     for name in names { patterns.push(List.filled(32 * 32, name[0])) }
     _ = save_animals(file, names, patterns)
