@@ -397,6 +397,7 @@ fn add_animals(file: cli.File, pictures: Pictures, options: Add) {
   }
 
   claim before Console.print(_) { save_animals returned _ }
+  claim if succeeds { save_animals returned _ }
   claim never uses files except [files.read, save_animals]
 
   if options.name is not none and pictures.size > 1 {
@@ -440,6 +441,11 @@ fn run(command: Command) -> u8 {
     result <= 1 and has_identified(file, shell, options.top, result == 0)
   }
 
+  // `add` only exits with 0 once it has added the pictures that it was given.
+  claim if succeeds and command is :add(file, pictures, options) {
+    add_animals(file, pictures, options) returned _
+  }
+
   claim if succeeds and command is not :identify(_, _, _) { result == 0 }
 
   match command {
@@ -455,6 +461,8 @@ fn run(command: Command) -> u8 {
 }
 
 fn main() -> u8 {
+  claim after cli.read<Command>(_) returned asked { run(asked) called }
+  claim cli.read called
   claim every run(_) returned code { result == code }
   claim if run failed _ { result == 2 }
 
