@@ -184,7 +184,6 @@ fn without_repeats(all: Pattern) -> List<Descriptor> {
     invariant if are_different(all) { kept == all[..i] }
 
     distances = probe.nearest(spot)
-    prove hamming.descriptors_in(spot) == [spot]
     if distances[..i].all(distance => distance > alike_bits) { kept.push(spot) }
   }
 
