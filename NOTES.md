@@ -7,6 +7,14 @@
   pictures of known animals before trusting a "none looks close".
 - **May the program count on the framing?** It doesn't look for the shell's outline, and takes the
   middle of the picture to be shell. If that's ground, or has a label on it, that's what is matched.
+  A known animal that fills only half of the frame nearly always gets "none looks close".
+- **Should a poor picture be refused?** Only one with fewer than 32 different spots is. A known
+  animal that's well out of focus or behind a mesh gets "none looks close", and so does a dark frame
+  of noise, which could lead to adding an animal twice. Pictures of 16 by 16 pixels that were blown
+  up into blocks look close to each other, whoever is in them, which falls short of rule 6. A test
+  of quality could refuse these, but it needs real pictures to set it by.
+- **Should names that read the same be one name?** They're compared byte by byte, so `Zoë` can be
+  added twice if its `ë` is one character the first time and two the second.
 - **Should an animal have several pictures, or be renamed or removed?** The spec speaks only of
   adding a new animal, so each has one picture, and an entry is never changed.
 
@@ -29,7 +37,8 @@
   mistyped path can't pass for "none looks close".
 - Earlier releases saved a picture's repeated spots too. Such an entry still matches its picture at
   zero, unless that has fewer than 32 different spots, and so is refused.
-- A PGM file has to hold exactly one picture.
+- A PGM file has to hold exactly one picture, with not even a newline after a binary one's pixels.
+  Comments have to come before the header's last number.
 - `invent` never replaces a file. It stops at one that exists, and keeps those that it has saved.
 - A change to how descriptors are made, even in a float's last bit, needs a new number in the
   catalog's signature. Catalogs don't hold the pictures, so keep those, to add them again. Numbers 1

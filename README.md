@@ -28,7 +28,8 @@ The other is a stranger. It's only added when you say so:
 
 `add` names each animal after its file unless you give `--name`, and adds all of them or none. It
 refuses a name that's taken. `identify` exits with 0 if an animal looks close and 1 if none does.
-Every command exits with 2 for trouble.
+Every command exits with 2 for trouble, or with 101 if its output couldn't be written, as on a full
+disk. An `add` that loses its output has still added the animals.
 
 ## Pictures
 Pictures are PGM files (P5 or P2, 8 or 16 bits), at least 64 pixels each way, and better 256 or more.
@@ -81,14 +82,16 @@ Proved about matching:
 - `identify` prints that ranking's report and nothing else. The verdict counts all that look close,
   shown or not, and each row ends with its animal's name and the right one of `close` and `far`.
 - `identify` exits with 0 if an animal looks close, and with 1 if none does. A command that fails
-  after its arguments were accepted exits with 2, and `identify` has then printed no ranking.
+  after its arguments were accepted exits with 2, and `identify` has then printed no ranking. This
+  leaves out output that's lost, which changes the code.
 - No ranking comes from a catalog with a wrong size, a wrong checksum or a repeated name.
 
 Proved about catalogs:
 - A catalog reads back as it was saved. In either layout, a file decodes just when it's undamaged
   (src/layout.stet says what that means).
 - What `add` saves is the animals that were there, unchanged, and then each new picture's pattern
-  under its name. It doesn't save over a damaged catalog, and only reports success after the save.
+  under its name. It doesn't save over a damaged catalog, and only says "Added" or exits with 0
+  after the save.
 - A catalog refuses a valid name just when it's taken. Every animal has 32 to 128 descriptors.
 - `identify` and `list` write no file, and `invent` only asks for new files and folders.
 
@@ -105,7 +108,7 @@ Where the proofs stop:
   does that, since it replaces the file.
 - They take Stet's libraries at their word, such as that `cores.map` gives a plain loop's results.
 - Damage that leaves every CRC-32 right can't be seen.
-- They say nothing of how spots are found and described.
+- They don't say that a picture gets the right descriptors, or that a stranger looks far.
 
 Checked at run time: a pattern has 32 to 128 spots. Outside the decoding and scaling of pictures, an
 index or a sum that isn't proved safe is tested too, and would stop the program.
