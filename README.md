@@ -118,7 +118,8 @@ Only tested:
   same as the plain code that the first catalogs were saved with (src/plain_pattern.tests). "A
   picture is at zero from its own entry" rests on this.
 - How well the descriptors tell animals apart, and that finding them never panics.
-- That a picture with too few different spots is refused, and a large one with a pixel paler than white.
+- That a picture with too few different spots is refused, and a large one with a pixel paler than
+  white.
 - That good pictures are accepted, and that `identify` and `add` succeed when nothing is wrong.
 - That an `add` is all or nothing through a kill, a power loss, a failing disk or another `add`.
 - Reading the numbers in a PGM header or a text picture, which names are allowed, and naming an
