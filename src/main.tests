@@ -270,6 +270,34 @@ test "a picture is at zero from an entry that was saved with its repeats" with s
   })
 }
 
+// The last release that kept repeats saved this, from `board()` as "board" and as "again", and from
+// coarse pictures of invented animals 1 and 3.
+const sample_with_repeats: [u8] = embed "samples/with-repeats.catalog"
+
+fn board() -> List<u8> {
+  squares = List.filled_by(320 * 320, i => u8(255 * ((i % 320 / 30 + i / 320 / 30) % 2)))
+  concat(["P5 320 320 255\n", squares])
+}
+
+test "a board that an earlier release added matches its own entries alone" with scenarios {
+  with_tool(() => {
+    write_file("site", sample_with_repeats)
+    write_file("board.pgm", board())
+    expect run_command("identify site board.pgm") == CommandResult {
+      stdout: """
+        2 known animals look close (distance 55 or less), of 4 in the catalog.
+        rank  distance  looks  animal
+           1      0.00  close  again
+           2      0.00  close  board
+
+        """,
+    }
+
+    expect run_command("add site board.pgm --name third").exit_code == 2
+    expect read_file_bytes("site") == sample_with_repeats
+  })
+}
+
 // A catalog of three pieces. Only its last animal is from a picture, which is the one in `cy`.
 fn crowd() -> Catalog {
   var known = Catalog(), rng = random.new(1)
