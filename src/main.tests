@@ -298,6 +298,71 @@ test "a board that an earlier release added matches its own entries alone" with 
   })
 }
 
+// Random gray blocks, which start again after `period` of them each way.
+fn tiles(seed: Int, block: Size, period: Size) -> picture.Picture {
+  var rng = random.new(seed)
+  grays = rng.bytes(period * period)
+  pixels = List.filled_by(96 * 96, i => {
+    u16(grays[i / 96 / block % period * period + i % 96 / block % period])
+  })
+
+  picture.Picture(96, 96, 255, pixels)
+}
+
+test "whichever release added a picture, it's at zero, and a refused one is shown no other entry" (
+  seed: Int,
+) with scenarios {
+  set_time_limit(120s)
+  shell = tiles(seed, 1, each(7, 40))
+  all = plain_pattern.descriptors(shell)
+  if all.size < 32 { return }  // No release added such a picture.
+  different = plain.without_repeats(all)
+
+  // The first three are at zero too, or nearly, but no release made them from this picture.
+  var nearly = copy all, rng = random.new(seed)
+  nearly[rng.below(all.size)][rng.below(32)] ^= 1
+  var animals: List<(Text, List<[u8; 32]>)> = [
+    ("a bit off", nearly),
+    ("backward", all.reversed()),
+    ("more", (different + plain.random_descriptors(edit rng, 32)).last_items(128)),
+  ]
+
+  var own = List<Text>()
+  for (name, saved) in [("old", copy all), ("new", copy different), ("Old", copy all)] {
+    if saved.size >= 32 and rng.below(3) > 0 {
+      animals.push((name, copy saved))
+      own.push(name)
+    }
+  }
+
+  is_refused = different.size < 32
+  shown = if is_refused {
+    own.sorted().map(name => (0, copy name))
+  } else {
+    plain.ranking(different, animals)
+  }
+
+  expect own.all(name => shown.has((0, copy name)))
+
+  top = 1 + rng.below(6)
+  expected = Ranking {
+    animals: animals.size,
+    close: shown.count(((score, _)) => score <= 55 * 32),
+    likeliest: shown.first_items(top).map(((score, name)) => ranking.Candidate { score, name }),
+  }
+
+  var known = Catalog()
+  for (name, saved) in animals { known.add(name, hamming.end_to_end(saved)) }
+  with_tool(() => {
+    write_file("site", known.encode())
+    write_file("seen", shell.encode())
+    answer = run_command("identify site seen --top {top}")
+    expect answer.exit_code == if shown.is_empty() { 2 } else { 0 }
+    expect answer.stdout == if shown.is_empty() { "" } else { report.text(expected) + "\n" }
+    expect run_command("add site seen").exit_code == if is_refused { 2 } else { 0 }
+  })
+}
+
 // A catalog of three pieces. Only its last animal is from a picture, which is the one in `cy`.
 fn crowd() -> Catalog {
   var known = Catalog(), rng = random.new(1)
