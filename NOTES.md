@@ -22,11 +22,13 @@
 1. Every distance is what counting the differing bits one by one would give.
 2. The catalog is ranked by those distances, and animals that tie come in the order of their names,
    whatever order they were added in.
-3. A picture that's in the catalog matches its own entry at distance zero.
+3. A picture that any release added matches its own entry at distance zero.
 4. No animal is added unless I ask for it. Matching never changes the catalog.
 5. Adding an animal never loses or changes one that's already there, even if the power fails or a
    colleague adds one at the same moment.
-6. I'm never given a match from a damaged catalog, or for a picture that shows too little to tell.
+6. I'm never given a match from a damaged catalog.
+7. A picture that shows too little to tell, such as a repeating one, is never added, and is never
+   shown any entry but its own.
 
 ## Other rules
 - A name is printable text with no space or invisible mark at either end, though one that an earlier
@@ -35,8 +37,8 @@
   under another name. That's the ecologist's call.
 - `add` starts a catalog that's missing, but for `identify` and `list` that's an error, so a
   mistyped path can't pass for "none looks close".
-- Earlier releases saved a picture's repeated spots too. Such an entry still matches its picture at
-  zero, unless that has fewer than 32 different spots, and so is refused.
+- If `identify` can't look for a refused picture's own entry, because the catalog is missing or
+  damaged, it gives the picture's message and then the catalog's.
 - A PGM file has to hold exactly one picture, with not even a newline after a binary one's pixels.
   Comments have to come before the header's last number.
 - `invent` never replaces a file. It stops at one that exists, and keeps those that it has saved.

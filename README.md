@@ -37,6 +37,9 @@ Pictures are PGM files (P5 or P2, 8 or 16 bits), at least 64 pixels each way, an
 way. Spots are taken from a disc in the middle, five eighths as wide as that side, so keep labels and
 rulers out of it. A picture with fewer than 32 different spots is refused.
 
+If an earlier release added a picture that's now refused, `identify` still finds it. It shows just the
+entries with exactly the descriptors that were saved for that picture, at 0.00, and exits with 0.
+
 ## How it matches
 1. The picture is scaled to 256 by 256 (src/scaling.stet), its lighting is taken out, and the 128
    strongest dark or pale spots are kept (src/spots.stet).

@@ -50,6 +50,13 @@ Trouble is Shown {
   fn text(self) -> LogLine { "{@file}: {system.unquoted_line(@message)}" }
 }
 
+// A sound picture that shows too little to tell one animal from another.
+data Refused { file: Text, lack: pattern.TooLittle }
+
+Refused is Shown {
+  fn text(self) -> LogLine { Trouble { file: @file, message: @lack.message() }.text() }
+}
+
 // Returns whether a file has more than `size` bytes, and isn't a pipe or the like, which can only
 // be read once and in order. If that can't be told, reading the file will say why.
 fn is_file_over(path: Path, size: Size) -> Bool {
@@ -154,7 +161,7 @@ fn read_pattern(file: cli.File) -> Pattern {
   } catch e {
     match e {
       picture.Problem(problem) => fail Trouble { file: file.text(), message: problem.message }
-      pattern.TooLittle(lack) => fail Trouble { file: file.text(), message: lack.message() }
+      pattern.TooLittle(lack) => fail Refused { file: file.text(), lack }
       io.Error(error) => fail error
     }
   }
@@ -253,18 +260,67 @@ fn rank_catalog(file: cli.File, seen: Pattern, top: Positive) -> Ranking {
   ranking.rank(read_catalog(file), seen, top)
 }
 
-// Whether all that has been printed is the report on the plain ranking of a picture's pattern
-// against a catalog's file, and `is_any_close` is what that says.
-spec fn has_identified(file: cli.File, shell: cli.File, top: Size, is_any_close: Bool) -> Bool {
-  any read_pattern(from) returned seen {
-    from == shell and any report.text(ranked) returned text {
-      io.printed() == text.bytes + ['\n']
-        and is_any_close == (ranked.close > 0)
-        and is_any_close != text.starts_with("No known animal looks close")
-        and every contents: List<u8> {
-          if has_only_read(file.path(), contents) { ranked.is_of_file(seen, contents, top) }
-        }
+// Whether a file is an undamaged catalog that has a refused picture, and this ranks just its
+// entries.
+spec fn Refused.is_found(self, ranked: Ranking, file: [u8], top: Size) -> Bool {
+  catalog.animals_in(file) is some(animals)
+    and ranked.is_of_own(@lack.once_saved(), animals, top)
+    and ranked.close > 0
+}
+
+// Ranks the entries that an earlier release made from a picture. Without any, it stays refused.
+fn rank_refused(file: cli.File, refused: Refused, top: Positive) -> Ranking {
+  claim never uses files except [files.read]
+  claim every contents: List<u8> {
+    if succeeds and has_only_read(file.path(), contents) { refused.is_found(result, contents, top) }
+  }
+
+  own = refused.lack.once_saved()
+  if own.is_empty() { fail refused }
+  known = read_catalog(file) catch e {
+    // The user hears of both, since a sound catalog might have had the picture.
+    _ = io.report(exit_trouble, "tortoise: {refused}")
+    fail e
+  }
+
+  ranked = ranking.rank_own(known, own, top)
+  if ranked.close == 0 { fail refused }
+  ranked
+}
+
+// Whether this is the plain ranking of a picture's pattern against a catalog's file, or else the
+// picture was refused, and this has just its own entries.
+spec fn is_ranking_for(ranked: Ranking, file: cli.File, shell: cli.File, top: Size) -> Bool {
+  (any read_pattern(from) returned seen {
+    from == shell and every contents: List<u8> {
+      if has_only_read(file.path(), contents) { ranked.is_of_file(seen, contents, top) }
     }
+  })
+    or any rank_refused(_, refused, _) returned _ {
+      read_pattern(shell) failed _ and every contents: List<u8> {
+        if has_only_read(file.path(), contents) { refused.is_found(ranked, contents, top) }
+      }
+    }
+}
+
+fn rank_picture(file: cli.File, shell: cli.File, top: Positive) -> Ranking {
+  claim if succeeds { is_ranking_for(result, file, shell, top) }
+  claim before rank_refused(_, refused, _) {
+    any read_pattern(from) failed Refused(why) { from == shell and why == refused }
+  }
+
+  seen = read_pattern(shell) catch Refused(refused) { return rank_refused(file, refused, top) }
+  rank_catalog(file, seen, top)
+}
+
+// Whether all that has been printed is the report on a picture's ranking, and `is_any_close` is
+// what that says.
+spec fn has_identified(file: cli.File, shell: cli.File, top: Size, is_any_close: Bool) -> Bool {
+  any report.text(ranked) returned text {
+    io.printed() == text.bytes + ['\n']
+      and is_any_close == (ranked.close > 0)
+      and is_any_close != text.starts_with("No known animal looks close")
+      and is_ranking_for(ranked, file, shell, top)
   }
 }
 
@@ -276,7 +332,7 @@ fn identify(file: cli.File, shell: cli.File, options: Identify) -> Bool {
     Console.print never called
   }
 
-  ranked = rank_catalog(file, read_pattern(shell), options.top)
+  ranked = rank_picture(file, shell, options.top)
   Console.print(report.text(ranked))
   ranked.close > 0
 }

@@ -298,6 +298,24 @@ test "a board that an earlier release added matches its own entries alone" with 
   })
 }
 
+test "a refused picture gets no match from a catalog that's missing or damaged" with scenarios {
+  refusal = `"board.pgm": its spots repeat, so it shows 2 different ones, and 32 are needed`
+  var damaged = copy sample_with_repeats
+  damaged[each(40, damaged.size / 2, damaged.size - 1)] ^= 4
+  with_tool(() => {
+    write_file("board.pgm", board())
+    expect run_command("identify site board.pgm")
+      == trouble("{refusal}\ntortoise: \"site\": no such file or folder")
+    write_file("site", damaged)
+    expect run_command("identify site board.pgm")
+      == trouble("{refusal}\ntortoise: \"site\": the catalog is damaged")
+
+    // No release added this one, so the catalog isn't asked.
+    expect run_command("identify site blank.pgm")
+      == trouble(`"blank.pgm": it shows 0 spots, and 32 are needed`)
+  })
+}
+
 // Random gray blocks, which start again after `period` of them each way.
 fn tiles(seed: Int, block: Size, period: Size) -> picture.Picture {
   var rng = random.new(seed)

@@ -31,16 +31,25 @@ pub spec fn are_different(descriptors: [Descriptor]) -> Bool {
 // Pictures of 16 by 16 random pixels matched each other.
 const min_side = 64
 
-pub type TooLittle = too_small | few_spots(Size) | repeats(Size)
+// `all` has the picture's strongest spots, with their repeats.
+pub type TooLittle = too_small | few_spots(Size) | repeats(all: Pattern)
 
 pub fn TooLittle.message(self) -> Text {
   match self {
     :too_small => "it has to be at least {min_side} pixels each way"
     :few_spots(found) => "it shows {found.with_noun("spot", "spots")}, and {min_spots} are needed"
-    :repeats(different) => {
-      shown = different.with_noun("different one", "different ones")
+    :repeats(all) => {
+      shown = without_repeats(all).size.with_noun("different one", "different ones")
       "its spots repeat, so it shows {shown}, and {min_spots} are needed"
     }
+  }
+}
+
+// Returns what earlier releases saved for a picture that's now refused.
+pub fn TooLittle.once_saved(self) -> List<List<u8>> {
+  match self {
+    :too_small | :few_spots(_) => []
+    :repeats(all) => [hamming.end_to_end(all)]
   }
 }
 
@@ -193,7 +202,8 @@ fn without_repeats(all: Pattern) -> List<Descriptor> {
 pub fn of_scaled(take scaled: Plane) -> Pattern {
   claim if succeeds { are_different(result) }
 
-  different = without_repeats(describe_strongest(scaled))
-  if different.size < min_spots { fail TooLittle.repeats(different.size) }
+  all = describe_strongest(scaled)
+  different = without_repeats(all)
+  if different.size < min_spots { fail TooLittle.repeats(all) }
   different
 }

@@ -93,8 +93,9 @@ fn expect_plain_answer(picture: Picture) {
 
   expect describe_strongest(scaling.scaled(picture)) == expected
   different = plain.without_repeats(expected)
+  expect without_repeats(expected) == different
   if different.size < min_spots {
-    expect of_picture(picture) fails TooLittle.repeats(different.size)
+    expect of_picture(picture) fails TooLittle.repeats(expected)
   } else {
     expect of_picture(picture) == different
   }

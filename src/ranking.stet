@@ -245,3 +245,39 @@ pub fn rank(known: Catalog, seen: Pattern, top: Size) -> Ranking {
 pub spec fn Ranking.is_of_file(self, seen: [Descriptor], file: [u8], top: Size) -> Bool {
   catalog.animals_in(file) is some(animals) and @is_plain(seen, animals, top)
 }
+
+// Whether this has just the animals whose descriptors are exactly one of `own`, each at zero, and
+// counts only those as close.
+pub spec fn Ranking.is_of_own(self, own: [List<u8>], animals: [Animal], top: Size) -> Bool {
+  found = own_candidates(own, animals)
+  @animals == animals.size
+    and @close == found.size
+    and found.size <= Size.max_items()
+    and @likeliest == found.sorted().first_items(top)
+}
+
+spec fn own_candidates(own: [List<u8>], animals: [Animal]) -> List<Candidate> {
+  animals
+    .filter(animal => own.has(animal.descriptors))
+    .map(animal => Candidate { score: 0, name: animal.name })
+}
+
+// Ranks just a picture's own entries, for one whose distance from any other means nothing.
+pub fn rank_own(known: Catalog, own: [List<u8>], top: Size) -> Ranking {
+  claim result.is_of_own(own, known.animals(), top)
+
+  var found = List<Candidate>()
+  for i in 0..known.names.size {
+    invariant found == own_candidates(own, known.animals()[..i])
+
+    if own.any(descriptors => descriptors == known.patterns.get(i)) {
+      found.push(Candidate { score: 0, name: known.names.key_at(i) })
+    }
+  }
+
+  Ranking {
+    animals: known.names.size,
+    close: found.size,
+    likeliest: found.sorted().first_items(top),
+  }
+}
