@@ -316,6 +316,31 @@ test "a refused picture gets no match from a catalog that's missing or damaged" 
   })
 }
 
+// An invented animal that's averaged down to 16 by 16 pixels, and blown up again into blocks.
+fn thumbnail(animal: u32) -> List<u8> {
+  fine = invent.photograph(animal, 1).raster
+  grays = List.filled_by(16 * 16, i => {
+    corner = i / 16 * 20 * 320 + i % 16 * 20
+    u8(List.filled_by(400, k => Int(fine[corner + k / 20 * 320 + k % 20])).sum() / 400)
+  })
+
+  blocks = List.filled_by(320 * 320, i => grays[i / 320 / 20 * 16 + i % 320 / 20])
+  concat(["P5 320 320 255\n", blocks])
+}
+
+fn too_coarse(file: Str) -> CommandResult {
+  trouble("\"{file}\": it's too coarse, with fewer than 64 rows or columns that aren't copies")
+}
+
+test "an enlarged thumbnail isn't taken for another animal's" with scenarios {
+  with_tool(() => {
+    write_file("site", sample_with_repeats)
+    write_file("stranger", thumbnail(27))
+    expect run_command("identify site stranger") == too_coarse("stranger")
+    expect run_command("add site stranger") == too_coarse("stranger")
+  })
+}
+
 // Random gray blocks, which start again after `period` of them each way.
 fn tiles(seed: Int, block: Size, period: Size) -> picture.Picture {
   var rng = random.new(seed)
