@@ -541,3 +541,41 @@ test "a large picture is refused for what a small one is, wherever the fault lie
     }
   })
 }
+
+// Returns which of `count` lines each of `size` is a copy of, in runs of uneven lengths.
+fn stretch(edit rng: random.Rng, count: Size, size: Size) -> List<Int> {
+  var lines = List.filled_by(count, i => Int(i))
+  for _ in count..size { lines.push(rng.below(count)) }
+  lines.sorted()
+}
+
+test "a picture is refused just when it's coarse, whatever its shape, depth or size" (seed: Int)
+    with scenarios {
+  set_time_limit(120s)
+  var rng = random.new(seed)
+  (columns, rows) = each((63, 90), (90, 63), (64, 64), (63, 63), (90, 90))
+  (width, height) = [(90, 90), (300, 95), (520, 520), (900, 300), (300, 900)][rng.below(5)]
+  white = [9, 255, 256, 65_535][rng.below(4)]
+  grays = List.filled_by(columns * rows, _ => u16(rng.below(white + 1)))
+  xs = stretch(edit rng, columns, width)
+  ys = stretch(edit rng, rows, height)
+  var pixels = List.filled_by(width * height, i => grays[ys[i / width] * columns + xs[i % width]])
+
+  // One odd pixel can make a new row and a new column, even outside the square that's matched.
+  if (columns, rows) == (63, 63) {
+    at = [0, pixels.size - 1, rng.below(pixels.size)][rng.below(3)]
+    pixels[at] = if pixels[at] == 0 { 1 } else { pixels[at] - 1 }
+  }
+
+  with_tool(() => {
+    write_file("seen", picture.Picture(width, height, u16(white), pixels).encode())
+    expect run_command("add site cy").exit_code == 0
+    if plain.is_coarse(width, pixels) {
+      expect run_command("add site seen") == too_coarse("seen")
+      expect run_command("identify site seen") == too_coarse("seen")
+    } else {
+      expect run_command("add site seen").exit_code == 0
+      expect run_command("identify site seen").stdout.lines().size == 4
+    }
+  })
+}

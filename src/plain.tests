@@ -36,3 +36,16 @@ pub fn random_descriptors(edit rng: random.Rng, count: Size) -> List<[u8; 32]> {
 pub fn ranking(seen: [[u8; 32]], animals: [(Text, List<[u8; 32]>)]) -> List<(Int, Text)> {
   animals.map(((name, known)) => (nearest(seen, known).sorted()[..32].sum(), copy name)).sorted()
 }
+
+// Counts the lines, leaving out each that equals the one just before it.
+fn count_lines(take lines: List<List<u16>>) -> Int {
+  lines.dedup()
+  lines.size
+}
+
+pub fn is_coarse(width: Size, pixels: [u16]) -> Bool {
+  height = pixels.size / width
+  rows = List.filled_by(height, y => List.filled_by(width, x => pixels[y * width + x]))
+  columns = List.filled_by(width, x => List.filled_by(height, y => pixels[y * width + x]))
+  count_lines(rows) < 64 or count_lines(columns) < 64
+}
