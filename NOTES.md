@@ -10,9 +10,8 @@
   A known animal that fills only half of the frame nearly always gets "none looks close".
 - **Should a poor picture be refused?** Only one with fewer than 32 different spots is. A known
   animal that's well out of focus or behind a mesh gets "none looks close", and so does a dark frame
-  of noise, which could lead to adding an animal twice. Pictures of 16 by 16 pixels that were blown
-  up into blocks look close to each other, whoever is in them, which falls short of rule 6. A test
-  of quality could refuse these, but it needs real pictures to set it by.
+  of noise, which could lead to adding an animal twice. A test of quality could refuse these,
+  but it needs real pictures to set it by.
 - **Should names that read the same be one name?** They're compared byte by byte, so `Zoë` can be
   added twice if its `ë` is one character the first time and two the second.
 - **Should an animal have several pictures, or be renamed or removed?** The spec speaks only of
@@ -27,8 +26,8 @@
 5. Adding an animal never loses or changes one that's already there, even if the power fails or a
    colleague adds one at the same moment.
 6. I'm never given a match from a damaged catalog.
-7. A picture that shows too little to tell, such as a repeating one, is never added, and is never
-   shown any entry but its own.
+7. A picture that shows too little to tell, such as a coarse or repeating one, is never added, and
+   is never shown any entry but its own.
 
 ## Other rules
 - A name is printable text with no space or invisible mark at either end, though one that an earlier

@@ -37,6 +37,10 @@ Pictures are PGM files (P5 or P2, 8 or 16 bits), at least 64 pixels each way, an
 way. Spots are taken from a disc in the middle, five eighths as wide as that side, so keep labels and
 rulers out of it. A picture with fewer than 32 different spots is refused.
 
+So is a coarse one, such as a thumbnail that was blown up into blocks. That's a picture with fewer
+than 64 rows or 64 columns, not counting each that's an exact copy of the one just before it. This
+doesn't catch blur, mesh, noise, or blocks that were smoothed.
+
 If an earlier release added a picture that's now refused, `identify` still finds it. It shows just the
 entries with exactly the descriptors that were saved for that picture, at 0.00, and exits with 0.
 
@@ -65,7 +69,8 @@ With 2,000 animals, on four cores with AVX-512:
 | `identify` one of 4,000 by 3,000 | 5.2 ms | 7.9 ms | 5 MB |
 
 The catalog is 8 MB. `identify` reads it, and a large binary picture, in pieces on all cores. A pipe
-or a text picture is read whole. `slow/season.py FOLDER PROGRAM...` times a season's work.
+or a text picture is read whole, and so is a picture whose middle may be coarse, and the catalog for
+one that's refused. `slow/season.py FOLDER PROGRAM...` times a season's work.
 
 A catalog from the first release still opens, and takes 17 ms to search until the next `add` saves it
 in the new layout. The first release can't read that.

@@ -4,6 +4,7 @@ import cores
 import io
 import system
 import ./catalog { Catalog, Front, Name, NewName, Patterns }
+import ./detail { Tally }
 import ./hamming { Probe }
 import ./invent
 import ./pattern { Pattern }
@@ -96,6 +97,22 @@ fn check_margin(file: io.File, header: Header, start: Size, end: Size) {
   }
 }
 
+// Makes sure that a picture isn't coarse, from a few rows that are spread over its square. If those
+// leave any doubt, it has to be read whole.
+fn check_detail(file: io.File, header: Header) {
+  format = header.format
+  square = min(format.width, format.height)
+  var tally = Tally(format)
+  for i in 0..plane.side {
+    y = (format.height - square) / 2 + i * square / plane.side
+    start = header.size + y * format.row_bytes()
+    tally.add(read_piece(file, start, start + format.row_bytes()))
+    if tally.has_enough() { return }
+  }
+
+  fail Unusual {}
+}
+
 fn scale_band(file: io.File, header: Header, scaler: Scaler, first: Size) -> List<F32> {
   var band = List.filled(band_rows * plane.side, F32(0)), line = scaler.new_line()
   for row in 0..band_rows {
@@ -117,6 +134,7 @@ fn scale_in_pieces(file: io.File) -> Plane {
   raster_bytes = file.size() - header.size
   if header.is_text or header.format.raster_bytes() != raster_bytes { fail Unusual {} }
   if pattern.is_too_small(header.format) { fail Unusual {} }
+  check_detail(file, header)
 
   scaler = Scaler(header.format)
   if header.format.has_spare_values() {
@@ -138,7 +156,8 @@ fn scale_in_pieces(file: io.File) -> Plane {
   Plane { values }
 }
 
-// Returns none for a picture that's small, or that has to be read whole for another reason.
+// Returns none for a picture that's small or coarse, or that has to be read whole for another
+// reason.
 fn scale_large(path: Path) -> Plane? {
   claim never panics
 
@@ -156,7 +175,10 @@ fn read_pattern(file: cli.File) -> Pattern {
   claim if succeeds { pattern.are_different(result) }
 
   {
-    if scale_large(file.path()) is some(scaled) { return pattern.of_scaled(scaled) }
+    if scale_large(file.path()) is some(scaled) {
+      return pattern.of_scaled(scaled, is_coarse: false)
+    }
+
     pattern.of_picture(picture.decode(io.read(file.path())))
   } catch e {
     match e {

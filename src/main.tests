@@ -271,7 +271,7 @@ test "a picture is at zero from an entry that was saved with its repeats" with s
 }
 
 // The last release that kept repeats saved this, from `board()` as "board" and as "again", and from
-// coarse pictures of invented animals 1 and 3.
+// the thumbnails of invented animals 1 and 3.
 const sample_with_repeats: [u8] = embed "samples/with-repeats.catalog"
 
 fn board() -> List<u8> {
@@ -341,6 +341,56 @@ test "an enlarged thumbnail isn't taken for another animal's" with scenarios {
   })
 }
 
+// The last release that took coarse pictures saved this, from the same two thumbnails.
+const sample_without_repeats: [u8] = embed "samples/without-repeats.catalog"
+
+test "a thumbnail that an earlier release added matches its own entry alone" with scenarios {
+  (saved, animals) = each((sample_with_repeats, 4), (sample_without_repeats, 2))
+  with_tool(() => {
+    write_file("site", saved)
+    write_file("seen", thumbnail(3))
+    expect run_command("identify site seen") == CommandResult {
+      stdout: """
+        1 known animal looks close (distance 55 or less), of {animals} in the catalog.
+        rank  distance  looks  animal
+           1      0.00  close  thumb3
+
+        """,
+    }
+
+    expect run_command("add site seen") == too_coarse("seen")
+  })
+}
+
+// A text picture of random digits, where `source` says which of them each place shows.
+fn digits(side: Size, source: fn(Int, Int) -> (Int, Int)) -> Text {
+  var rng = random.new(side)
+  grays = List.filled_by(side * side, _ => rng.below(10))
+  pixels = List.filled_by(side * side, i => {
+    (x, y) = source(i % side, i / side)
+    "{grays[y * side + x]}"
+  })
+
+  "P2 {side} {side} 9 {pixels.join(" ")}"
+}
+
+test "64 rows and columns are enough, and 63 of either are too few" with scenarios {
+  with_tool(() => {
+    write_file("edge", digits(65, (x, y) => (x - Int(x >= 30), y - Int(y >= 11))))
+    write_file("columns63", digits(64, (x, y) => (min(x, 62), y)))
+    write_file("rows63", digits(64, (x, y) => (x, max(y, 1))))
+    write_file("blocks", digits(72, (x, y) => (x / 3, y / 3)))
+    expect run_command("add site edge").stdout == "Added 1 animal. The catalog has 1.\n"
+    expect run_command("add site cy columns63") == too_coarse("columns63")
+    expect run_command("identify site rows63") == too_coarse("rows63")
+    expect run_command("identify site blocks") == too_coarse("blocks")
+
+    // A copy only fails to count if it comes just after its original.
+    write_file("apart", digits(64, (x, y) => (x % 60, y % 60)))
+    expect run_command("add site apart").stdout == "Added 1 animal. The catalog has 2.\n"
+  })
+}
+
 // Random gray blocks, which start again after `period` of them each way.
 fn tiles(seed: Int, block: Size, period: Size) -> picture.Picture {
   var rng = random.new(seed)
@@ -356,7 +406,8 @@ test "whichever release added a picture, it's at zero, and a refused one is show
   seed: Int,
 ) with scenarios {
   set_time_limit(120s)
-  shell = tiles(seed, 1, each(7, 40))
+  (block, period) = each((1, 7), (1, 40), (2, 3), (2, 20))
+  shell = tiles(seed, block, period)
   all = plain_pattern.descriptors(shell)
   if all.size < 32 { return }  // No release added such a picture.
   different = plain.without_repeats(all)
@@ -378,7 +429,7 @@ test "whichever release added a picture, it's at zero, and a refused one is show
     }
   }
 
-  is_refused = different.size < 32
+  is_refused = different.size < 32 or plain.is_coarse(96, plain_pattern.pixels(shell))
   shown = if is_refused {
     own.sorted().map(name => (0, copy name))
   } else {
@@ -479,7 +530,11 @@ test "a catalog in the first layout can be searched and added to" with scenarios
 fn large_specks(width: Size, height: Size, white: u16) -> picture.Picture {
   var rng = random.new(1)
   grays = List.filled_by(64 * 64, _ => u16(rng.below(Int(white) + 1)))
-  pixels = List.filled_by(width * height, i => grays[i / width / 7 % 64 * 64 + i % width / 7 % 64])
+  block = max(min(width, height) / 64, 1)
+  pixels = List.filled_by(width * height, i => {
+    grays[i / width / block % 64 * 64 + i % width / block % 64]
+  })
+
   picture.Picture(width, height, white, pixels)
 }
 
@@ -578,4 +633,18 @@ test "a picture is refused just when it's coarse, whatever its shape, depth or s
       expect run_command("identify site seen").stdout.lines().size == 4
     }
   })
+}
+
+test "a large picture's margins count toward its rows and columns" with scenarios {
+  var rng = random.new(1)
+  (width, height) = each((500, 600), (600, 500))
+  grays = rng.bytes(width * height)
+  pixels = List.filled_by(width * height, i => {
+    (x, y) = (i % width, i / width)
+    is_margin = (if width > height { x } else { y }) >= 560
+    u16(grays[if is_margin { i } else { y / 12 * width + x / 12 }])
+  })
+
+  shell = picture.Picture(width, height, 255, pixels)
+  with_tool(() => expect_added_as(shell.encode(), shell))
 }

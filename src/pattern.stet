@@ -5,6 +5,7 @@ import masks
 import parallel
 import cpu/simd
 import cpu/simd512
+import ./detail
 import ./hamming { Descriptor, Probe, descriptor_bytes }
 import ./picture { Format, Picture }
 import ./scaling
@@ -32,7 +33,7 @@ pub spec fn are_different(descriptors: [Descriptor]) -> Bool {
 const min_side = 64
 
 // `all` has the picture's strongest spots, with their repeats.
-pub type TooLittle = too_small | few_spots(Size) | repeats(all: Pattern)
+pub type TooLittle = too_small | few_spots(Size) | repeats(all: Pattern) | coarse(all: Pattern)
 
 pub fn TooLittle.message(self) -> Text {
   match self {
@@ -42,14 +43,19 @@ pub fn TooLittle.message(self) -> Text {
       shown = without_repeats(all).size.with_noun("different one", "different ones")
       "its spots repeat, so it shows {shown}, and {min_spots} are needed"
     }
+    :coarse(_) => {
+      "it's too coarse, with fewer than {detail.min_lines} rows or columns that aren't copies"
+    }
   }
 }
 
-// Returns what earlier releases saved for a picture that's now refused.
+// Returns what earlier releases saved for a picture that's now refused. The first ones kept its
+// repeats, and a later one left them out.
 pub fn TooLittle.once_saved(self) -> List<List<u8>> {
   match self {
     :too_small | :few_spots(_) => []
     :repeats(all) => [hamming.end_to_end(all)]
+    :coarse(all) => [hamming.end_to_end(all), hamming.end_to_end(without_repeats(all))]
   }
 }
 
@@ -168,7 +174,7 @@ pub fn of_picture(picture: Picture) -> Pattern {
   claim if succeeds { are_different(result) }
 
   if is_too_small(picture.format) { fail TooLittle.too_small }
-  of_scaled(scaling.scaled(picture))
+  of_scaled(scaling.scaled(picture), detail.is_coarse(picture))
 }
 
 // Describes the strongest spots, strongest first.
@@ -199,11 +205,12 @@ fn without_repeats(all: Pattern) -> List<Descriptor> {
   kept
 }
 
-pub fn of_scaled(take scaled: Plane) -> Pattern {
+pub fn of_scaled(take scaled: Plane, is_coarse: Bool) -> Pattern {
   claim if succeeds { are_different(result) }
 
   all = describe_strongest(scaled)
   different = without_repeats(all)
   if different.size < min_spots { fail TooLittle.repeats(all) }
+  if is_coarse { fail TooLittle.coarse(all) }
   different
 }

@@ -80,7 +80,8 @@ test "descriptors are the ones that catalogs were saved with" {
     (x, y) => u16(((x / 7) * (x / 7) * 31 + (y / 7 + 3).pow(3) * (x / 7 + 5)) % 251),
   )
   var checksum = u32(0)
-  for descriptor in of_picture(shell) { checksum = crc.crc32(checksum, descriptor) }
+  saved = without_repeats(describe_strongest(scaling.scaled(shell)))
+  for descriptor in saved { checksum = crc.crc32(checksum, descriptor) }
   expect checksum == 10_612_679
 }
 
@@ -96,6 +97,8 @@ fn expect_plain_answer(picture: Picture) {
   expect without_repeats(expected) == different
   if different.size < min_spots {
     expect of_picture(picture) fails TooLittle.repeats(expected)
+  } else if plain.is_coarse(picture.format.width, plain_pattern.pixels(picture)) {
+    expect of_picture(picture) fails TooLittle.coarse(expected)
   } else {
     expect of_picture(picture) == different
   }

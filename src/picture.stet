@@ -30,6 +30,12 @@ pub fn Format.pixel_bytes(self) -> Size {
   if @white < 256 { 1 } else { 2 }
 }
 
+pub fn Format.row_bytes(self) -> Size {
+  proved require @width * @depth() <= Size.largest()
+
+  @width * @pixel_bytes()
+}
+
 // Returns the size of a whole raster, unless that's too large for an Int.
 pub fn Format.raster_bytes(self) -> Int? {
   claim if result is some(bytes) { bytes == @width * @height * @depth() }

@@ -63,8 +63,6 @@ pub fn Scaler.new(format: Format) -> Scaler {
   Scaler { format, square, firsts, shares }
 }
 
-fn Scaler.row_bytes(self) -> Size { @format.width * @format.pixel_bytes() }
-
 pub spec fn Scaler.size_under(self, y: Int) -> Int {
   covered(@square, y) * (@format.width * @format.depth())
 }
@@ -79,7 +77,7 @@ pub fn Scaler.bytes_under(self, y: Int) -> (Size, Size) {
 
   top = (@format.height - @square) / 2
   end = ((y + 1) * @square).ceil_div(side)
-  ((top + @firsts[y]) * @row_bytes(), (top + end) * @row_bytes())
+  ((top + @firsts[y]) * @format.row_bytes(), (top + end) * @format.row_bytes())
 }
 
 // Returns the scratch space for `scale_row`.
@@ -107,8 +105,8 @@ pub simd fn Scaler.scale_row(self, y: Int, under: [u8], edit line: [F32], edit o
   simd512.enable()
   simd.enable_gathers()
   line.fill(0.0)
-  for offset in 0..under.size / @row_bytes() {
-    @add_row(under.chunk(offset, @row_bytes()), @shares[offset][y], edit line[..@square])
+  for offset in 0..under.size / @format.row_bytes() {
+    @add_row(under.chunk(offset, @format.row_bytes()), @shares[offset][y], edit line[..@square])
   }
 
   white = F32(@format.white)
