@@ -134,6 +134,24 @@ test "a catalog that already has a name with a blank end can still be used" with
   })
 }
 
+fn taken(name: Str) -> CommandResult {
+  trouble("\"site\": the name {name} is taken, so nothing was added")
+}
+
+test "a name that reads the same as another is taken" with scenarios {
+  with_tool(() => {
+    write_file("Old Bo.pgm", specks(1))
+    write_file("Old\u{a0}B\u{200b}o.pgm", specks(2))
+    expect run_command("add site ada.pgm --name Zo\u{eb}").exit_code == 0
+    expect run_command("add site cy --name Zoe\u{308}") == taken("Zoe\u{308}")
+    expect run_command("add site 'Old Bo.pgm' Old\u{a0}B\u{200b}o.pgm")
+      == taken("Old\u{a0}B\u{200b}o")
+    expect run_command("add site cy --name zoe\u{308}")
+      == CommandResult { stdout: "Added 1 animal. The catalog has 2.\n" }
+    expect run_command("list site") == CommandResult { stdout: "Zo\u{eb}\nzoe\u{308}\n" }
+  })
+}
+
 test "a first add that's refused starts no catalog" with scenarios {
   with_tool(() => {
     expect run_command("add site cy ada.pgm cy")
