@@ -152,6 +152,54 @@ test "a name that reads the same as another is taken" with scenarios {
   })
 }
 
+// The names in a row all read the same, and those in different rows don't.
+const spellings: List<List<Text>> = [
+  ["Zo\u{eb}", "Zoe\u{308}", "Zoe\u{34f}\u{308}", "Z\u{ad}o\u{eb}\u{fe0f}"],
+  ["Zoe", "Zo\u{200d}e", "Z\u{e0041}oe"],
+  ["zoe", "z\u{3164}oe"],
+  ["Old Bo", "Old\u{a0}Bo", "Old\u{3000}Bo", "Old\u{1680}Bo", "Old\u{2000}\u{200b}Bo"],
+  ["OldBo", "Old\u{200b}Bo", "Old\u{feff}Bo", "Old\u{180e}Bo"],
+  ["Old  Bo", "Old\u{202f}\u{2009}Bo"],
+  ["\u{1ead}", "a\u{323}\u{302}", "a\u{302}\u{323}", "\u{e2}\u{200c}\u{323}"],
+  ["\u{ac00}", "\u{1100}\u{1161}"],
+  ["Kfi", "\u{212a}fi"],
+  ["K\u{fb01}"],
+]
+
+test "add refuses just the names that read the same, even if the catalog has two such" (seed: Int)
+    with scenarios {
+  var rng = random.new(seed), known = Catalog(), used = List<Int>()
+  if each(true, false) {
+    used.push(rng.below(spellings.size))
+    for name in spellings[used[0]].last_items(2) { known.add(name, rng.bytes(32 * 32)) }
+  }
+
+  var listed = known.names.keys().map(name => "{name}")
+  with_tool(() => {
+    if not used.is_empty() { write_file("site", known.encode()) }
+    for _ in 0..4 {
+      rows = List.filled_by(1 + rng.below(3), _ => Int(rng.below(spellings.size)))
+      names = rows.map(row => copy spellings[row][rng.below(spellings[row].size)])
+      for name in names { write_file(name, specks(1)) }
+      answer = run_command("add site '{names.join("' '")}'")
+      is_taken = List.filled_by(rows.size, i => used.has(rows[i]) or rows[..i].has(rows[i]))
+      if is_taken.find(true) is some(first) {
+        expect answer == taken(names[first])
+      } else {
+        expect answer.exit_code == 0
+        used.extend(rows)
+        listed.extend(names)
+      }
+
+      expect run_command("list site").stdout == listed.sorted().map(name => "{name}\n").join("")
+    }
+
+    if not used.is_empty() {
+      expect run_command("identify site cy --top 99").stdout.lines().size == 2 + listed.size
+    }
+  })
+}
+
 test "a first add that's refused starts no catalog" with scenarios {
   with_tool(() => {
     expect run_command("add site cy ada.pgm cy")
@@ -170,7 +218,8 @@ test "a file that isn't a catalog is never written over" with scenarios {
 
 test "two commands at once act as if one ran after the other" with scenarios {
   set_time_limit(120s)
-  other = each("add site cy", "add site cy --name bo.2", "list site")
+  other =
+    each("add site cy", "add site cy --name bo.2", "add site cy --name b\u{200b}o.2", "list site")
   with_tool(() => {
     if each(true, false) { expect run_command("add site ada.pgm").exit_code == 0 }
     check_concurrent("add site bo.2.pgm", other, reads: ["list site"])
