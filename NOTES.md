@@ -12,8 +12,6 @@
   animal that's well out of focus or behind a mesh gets "none looks close", and so does a dark frame
   of noise, which could lead to adding an animal twice. A test of quality could refuse these,
   but it needs real pictures to set it by.
-- **Should names that read the same be one name?** They're compared byte by byte, so `Zoë` can be
-  added twice if its `ë` is one character the first time and two the second.
 - **Should an animal have several pictures, or be renamed or removed?** The spec speaks only of
   adding a new animal, so each has one picture, and an entry is never changed.
 
@@ -28,10 +26,12 @@
 6. I'm never given a match from a damaged catalog.
 7. A picture that shows too little to tell, such as a coarse or repeating one, is never added, and
    is never shown any entry but its own.
+8. No `add` gives an animal a name that reads the same as another's.
 
 ## Other rules
 - A name is printable text with no space or invisible mark at either end, though one that an earlier
-  release saved may have those. Names are compared byte by byte, so `Ada` and `ada` are two animals.
+  release saved may have those.
+- A catalog in which an earlier release saved two names that read the same keeps both.
 - `add` doesn't refuse a picture that looks like a known animal, or even one that's already there
   under another name. That's the ecologist's call.
 - `add` starts a catalog that's missing, but for `identify` and `list` that's an error, so a

@@ -27,9 +27,14 @@ The other is a stranger. It's only added when you say so:
     ./tortoise list site.catalog
 
 `add` names each animal after its file unless you give `--name`, and adds all of them or none. It
-refuses a name that's taken. `identify` exits with 0 if an animal looks close and 1 if none does.
-Every command exits with 2 for trouble, or with 101 if its output couldn't be written, as on a full
-disk. An `add` that loses its output has still added the animals.
+refuses a name that's taken, or that reads the same as one that is. Two names read the same if they're
+equal once Unicode's default-ignorable characters are dropped, each kind of space is made a plain one,
+and accents are composed (NFC). `Ada` and `ada` differ, as do `Zoe` and `Zoë`. Names are saved and
+printed as they were given.
+
+`identify` exits with 0 if an animal looks close and 1 if none does. Every command exits with 2 for
+trouble, or with 101 if its output couldn't be written, as on a full disk. An `add` that loses its
+output has still added the animals.
 
 ## Pictures
 Pictures are PGM files (P5 or P2, 8 or 16 bits), at least 64 pixels each way, and better 256 or more.
@@ -100,7 +105,9 @@ Proved about catalogs:
 - What `add` saves is the animals that were there, unchanged, and then each new picture's pattern
   under its name. It doesn't save over a damaged catalog, and only says "Added" or exits with 0
   after the save.
-- A catalog refuses a valid name just when it's taken. Every animal has 32 to 128 descriptors.
+- No name that `add` saves for a new animal has the same reading as another in the catalog, and its
+  check of readings refuses no other name. Working out a name's reading is only tested.
+- Every animal has 32 to 128 descriptors.
 - `identify` and `list` write no file, and `invent` only asks for new files and folders.
 
 Proved about pictures:

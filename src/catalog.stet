@@ -28,7 +28,27 @@ fn is_visible(grapheme: Str) -> Bool {
   grapheme.char_list().any(c => not c.is_space() and not unicode.is_default_ignorable(c))
 }
 
+// Two names read the same if they have the same reading.
+fn reading(name: Str) -> Text {
+  var shown = ""
+  for c in name.chars {
+    if not unicode.is_default_ignorable(c) {
+      shown.push_char(if c.is_space() { ' ' } else { c })
+    }
+  }
+
+  unicode.nfc(shown)
+}
+
 pub data NameTaken { name: Text }
+
+// Whether none of `names` reads the same as a known animal's, or as an earlier one of them.
+pub spec fn are_free(names: [Name], known: [Animal]) -> Bool {
+  every i, name in names {
+    (every animal in known { reading(animal.name) != reading(name) })
+      and every earlier in names[..i] { reading(earlier) != reading(name) }
+  }
+}
 
 pub table Problem | message: Str {
   not_catalog     | "it isn't a catalog that this version can read"
@@ -126,6 +146,24 @@ pub fn Catalog.of(names: [Name], take patterns: Patterns) -> Catalog {
   }
 
   Catalog { names: seen, patterns }
+}
+
+// Checks the names of animals that are about to be added. Those in a catalog only have to differ in
+// their bytes, since earlier releases let through names that read the same.
+pub fn Catalog.check_free(self, names: [Name]) {
+  claim succeeds == are_free(names, @animals())
+
+  var taken = Set.of(@names.keys().map(name => reading(name)))
+  for i, name in names {
+    invariant are_free(names[..i], @animals())
+    invariant every key: Text {
+      taken.has(key)
+        == ((any animal in @animals() { reading(animal.name) == key })
+          or any earlier in names[..i] { reading(earlier) == key })
+    }
+
+    if not taken.add(reading(name)) { fail NameTaken { name } }
+  }
 }
 
 pub fn Catalog.add(edit self, name: Name, descriptors: [u8]) {

@@ -380,14 +380,16 @@ fn with_added(file: cli.File, saved: [u8]?, names: [Name], patterns: Patterns) -
     had is some(animals)
       and catalog.animals_in(result.0) == animals + catalog.named(names, patterns)
       and result.1 == animals.size + names.size
+      and catalog.are_free(names, animals)
   }
 
   var known = if saved is some(contents) { decode_catalog(file, contents) } else { Catalog() }
+  known.check_free(names) catch taken { fail name_is_taken(file, taken.name) }
   spec before = known.animals()
   for i, name in names {
     invariant known.animals() == before + catalog.named(names, patterns)[..i]
 
-    known.add(name, patterns.get(i)) catch _ { fail name_is_taken(file, name) }
+    known.add(name, patterns.get(i)) catch _ { never }
   }
 
   total = known.names.size
@@ -404,10 +406,11 @@ fn add_to_saved(file: cli.File, names: [Name], patterns: Patterns) -> Size {
     claim if succeeds and saved is some(contents) {
       catalog.animals_in(contents) is some(animals)
         and catalog.animals_in(result) == animals + catalog.named(names, patterns)
+        and catalog.are_free(names, animals)
     }
 
     claim if succeeds and saved is none {
-      catalog.animals_in(result) == catalog.named(names, patterns)
+      catalog.animals_in(result) == catalog.named(names, patterns) and catalog.are_free(names, [])
     }
 
     (updated, count) = with_added(file, saved, names, patterns)
@@ -425,7 +428,7 @@ fn save_animals(file: cli.File, names: [Name], take patterns: Patterns) -> Size 
   spec wanted = catalog.named(names, old patterns)
   claim never uses files except [files.read, add_to_saved, io.save_new]
   claim before io.save_new(path, contents) {
-    path == file.path() and catalog.animals_in(contents) == wanted
+    path == file.path() and catalog.animals_in(contents) == wanted and catalog.are_free(names, [])
   }
 
   claim before add_to_saved(to, new_names, new_patterns) {
@@ -436,8 +439,10 @@ fn save_animals(file: cli.File, names: [Name], take patterns: Patterns) -> Size 
 
   if io.exists(file.path()) { return add_to_saved(file, names, patterns) }
 
+  Catalog().check_free(names) catch taken { fail name_is_taken(file, taken.name) }
+
   // A new catalog is made in the patterns' own memory, which an update would have to copy.
-  known = Catalog.of(names, patterns) catch taken { fail name_is_taken(file, taken.name) }
+  known = Catalog.of(names, patterns) catch _ { never }
   contents = known.encode()
   io.save_new(file.path(), contents) catch io.Error { reason: :exists, .. } {
     // A colleague has just started it.
