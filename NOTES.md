@@ -1,19 +1,7 @@
 # Notes
 
 ## Open questions about the spec
-- **Which picture formats?** The spec leaves them to the builder. Only PGM is read, so a camera's
-  JPEG has to be converted first.
-- **Does the cutoff suit real shells?** There were only invented ones to set it by. Try it on
-  pictures of known animals before trusting a "none looks close".
-- **May the program count on the framing?** It doesn't look for the shell's outline, and takes the
-  middle of the picture to be shell. If that's ground, or has a label on it, that's what is matched.
-  A known animal that fills only half of the frame nearly always gets "none looks close".
-- **Should a poor picture be refused?** Only one with fewer than 32 different spots is. A known
-  animal that's well out of focus or behind a mesh gets "none looks close", and so does a dark frame
-  of noise, which could lead to adding an animal twice. A test of quality could refuse these,
-  but it needs real pictures to set it by.
-- **Should an animal have several pictures, or be renamed or removed?** The spec speaks only of
-  adding a new animal, so each has one picture, and an entry is never changed.
+None.
 
 ## Rules that must always hold
 1. Every distance is what counting the differing bits one by one would give.
@@ -34,6 +22,7 @@
 - A catalog in which an earlier release saved two names that read the same keeps both.
 - `add` doesn't refuse a picture that looks like a known animal, or even one that's already there
   under another name. That's the ecologist's call.
+- Each animal has one picture, and an entry is never changed, renamed or removed.
 - `add` starts a catalog that's missing, but for `identify` and `list` that's an error, so a
   mistyped path can't pass for "none looks close".
 - If `identify` can't look for a refused picture's own entry, because the catalog is missing or

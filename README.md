@@ -40,11 +40,15 @@ output has still added the animals.
 Pictures are PGM files (P5 or P2, 8 or 16 bits), at least 64 pixels each way, and better 256 or more.
 **Center the shell, and have its length nearly fill the picture's shorter side.** It may face any
 way. Spots are taken from a disc in the middle, five eighths as wide as that side, so keep labels and
-rulers out of it. A picture with fewer than 32 different spots is refused.
+rulers out of it.
 
-So is a coarse one, such as a thumbnail that was blown up into blocks. That's a picture with fewer
-than 64 rows or 64 columns, not counting each that's an exact copy of the one just before it. This
-doesn't catch blur, mesh, noise, or blocks that were smoothed.
+Framing and focus are the photographer's job. **A poor picture of a known animal can get "none looks
+close",** so check the picture before you add the animal as a new one.
+
+A picture with fewer than 32 different spots is refused. So is a coarse one, such as a thumbnail that
+was blown up into blocks. That's a picture with fewer than 64 rows or 64 columns, not counting each
+that's an exact copy of the one just before it. This doesn't catch blur, mesh, noise, or blocks that
+were smoothed.
 
 If an earlier release added a picture that's now refused, `identify` still finds it. It shows just the
 entries with exactly the descriptors that were saved for that picture, at 0.00, and exits with 0.
