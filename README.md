@@ -91,12 +91,16 @@ that return. No claim is left to tests.
 Proved about matching:
 - The vector code's distances are exactly those of counting bit by bit, with AVX-512 or without, and
   an animal's score is the total of its 32 least.
-- `identify` ranks every animal in the catalog's file once, from its own descriptors and under its
-  own name, whether it reads the file whole or in pieces. Those shown are the start of the ranking
-  by score and then name, and the order that they were added in makes no difference.
-- If an entry has all of a picture's descriptors, it's at zero and the verdict is that an animal
+- For a picture that it accepts, `identify` ranks every animal in the catalog's file once, from its
+  own descriptors and under its own name, whether it reads the file whole or in pieces. Those shown
+  are the start of the ranking by score and then name, and the order that they were added in makes
+  no difference.
+- If an entry has all of that picture's descriptors, it's at zero and the verdict is that an animal
   looks close. Only others at zero, with earlier names, can push it out of those shown.
-- `identify` prints that ranking's report and nothing else. The verdict counts all that look close,
+- If a refused picture gets a ranking, that has at least one entry. It counts just those with exactly
+  the descriptors that are looked for, and shows them at zero, by name, up to `--top`. That these
+  descriptors are the ones that earlier releases saved is only tested.
+- `identify` prints the ranking's report and nothing else. The verdict counts all that look close,
   shown or not, and each row ends with its animal's name and the right one of `close` and `far`.
 - `identify` exits with 0 if an animal looks close, and with 1 if none does. A command that fails
   after its arguments were accepted exits with 2, and `identify` has then printed no ranking. This
@@ -119,7 +123,8 @@ Proved about pictures:
   file's own pixels.
 - No file can cause a panic as a picture is decoded or scaled, whole or in pieces.
 - Both ways refuse a picture that's under 64 pixels either way.
-- The descriptors that a picture is added or looked up by all differ by more than 55 bits, so a spot
+- Neither way accepts a coarse picture, and no other is refused as coarse.
+- The descriptors that a picture is added or scored by all differ by more than 55 bits, so a spot
   that repeats only counts once.
 
 Where the proofs stop:
@@ -136,6 +141,8 @@ Only tested:
 - That a picture gives the same descriptors each time, whether it's read whole or in pieces, and the
   same as the plain code that the first catalogs were saved with (src/plain_pattern.tests). "A
   picture is at zero from its own entry" rests on this.
+- That a picture which is now refused finds the entry that an earlier release made from it. The
+  catalogs in src/samples were saved by those releases.
 - How well the descriptors tell animals apart, and that finding them never panics.
 - That a picture with too few different spots is refused, and a large one with a pixel paler than
   white.

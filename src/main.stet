@@ -100,13 +100,38 @@ fn check_margin(file: io.File, header: Header, start: Size, end: Size) {
 // Makes sure that a picture isn't coarse, from a few rows that are spread over its square. If those
 // leave any doubt, it has to be read whole.
 fn check_detail(file: io.File, header: Header) {
+  claim every contents: List<u8> {
+    if succeeds and io.holds(file.name, contents) {
+      not detail.are_coarse(header.format, header.rows(contents))
+    }
+  }
+
   format = header.format
   square = min(format.width, format.height)
+  top = (format.height - square) / 2
   var tally = Tally(format)
+  spec var done = 0
   for i in 0..plane.side {
-    y = (format.height - square) / 2 + i * square / plane.side
+    invariant tally.format == format and done <= top + i * square / plane.side + 1
+    invariant every contents: List<u8> {
+      if io.holds(file.name, contents) { tally.is_at_most(header.rows(contents), done) }
+    }
+
+    y = top + i * square / plane.side
     start = header.size + y * format.row_bytes()
+    spec before = tally
     tally.add(read_piece(file, start, start + format.row_bytes()))
+    prove every contents: List<u8> {
+      if io.holds(file.name, contents) {
+        tally.is_at_most(header.rows(contents), y + 1)
+          and not (tally.has_enough() and detail.are_coarse(format, header.rows(contents)))
+      }
+    } by {
+      tally.stays_at_most(before, header.rows(contents), done, y)
+      tally.settles(header.rows(contents), y + 1)
+    }
+
+    spec done = y + 1
     if tally.has_enough() { return }
   }
 
@@ -128,6 +153,16 @@ fn scale_band(file: io.File, header: Header, scaler: Scaler, first: Size) -> Lis
 fn scale_in_pieces(file: io.File) -> Plane {
   claim if succeeds {
     any picture.header(_) returned found { min(found.format.width, found.format.height) >= 64 }
+  }
+
+  claim if succeeds {
+    any picture.header(_) returned found {
+      every contents: List<u8> {
+        if io.holds(file.name, contents) {
+          not detail.are_coarse(found.format, found.rows(contents))
+        }
+      }
+    }
   }
 
   header = picture.header(read_piece(file, 0, header_bytes))

@@ -171,6 +171,8 @@ pub fn is_too_small(format: Format) -> Bool { min(format.width, format.height) <
 
 pub fn of_picture(picture: Picture) -> Pattern {
   claim if min(picture.format.width, picture.format.height) < 64 { fails :too_small }
+  spec is_coarse = detail.are_coarse(picture.format, picture.format.rows(picture.raster))
+  claim if is_coarse { fails } else { never fails :coarse(_) }
   claim if succeeds { are_different(result) }
 
   if is_too_small(picture.format) { fail TooLittle.too_small }
@@ -206,6 +208,7 @@ fn without_repeats(all: Pattern) -> List<Descriptor> {
 }
 
 pub fn of_scaled(take scaled: Plane, is_coarse: Bool) -> Pattern {
+  claim if is_coarse { fails } else { never fails :coarse(_) }
   claim if succeeds { are_different(result) }
 
   all = describe_strongest(scaled)

@@ -20,6 +20,19 @@ spec fn Format.pixel(self, raster: [u8], i: Int) -> Int {
   if @white < 256 { raster[i] } else { 256 * raster[2 * i] + raster[2 * i + 1] }
 }
 
+pub spec fn Format.rows(self, raster: [u8]) -> List<List<u8>> {
+  claim result.size == @height
+
+  size = @width * @depth()
+  range_list(0, @height).map(y => {
+    if 0 <= y * size <= raster.size - size { raster[y * size..y * size + size] } else { [] }
+  })
+}
+
+pub spec fn Format.differs_from_left(self, row: [u8], x: Int) -> Bool {
+  0 < x < row.size / @depth() and @pixel(row, x) != @pixel(row, x - 1)
+}
+
 pub spec fn Format.is_sound(self, raster: [u8]) -> Bool {
   every i in 0..raster.size / @depth() { @pixel(raster, i) <= @white }
 }
@@ -112,6 +125,11 @@ fn header_number(file: [u8], edit at: Size) -> Size {
 
 // `size` is where the pixels start.
 pub data Header { format: Format, is_text: Bool, size: Size }
+
+// The rows of a binary file that has this header.
+pub spec fn Header.rows(self, file: [u8]) -> List<List<u8>> {
+  @format.rows(file[min(@size, file.size)..])
+}
 
 pub fn header(file: [u8]) -> Header {
   claim if succeeds { result.size <= file.size }
