@@ -100,6 +100,8 @@ fn check_margin(file: io.File, header: Header, start: Size, end: Size) {
 // Makes sure that a picture isn't coarse, from a few rows that are spread over its square. If those
 // leave any doubt, it has to be read whole.
 fn check_detail(file: io.File, header: Header) {
+  proved require header.file_size() <= Size.largest()
+  claim never panics
   claim every contents: List<u8> {
     if succeeds and io.holds(file.name, contents) {
       not detail.are_coarse(header.format, header.rows(contents))
@@ -139,6 +141,11 @@ fn check_detail(file: io.File, header: Header) {
 }
 
 fn scale_band(file: io.File, header: Header, scaler: Scaler, first: Size) -> List<F32> {
+  proved require header.file_size() <= Size.largest(), scaler.format == header.format
+  proved require first + band_rows <= plane.side
+  claim never panics
+  claim if succeeds { result.size == band_rows * plane.side }
+
   var band = List.filled(band_rows * plane.side, F32(0)), line = scaler.new_line()
   for row in 0..band_rows {
     (start, end) = scaler.bytes_under(first + row)

@@ -126,6 +126,11 @@ fn header_number(file: [u8], edit at: Size) -> Size {
 // `size` is where the pixels start.
 pub data Header { format: Format, is_text: Bool, size: Size }
 
+// The size of a binary file that has this header.
+pub spec fn Header.file_size(self) -> Int {
+  @size + @format.width * @format.height * @format.depth()
+}
+
 // The rows of a binary file that has this header.
 pub spec fn Header.rows(self, file: [u8]) -> List<List<u8>> {
   @format.rows(file[min(@size, file.size)..])
