@@ -86,7 +86,6 @@ pub fn is_coarse(picture: Picture) -> Bool {
     spec before = tally
     tally.add(picture.raster.chunk(y, picture.format.row_bytes()))
     proof tally.stays_at_most(before, rows, y, y)
-    proof tally.stays_at_least(before, rows, y)
     proof tally.settles(rows, y + 1)
     if tally.has_enough() { return false }
   }

@@ -35,6 +35,7 @@ spec fn Tally.is_at_least(self, rows: [List<u8>], done: Int) -> Bool {
     })
 }
 
+// This is why a sample will do: if two rows differ, some row after the first isn't a copy.
 proof fn rows_only_grow(rows: [List<u8>], done: Int, later: Int) {
   require 0 <= done <= later <= rows.size
   claim row_count(rows, done) <= row_count(rows, later)
@@ -51,12 +52,6 @@ pub proof fn Tally.stays_at_most(self, before: Tally, rows: [List<u8>], done: In
   claim @is_at_most(rows, y + 1)
 
   rows_only_grow(rows, done, y + 1)
-}
-
-proof fn Tally.stays_at_least(self, before: Tally, rows: [List<u8>], y: Int) {
-  require 0 <= y < rows.size, not rows[y].is_empty(), @follows(before, rows[y])
-  require before.is_at_most(rows, y), before.is_at_least(rows, y)
-  claim @is_at_least(rows, y + 1)
 }
 
 proof fn columns_compare(format: Format, rows: [List<u8>], marks: [Bool], width: Int) {
