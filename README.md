@@ -27,31 +27,32 @@ The other is a stranger. It's only added when you say so:
     ./tortoise list site.catalog
 
 `add` names each animal after its file unless you give `--name`, and adds all of them or none. It
-refuses a name that's taken, or that reads the same as one that is. Two names read the same if they're
-equal once Unicode's default-ignorable characters are dropped, each kind of space is made a plain one,
-and accents are composed (NFC). `Ada` and `ada` differ, as do `Zoe` and `Zoë`. Names are saved and
-printed as they were given.
+refuses a name that's taken, or that reads the same as one that is. Two names read the same if
+they're equal once Unicode's default-ignorable characters are dropped, each kind of space is made a
+plain one, and accents are composed (NFC). `Ada` and `ada` differ, as do `Zoe` and `Zoë`. Names are
+saved and printed as they were given.
 
 `identify` exits with 0 if an animal looks close and 1 if none does. Every command exits with 2 for
 trouble, or with 101 if its output couldn't be written, as on a full disk. An `add` that loses its
 output has still added the animals.
 
 ## Pictures
-Pictures are PGM files (P5 or P2, 8 or 16 bits), at least 64 pixels each way, and better 256 or more.
-**Center the shell, and have its length nearly fill the picture's shorter side.** It may face any
-way. Spots are taken from a disc in the middle, five eighths as wide as that side, so keep labels and
-rulers out of it.
+Pictures are PGM files (P5 or P2, 8 or 16 bits), at least 64 pixels each way, and better 256 or
+more. **Center the shell, and have its length nearly fill the picture's shorter side.** It may face
+any way. Spots are taken from a disc in the middle, five eighths as wide as that side, so keep
+labels and rulers out of it.
 
 Framing and focus are the photographer's job. **A poor picture of a known animal can get "none looks
 close",** so check the picture before you add the animal as a new one.
 
-A picture with fewer than 32 different spots is refused. So is a coarse one, such as a thumbnail that
-was blown up into blocks. That's a picture with fewer than 64 rows or 64 columns, not counting each
-that's an exact copy of the one just before it. This doesn't catch blur, mesh, noise, or blocks that
-were smoothed.
+A picture with fewer than 32 different spots is refused. So is a coarse one, such as a thumbnail
+that was blown up into blocks. That's a picture with fewer than 64 rows or 64 columns, not counting
+each that's an exact copy of the one just before it. This doesn't catch blur, mesh, noise, or blocks
+that were smoothed.
 
-If an earlier release added a picture that's now refused, `identify` still finds it. It shows just the
-entries with exactly the descriptors that were saved for that picture, at 0.00, and exits with 0.
+If an earlier release added a picture that's now refused, `identify` still finds it. It shows just
+the entries with exactly the descriptors that were saved for that picture, at 0.00, and exits with
+0.
 
 ## How it matches
 1. The picture is scaled to 256 by 256 (src/scaling.stet), its lighting is taken out, and the 128
@@ -81,8 +82,8 @@ The catalog is 8 MB. `identify` reads it, and a large binary picture, in pieces 
 or a text picture is read whole, and so is a picture whose middle may be coarse, and the catalog for
 one that's refused. `slow/season.py FOLDER PROGRAM...` times a season's work.
 
-A catalog from the first release still opens, and takes 17 ms to search until the next `add` saves it
-in the new layout. The first release can't read that.
+A catalog from the first release still opens, and takes 17 ms to search until the next `add` saves
+it in the new layout. The first release can't read that.
 
 ## What's proved, and what's tested
 `stet prove --list-claims` has the exact words. Unless it's about panics, a claim covers the calls
@@ -97,9 +98,9 @@ Proved about matching:
   no difference.
 - If an entry has all of that picture's descriptors, it's at zero and the verdict is that an animal
   looks close. Only others at zero, with earlier names, can push it out of those shown.
-- If a refused picture gets a ranking, that has at least one entry. It counts just those with exactly
-  the descriptors that are looked for, and shows them at zero, by name, up to `--top`. That these
-  descriptors are the ones that earlier releases saved is only tested.
+- If a refused picture gets a ranking, that has at least one entry. It counts just those with
+  exactly the descriptors that are looked for, and shows them at zero, by name, up to `--top`. That
+  these descriptors are the ones that earlier releases saved is only tested.
 - `identify` prints the ranking's report and nothing else. The verdict counts all that look close,
   shown or not, and each row ends with its animal's name and the right one of `close` and `far`.
 - `identify` exits with 0 if an animal looks close, and with 1 if none does. A command that fails
