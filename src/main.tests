@@ -168,8 +168,9 @@ const spellings: List<List<Text>> = [
 
 test "add refuses just the names that read the same, even if the catalog has two such" (seed: Int)
     with scenarios {
+  set_time_limit(120s)
   var rng = random.new(seed), known = Catalog(), used = List<Int>()
-  if each(true, false) {
+  if rng.below(2) == 0 {
     used.push(rng.below(spellings.size))
     for name in spellings[used[0]].last_items(2) { known.add(name, rng.bytes(32 * 32)) }
   }
@@ -473,14 +474,15 @@ test "whichever release added a picture, it's at zero, and a refused one is show
   seed: Int,
 ) with scenarios {
   set_time_limit(120s)
-  (block, period) = each((1, 7), (1, 40), (2, 3), (2, 20))
+  var rng = random.new(seed)
+  (block, period) = [(1, 7), (1, 40), (2, 3), (2, 20)][rng.below(4)]
   shell = tiles(seed, block, period)
   all = plain_pattern.descriptors(shell)
   if all.size < 32 { return }  // No release added such a picture.
   different = plain.without_repeats(all)
 
   // The first three are at zero too, or nearly, but no release made them from this picture.
-  var nearly = copy all, rng = random.new(seed)
+  var nearly = copy all
   nearly[rng.below(all.size)][rng.below(32)] ^= 1
   var animals: List<(Text, List<[u8; 32]>)> = [
     ("a bit off", nearly),
@@ -675,7 +677,7 @@ test "a picture is refused just when it's coarse, whatever its shape, depth or s
     with scenarios {
   set_time_limit(120s)
   var rng = random.new(seed)
-  (columns, rows) = each((63, 90), (90, 63), (64, 64), (63, 63), (90, 90))
+  (columns, rows) = [(63, 90), (90, 63), (64, 64), (63, 63), (90, 90)][rng.below(5)]
   (width, height) = [(90, 90), (300, 95), (520, 520), (900, 300), (300, 900)][rng.below(5)]
   white = [9, 255, 256, 65_535][rng.below(4)]
   grays = List.filled_by(columns * rows, _ => u16(rng.below(white + 1)))
