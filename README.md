@@ -106,7 +106,7 @@ Proved about matching:
 - `identify` exits with 0 if an animal looks close, and with 1 if none does. A command that fails
   after its arguments were accepted exits with 2, and `identify` has then printed no ranking. This
   leaves out output that's lost, which changes the code.
-- No ranking comes from a catalog with a wrong size, a wrong checksum or a repeated name.
+- No ranking comes from a catalog with a wrong size, a wrong checksum or two identical names.
 
 Proved about catalogs:
 - A catalog reads back as it was saved. In either layout, a file decodes just when it's undamaged
@@ -124,7 +124,7 @@ Proved about pictures:
   file's own pixels.
 - No file can cause a panic as a picture is decoded or scaled, whole or in pieces.
 - Both ways refuse a picture that's under 64 pixels either way.
-- Neither way accepts a coarse picture, and no other is refused as coarse.
+- Neither way accepts a coarse picture. One that's read whole is only refused as coarse if it is.
 - The descriptors that a picture is added or scored by all differ by more than 55 bits, so a spot
   that repeats only counts once.
 
