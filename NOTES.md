@@ -5,16 +5,20 @@ None.
 
 ## Rules that must always hold
 1. Every distance is what counting the differing bits one by one would give.
-2. The catalog is ranked by those distances, and animals that tie come in the order of their names,
-   whatever order they were added in.
-3. A picture that any release added matches its own entry at distance zero.
-4. No animal is added unless I ask for it. Matching never changes the catalog.
-5. Adding an animal never loses or changes one that's already there, even if the power fails or a
-   colleague adds one at the same moment.
+2. Each animal is ranked once, by the least of its sightings' distances, and spots from different
+   pictures are never pooled. Animals that tie come in the order of their names, whatever order they
+   were added in.
+3. A picture that any release saved matches the animal that now holds it at distance zero.
+4. No animal or sighting is added unless I ask for it. `identify`, `list` and `history` never change
+   the catalog.
+5. A saved sighting is never lost, and keeps its number, date, file name and descriptors. It belongs
+   to exactly one animal, which only `move` changes.
 6. I'm never given a match from a damaged catalog.
-7. A picture that shows too little to tell, such as a coarse or repeating one, is never added, and
-   is never shown any entry but its own.
-8. No `add` gives an animal a name that reads the same as another's.
+7. A picture that shows too little to tell, such as a coarse or repeating one, is never added or
+   recorded, and is never shown any animal but those that hold its own entries.
+8. No `add` or `move --new` gives an animal a name that reads the same as another's.
+9. `add`, `record` and `move` happen wholly or not at all, even if the power fails or a colleague
+   changes the catalog at the same moment.
 
 ## Other rules
 - A name is printable text with no space or invisible mark at either end, though one that an earlier
@@ -22,9 +26,13 @@ None.
 - A catalog in which an earlier release saved two names that read the same keeps both.
 - `add` doesn't refuse a picture that looks like a known animal, or even one that's already there
   under another name. That's the ecologist's call.
-- Each animal has one picture, and an entry is never changed, renamed or removed.
-- `add` starts a catalog that's missing, but for `identify` and `list` that's an error, so a
-  mistyped path can't pass for "none looks close".
+- `add` starts a catalog that's missing, but for the other commands that's an error, so a mistyped
+  path can't pass for "none looks close".
+- `record` gives the first refusal that applies: the picture, the catalog, the name, "already", and
+  then "far".
+- In a picture's file name, the control characters are U+0000 to U+001F and U+007F to U+009F. Each
+  byte that isn't UTF-8 is saved as `?` too.
+- A date may be in any year from 0000 to 9999, even in the future.
 - If `identify` can't look for a refused picture's own entry, because the catalog is missing or
   damaged, it gives the picture's message and then the catalog's.
 - A PGM file has to hold exactly one picture, with not even a newline after a binary one's pixels.
