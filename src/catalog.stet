@@ -1,4 +1,4 @@
-// The known animals, and the file that keeps them.
+// The known animals' sightings, and the file that keeps them.
 part layout, proofs/catalog
 
 import bytes { Bytes }
@@ -43,9 +43,9 @@ fn reading(name: Str) -> Text {
 pub data NameTaken { name: Text }
 
 // Whether none of `names` reads the same as a known animal's, or as an earlier one of them.
-pub spec fn are_free(names: [Name], known: [Animal]) -> Bool {
+pub spec fn are_free(names: [Name], known: [Sighting]) -> Bool {
   every i, name in names {
-    (every animal in known { reading(animal.name) != reading(name) })
+    (every sighting in known { reading(sighting.name) != reading(name) })
       and every earlier in names[..i] { reading(earlier) != reading(name) }
   }
 }
@@ -66,16 +66,16 @@ fn is_pattern(descriptors: [u8]) -> Bool {
     and min_spots <= descriptors.size / descriptor_bytes <= max_spots
 }
 
-fn start_of(ends: [Size], animal: Size) -> Size {
-  require animal <= ends.size
+fn start_of(ends: [Size], sighting: Size) -> Size {
+  require sighting <= ends.size
   claim never panics
 
-  if animal == 0 { 0 } else { ends[animal - 1] }
+  if sighting == 0 { 0 } else { ends[sighting - 1] }
 }
 
-// Several animals' descriptors, end to end. `ends` has where each animal's stop.
+// Several sightings' descriptors, end to end. `ends` has where each sighting's stop.
 pub type Patterns { pub readonly ends: List<Size>, pub readonly descriptors: List<u8> }
-  // Each animal has a pattern's size, and no byte is left over.
+  // Each sighting has a pattern's size, and no byte is left over.
   claim every i, end in @ends {
     is_pattern_size(end - start_of(@ends, i)) and end <= @descriptors.size
   }
@@ -104,31 +104,31 @@ pub fn Patterns.push(edit self, descriptors: [u8]) {
   @ends.push(@descriptors.size)
 }
 
-pub fn Patterns.get(self, animal: Size) -> [u8] {
-  require animal < @ends.size
-  claim result == @all()[animal] and is_pattern_size(result.size)
+pub fn Patterns.get(self, sighting: Size) -> [u8] {
+  require sighting < @ends.size
+  claim result == @all()[sighting] and is_pattern_size(result.size)
 
-  @descriptors[start_of(@ends, animal)..@ends[animal]]
+  @descriptors[start_of(@ends, sighting)..@ends[sighting]]
 }
 
 // Claims speak of a catalog, in memory or in a file, as a list of these.
-pub data Animal { name: Text, descriptors: List<u8> }
+pub data Sighting { name: Text, descriptors: List<u8> }
 
 // Gives each name the pattern that's in the same position.
-pub spec fn named(names: [Name], patterns: Patterns) -> List<Animal> {
+pub spec fn named(names: [Name], patterns: Patterns) -> List<Sighting> {
   require names.size == patterns.ends.size
 
-  range_list(0, names.size).map(i => Animal { name: names[i], descriptors: patterns.all()[i] })
+  range_list(0, names.size).map(i => Sighting { name: names[i], descriptors: patterns.all()[i] })
 }
 
-// The animals are numbered in the order that they were added in.
+// The sightings are numbered in the order that they were added in.
 pub type Catalog { pub readonly names: Set<Name>, pub readonly patterns: Patterns }
   where names.size == patterns.ends.size
 
-pub spec fn Catalog.animals(self) -> List<Animal> { named(@names.keys(), @patterns) }
+pub spec fn Catalog.sightings(self) -> List<Sighting> { named(@names.keys(), @patterns) }
 
 pub fn Catalog.new() -> Catalog {
-  claim result.animals().is_empty()
+  claim result.sightings().is_empty()
 
   Catalog { names: Set(), patterns: Patterns() }
 }
@@ -136,7 +136,7 @@ pub fn Catalog.new() -> Catalog {
 pub fn Catalog.of(names: [Name], take patterns: Patterns) -> Catalog {
   require names.size == patterns.ends.size
   claim succeeds == names.all_distinct(name => name)
-  claim if succeeds { result.animals() == named(names, patterns) }
+  claim if succeeds { result.sightings() == named(names, patterns) }
 
   var seen = Set<Name>()
   for i, name in names {
@@ -151,14 +151,14 @@ pub fn Catalog.of(names: [Name], take patterns: Patterns) -> Catalog {
 // Checks the names of animals that are about to be added. Those in a catalog only have to differ in
 // their bytes, since earlier releases let through names that read the same.
 pub fn Catalog.check_free(self, names: [Name]) {
-  claim succeeds == are_free(names, @animals())
+  claim succeeds == are_free(names, @sightings())
 
   var taken = Set.of(@names.keys().map(name => reading(name)))
   for i, name in names {
-    invariant are_free(names[..i], @animals())
+    invariant are_free(names[..i], @sightings())
     invariant every key: Text {
       taken.has(key)
-        == ((any animal in @animals() { reading(animal.name) == key })
+        == ((any sighting in @sightings() { reading(sighting.name) == key })
           or any earlier in names[..i] { reading(earlier) == key })
     }
 
@@ -173,7 +173,7 @@ pub fn Catalog.add(edit self, name: Name, descriptors: [u8]) {
 
   // Each known name keeps its pattern.
   claim if succeeds {
-    @animals() == (old self).animals() + [Animal { name, descriptors }]
+    @sightings() == (old self).sightings() + [Sighting { name, descriptors }]
   }
 
   if @names.has(name) { fail NameTaken { name } }
@@ -181,8 +181,9 @@ pub fn Catalog.add(edit self, name: Name, descriptors: [u8]) {
   @patterns.push(descriptors)
 }
 
-// A file has a front, and then each animal's descriptors, which can be read and checked in pieces.
-// The front is the signature, a CRC-32 of the rest of the front, the index's size, and the index.
+// A file has a front, and then each sighting's descriptors, which can be read and checked in
+// pieces. The front is the signature, a CRC-32 of the rest of the front, the index's size, and the
+// index.
 //
 // The number stands for the layout and for the way that descriptors are made, since two ways can't
 // be compared. 1 and 2 have the same descriptors.
@@ -192,7 +193,7 @@ const first_signature = "tortoise catalog 1\n"
 // What comes before the index.
 pub const head_size = signature.size + 4 + 8
 
-// Each animal's name, its number of descriptors, and their CRC-32.
+// Each sighting's name, its number of descriptors, and their CRC-32.
 data Index { names: List<Str>, spots: [u8], checksums: List<u32> }
 
 Index is Bytes { is_saved = true }
@@ -213,7 +214,7 @@ fn Catalog.front(self) -> List<u8> {
   claim front_end(result) == result.size and result.starts_with(signature)
   claim index_in(result) is some(index)
     and is_sound(index, body)
-    and listed(index, body) == @animals()
+    and listed(index, body) == @sightings()
 
   count = @names.size
   spots = List.filled_by(count, i => u8(@patterns.get(i).size / descriptor_bytes))
@@ -228,13 +229,13 @@ fn Catalog.front(self) -> List<u8> {
   prove is_whole(index, body.size)
   prove are_names(index.names)
   prove is_intact(index, body)
-  prove listed(index, body) == @animals()
+  prove listed(index, body) == @sightings()
   encode_front(index)
 }
 
 pub fn Catalog.encode(take self) -> List<u8> {
   // What's saved reads back the same.
-  claim animals_in(result) == @animals()
+  claim sightings_in(result) == @sightings()
 
   front = @front()
   var file = take @patterns.descriptors
@@ -283,12 +284,12 @@ pub spec fn Front.is_of(self, file: [u8], size: Int) -> Bool {
     and size + offset(@spots, @spots.size) == file.size
 }
 
-pub spec fn Front.pattern(self, body: [u8], animal: Int) -> [u8] {
-  saved_pattern(@spots, body, animal)
+pub spec fn Front.pattern(self, body: [u8], sighting: Int) -> [u8] {
+  saved_pattern(@spots, body, sighting)
 }
 
-pub spec fn Front.is_intact(self, body: [u8], animal: Int) -> Bool {
-  @checksums.get(animal) == crc.crc32(0, @pattern(body, animal))
+pub spec fn Front.is_intact(self, body: [u8], sighting: Int) -> Bool {
+  @checksums.get(sighting) == crc.crc32(0, @pattern(body, sighting))
 }
 
 pub fn Front.new(front: [u8], file_size: Int) -> Front {
@@ -306,26 +307,26 @@ pub fn Front.new(front: [u8], file_size: Int) -> Front {
     bytes.try_decode<Index>(front[head_size..]) else fail Problem.not_catalog
   if names.size != spots.size or checksums.size != spots.size { fail Problem.not_catalog }
   var ends = List.filled(spots.size, Size(0)), end: Size = 0
-  for animal, count in spots {
-    invariant end == offset(spots, animal)
-    invariant every i in 0..animal {
+  for sighting, count in spots {
+    invariant end == offset(spots, sighting)
+    invariant every i in 0..sighting {
       ends[i] == offset(spots, i + 1) and min_spots <= spots[i] <= max_spots
     }
 
     if not (min_spots <= count <= max_spots) { fail Problem.not_catalog }
     end += Int(count) * descriptor_bytes
-    ends[animal] = end
+    ends[sighting] = end
   }
 
   if front.size + end != file_size { fail Problem.damaged }
   Front { names, ends, checksums, spots: proof_only(spots) }
 }
 
-pub fn Front.start(self, animal: Size) -> Size {
-  require animal <= @ends.size
-  claim result == offset(@spots, animal)
+pub fn Front.start(self, sighting: Size) -> Size {
+  require sighting <= @ends.size
+  claim result == offset(@spots, sighting)
 
-  start_of(@ends, animal)
+  start_of(@ends, sighting)
 }
 
 pub fn Front.check_names(self) {
@@ -334,34 +335,34 @@ pub fn Front.check_names(self) {
   if not @names.all(is_name) or Set.of(@names).size != @names.size { fail Problem.not_catalog }
 }
 
-// Returns an animal's descriptors once they've been checked, from bytes that were read at `start`.
-pub fn Front.checked(self, animal: Size, piece: [u8], start: Size) -> [u8] {
-  require animal < @ends.size, start <= @start(animal), @ends[animal] - start <= piece.size
-  spec own = piece[offset(@spots, animal) - start..offset(@spots, animal + 1) - start]
-  claim succeeds == (crc.crc32(0, own) == @checksums[animal])
+// Returns a sighting's descriptors once they've been checked, from bytes that were read at `start`.
+pub fn Front.checked(self, sighting: Size, piece: [u8], start: Size) -> [u8] {
+  require sighting < @ends.size, start <= @start(sighting), @ends[sighting] - start <= piece.size
+  spec own = piece[offset(@spots, sighting) - start..offset(@spots, sighting + 1) - start]
+  claim succeeds == (crc.crc32(0, own) == @checksums[sighting])
   claim if succeeds { result == own and is_pattern_size(result.size) }
 
-  descriptors = piece[@start(animal) - start..@ends[animal] - start]
-  if crc.crc32(0, descriptors) != @checksums[animal] { fail Problem.damaged }
+  descriptors = piece[@start(sighting) - start..@ends[sighting] - start]
+  if crc.crc32(0, descriptors) != @checksums[sighting] { fail Problem.damaged }
   descriptors
 }
 
 pub fn decode(file: [u8]) -> Catalog {
-  claim if succeeds { animals_in(file) == result.animals() } else { animals_in(file) is none }
+  claim if succeeds { sightings_in(file) == result.sightings() } else { sightings_in(file) is none }
 
   if file.strip_prefix(first_signature) is some(rest) { return decode_first(rest) }
   size = front_size(file, file.size)
   front = Front(file[..size], file.size)
   front.check_names()
   var patterns = Patterns(room_for: front.names.size)
-  for animal in 0..front.names.size {
-    invariant patterns.ends.size == animal
-    invariant every i in 0..animal {
+  for sighting in 0..front.names.size {
+    invariant patterns.ends.size == sighting
+    invariant every i in 0..sighting {
       patterns.all()[i] == saved_pattern(front.spots, file[size..], i)
         and crc.crc32(0, saved_pattern(front.spots, file[size..], i)) == front.checksums[i]
     }
 
-    patterns.push(front.checked(animal, file[size..], 0))
+    patterns.push(front.checked(sighting, file[size..], 0))
   }
 
   Catalog.of(front.names.map(name => Name(name)), patterns) catch _ { never }
@@ -374,9 +375,9 @@ FirstCatalog is Bytes { is_saved = true }
 
 fn decode_first(rest: [u8]) -> Catalog {
   claim if succeeds {
-    first_animals_in(rest) == result.animals()
+    first_sightings_in(rest) == result.sightings()
   } else {
-    first_animals_in(rest) is none
+    first_sightings_in(rest) is none
   }
 
   checksum = rest.le32(0) else fail Problem.damaged

@@ -1,11 +1,11 @@
 // What a catalog's file means, for claims. Every way to read or write one is held to this.
 part of catalog
 
-// The animals in a file, in the order that they were added in. It's none if the file isn't a
+// The sightings in a file, in the order that they were added in. It's none if the file isn't a
 // catalog, or if any of it is damaged.
-pub spec fn animals_in(file: [u8]) -> List<Animal>? {
+pub spec fn sightings_in(file: [u8]) -> List<Sighting>? {
   if file.size > Size.max_items() { return none }
-  if file.starts_with(first_signature) { return first_animals_in(file[first_signature.size..]) }
+  if file.starts_with(first_signature) { return first_sightings_in(file[first_signature.size..]) }
   size = try front_end(file)
   index = try index_in(file[..size])
   if is_sound(index, file[size..]) { listed(index, file[size..]) } else { none }
@@ -15,9 +15,9 @@ spec fn is_sound(index: Index, body: [u8]) -> Bool {
   is_whole(index, body.size) and are_names(index.names) and is_intact(index, body)
 }
 
-spec fn listed(index: Index, body: [u8]) -> List<Animal> {
+spec fn listed(index: Index, body: [u8]) -> List<Sighting> {
   range_list(0, index.names.size).map(i => {
-    Animal { name: index.names[i], descriptors: saved_pattern(index.spots, body, i) }
+    Sighting { name: index.names[i], descriptors: saved_pattern(index.spots, body, i) }
   })
 }
 
@@ -35,15 +35,15 @@ spec fn index_in(front: [u8]) -> Index? {
   bytes.try_decode<Index>(front[head_size..])
 }
 
-// Where an animal's descriptors start, counting from the end of the front.
-spec fn offset(spots: [u8], animal: Int) -> Int {
-  descriptor_bytes * spots[..animal.clamp(0, spots.size)].sum()
+// Where a sighting's descriptors start, counting from the end of the front.
+spec fn offset(spots: [u8], sighting: Int) -> Int {
+  descriptor_bytes * spots[..sighting.clamp(0, spots.size)].sum()
 }
 
-spec fn saved_pattern(spots: [u8], body: [u8], animal: Int) -> [u8] {
+spec fn saved_pattern(spots: [u8], body: [u8], sighting: Int) -> [u8] {
   claim result.size <= 255 * descriptor_bytes
 
-  (start, end) = (offset(spots, animal), offset(spots, animal + 1))
+  (start, end) = (offset(spots, sighting), offset(spots, sighting + 1))
   if 0 <= start <= end <= body.size { body[start..end] } else { [] }
 }
 
@@ -65,10 +65,10 @@ spec fn is_intact(index: Index, body: [u8]) -> Bool {
   }
 }
 
-spec fn first_animals_in(rest: [u8]) -> List<Animal>? {
+spec fn first_sightings_in(rest: [u8]) -> List<Sighting>? {
   if not (4 <= rest.size <= Size.max_items()) { return none }
   if rest.load_le32(0) != crc.crc32(0, rest[4..]) { return none }
   first = try bytes.try_decode<FirstCatalog>(rest[4..])
   first.animals.entry_list()
-    .map(entry => Animal { name: entry.key, descriptors: hamming.joined(entry.value) })
+    .map(entry => Sighting { name: entry.key, descriptors: hamming.joined(entry.value) })
 }

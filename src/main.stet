@@ -10,7 +10,7 @@ import ./invent
 import ./pattern { Pattern }
 import ./picture { Header }
 import ./plane { Plane }
-import ./ranking { Ranking, animals_in_piece }
+import ./ranking { Ranking, sightings_in_piece }
 import ./report
 import ./scaling { Scaler }
 
@@ -250,8 +250,8 @@ fn read_scores(file: io.File, front: Front, size: Size, probe: Probe, piece: Siz
   }
 
   if piece == 0 { front.check_names() }
-  first = piece * animals_in_piece
-  end = min(first + animals_in_piece, front.names.size)
+  first = piece * sightings_in_piece
+  end = min(first + sightings_in_piece, front.names.size)
   descriptors = read_piece(file, size + front.start(first), size + front.start(end))
   ranking.score_piece(probe, front, first, end, descriptors)
 }
@@ -327,8 +327,8 @@ fn rank_catalog(file: cli.File, seen: Pattern, top: Positive) -> Ranking {
 // Whether a file is an undamaged catalog that has a refused picture, and this ranks just its
 // entries.
 spec fn Refused.is_found(self, ranked: Ranking, file: [u8], top: Size) -> Bool {
-  catalog.animals_in(file) is some(animals)
-    and ranked.is_of_own(@lack.once_saved(), animals, top)
+  catalog.sightings_in(file) is some(sightings)
+    and ranked.is_of_own(@lack.once_saved(), sightings, top)
     and ranked.close > 0
 }
 
@@ -415,21 +415,21 @@ fn name_is_taken(file: cli.File, name: Str) -> Trouble {
 // Returns a saved catalog with some animals added, and how many it then has.
 fn with_added(file: cli.File, saved: [u8]?, names: [Name], patterns: Patterns) -> (List<u8>, Size) {
   require names.size == patterns.ends.size
-  spec had = if saved is some(contents) { catalog.animals_in(contents) } else { some([]) }
+  spec had = if saved is some(contents) { catalog.sightings_in(contents) } else { some([]) }
 
   // Those that were there stay as they were, and a damaged catalog isn't written over.
   claim if succeeds {
-    had is some(animals)
-      and catalog.animals_in(result.0) == animals + catalog.named(names, patterns)
-      and result.1 == animals.size + names.size
-      and catalog.are_free(names, animals)
+    had is some(sightings)
+      and catalog.sightings_in(result.0) == sightings + catalog.named(names, patterns)
+      and result.1 == sightings.size + names.size
+      and catalog.are_free(names, sightings)
   }
 
   var known = if saved is some(contents) { decode_catalog(file, contents) } else { Catalog() }
   known.check_free(names) catch taken { fail name_is_taken(file, taken.name) }
-  spec before = known.animals()
+  spec before = known.sightings()
   for i, name in names {
-    invariant known.animals() == before + catalog.named(names, patterns)[..i]
+    invariant known.sightings() == before + catalog.named(names, patterns)[..i]
 
     known.add(name, patterns.get(i)) catch _ { never }
   }
@@ -446,13 +446,13 @@ fn add_to_saved(file: cli.File, names: [Name], patterns: Patterns) -> Size {
   var total: Size = 0
   io.update(file.path(), saved => {
     claim if succeeds and saved is some(contents) {
-      catalog.animals_in(contents) is some(animals)
-        and catalog.animals_in(result) == animals + catalog.named(names, patterns)
-        and catalog.are_free(names, animals)
+      catalog.sightings_in(contents) is some(sightings)
+        and catalog.sightings_in(result) == sightings + catalog.named(names, patterns)
+        and catalog.are_free(names, sightings)
     }
 
     claim if succeeds and saved is none {
-      catalog.animals_in(result) == catalog.named(names, patterns) and catalog.are_free(names, [])
+      catalog.sightings_in(result) == catalog.named(names, patterns) and catalog.are_free(names, [])
     }
 
     (updated, count) = with_added(file, saved, names, patterns)
@@ -470,7 +470,7 @@ fn save_animals(file: cli.File, names: [Name], take patterns: Patterns) -> Size 
   spec wanted = catalog.named(names, old patterns)
   claim never uses files except [files.read, add_to_saved, io.save_new]
   claim before io.save_new(path, contents) {
-    path == file.path() and catalog.animals_in(contents) == wanted and catalog.are_free(names, [])
+    path == file.path() and catalog.sightings_in(contents) == wanted and catalog.are_free(names, [])
   }
 
   claim before add_to_saved(to, new_names, new_patterns) {

@@ -529,7 +529,7 @@ test "whichever release added a picture, it's at zero, and a refused one is show
 // A catalog of three pieces. Only its last animal is from a picture, which is the one in `cy`.
 fn crowd() -> Catalog {
   var known = Catalog(), rng = random.new(1)
-  for i in 0..2 * animals_in_piece { known.add("animal {i}", rng.bytes(32 * (32 + 3 * i % 97))) }
+  for i in 0..2 * sightings_in_piece { known.add("animal {i}", rng.bytes(32 * (32 + 3 * i % 97))) }
   known.add("cy", hamming.end_to_end(pattern.of_picture(picture.decode(specks(3)))))
   known
 }

@@ -1,9 +1,10 @@
 // Ranks a catalog's file a piece at a time. A file's *body* is all that follows its front.
 part of ranking
 
-pub const animals_in_piece = 32  // Their descriptors stay in a core's cache until they're compared.
+// Their descriptors stay in a core's cache until they're compared.
+pub const sightings_in_piece = 32
 
-// Scores the animals from `first` up to `end`, given the piece of a file that has their
+// Scores the sightings from `first` up to `end`, given the piece of a file that has their
 // descriptors.
 pub fn score_piece(probe: Probe, front: Front, first: Size, end: Size, piece: [u8]) -> List<Int> {
   require probe.descriptors.size >= scored_spots, first <= end <= front.names.size
@@ -18,20 +19,20 @@ pub fn score_piece(probe: Probe, front: Front, first: Size, end: Size, piece: [u
 
   var scores = List<Int>()
   scores.reserve(end - first)
-  for animal in first..end {
+  for sighting in first..end {
     invariant every body: List<u8> {
       if front.start(end) <= body.size and piece == body[front.start(first)..front.start(end)] {
-        are_scores(scores, probe.descriptors, front, body, first, animal)
+        are_scores(scores, probe.descriptors, front, body, first, sighting)
       }
     }
 
-    scores.push(score(probe, front.checked(animal, piece, front.start(first))))
+    scores.push(score(probe, front.checked(sighting, piece, front.start(first))))
   }
 
   scores
 }
 
-// Whether the animals from `first` up to `end` are undamaged, and these are their scores.
+// Whether the sightings from `first` up to `end` are undamaged, and these are their scores.
 pub spec fn are_scores(
   scores: [Int],
   seen: [Descriptor],
@@ -42,13 +43,13 @@ pub spec fn are_scores(
 ) -> Bool {
   opaque
 
-  scores.size == end - first and every animal in first..end {
-    front.is_intact(body, animal)
-      and scores[animal - first] == plain_score(seen, front.pattern(body, animal))
+  scores.size == end - first and every sighting in first..end {
+    front.is_intact(body, sighting)
+      and scores[sighting - first] == plain_score(seen, front.pattern(body, sighting))
   }
 }
 
-pub fn piece_count(front: Front) -> Size { front.names.size.ceil_div(animals_in_piece) }
+pub fn piece_count(front: Front) -> Size { front.names.size.ceil_div(sightings_in_piece) }
 
 pub spec fn is_piece_scored(
   scores: [Int],
@@ -57,8 +58,8 @@ pub spec fn is_piece_scored(
   body: [u8],
   piece: Int,
 ) -> Bool {
-  first = piece * animals_in_piece
-  are_scores(scores, seen, front, body, first, min(first + animals_in_piece, front.names.size))
+  first = piece * sightings_in_piece
+  are_scores(scores, seen, front, body, first, min(first + sightings_in_piece, front.names.size))
 }
 
 pub spec fn are_pieces_scored(

@@ -5,7 +5,7 @@ import masks
 import parallel
 import sorted
 import cpu/simd512
-import ./catalog { Animal, Catalog, Front }
+import ./catalog { Sighting, Catalog, Front }
 import ./hamming { Descriptor, Probe, descriptor_bytes, lanes }
 import ./pattern { Pattern }
 
@@ -172,17 +172,17 @@ pub fn Ranking.new(names: [Str], scores: [Int], top: Size) -> Ranking {
   Ranking { animals: scores.size, close: scores.count(looks_close), likeliest }
 }
 
-spec fn plain_candidates(seen: [Descriptor], animals: [Animal]) -> List<Candidate> {
-  animals.map(animal => Candidate {
-    score: plain_score(seen, animal.descriptors),
-    name: animal.name,
+spec fn plain_candidates(seen: [Descriptor], sightings: [Sighting]) -> List<Candidate> {
+  sightings.map(sighting => Candidate {
+    score: plain_score(seen, sighting.descriptors),
+    name: sighting.name,
   })
 }
 
 // Whether this is the ranking that plain counting gives, with each animal scored once, from its own
 // descriptors and under its own name.
-pub spec fn Ranking.is_plain(self, seen: [Descriptor], animals: [Animal], top: Size) -> Bool {
-  @is_of(plain_candidates(seen, animals), top)
+pub spec fn Ranking.is_plain(self, seen: [Descriptor], sightings: [Sighting], top: Size) -> Bool {
+  @is_of(plain_candidates(seen, sightings), top)
 }
 
 // A picture that's in the catalog is never taken for a stranger. It's at zero from its own entry,
@@ -191,20 +191,20 @@ pub spec fn Ranking.is_plain(self, seen: [Descriptor], animals: [Animal], top: S
 pub proof fn own_entry_is_at_zero(
   ranking: Ranking,
   seen: Pattern,
-  animals: [Animal],
-  own: Animal,
+  sightings: [Sighting],
+  own: Sighting,
   saved: Pattern,
   top: Size,
 ) {
-  require ranking.is_plain(seen, animals, top), top > 0
-  require animals.has(own), own.descriptors == hamming.joined(saved)
+  require ranking.is_plain(seen, sightings, top), top > 0
+  require sightings.has(own), own.descriptors == hamming.joined(saved)
   require every spot in seen { saved.has(spot) }
   claim ranking.close > 0 and ranking.likeliest.size > 0 and ranking.likeliest[0].score == 0
   claim ranking.likeliest.has(Candidate { score: 0, name: own.name })
-    or (ranking.likeliest.size == top < animals.size
+    or (ranking.likeliest.size == top < sightings.size
       and every other in ranking.likeliest { other.score == 0 and other.name < own.name })
 
-  all = plain_candidates(seen, animals)
+  all = plain_candidates(seen, sightings)
   hamming.joined_reads_back(saved)
   prove plain_score(seen, own.descriptors) == 0
   prove every candidate in all.sorted() { candidate.score >= 0 }
@@ -215,60 +215,60 @@ pub proof fn order_is_ignored(
   a: Ranking,
   b: Ranking,
   seen: Pattern,
-  animals: [Animal],
-  shuffled: [Animal],
+  sightings: [Sighting],
+  shuffled: [Sighting],
   top: Size,
 ) {
-  require a.is_plain(seen, animals, top),
+  require a.is_plain(seen, sightings, top),
     b.is_plain(seen, shuffled, top),
-    is_permutation(animals, shuffled)
+    is_permutation(sightings, shuffled)
   claim a == b
 
-  permutation_map(animals, shuffled, animal => Candidate {
-    score: plain_score(seen, animal.descriptors),
-    name: animal.name,
+  permutation_map(sightings, shuffled, sighting => Candidate {
+    score: plain_score(seen, sighting.descriptors),
+    name: sighting.name,
   })
 }
 
 pub fn rank(known: Catalog, seen: Pattern, top: Size) -> Ranking {
   require top > 0
-  claim result.is_plain(seen, known.animals(), top)
+  claim result.is_plain(seen, known.sightings(), top)
 
   probe = Probe(seen)
   scores = parallel.filled_by(known.names.size, i => score(probe, known.patterns.get(i)))
   names = List.filled_by(scores.size, i => known.names.key_at(i)[..])
-  prove candidates(names, scores) == plain_candidates(seen, known.animals())
+  prove candidates(names, scores) == plain_candidates(seen, known.sightings())
   Ranking(names, scores, top)
 }
 
 // Whether a file is an undamaged catalog, and this is the plain ranking of its animals.
 pub spec fn Ranking.is_of_file(self, seen: [Descriptor], file: [u8], top: Size) -> Bool {
-  catalog.animals_in(file) is some(animals) and @is_plain(seen, animals, top)
+  catalog.sightings_in(file) is some(sightings) and @is_plain(seen, sightings, top)
 }
 
 // Whether this has just the animals whose descriptors are exactly one of `own`, each at zero, and
 // counts only those as close.
-pub spec fn Ranking.is_of_own(self, own: [List<u8>], animals: [Animal], top: Size) -> Bool {
-  found = own_candidates(own, animals)
-  @animals == animals.size
+pub spec fn Ranking.is_of_own(self, own: [List<u8>], sightings: [Sighting], top: Size) -> Bool {
+  found = own_candidates(own, sightings)
+  @animals == sightings.size
     and @close == found.size
     and found.size <= Size.max_items()
     and @likeliest == found.sorted().first_items(top)
 }
 
-spec fn own_candidates(own: [List<u8>], animals: [Animal]) -> List<Candidate> {
-  animals
-    .filter(animal => own.has(animal.descriptors))
-    .map(animal => Candidate { score: 0, name: animal.name })
+spec fn own_candidates(own: [List<u8>], sightings: [Sighting]) -> List<Candidate> {
+  sightings
+    .filter(sighting => own.has(sighting.descriptors))
+    .map(sighting => Candidate { score: 0, name: sighting.name })
 }
 
 // Ranks just a picture's own entries, for one whose distance from any other means nothing.
 pub fn rank_own(known: Catalog, own: [List<u8>], top: Size) -> Ranking {
-  claim result.is_of_own(own, known.animals(), top)
+  claim result.is_of_own(own, known.sightings(), top)
 
   var found = List<Candidate>()
   for i in 0..known.names.size {
-    invariant found == own_candidates(own, known.animals()[..i])
+    invariant found == own_candidates(own, known.sightings()[..i])
 
     if own.any(descriptors => descriptors == known.patterns.get(i)) {
       found.push(Candidate { score: 0, name: known.names.key_at(i) })

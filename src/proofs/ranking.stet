@@ -86,15 +86,15 @@ proof fn pieces_add_up(
   body: [u8],
   count: Int,
 ) {
-  require count >= 0, pieces.size == count.ceil_div(animals_in_piece)
+  require count >= 0, pieces.size == count.ceil_div(sightings_in_piece)
   require every i, scores in pieces {
     are_scores(
       scores,
       seen,
       front,
       body,
-      i * animals_in_piece,
-      min((i + 1) * animals_in_piece, count),
+      i * sightings_in_piece,
+      min((i + 1) * sightings_in_piece, count),
     )
   }
 
@@ -102,7 +102,7 @@ proof fn pieces_add_up(
 
   if pieces.size > 0 {
     earlier = pieces.size - 1
-    pieces_add_up(pieces[..earlier], seen, front, body, earlier * animals_in_piece)
+    pieces_add_up(pieces[..earlier], seen, front, body, earlier * sightings_in_piece)
   }
 }
 
@@ -116,8 +116,8 @@ proof fn scores_are_the_files(
   require file.size <= Size.max_items()
   require front.is_of(file, size), catalog.are_names(front.names)
   require are_scores(scores, seen, front, file[size..], 0, front.names.size)
-  claim catalog.animals_in(file) is some(animals)
-    and candidates(front.names, scores) == plain_candidates(seen, animals)
+  claim catalog.sightings_in(file) is some(sightings)
+    and candidates(front.names, scores) == plain_candidates(seen, sightings)
 
   front.describes(file, size)
 }
