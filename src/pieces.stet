@@ -90,5 +90,5 @@ pub fn rank_pieces(front: Front, pieces: [List<Int>], top: Size) -> Ranking {
     scores_are_the_files(front, pieces.flat_map(scores => scores), seen, file, size)
   }
 
-  Ranking(front.names, pieces.flatten(), top)
+  Ranking.of_sightings(front.names, pieces.flatten(), top)
 }

@@ -172,6 +172,38 @@ pub fn Ranking.new(names: [Str], scores: [Int], top: Size) -> Ranking {
   Ranking { animals: scores.size, close: scores.count(looks_close), likeliest }
 }
 
+// Makes a candidate for each animal from one for each sighting.
+spec fn by_animal(all: [Candidate]) -> List<Candidate> {
+  // Each animal is there once, with the least of its sightings' scores.
+  claim result.size <= all.size and result.all_distinct(animal => animal.name)
+  claim every animal in result { all.has(animal) }
+  claim every sighting in all {
+    any animal in result {
+      animal.name == sighting.name and animal.score <= sighting.score
+    }
+  }
+
+  last = all.last() else return []
+  earlier = by_animal(all[..all.size - 1])
+  at = earlier.find_where(animal => animal.name == last.name) else return earlier + [last]
+  if last.score < earlier[at].score { earlier.with_item_at(at, last) } else { earlier }
+}
+
+// Ranks each animal by its nearest sighting, given each sighting's animal and score.
+fn Ranking.of_sightings(names: [Str], scores: [Int], top: Size) -> Ranking {
+  require names.size == scores.size, top > 0
+  claim result.is_of(by_animal(candidates(names, scores)), top)
+
+  var least = Map<Str, Int>()
+  least.reserve(names.size)
+  for i, score in scores {
+    edit kept = least.get_or_insert(names[i], score)
+    kept = min(kept, score)
+  }
+
+  Ranking(least.keys(), least.values(), top)
+}
+
 spec fn plain_candidates(seen: [Descriptor], sightings: [Sighting]) -> List<Candidate> {
   sightings.map(sighting => Candidate {
     score: plain_score(seen, sighting.descriptors),
@@ -179,10 +211,10 @@ spec fn plain_candidates(seen: [Descriptor], sightings: [Sighting]) -> List<Cand
   })
 }
 
-// Whether this is the ranking that plain counting gives, with each animal scored once, from its own
-// descriptors and under its own name.
+// Whether this is the ranking that plain counting gives, with each sighting scored from its own
+// descriptors alone, and under its own animal's name.
 pub spec fn Ranking.is_plain(self, seen: [Descriptor], sightings: [Sighting], top: Size) -> Bool {
-  @is_of(plain_candidates(seen, sightings), top)
+  @is_of(by_animal(plain_candidates(seen, sightings)), top)
 }
 
 // A picture that's in the catalog is never taken for a stranger. It's at zero from its own entry,
@@ -238,7 +270,7 @@ pub fn rank(known: Catalog, seen: Pattern, top: Size) -> Ranking {
   scores = parallel.filled_by(known.names.size, i => score(probe, known.patterns.get(i)))
   names = List.filled_by(scores.size, i => known.names.key_at(i)[..])
   prove candidates(names, scores) == plain_candidates(seen, known.sightings())
-  Ranking(names, scores, top)
+  Ranking.of_sightings(names, scores, top)
 }
 
 // Whether a file is an undamaged catalog, and this is the plain ranking of its animals.

@@ -62,3 +62,12 @@ test "the likeliest are the start of the whole ranking, even among ties" (
   expect ranking.likeliest.map(one => (one.score, copy one.name)) == whole.first_items(kept)
   expect ranking.close == draws.count(draw => draw % 4 < 2)
 }
+
+test "an animal is counted and shown once, at the least of its scores" {
+  names: List<Str> = ["b", "a", "c", "b", "a", "b"]
+  expect Ranking.of_sightings(names, [9, 7, 2000, 5, 3000, 8], 2) == Ranking {
+    animals: 3,
+    close: 2,
+    likeliest: [Candidate { score: 5, name: "b" }, Candidate { score: 7, name: "a" }],
+  }
+}
