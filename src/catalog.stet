@@ -3,6 +3,7 @@ part layout, proofs/catalog
 
 import bytes { Bytes }
 import crc
+import time { Date }
 import unicode
 import ./hamming { descriptor_bytes }
 import ./pattern { Pattern, max_spots, min_spots }
@@ -42,13 +43,35 @@ fn reading(name: Str) -> Text {
 
 pub data NameTaken { name: Text }
 
-// Whether none of `names` reads the same as a known animal's, or as an earlier one of them.
-pub spec fn are_free(names: [Name], known: [Sighting]) -> Bool {
-  every i, name in names {
-    (every sighting in known { reading(sighting.name) != reading(name) })
-      and every earlier in names[..i] { reading(earlier) != reading(name) }
+// Whether no label's name reads the same as a known animal's, or as an earlier label's.
+pub spec fn are_free(labels: [Label], known: [Sighting]) -> Bool {
+  every i, label in labels {
+    (every sighting in known { reading(sighting.name) != reading(label.name) })
+      and every earlier in labels[..i] { reading(earlier.name) != reading(label.name) }
   }
 }
+
+// A picture's file name as it's saved, which can't break a line or a field that it's printed in.
+pub type FileName = Text where is_file_name(it)
+
+fn is_file_name(text: Str) -> Bool { not text.chars.any(is_control) }
+
+fn is_control(c: Char) -> Bool { c is '\u{0}'..='\u{1f}' | '\u{7f}'..='\u{9f}' }
+
+// An argument has one of these in place of each byte that isn't UTF-8.
+fn is_stray_byte(c: Char) -> Bool { c is '\u{10fe80}'..='\u{10feff}' }
+
+pub fn file_name(given: Str) -> FileName {
+  var shown = ""
+  for c in given.chars {
+    shown.push_char(if is_control(c) or is_stray_byte(c) { '?' } else { c })
+  }
+
+  shown
+}
+
+// Whose a sighting is, and where it came from.
+pub data Label { name: Name, date: Date? = none, picture: FileName? = none }
 
 pub table Problem | message: Str {
   not_catalog     | "it isn't a catalog that this version can read"
@@ -112,72 +135,87 @@ pub fn Patterns.get(self, sighting: Size) -> [u8] {
 }
 
 // Claims speak of a catalog, in memory or in a file, as a list of these.
-pub data Sighting { name: Text, descriptors: List<u8> }
+pub data Sighting { name: Text, date: Date?, picture: Text?, descriptors: List<u8> }
 
-// Gives each name the pattern that's in the same position.
-pub spec fn named(names: [Name], patterns: Patterns) -> List<Sighting> {
-  require names.size == patterns.ends.size
+pub spec fn Label.on(self, descriptors: [u8]) -> Sighting {
+  require descriptors.size <= Size.max_items()
 
-  range_list(0, names.size).map(i => Sighting { name: names[i], descriptors: patterns.all()[i] })
+  Sighting { name: @name, date: @date, picture: @picture, descriptors }
 }
 
-// The sightings are numbered in the order that they were added in.
-pub type Catalog { pub readonly names: Set<Name>, pub readonly patterns: Patterns }
-  where names.size == patterns.ends.size
+// Gives each label the pattern that's in the same position.
+pub spec fn labeled(labels: [Label], patterns: Patterns) -> List<Sighting> {
+  require labels.size == patterns.ends.size
 
-pub spec fn Catalog.sightings(self) -> List<Sighting> { named(@names.keys(), @patterns) }
+  range_list(0, labels.size).map(i => labels[i].on(patterns.all()[i]))
+}
+
+// The names of the animals that have these sightings.
+pub spec fn animals_of(sightings: [Sighting]) -> List<Text> {
+  claim result.size <= sightings.size and result.all_distinct(name => name)
+  claim every sighting in sightings { result.has(sighting.name) }
+  claim every name in result {
+    any sighting in sightings { sighting.name == name }
+  }
+
+  last = sightings.last() else return []
+  earlier = animals_of(sightings[..sightings.size - 1])
+  if earlier.has(last.name) { earlier } else { earlier + [last.name] }
+}
+
+// The sightings, in the order that they were saved in, so each one's number is its position plus 1.
+// An animal is just the sightings that have its name, and so can't be without any.
+pub type Catalog { pub readonly labels: List<Label>, pub readonly patterns: Patterns }
+  where labels.size == patterns.ends.size
+
+pub spec fn Catalog.sightings(self) -> List<Sighting> { labeled(@labels, @patterns) }
 
 pub fn Catalog.new() -> Catalog {
   claim result.sightings().is_empty()
 
-  Catalog { names: Set(), patterns: Patterns() }
+  Catalog { labels: [], patterns: Patterns() }
 }
 
-pub fn Catalog.of(names: [Name], take patterns: Patterns) -> Catalog {
-  require names.size == patterns.ends.size
-  claim succeeds == names.all_distinct(name => name)
-  claim if succeeds { result.sightings() == named(names, patterns) }
+pub fn Catalog.of(take labels: List<Label>, take patterns: Patterns) -> Catalog {
+  require labels.size == patterns.ends.size
+  claim result.sightings() == labeled(labels, patterns)
 
-  var seen = Set<Name>()
-  for i, name in names {
-    invariant seen.keys() == names[..i]
+  Catalog { labels, patterns }
+}
 
-    if not seen.add(name) { fail NameTaken { name } }
-  }
+pub fn Catalog.animals(self) -> List<Text> {
+  claim result == animals_of(@sightings())
 
-  Catalog { names: seen, patterns }
+  var names = Set<Text>()
+  for label in @labels { names.add(label.name) }
+  names.keys()
 }
 
 // Checks the names of animals that are about to be added. Those in a catalog only have to differ in
 // their bytes, since earlier releases let through names that read the same.
-pub fn Catalog.check_free(self, names: [Name]) {
-  claim succeeds == are_free(names, @sightings())
+pub fn Catalog.check_free(self, labels: [Label]) {
+  claim succeeds == are_free(labels, @sightings())
 
-  var taken = Set.of(@names.keys().map(name => reading(name)))
-  for i, name in names {
-    invariant are_free(names[..i], @sightings())
+  var taken = Set.of(@labels.map(label => reading(label.name)))
+  for i, label in labels {
+    invariant are_free(labels[..i], @sightings())
     invariant every key: Text {
       taken.has(key)
         == ((any sighting in @sightings() { reading(sighting.name) == key })
-          or any earlier in names[..i] { reading(earlier) == key })
+          or any earlier in labels[..i] { reading(earlier.name) == key })
     }
 
-    if not taken.add(reading(name)) { fail NameTaken { name } }
+    if not taken.add(reading(label.name)) { fail NameTaken { name: label.name } }
   }
 }
 
-pub fn Catalog.add(edit self, name: Name, descriptors: [u8]) {
+pub fn Catalog.add(edit self, label: Label, descriptors: [u8]) {
   require is_pattern(descriptors)
-  claim fails == (old @names).has(name)
-  claim if fails { identical(self, old self) }
 
-  // Each known name keeps its pattern.
-  claim if succeeds {
-    @sightings() == (old self).sightings() + [Sighting { name, descriptors }]
-  }
+  // Each earlier sighting stays as it was.
+  claim @sightings() == (old self).sightings() + [label.on(descriptors)]
 
-  if @names.has(name) { fail NameTaken { name } }
-  @names.add(name)
+  @labels.push(label)
   @patterns.push(descriptors)
 }
 
@@ -193,8 +231,11 @@ const first_signature = "tortoise catalog 1\n"
 // What comes before the index.
 pub const head_size = signature.size + 4 + 8
 
-// Each sighting's name, its number of descriptors, and their CRC-32.
-data Index { names: List<Str>, spots: [u8], checksums: List<u32> }
+// Each sighting's animal, its number of descriptors, their CRC-32 and its source. Releases that
+// kept one sighting of each animal saved no sources, and can't read an index that has them.
+data Index { names: List<Str>, spots: [u8], checksums: List<u32>, sources: List<Source>? }
+
+data Source { date: Date?, picture: Str? }
 
 Index is Bytes { is_saved = true }
 
@@ -209,6 +250,10 @@ fn encode_front(index: Index) -> List<u8> {
   front
 }
 
+fn Label.source(self) -> Source {
+  Source { date: @date, picture: if @picture is some(name) { name[..] } else { none } }
+}
+
 fn Catalog.front(self) -> List<u8> {
   spec body = @patterns.descriptors
   claim front_end(result) == result.size and result.starts_with(signature)
@@ -216,18 +261,19 @@ fn Catalog.front(self) -> List<u8> {
     and is_sound(index, body)
     and listed(index, body) == @sightings()
 
-  count = @names.size
+  count = @labels.size
   spots = List.filled_by(count, i => u8(@patterns.get(i).size / descriptor_bytes))
   prove every i in 0..count + 1 { offset(spots, i) == start_of(@patterns.ends, i) }
   prove every i in 0..count { saved_pattern(spots, body, i) == @patterns.all()[i] }
   index = Index {
-    names: List.filled_by(count, i => @names.key_at(i)[..]),
+    names: List.filled_by(count, i => @labels[i].name[..]),
     spots,
     checksums: List.filled_by(count, i => crc.crc32(0, @patterns.get(i))),
+    sources: List.filled_by(count, i => @labels[i].source()),
   }
 
   prove is_whole(index, body.size)
-  prove are_names(index.names)
+  prove are_labels(index.names, index.sources)
   prove is_intact(index, body)
   prove listed(index, body) == @sightings()
   encode_front(index)
@@ -259,14 +305,16 @@ pub fn front_size(head: [u8], file_size: Int) -> Size {
   head_size + index_size
 }
 
-// What a file's front says. Offsets count from its end. The names haven't been checked yet.
+// What a file's front says. Offsets count from its end. The labels haven't been checked yet.
 pub type Front {
   pub readonly names: List<Str>,
   pub readonly ends: List<Size>,
   checksums: List<u32>,
+  sources: List<Source>?,
   spots: ProofOnly<List<u8>>,
 } where names.size == ends.size, checksums.size == ends.size
   claim @spots.size == @ends.size
+  claim if @sources is some(all) { all.size == @ends.size }
   claim every i, end in @ends {
     end == offset(@spots, i + 1) and min_spots <= @spots[i] <= max_spots
   }
@@ -280,6 +328,7 @@ pub spec fn Front.is_of(self, file: [u8], size: Int) -> Bool {
     and index_in(file[..size]) is some(index)
     and index.names == @names
     and index.checksums == @checksums
+    and index.sources == @sources
     and index.spots == @spots
     and size + offset(@spots, @spots.size) == file.size
 }
@@ -299,13 +348,15 @@ pub fn Front.new(front: [u8], file_size: Int) -> Front {
     index_in(front) is some(index)
       and index.names == result.names
       and index.checksums == result.checksums
+      and index.sources == result.sources
       and index.spots == result.spots
   }
 
   if front.le32(signature.size) != crc.crc32(0, front[head_size - 8..]) { fail Problem.damaged }
-  Index { names, spots, checksums } =
+  Index { names, spots, checksums, sources } =
     bytes.try_decode<Index>(front[head_size..]) else fail Problem.not_catalog
   if names.size != spots.size or checksums.size != spots.size { fail Problem.not_catalog }
+  if sources is some(all) and all.size != spots.size { fail Problem.not_catalog }
   var ends = List.filled(spots.size, Size(0)), end: Size = 0
   for sighting, count in spots {
     invariant end == offset(spots, sighting)
@@ -319,7 +370,7 @@ pub fn Front.new(front: [u8], file_size: Int) -> Front {
   }
 
   if front.size + end != file_size { fail Problem.damaged }
-  Front { names, ends, checksums, spots: proof_only(spots) }
+  Front { names, ends, checksums, sources, spots: proof_only(spots) }
 }
 
 pub fn Front.start(self, sighting: Size) -> Size {
@@ -329,10 +380,27 @@ pub fn Front.start(self, sighting: Size) -> Size {
   start_of(@ends, sighting)
 }
 
-pub fn Front.check_names(self) {
-  claim succeeds == are_names(@names)
+pub spec fn Front.has_labels(self) -> Bool { are_labels(@names, @sources) }
 
-  if not @names.all(is_name) or Set.of(@names).size != @names.size { fail Problem.not_catalog }
+pub fn Front.check_labels(self) {
+  claim succeeds == @has_labels()
+
+  are_sound = match @sources {
+    some(all) => all.all(source => is_file_name(source.picture else ""))
+    none => Set.of(@names).size == @names.size
+  }
+
+  if not (are_sound and @names.all(is_name)) { fail Problem.not_catalog }
+}
+
+fn Front.label(self, sighting: Size) -> Label {
+  name = Name(@names[sighting])
+  some(all) = @sources else return Label { name }
+  Label {
+    name,
+    date: all[sighting].date,
+    picture: all[sighting].picture.map(text => FileName(text)),
+  }
 }
 
 // Returns a sighting's descriptors once they've been checked, from bytes that were read at `start`.
@@ -353,7 +421,7 @@ pub fn decode(file: [u8]) -> Catalog {
   if file.strip_prefix(first_signature) is some(rest) { return decode_first(rest) }
   size = front_size(file, file.size)
   front = Front(file[..size], file.size)
-  front.check_names()
+  front.check_labels()
   var patterns = Patterns(room_for: front.names.size)
   for sighting in 0..front.names.size {
     invariant patterns.ends.size == sighting
@@ -365,10 +433,10 @@ pub fn decode(file: [u8]) -> Catalog {
     patterns.push(front.checked(sighting, file[size..], 0))
   }
 
-  Catalog.of(front.names.map(name => Name(name)), patterns) catch _ { never }
+  Catalog.of(List.filled_by(front.names.size, i => front.label(i)), patterns)
 }
 
-// The first layout has a CRC-32 and then this. It's still read, and the next `add` replaces it.
+// The first layout has a CRC-32 and then this. It's still read, and the next change replaces it.
 type FirstCatalog { animals: Map<Name, Pattern> }
 
 FirstCatalog is Bytes { is_saved = true }
@@ -394,5 +462,5 @@ fn decode_first(rest: [u8]) -> Catalog {
     patterns.push(hamming.end_to_end(first.animals.value_at(i)))
   }
 
-  Catalog.of(first.animals.keys(), patterns) catch _ { never }
+  Catalog.of(first.animals.keys().map(name => Label { name }), patterns)
 }

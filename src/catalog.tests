@@ -1,4 +1,5 @@
 import random
+import system
 import ./invent
 import ./plain
 
@@ -7,8 +8,10 @@ const first_sample: [u8] = embed "samples/version-1.catalog"
 
 fn two_animals() -> Catalog {
   var catalog = Catalog(), rng = random.new(1)
-  catalog.add("Zoë 2", hamming.end_to_end(plain.random_descriptors(edit rng, 32)))
-  catalog.add("Ada", hamming.end_to_end(plain.random_descriptors(edit rng, 33)))
+  catalog.add(Label { name: "Zoë 2" }, hamming.end_to_end(plain.random_descriptors(edit rng, 32)))
+  catalog.add(Label { name: "Ada" }, hamming.end_to_end(plain.random_descriptors(edit rng, 33)))
+  label = Label { name: "Zoë 2", date: Date.of(2024, 2, 29), picture: "zoë.pgm" }
+  catalog.add(label, hamming.end_to_end(plain.random_descriptors(edit rng, 32)))
   catalog
 }
 
@@ -17,10 +20,14 @@ test "a catalog reads back as it was written" {
   expect decode(catalog.encode()) == catalog
 }
 
-test "a name that's taken keeps its animal" {
-  var catalog = two_animals()
-  expect catalog.add("Ada", List.filled(32 * 32, u8(7))) fails NameTaken { name: "Ada" }
-  expect catalog == two_animals()
+test "an animal is listed once, and its name is taken" {
+  expect two_animals().animals() == ["Zoë 2", "Ada"]
+  expect two_animals().check_free([Label { name: "Ada" }]) fails NameTaken { name: "Ada" }
+}
+
+test "a file name has a ? for each control character, and each byte that isn't UTF-8" {
+  expect file_name("a\tb\r\n\u{1b}\u{1f} \u{7f}\u{85}\u{9f}\u{a0}é.pgm") == "a?b???? ???\u{a0}é.pgm"
+  expect file_name(system.decode_file_name(['a', 0x80, 0xff])) == "a??"
 }
 
 test "a name has to show up on a line of its own" {
@@ -43,7 +50,7 @@ test "a catalog in the first layout still opens, and matches today's descriptors
   var expected = Catalog()
   for animal in [u32(2), 1] {
     expected.add(
-      "shell-000{animal}",
+      Label { name: "shell-000{animal}" },
       hamming.end_to_end(pattern.of_picture(invent.photograph(animal, 1))),
     )
   }
@@ -52,17 +59,25 @@ test "a catalog in the first layout still opens, and matches today's descriptors
 }
 
 // Returns a file whose checksums are right, whatever else is wrong with it.
-fn forged(names: [Str], spots: [u8]) -> List<u8> {
+fn forged(names: [Str], spots: [u8], sources: List<Source>? = none) -> List<u8> {
   patterns = spots.map(count => List.filled(32 * Int(count), u8(1)))
   checksums = patterns.map(descriptors => crc.crc32(0, descriptors))
-  index = bytes.encode(Index { names, spots, checksums })
+  index = bytes.encode(Index { names, spots, checksums, sources })
   checked = concat([u64(index.size).le_bytes(), index])
   concat([signature, crc.crc32(0, checked).le_bytes(), checked, patterns.flatten()])
 }
 
 test "right checksums don't excuse a bad name, a name that's there twice, or a bad size" {
-  expect decode(forged(["a", "b"], [32, 128])).names.size == 2
+  expect decode(forged(["a", "b"], [32, 128])).labels.size == 2
   expect decode(forged(["a", each("a", "", "b\n")], [32, 128])) fails :not_catalog
   expect decode(forged(["a", "b"], [32, each(0, 31, 129)])) fails :not_catalog
   expect decode(forged(["a"], [32, 32])) fails :not_catalog
+}
+
+test "right checksums don't excuse a bad file name, or a sighting without a source" {
+  good = Source { date: none, picture: "a.pgm" }
+  expect decode(forged(["a", "a"], [32, 32], [good, good])).animals() == ["a"]
+  expect decode(forged(["a", "b\n"], [32, 32], [good, good])) fails :not_catalog
+  expect decode(forged(["a", "b"], [32, 32], [good])) fails :not_catalog
+  expect decode(forged(["a"], [32], [Source { date: none, picture: "a\tb" }])) fails :not_catalog
 }

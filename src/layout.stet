@@ -1,7 +1,7 @@
 // What a catalog's file means, for claims. Every way to read or write one is held to this.
 part of catalog
 
-// The sightings in a file, in the order that they were added in. It's none if the file isn't a
+// The sightings in a file, in the order that they were saved in. It's none if the file isn't a
 // catalog, or if any of it is damaged.
 pub spec fn sightings_in(file: [u8]) -> List<Sighting>? {
   if file.size > Size.max_items() { return none }
@@ -12,12 +12,18 @@ pub spec fn sightings_in(file: [u8]) -> List<Sighting>? {
 }
 
 spec fn is_sound(index: Index, body: [u8]) -> Bool {
-  is_whole(index, body.size) and are_names(index.names) and is_intact(index, body)
+  is_whole(index, body.size) and are_labels(index.names, index.sources) and is_intact(index, body)
 }
 
 spec fn listed(index: Index, body: [u8]) -> List<Sighting> {
   range_list(0, index.names.size).map(i => {
-    Sighting { name: index.names[i], descriptors: saved_pattern(index.spots, body, i) }
+    source = index.sources?.get(i)
+    Sighting {
+      name: index.names[i],
+      date: source?.date,
+      picture: source?.picture,
+      descriptors: saved_pattern(index.spots, body, i),
+    }
   })
 }
 
@@ -49,14 +55,19 @@ spec fn saved_pattern(spots: [u8], body: [u8], sighting: Int) -> [u8] {
 
 spec fn is_whole(index: Index, body_size: Int) -> Bool {
   index.names.size == index.spots.size == index.checksums.size
+    and (if index.sources is some(all) { all.size == index.names.size })
     and (every count in index.spots { min_spots <= count <= max_spots })
     and offset(index.spots, index.spots.size) == body_size
 }
 
-pub spec fn are_names(names: [Str]) -> Bool {
+// Without sources, it's an older catalog, where no animal has a second sighting.
+spec fn are_labels(names: [Str], sources: List<Source>?) -> Bool {
   opaque
 
-  (every name in names { is_name(name) }) and names.all_distinct(name => name)
+  (every name in names { is_name(name) }) and match sources {
+    some(all) => every source in all { is_file_name(source.picture else "") }
+    none => names.all_distinct(name => name)
+  }
 }
 
 spec fn is_intact(index: Index, body: [u8]) -> Bool {
@@ -69,6 +80,10 @@ spec fn first_sightings_in(rest: [u8]) -> List<Sighting>? {
   if not (4 <= rest.size <= Size.max_items()) { return none }
   if rest.load_le32(0) != crc.crc32(0, rest[4..]) { return none }
   first = try bytes.try_decode<FirstCatalog>(rest[4..])
-  first.animals.entry_list()
-    .map(entry => Sighting { name: entry.key, descriptors: hamming.joined(entry.value) })
+  first.animals.entry_list().map(entry => Sighting {
+    name: entry.key,
+    date: none,
+    picture: none,
+    descriptors: hamming.joined(entry.value),
+  })
 }

@@ -3,7 +3,8 @@ import cli
 import cores
 import io
 import system
-import ./catalog { Catalog, Front, Name, NewName, Patterns }
+import time { Date }
+import ./catalog { Catalog, Front, Label, Name, NewName, Patterns }
 import ./detail { Tally }
 import ./hamming { Probe }
 import ./invent
@@ -29,6 +30,7 @@ data Identify {
 
 data Add {
   name: NewName?,  // the animal's name, in place of its picture's file name
+  date: Date?,     // the day of the sightings, as YYYY-MM-DD
 }
 
 data Invent {
@@ -242,14 +244,14 @@ fn read_catalog(file: cli.File) -> Catalog { decode_catalog(file, io.read(file.p
 // Returns the scores of a piece's animals. `size` is the size of the file's front.
 fn read_scores(file: io.File, front: Front, size: Size, probe: Probe, piece: Size) -> List<Int> {
   require piece < ranking.piece_count(front), probe.descriptors.size >= pattern.min_spots
-  claim if succeeds and piece == 0 { catalog.are_names(front.names) }
+  claim if succeeds and piece == 0 { front.has_labels() }
   claim every contents: List<u8> {
     if succeeds and io.holds(file.name, contents) and front.is_of(contents, size) {
       ranking.is_piece_scored(result, probe.descriptors, front, contents[size..], piece)
     }
   }
 
-  if piece == 0 { front.check_names() }
+  if piece == 0 { front.check_labels() }
   first = piece * sightings_in_piece
   end = min(first + sightings_in_piece, front.names.size)
   descriptors = read_piece(file, size + front.start(first), size + front.start(end))
@@ -259,7 +261,7 @@ fn read_scores(file: io.File, front: Front, size: Size, probe: Probe, piece: Siz
 // Scores a catalog's animals as all cores read it, a piece at a time.
 fn score_in_pieces(file: io.File, front: Front, size: Size, probe: Probe) -> List<List<Int>> {
   require probe.descriptors.size >= pattern.min_spots
-  claim if succeeds { catalog.are_names(front.names) }
+  claim if succeeds { front.has_labels() }
   claim every contents: List<u8> {
     if succeeds and io.holds(file.name, contents) and front.is_of(contents, size) {
       ranking.are_pieces_scored(result, probe.descriptors, front, contents[size..])
@@ -270,7 +272,7 @@ fn score_in_pieces(file: io.File, front: Front, size: Size, probe: Probe) -> Lis
   scores = cores.map(pieces, piece => read_scores(file, front, size, probe, piece))
   prove every i, piece in pieces { piece == i }
   prove if pieces.size > 0 {
-    pieces[0] == 0 and scores[0].size >= 0 and catalog.are_names(front.names)
+    pieces[0] == 0 and scores[0].size >= 0 and front.has_labels()
   }
 
   prove every contents: List<u8> {
@@ -401,11 +403,17 @@ fn identify(file: cli.File, shell: cli.File, options: Identify) -> Bool {
   ranked.close > 0
 }
 
+fn without_folder(path: Str) -> Str { path.cut_last('/').1 else path }
+
 // Returns the file's name, without its folder or its extension.
 fn name_after(file: cli.File) -> NewName {
   path = file.text()
-  (stem, _) = (path.cut_last('/').1 else path).cut_last('.')
+  (stem, _) = without_folder(path).cut_last('.')
   NewName.of(stem) else fail Trouble { file: path, message: "its name won't do, so give a --name" }
+}
+
+fn label_for(shell: cli.File, name: Name, date: Date?) -> Label {
+  Label { name, date, picture: catalog.file_name(without_folder(shell.text())) }
 }
 
 fn name_is_taken(file: cli.File, name: Str) -> Trouble {
@@ -413,33 +421,38 @@ fn name_is_taken(file: cli.File, name: Str) -> Trouble {
 }
 
 // Returns a saved catalog with some animals added, and how many it then has.
-fn with_added(file: cli.File, saved: [u8]?, names: [Name], patterns: Patterns) -> (List<u8>, Size) {
-  require names.size == patterns.ends.size
+fn with_added(
+  file: cli.File,
+  saved: [u8]?,
+  labels: [Label],
+  patterns: Patterns,
+) -> (List<u8>, Size) {
+  require labels.size == patterns.ends.size
   spec had = if saved is some(contents) { catalog.sightings_in(contents) } else { some([]) }
 
   // Those that were there stay as they were, and a damaged catalog isn't written over.
   claim if succeeds {
     had is some(sightings)
-      and catalog.sightings_in(result.0) == sightings + catalog.named(names, patterns)
-      and result.1 == sightings.size + names.size
-      and catalog.are_free(names, sightings)
+      and catalog.sightings_in(result.0) == sightings + catalog.labeled(labels, patterns)
+      and result.1 == catalog.animals_of(sightings).size + labels.size
+      and catalog.are_free(labels, sightings)
   }
 
   var known = if saved is some(contents) { decode_catalog(file, contents) } else { Catalog() }
-  known.check_free(names) catch taken { fail name_is_taken(file, taken.name) }
+  known.check_free(labels) catch taken { fail name_is_taken(file, taken.name) }
+  total = known.animals().size + labels.size
   spec before = known.sightings()
-  for i, name in names {
-    invariant known.sightings() == before + catalog.named(names, patterns)[..i]
+  for i, label in labels {
+    invariant known.sightings() == before + catalog.labeled(labels, patterns)[..i]
 
-    known.add(name, patterns.get(i)) catch _ { never }
+    known.add(label, patterns.get(i))
   }
 
-  total = known.names.size
   (known.encode(), total)
 }
 
-fn add_to_saved(file: cli.File, names: [Name], patterns: Patterns) -> Size {
-  require names.size == patterns.ends.size
+fn add_to_saved(file: cli.File, labels: [Label], patterns: Patterns) -> Size {
+  require labels.size == patterns.ends.size
   claim before io.update(path, _, _, _) { path == file.path() }
   claim if succeeds { io.update returned _ }
 
@@ -447,15 +460,16 @@ fn add_to_saved(file: cli.File, names: [Name], patterns: Patterns) -> Size {
   io.update(file.path(), saved => {
     claim if succeeds and saved is some(contents) {
       catalog.sightings_in(contents) is some(sightings)
-        and catalog.sightings_in(result) == sightings + catalog.named(names, patterns)
-        and catalog.are_free(names, sightings)
+        and catalog.sightings_in(result) == sightings + catalog.labeled(labels, patterns)
+        and catalog.are_free(labels, sightings)
     }
 
     claim if succeeds and saved is none {
-      catalog.sightings_in(result) == catalog.named(names, patterns) and catalog.are_free(names, [])
+      catalog.sightings_in(result) == catalog.labeled(labels, patterns)
+        and catalog.are_free(labels, [])
     }
 
-    (updated, count) = with_added(file, saved, names, patterns)
+    (updated, count) = with_added(file, saved, labels, patterns)
     total = count
     updated
   })
@@ -465,33 +479,34 @@ fn add_to_saved(file: cli.File, names: [Name], patterns: Patterns) -> Size {
 
 // Adds all of the animals or none, and starts the catalog if there's no such file. Returns how many
 // it then has.
-fn save_animals(file: cli.File, names: [Name], take patterns: Patterns) -> Size {
-  require names.size == patterns.ends.size
-  spec wanted = catalog.named(names, old patterns)
+fn save_animals(file: cli.File, labels: [Label], take patterns: Patterns) -> Size {
+  require labels.size == patterns.ends.size
+  spec wanted = catalog.labeled(labels, old patterns)
   claim never uses files except [files.read, add_to_saved, io.save_new]
   claim before io.save_new(path, contents) {
-    path == file.path() and catalog.sightings_in(contents) == wanted and catalog.are_free(names, [])
+    path == file.path()
+      and catalog.sightings_in(contents) == wanted
+      and catalog.are_free(labels, [])
   }
 
-  claim before add_to_saved(to, new_names, new_patterns) {
-    to == file and catalog.named(new_names, new_patterns) == wanted
+  claim before add_to_saved(to, new_labels, new_patterns) {
+    to == file and catalog.labeled(new_labels, new_patterns) == wanted
   }
 
   claim if succeeds { io.save_new returned _ or add_to_saved returned _ }
 
-  if io.exists(file.path()) { return add_to_saved(file, names, patterns) }
+  if io.exists(file.path()) { return add_to_saved(file, labels, patterns) }
 
-  Catalog().check_free(names) catch taken { fail name_is_taken(file, taken.name) }
+  Catalog().check_free(labels) catch taken { fail name_is_taken(file, taken.name) }
 
   // A new catalog is made in the patterns' own memory, which an update would have to copy.
-  known = Catalog.of(names, patterns) catch _ { never }
-  contents = known.encode()
+  contents = Catalog.of(labels, patterns).encode()
   io.save_new(file.path(), contents) catch io.Error { reason: :exists, .. } {
     // A colleague has just started it.
-    return add_to_saved(file, names, decode_catalog(file, contents).patterns)
+    return add_to_saved(file, labels, decode_catalog(file, contents).patterns)
   }
 
-  names.size
+  labels.size
 }
 
 fn read_patterns(pictures: Pictures) -> Patterns {
@@ -514,11 +529,13 @@ fn read_patterns(pictures: Pictures) -> Patterns {
 
 fn add_animals(file: cli.File, pictures: Pictures, options: Add) {
   // Each picture's pattern goes in under that picture's name, and that's only said once it's saved.
-  claim before save_animals(to, names, patterns) {
+  claim before save_animals(to, labels, patterns) {
     to == file
       and (any read_patterns(from) returned made { from == pictures and identical(made, patterns) })
-      and names.size == pictures.size
-      and every i, shell in pictures { names[i] == (options.name else name_after(shell)) }
+      and labels.size == pictures.size
+      and every i, shell in pictures {
+        labels[i] == label_for(shell, options.name else name_after(shell), options.date)
+      }
   }
 
   claim before Console.print(_) { save_animals returned _ }
@@ -529,15 +546,16 @@ fn add_animals(file: cli.File, pictures: Pictures, options: Add) {
     fail cli.invalid("tortoise", "--name is for one picture at a time")
   }
 
-  names = pictures.map(shell => Name(options.name else name_after(shell)))
-  total = save_animals(file, names, read_patterns(pictures))
+  labels =
+    pictures.map(shell => label_for(shell, options.name else name_after(shell), options.date))
+  total = save_animals(file, labels, read_patterns(pictures))
   Console.print(
-    "Added {names.size.with_noun("animal", "animals")}. The catalog has {total.with_commas()}."
+    "Added {labels.size.with_noun("animal", "animals")}. The catalog has {total.with_commas()}."
   )
 }
 
 fn list_animals(file: cli.File) {
-  for name in read_catalog(file).names.keys().sorted() { Console.print(name) }
+  for name in read_catalog(file).animals().sorted() { Console.print(name) }
 }
 
 // Never replaces a file, since the folder may hold real pictures.

@@ -1,4 +1,5 @@
 // These tests run the real main on a simulated machine.
+import bytes { Bytes }
 import crc
 import random
 import server/scenarios {
@@ -67,6 +68,35 @@ test "animals are named after their pictures, or by --name" with scenarios {
   })
 }
 
+test "add saves each picture's file name, and the date if there is one" with scenarios {
+  with_tool(() => {
+    expect run_command("add site cy ./bo.2.pgm --date 2024-02-29").exit_code == 0
+    expect run_command("add site ada.pgm --name Di").exit_code == 0
+    expect catalog.decode(read_file_bytes("site") else []).labels == [
+      Label { name: "cy", date: Date.of(2024, 2, 29), picture: "cy" },
+      Label { name: "bo.2", date: Date.of(2024, 2, 29), picture: "bo.2.pgm" },
+      Label { name: "Di", picture: "ada.pgm" },
+    ]
+  })
+}
+
+const bad_dates: List<Text> = [
+  "2025-02-29", "1900-02-29", "2026-04-31", "2026-13-01", "2026-00-10", "2026-05-00", "2026-5-3",
+  "20260503", "2026/05/03", "26-05-03", "+026-05-03", "2026-+5-03", "12026-05-03", " 2026-05-03",
+  "2026-05-03 ", "2026-05-03T00:00:00Z", "today", "",
+]
+
+test "a date has to be a real one, in exactly one form" with scenarios {
+  with_tool(() => {
+    for date in bad_dates {
+      answer = run_command("add site cy '--date={date}'")
+      expect answer.exit_code == 2 and answer.stdout == "" and answer.stderr.contains("--date")
+    }
+
+    expect read_file_bytes("site") is none
+  })
+}
+
 test "an add that's refused adds nothing" with scenarios {
   with_tool(() => {
     expect run_command("add site ada.pgm").exit_code == 0
@@ -125,7 +155,10 @@ test "a new name may have a space inside, or end in an accent or an emoji" with 
 
 test "a catalog that already has a name with a blank end can still be used" with scenarios {
   var known = Catalog()
-  known.add("cy\u{a0}", hamming.end_to_end(pattern.of_picture(picture.decode(specks(3)))))
+  known.add(
+    Label { name: "cy\u{a0}" },
+    hamming.end_to_end(pattern.of_picture(picture.decode(specks(3)))),
+  )
   with_tool(() => {
     write_file("site", known.encode())
     expect run_command("identify site cy").exit_code == 0
@@ -172,10 +205,10 @@ test "add refuses just the names that read the same, even if the catalog has two
   var rng = random.new(seed), known = Catalog(), used = List<Int>()
   if rng.below(2) == 0 {
     used.push(rng.below(spellings.size))
-    for name in spellings[used[0]].last_items(2) { known.add(name, rng.bytes(32 * 32)) }
+    for name in spellings[used[0]].last_items(2) { known.add(Label { name }, rng.bytes(32 * 32)) }
   }
 
-  var listed = known.names.keys().map(name => "{name}")
+  var listed = known.animals()
   with_tool(() => {
     if not used.is_empty() { write_file("site", known.encode()) }
     for _ in 0..4 {
@@ -241,10 +274,10 @@ fn main_without_pictures() -> u8 {
   command = cli.read<Command>("tortoise") catch e { return cli.report(e) }
   :add(file, pictures, _) = command else return main()
   {
-    names = pictures.map(shell => Name(name_after(shell)))
+    labels = pictures.map(shell => Label { name: name_after(shell) })
     var patterns = Patterns()
-    for name in names { patterns.push(List.filled(32 * 32, name[0])) }
-    _ = save_animals(file, names, patterns)
+    for label in labels { patterns.push(List.filled(32 * 32, label.name[0])) }
+    _ = save_animals(file, labels, patterns)
     0
   } catch e {
     io.report(exit_trouble, "tortoise: {e}")
@@ -330,7 +363,7 @@ test "a picture is at zero from an entry that was saved with its repeats" with s
   expect pattern.of_picture(picture.decode(file)).size < with_repeats.size
 
   var known = Catalog()
-  known.add("di", hamming.end_to_end(with_repeats))
+  known.add(Label { name: "di" }, hamming.end_to_end(with_repeats))
   with_tool(() => {
     write_file("site", known.encode())
     write_file("di.pgm", file)
@@ -515,7 +548,7 @@ test "whichever release added a picture, it's at zero, and a refused one is show
   }
 
   var known = Catalog()
-  for (name, saved) in animals { known.add(name, hamming.end_to_end(saved)) }
+  for (name, saved) in animals { known.add(Label { name }, hamming.end_to_end(saved)) }
   with_tool(() => {
     write_file("site", known.encode())
     write_file("seen", shell.encode())
@@ -529,8 +562,11 @@ test "whichever release added a picture, it's at zero, and a refused one is show
 // A catalog of three pieces. Only its last animal is from a picture, which is the one in `cy`.
 fn crowd() -> Catalog {
   var known = Catalog(), rng = random.new(1)
-  for i in 0..2 * sightings_in_piece { known.add("animal {i}", rng.bytes(32 * (32 + 3 * i % 97))) }
-  known.add("cy", hamming.end_to_end(pattern.of_picture(picture.decode(specks(3)))))
+  for i in 0..2 * sightings_in_piece {
+    known.add(Label { name: "animal {i}" }, rng.bytes(32 * (32 + 3 * i % 97)))
+  }
+
+  known.add(Label { name: "cy" }, hamming.end_to_end(pattern.of_picture(picture.decode(specks(3)))))
   known
 }
 
@@ -552,16 +588,40 @@ test "the pieces answer by themselves, as plain counting does, wherever the last
     ("animal {i}", plain.random_descriptors(edit rng, 32 + i % 3))
   })
 
-  for (name, descriptors) in animals { known.add(name, hamming.end_to_end(descriptors)) }
+  for (name, descriptors) in animals { known.add(Label { name }, hamming.end_to_end(descriptors)) }
   Fs.files["site"] = known.encode()
   ranked = rank_in_pieces(io.open("site"), seen, 99)
   expect ranked.likeliest.map(one => (one.score, copy one.name)) == plain.ranking(seen, animals)
 }
 
+data OlderIndex { names: List<Text>, spots: List<u8>, checksums: List<u32> }
+
+OlderIndex is Bytes
+
+// Returns the file that a release with one sighting of each animal would have saved.
+fn as_older(known: Catalog) -> List<u8> {
+  patterns = List.filled_by(known.labels.size, i => known.patterns.get(i))
+  index = bytes.encode(OlderIndex {
+    names: known.animals(),
+    spots: patterns.map(descriptors => u8(descriptors.size / 32)),
+    checksums: patterns.map(descriptors => crc.crc32(0, descriptors)),
+  })
+
+  checked = concat([u64(index.size).le_bytes(), index])
+  concat([
+    "tortoise catalog 2\n",
+    crc.crc32(0, checked).le_bytes(),
+    checked,
+    known.patterns.descriptors,
+  ])
+}
+
 test "right checksums don't excuse a bad name in a catalog that's read in pieces" with scenarios {
-  var saved = crowd().encode()
+  // A name that's there twice is only wrong in an older catalog.
+  last: u8 = each('2', '\n', ' ')
+  var saved = if last == '2' { as_older(crowd()) } else { crowd().encode() }
   at = saved.find_bytes("animal 63") else panic("the crowd has that many")
-  saved[at + 8] = each('2', '\n', ' ')
+  saved[at + 8] = last
   checked = catalog.head_size - 8
   checksum = crc.crc32(0, saved[checked..catalog.front_size(saved, saved.size)])
   saved[..].store_le32(checked - 4, checksum)

@@ -79,7 +79,7 @@ pub fn rank_pieces(front: Front, pieces: [List<Int>], top: Size) -> Ranking {
     every file: List<u8> {
       every size: Size {
         if front.is_of(file, size)
-            and catalog.are_names(front.names)
+            and front.has_labels()
             and are_pieces_scored(pieces, seen, front, file[size..]) {
           result.is_of_file(seen, file, top)
         }

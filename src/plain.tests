@@ -32,9 +32,13 @@ pub fn random_descriptors(edit rng: random.Rng, count: Size) -> List<[u8; 32]> {
   descriptors
 }
 
-// Returns each animal's total of its 32 smallest distances, with its name, best first.
-pub fn ranking(seen: [[u8; 32]], animals: [(Text, List<[u8; 32]>)]) -> List<(Int, Text)> {
-  animals.map(((name, known)) => (nearest(seen, known).sorted()[..32].sum(), copy name)).sorted()
+// Returns each animal's score, with its name, best first. A sighting's score is the total of its 32
+// smallest distances, and an animal's is the least of its sightings'.
+pub fn ranking(seen: [[u8; 32]], sightings: [(Text, List<[u8; 32]>)]) -> List<(Int, Text)> {
+  var all = sightings.map(((name, known)) => (copy name, nearest(seen, known).sorted()[..32].sum()))
+  all.sort()
+  all.dedup_by(((name, _)) => copy name)
+  all.map(((name, score)) => (score, copy name)).sorted()
 }
 
 // Counts the lines, leaving out each that equals the one just before it.

@@ -267,8 +267,8 @@ pub fn rank(known: Catalog, seen: Pattern, top: Size) -> Ranking {
   claim result.is_plain(seen, known.sightings(), top)
 
   probe = Probe(seen)
-  scores = parallel.filled_by(known.names.size, i => score(probe, known.patterns.get(i)))
-  names = List.filled_by(scores.size, i => known.names.key_at(i)[..])
+  scores = parallel.filled_by(known.labels.size, i => score(probe, known.patterns.get(i)))
+  names = List.filled_by(scores.size, i => known.labels[i].name[..])
   prove candidates(names, scores) == plain_candidates(seen, known.sightings())
   Ranking.of_sightings(names, scores, top)
 }
@@ -278,37 +278,35 @@ pub spec fn Ranking.is_of_file(self, seen: [Descriptor], file: [u8], top: Size) 
   catalog.sightings_in(file) is some(sightings) and @is_plain(seen, sightings, top)
 }
 
-// Whether this has just the animals whose descriptors are exactly one of `own`, each at zero, and
-// counts only those as close.
+// Whether this has just the animals with a sighting whose descriptors are exactly one of `own`,
+// each once and at zero, and counts only those as close.
 pub spec fn Ranking.is_of_own(self, own: [List<u8>], sightings: [Sighting], top: Size) -> Bool {
-  found = own_candidates(own, sightings)
-  @animals == sightings.size
+  found = holders(own, sightings).map(name => Candidate { score: 0, name })
+  @animals == catalog.animals_of(sightings).size
     and @close == found.size
     and found.size <= Size.max_items()
     and @likeliest == found.sorted().first_items(top)
 }
 
-spec fn own_candidates(own: [List<u8>], sightings: [Sighting]) -> List<Candidate> {
-  sightings
-    .filter(sighting => own.has(sighting.descriptors))
-    .map(sighting => Candidate { score: 0, name: sighting.name })
+spec fn holders(own: [List<u8>], sightings: [Sighting]) -> List<Text> {
+  catalog.animals_of(sightings.filter(sighting => own.has(sighting.descriptors)))
 }
 
-// Ranks just a picture's own entries, for one whose distance from any other means nothing.
+// Ranks just the animals that hold a picture's own entries, for one whose distance from any other
+// means nothing.
 pub fn rank_own(known: Catalog, own: [List<u8>], top: Size) -> Ranking {
   claim result.is_of_own(own, known.sightings(), top)
 
-  var found = List<Candidate>()
-  for i in 0..known.names.size {
-    invariant found == own_candidates(own, known.sightings()[..i])
+  var names = Set<Text>()
+  for i, label in known.labels {
+    invariant names.keys() == holders(own, known.sightings()[..i])
 
-    if own.any(descriptors => descriptors == known.patterns.get(i)) {
-      found.push(Candidate { score: 0, name: known.names.key_at(i) })
-    }
+    if own.any(descriptors => descriptors == known.patterns.get(i)) { names.add(label.name) }
   }
 
+  found = names.keys().map(name => Candidate { score: 0, name })
   Ranking {
-    animals: known.names.size,
+    animals: known.animals().size,
     close: found.size,
     likeliest: found.sorted().first_items(top),
   }

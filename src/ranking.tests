@@ -3,7 +3,10 @@ import ./plain
 
 fn ranked(seen: Pattern, animals: [(Text, List<Descriptor>)]) -> List<(Int, Text)> {
   var known = Catalog()
-  for (name, descriptors) in animals { known.add(name, hamming.end_to_end(descriptors)) }
+  for (name, descriptors) in animals {
+    known.add(catalog.Label { name }, hamming.end_to_end(descriptors))
+  }
+
   rank(known, seen, 99).likeliest.map(candidate => (candidate.score, copy candidate.name))
 }
 
@@ -14,9 +17,9 @@ test "the ranking is the one that plain counting gives" (seed: Int, spots: Spots
   var rng = random.new(seed)
   seen = plain.random_descriptors(edit rng, spots)
   var animals = List<(Text, List<Descriptor>)>()
-  for i, size in herd {
+  for size in herd {
     known = plain.random_descriptors(edit rng, size)
-    animals.push(("{rng.below(10)}-{i}", known))
+    animals.push(("{rng.below(3)}", known))
   }
 
   expect ranked(seen, animals) == plain.ranking(seen, animals)
@@ -70,4 +73,13 @@ test "an animal is counted and shown once, at the least of its scores" {
     close: 2,
     likeliest: [Candidate { score: 5, name: "b" }, Candidate { score: 7, name: "a" }],
   }
+}
+
+test "spots from different pictures aren't pooled" {
+  var rng = random.new(1)
+  seen = plain.random_descriptors(edit rng, 32)
+  mud = plain.random_descriptors(edit rng, 16)
+  halves: List<(Text, List<Descriptor>)> = [("a", seen[..16] + mud), ("a", seen[16..] + mud)]
+  expect ranked(seen, halves) == plain.ranking(seen, halves)
+  expect ranked(seen, halves)[0].0 > 16 * 100
 }

@@ -2,7 +2,7 @@
 part of catalog
 
 pub proof fn Front.describes(self, file: [u8], size: Int) {
-  require file.size <= Size.max_items(), @is_of(file, size), are_names(@names)
+  require file.size <= Size.max_items(), @is_of(file, size), @has_labels()
   require every sighting in 0..@names.size { @is_intact(file[size..], sighting) }
   claim sightings_in(file) is some(sightings)
     and sightings.size == @names.size

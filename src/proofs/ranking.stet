@@ -114,7 +114,7 @@ proof fn scores_are_the_files(
   size: Size,
 ) {
   require file.size <= Size.max_items()
-  require front.is_of(file, size), catalog.are_names(front.names)
+  require front.is_of(file, size), front.has_labels()
   require are_scores(scores, seen, front, file[size..], 0, front.names.size)
   claim catalog.sightings_in(file) is some(sightings)
     and candidates(front.names, scores) == plain_candidates(seen, sightings)
