@@ -43,6 +43,9 @@ fn reading(name: Str) -> Text {
 
 pub data NameTaken { name: Text }
 
+// Why a name doesn't pick out a known animal.
+pub type NotKnown = nobody | several
+
 // Whether no label's name reads the same as a known animal's, or as an earlier label's.
 pub spec fn are_free(labels: [Label], known: [Sighting]) -> Bool {
   every i, label in labels {
@@ -189,6 +192,17 @@ pub fn Catalog.animals(self) -> List<Text> {
   var names = Set<Text>()
   for label in @labels { names.add(label.name) }
   names.keys()
+}
+
+// Returns the saved name of the animal with exactly this name, or else of the only one whose name
+// reads the same.
+pub fn Catalog.find_animal(self, asked: Str) -> Name {
+  if @labels.first_where(label => label.name == asked) is some(exact) { return exact.name }
+  wanted = reading(asked)
+  alike = @labels.filter(label => reading(label.name) == wanted)
+  first = alike.first() else fail NotKnown.nobody
+  if alike.any(label => label.name != first.name) { fail NotKnown.several }
+  first.name
 }
 
 // Checks the names of animals that are about to be added. Those in a catalog only have to differ in

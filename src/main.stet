@@ -7,6 +7,7 @@ import time { Date }
 import ./catalog { Catalog, Front, Label, Name, NewName, Patterns }
 import ./detail { Tally }
 import ./hamming { Probe }
+import ./history
 import ./invent
 import ./pattern { Pattern }
 import ./picture { Header }
@@ -20,6 +21,7 @@ type Command =
   | identify(catalog: cli.File, picture: cli.File, Identify)  // print the likeliest known animals
   | add(catalog: cli.File, pictures: Pictures, Add)  // add a new animal for each picture
   | list(catalog: cli.File)  // print the known animals' names
+  | history(catalog: cli.File, History)  // print the sightings, for a spreadsheet
   | invent(folder: cli.File, Invent)  // save pictures of invented shells in a folder
 
 type Pictures = List<cli.File> where it.size > 0
@@ -31,6 +33,10 @@ data Identify {
 data Add {
   name: NewName?,  // the animal's name, in place of its picture's file name
   date: Date?,     // the day of the sightings, as YYYY-MM-DD
+}
+
+data History {
+  name: Text?,  // print just this animal's
 }
 
 data Invent {
@@ -558,6 +564,23 @@ fn list_animals(file: cli.File) {
   for name in read_catalog(file).animals().sorted() { Console.print(name) }
 }
 
+fn find_animal(file: cli.File, known: Catalog, name: Str) -> Name {
+  known.find_animal(name) catch why {
+    message = match why {
+      :nobody => "no animal is named {name}"
+      :several => "several animals' names read the same as {name}, so copy one from `list`"
+    }
+
+    fail Trouble { file: file.text(), message }
+  }
+}
+
+fn print_history(file: cli.File, options: History) {
+  known = read_catalog(file)
+  only = options.name.map(name => find_animal(file, known, name))
+  Console.print(history.text(known.labels, only))
+}
+
 // Never replaces a file, since the folder may hold real pictures.
 fn save_invented(folder: Path, options: Invent) {
   io.make_folders(folder)
@@ -575,7 +598,7 @@ fn run(command: Command) -> u8 {
   claim never uses files except [files.read, io.update, io.make_folders, io.save_new]
   claim if command is not :add(_, _, _) { io.update never called }
   claim if command is not :invent(_, _) { io.make_folders never called }
-  claim if command is :identify(_, _, _) | :list(_) { io.save_new never called }
+  claim if command is :identify(_, _, _) | :list(_) | :history(_, _) { io.save_new never called }
 
   claim never uses io.update except [add_to_saved]
 
@@ -597,6 +620,7 @@ fn run(command: Command) -> u8 {
     }
     :add(file, pictures, options) => add_animals(file, pictures, options)
     :list(file) => list_animals(file)
+    :history(file, options) => print_history(file, options)
     :invent(folder, options) => save_invented(folder.path(), options)
   }
 

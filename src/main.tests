@@ -777,3 +777,50 @@ test "a large picture's margins count toward its rows and columns" with scenario
   shell = picture.Picture(width, height, 255, pixels)
   with_tool(() => expect_added_as(shell.encode(), shell))
 }
+
+// What `history` prints, given its rows with a bar for each tab.
+fn sheet(rows: [Str]) -> CommandResult {
+  lines = rows.map(row => row.replace("|", "\t") + "\n")
+  CommandResult { stdout: "sighting\tdate\tanimal\tpicture\n" + lines.join("") }
+}
+
+test "history prints every sighting, or one animal's" with scenarios {
+  with_tool(() => {
+    write_file("day/a\tb.pgm", specks(4))
+    expect run_command("add site cy ada.pgm --date 2026-05-03").exit_code == 0
+    expect run_command("add site 'day/a\tb.pgm' --name Di").exit_code == 0
+    expect run_command("history site")
+      == sheet(["3|-|Di|a?b.pgm", "2|2026-05-03|ada|ada.pgm", "1|2026-05-03|cy|cy"])
+    expect run_command("history site --name ada") == sheet(["2|2026-05-03|ada|ada.pgm"])
+    expect run_command("history site --name Ada") == trouble(`"site": no animal is named Ada`)
+  })
+}
+
+test "an older catalog's entries are one sighting each, in the order added" with scenarios {
+  with_tool(() => {
+    write_file("first", first_sample)
+    write_file("later", sample_without_repeats)
+    expect run_command("history first") == sheet(["2|-|shell-0001|-", "1|-|shell-0002|-"])
+    expect run_command("history later") == sheet(["2|-|thumb1|-", "1|-|thumb3|-"])
+    expect read_file_bytes("first") == first_sample
+  })
+}
+
+test "a name means the animal with exactly it, or else the only one that reads the same"
+    with scenarios {
+  var known = Catalog()
+  for name in ["Zo\u{eb}", "Zoe\u{308}", "cy\u{a0}"] {
+    known.add(Label { name }, List.filled(32 * 32, u8(1)))
+  }
+
+  with_tool(() => {
+    write_file("site", as_older(known))
+    expect run_command("history site --name Zo\u{eb}") == sheet(["1|-|Zo\u{eb}|-"])
+    expect run_command("history site --name Zoe\u{308}") == sheet(["2|-|Zoe\u{308}|-"])
+    expect run_command("history site --name cy\u{a0}") == sheet(["3|-|cy\u{a0}|-"])
+    expect run_command("history site --name 'cy '") == sheet(["3|-|cy\u{a0}|-"])
+    expect run_command("history site --name Z\u{ad}o\u{eb}") == trouble(
+      "\"site\": several animals' names read the same as Z\u{ad}o\u{eb}, so copy one from `list`"
+    )
+  })
+}
