@@ -13,16 +13,19 @@ import ./pattern { Pattern }
 import ./picture { Header }
 import ./plane { Plane }
 import ./ranking { Ranking, sightings_in_piece }
+import ./recording
 import ./report
 import ./scaling { Scaler }
 
 // Tells whether a tortoise has been seen before, from a picture of its shell.
 type Command =
   | identify(catalog: cli.File, picture: cli.File, Identify)  // print the likeliest known animals
-  | add(catalog: cli.File, pictures: Pictures, Add)  // add a new animal for each picture
-  | list(catalog: cli.File)  // print the known animals' names
+  | add(catalog: cli.File, pictures: Pictures, Add)           // add a new animal for each picture
+  // save another sighting of a known animal
+  | record(catalog: cli.File, name: Text, picture: cli.File, Record)
+  | list(catalog: cli.File)              // print the known animals' names
   | history(catalog: cli.File, History)  // print the sightings, for a spreadsheet
-  | invent(folder: cli.File, Invent)  // save pictures of invented shells in a folder
+  | invent(folder: cli.File, Invent)     // save pictures of invented shells in a folder
 
 type Pictures = List<cli.File> where it.size > 0
 
@@ -33,6 +36,11 @@ data Identify {
 data Add {
   name: NewName?,  // the animal's name, in place of its picture's file name
   date: Date?,     // the day of the sightings, as YYYY-MM-DD
+}
+
+data Record {
+  date: Date?,   // the day of the sighting, as YYYY-MM-DD
+  anyway: Bool,  // save it even if it doesn't look close to that animal
 }
 
 data History {
@@ -560,10 +568,6 @@ fn add_animals(file: cli.File, pictures: Pictures, options: Add) {
   )
 }
 
-fn list_animals(file: cli.File) {
-  for name in read_catalog(file).animals().sorted() { Console.print(name) }
-}
-
 fn find_animal(file: cli.File, known: Catalog, name: Str) -> Name {
   known.find_animal(name) catch why {
     message = match why {
@@ -573,6 +577,53 @@ fn find_animal(file: cli.File, known: Catalog, name: Str) -> Name {
 
     fail Trouble { file: file.text(), message }
   }
+}
+
+// Only `add` starts a catalog that's missing.
+fn decode_existing(file: cli.File, saved: [u8]?) -> Catalog {
+  decode_catalog(file, saved else fail io.error(file.path(), :missing))
+}
+
+// Returns a saved catalog with another sighting, and what to say once that has been saved.
+fn with_recorded(
+  file: cli.File,
+  saved: [u8]?,
+  asked: Str,
+  shell: cli.File,
+  seen: Pattern,
+  options: Record,
+) -> (List<u8>, Text) {
+  var known = decode_existing(file, saved)
+  name = find_animal(file, known, asked)
+  recording.check(known, name, seen, options.anyway) catch refusal {
+    message = match refusal {
+      :already(number) => "it's already in the catalog, as sighting {number}"
+      :far => "it looks far from {name}, so check the name, or give --anyway"
+    }
+
+    fail Trouble { file: shell.text(), message }
+  }
+
+  known.add(label_for(shell, name, options.date), hamming.end_to_end(seen))
+  news = "Recorded {name} as sighting {known.labels.size}."
+  (known.encode(), news)
+}
+
+// The catalog is checked inside the update, so that no colleague can change it in between.
+fn record_sighting(file: cli.File, asked: Str, shell: cli.File, options: Record) {
+  seen = read_pattern(shell)
+  var news = ""
+  io.update(file.path(), saved => {
+    (updated, done) = with_recorded(file, saved, asked, shell, seen, options)
+    news = done
+    updated
+  })
+
+  Console.print(news)
+}
+
+fn list_animals(file: cli.File) {
+  for name in read_catalog(file).animals().sorted() { Console.print(name) }
 }
 
 fn print_history(file: cli.File, options: History) {
@@ -594,13 +645,13 @@ fn save_invented(folder: Path, options: Invent) {
 }
 
 fn run(command: Command) -> u8 {
-  // Only `add` can change a file, and `invent` only makes new ones.
+  // Only `add` and `record` can change a file, and `invent` only makes new ones.
   claim never uses files except [files.read, io.update, io.make_folders, io.save_new]
-  claim if command is not :add(_, _, _) { io.update never called }
+  claim if command is not :add(_, _, _) | :record(_, _, _, _) { io.update never called }
   claim if command is not :invent(_, _) { io.make_folders never called }
   claim if command is :identify(_, _, _) | :list(_) | :history(_, _) { io.save_new never called }
 
-  claim never uses io.update except [add_to_saved]
+  claim never uses io.update except [add_to_saved, record_sighting]
 
   // `identify` exits with 0 if an animal looks close, and 1 if none does.
   claim if succeeds and command is :identify(file, shell, options) {
@@ -619,6 +670,7 @@ fn run(command: Command) -> u8 {
       return exit_none_close
     }
     :add(file, pictures, options) => add_animals(file, pictures, options)
+    :record(file, name, shell, options) => record_sighting(file, name, shell, options)
     :list(file) => list_animals(file)
     :history(file, options) => print_history(file, options)
     :invent(folder, options) => save_invented(folder.path(), options)

@@ -824,3 +824,79 @@ test "a name means the animal with exactly it, or else the only one that reads t
     )
   })
 }
+
+// The same specks on another day, when a few of them look different.
+fn specks_again(seed: Int, day: Int) -> List<u8> {
+  var file = specks(seed), rng = random.stream(seed, day)
+  for _ in 0..200 {
+    file[file.size - 1 - rng.below(64 * 64)] = u8(rng.below(256))
+  }
+
+  file
+}
+
+fn says(line: Str) -> CommandResult { CommandResult { stdout: "{line}\n" } }
+
+// The ticket's site, where "twin" is really ada, as are the pictures p4 and p6.
+fn with_site(scene: fn()) {
+  with_tool(() => {
+    write_file("Old Bo.pgm", specks(2))
+    write_file("twin.pgm", specks_again(1, 3))
+    write_file("day/p4.pgm", specks_again(1, 4))
+    write_file("day/p5.pgm", specks(5))
+    write_file("day/p6.pgm", specks_again(1, 6))
+    expect run_command("add site ada.pgm 'Old Bo.pgm' twin.pgm --date 2026-05-03")
+      == says("Added 3 animals. The catalog has 3.")
+    scene()
+  })
+}
+
+test "a recorded picture is at zero from its animal, which is counted once" with scenarios {
+  with_site(() => {
+    expect run_command("record site twin day/p5.pgm --anyway")
+      == says("Recorded twin as sighting 4.")
+    expect run_command("identify site day/p5.pgm --top 1") == says("""
+      1 known animal looks close (distance 55 or less), of 3 in the catalog.
+      rank  distance  looks  animal
+         1      0.00  close  twin
+      """)
+    expect run_command("add site cy") == says("Added 1 animal. The catalog has 4.")
+    expect run_command("list site") == says("Old Bo\nada\ncy\ntwin")
+    expect run_command("history site --name cy") == sheet(["5|-|cy|cy"])
+  })
+}
+
+test "a record that's refused says why, and changes nothing" with scenarios {
+  with_site(() => {
+    before = read_file_bytes("site")
+    write_file("rows63", digits(64, (x, y) => (x, max(y, 1))))
+    expect run_command("record site ada rows63 --anyway") == too_coarse("rows63")
+    expect run_command("record site ada blank.pgm --anyway")
+      == trouble(`"blank.pgm": it shows 0 spots, and 32 are needed`)
+    expect run_command("record site Ada day/p4.pgm --anyway")
+      == trouble(`"site": no animal is named Ada`)
+    expect run_command("record site 'Old Bo' twin.pgm")
+      == trouble(`"twin.pgm": it's already in the catalog, as sighting 3`)
+    expect run_command("record site ada cy")
+      == trouble(`"cy": it looks far from ada, so check the name, or give --anyway`)
+    for date in bad_dates {
+      expect run_command("record site ada day/p4.pgm '--date={date}'").exit_code == 2
+    }
+
+    expect read_file_bytes("site") == before
+  })
+}
+
+test "a missing or damaged catalog is refused, and left as it was" with scenarios {
+  command = each("record site ada cy --anyway", "history site")
+  with_tool(() => {
+    expect run_command(command) == trouble(`"site": no such file or folder`)
+    expect read_file_bytes("site") is none
+    expect run_command("add site ada.pgm bo.2.pgm").exit_code == 0
+    var damaged = read_file_bytes("site") else panic("it was just added to")
+    damaged[damaged.size - 1] ^= 4
+    write_file("site", damaged)
+    expect run_command(command) == trouble(`"site": the catalog is damaged`)
+    expect read_file_bytes("site") == damaged
+  })
+}

@@ -28,7 +28,7 @@ pub proof fn ties_go_by_name(a: Candidate, b: Candidate) {
   claim (a < b) == (a.score < b.score or (a.score == b.score and a.name.bytes < b.name.bytes))
 }
 
-fn looks_close(score: Int) -> Bool { score <= cutoff * scored_spots }
+pub fn looks_close(score: Int) -> Bool { score <= cutoff * scored_spots }
 
 pub fn Candidate.is_close(self) -> Bool { looks_close(@score) }
 
@@ -36,7 +36,7 @@ pub fn Candidate.is_close(self) -> Bool { looks_close(@score) }
 pub fn Candidate.distance(self) -> F64 { F64(@score) / F64(scored_spots) }
 
 // The score as plain counting gives it.
-spec fn plain_score(seen: [Descriptor], known: [u8]) -> Int {
+pub spec fn plain_score(seen: [Descriptor], known: [u8]) -> Int {
   claim 0 <= result <= 32 * 256
 
   descriptors = hamming.descriptors_in(known)
@@ -262,12 +262,22 @@ pub proof fn order_is_ignored(
   })
 }
 
+// Returns each sighting's score.
+pub fn score_all(known: Catalog, seen: Pattern) -> List<Int> {
+  claim result.size == known.labels.size
+  claim every i, sighting in known.sightings() {
+    result[i] == plain_score(seen, sighting.descriptors)
+  }
+
+  probe = Probe(seen)
+  parallel.filled_by(known.labels.size, i => score(probe, known.patterns.get(i)))
+}
+
 pub fn rank(known: Catalog, seen: Pattern, top: Size) -> Ranking {
   require top > 0
   claim result.is_plain(seen, known.sightings(), top)
 
-  probe = Probe(seen)
-  scores = parallel.filled_by(known.labels.size, i => score(probe, known.patterns.get(i)))
+  scores = score_all(known, seen)
   names = List.filled_by(scores.size, i => known.labels[i].name[..])
   prove candidates(names, scores) == plain_candidates(seen, known.sightings())
   Ranking.of_sightings(names, scores, top)

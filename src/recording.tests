@@ -1,0 +1,26 @@
+import ./catalog { Label }
+
+const seen: Pattern = List.filled(32, [u8(0); 32])
+
+// Each sighting is the given number of bits from `seen`.
+fn at_distances(sightings: [(Str, Int)]) -> Catalog {
+  var known = Catalog()
+  for (name, bits) in sightings {
+    spot = List.filled_by(32, at => u8((1 << (bits - 8 * at).clamp(0, 8)) - 1))
+    known.add(Label { name }, List.filled_by(32 * 32, at => spot[at % 32]))
+  }
+
+  known
+}
+
+test "a picture has to look close to one of the named animal's sightings, or be forced" {
+  known = at_distances([("a", 90), ("b", 1), ("a", 55), ("c", 56), ("a", 200)])
+  check(known, "a", seen, anyway: false)
+  expect check(known, "c", seen, anyway: false) fails :far
+  check(known, "c", seen, anyway: true)
+}
+
+test "a picture at zero from any animal's sighting is refused first, with the lowest number" {
+  known = at_distances([("far", 90), ("z", 0), ("a", 0)])
+  expect check(known, each("far", "z", "a"), seen, anyway: each(true, false)) fails :already(2)
+}
