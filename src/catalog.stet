@@ -233,6 +233,20 @@ pub fn Catalog.add(edit self, label: Label, descriptors: [u8]) {
   @patterns.push(descriptors)
 }
 
+pub type BadNumber = unknown(Int) | twice(Int) | already(Int)
+
+// Gives the sightings with these numbers to the animal with this name.
+pub fn Catalog.move(edit self, name: Name, numbers: [Int]) {
+  var given = Set<Int>()
+  for number in numbers {
+    if not (1 <= number <= @labels.size) { fail BadNumber.unknown(number) }
+    if not given.add(number) { fail BadNumber.twice(number) }
+    if @labels[number - 1].name == name { fail BadNumber.already(number) }
+  }
+
+  for number in numbers { @labels[number - 1].name = name }
+}
+
 // A file has a front, and then each sighting's descriptors, which can be read and checked in
 // pieces. The front is the signature, a CRC-32 of the rest of the front, the index's size, and the
 // index.

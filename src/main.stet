@@ -23,11 +23,14 @@ type Command =
   | add(catalog: cli.File, pictures: Pictures, Add)           // add a new animal for each picture
   // save another sighting of a known animal
   | record(catalog: cli.File, name: Text, picture: cli.File, Record)
+  // give some sightings to another animal
+  | move(catalog: cli.File, name: Text, numbers: Numbers, Move)
   | list(catalog: cli.File)              // print the known animals' names
   | history(catalog: cli.File, History)  // print the sightings, for a spreadsheet
   | invent(folder: cli.File, Invent)     // save pictures of invented shells in a folder
 
 type Pictures = List<cli.File> where it.size > 0
+type Numbers = List<Int> where it.size > 0
 
 data Identify {
   top: Positive = 5,  // the most animals to print
@@ -41,6 +44,10 @@ data Add {
 data Record {
   date: Date?,   // the day of the sighting, as YYYY-MM-DD
   anyway: Bool,  // save it even if it doesn't look close to that animal
+}
+
+data Move {
+  new: Bool,  // give them to a new animal
 }
 
 data History {
@@ -622,6 +629,53 @@ fn record_sighting(file: cli.File, asked: Str, shell: cli.File, options: Record)
   Console.print(news)
 }
 
+// Checks a name as `add` would.
+fn new_animal(file: cli.File, known: Catalog, asked: Str) -> Name {
+  name = NewName.of(asked)
+    else fail cli.invalid("tortoise", "a new name has to be printable, with no space at either end")
+  known.check_free([Label { name }]) catch _ {
+    fail Trouble { file: file.text(), message: "the name {name} is taken, so nothing was moved" }
+  }
+
+  name
+}
+
+// Returns a saved catalog with some sightings moved, and what to say once that has been saved.
+fn with_moved(
+  file: cli.File,
+  saved: [u8]?,
+  asked: Str,
+  numbers: [Int],
+  options: Move,
+) -> (List<u8>, Text) {
+  var known = decode_existing(file, saved)
+  name = if options.new { new_animal(file, known, asked) } else { find_animal(file, known, asked) }
+  known.move(name, numbers) catch bad {
+    message = match bad {
+      :unknown(number) => "there's no sighting {number}"
+      :twice(number) => "sighting {number} was given twice"
+      :already(number) => "sighting {number} already belongs to {name}"
+    }
+
+    fail Trouble { file: file.text(), message: "{message}, so nothing was moved" }
+  }
+
+  moved = numbers.size.with_noun("sighting")
+  news = "Moved {moved} to {name}. The catalog has {known.animals().size.with_noun("animal")}."
+  (known.encode(), news)
+}
+
+fn move_sightings(file: cli.File, asked: Str, numbers: [Int], options: Move) {
+  var news = ""
+  io.update(file.path(), saved => {
+    (updated, done) = with_moved(file, saved, asked, numbers, options)
+    news = done
+    updated
+  })
+
+  Console.print(news)
+}
+
 fn list_animals(file: cli.File) {
   for name in read_catalog(file).animals().sorted() { Console.print(name) }
 }
@@ -645,13 +699,16 @@ fn save_invented(folder: Path, options: Invent) {
 }
 
 fn run(command: Command) -> u8 {
-  // Only `add` and `record` can change a file, and `invent` only makes new ones.
+  // Only `add`, `record` and `move` can change a file, and `invent` only makes new ones.
   claim never uses files except [files.read, io.update, io.make_folders, io.save_new]
-  claim if command is not :add(_, _, _) | :record(_, _, _, _) { io.update never called }
+  claim if command is not :add(_, _, _) | :record(_, _, _, _) | :move(_, _, _, _) {
+    io.update never called
+  }
+
   claim if command is not :invent(_, _) { io.make_folders never called }
   claim if command is :identify(_, _, _) | :list(_) | :history(_, _) { io.save_new never called }
 
-  claim never uses io.update except [add_to_saved, record_sighting]
+  claim never uses io.update except [add_to_saved, record_sighting, move_sightings]
 
   // `identify` exits with 0 if an animal looks close, and 1 if none does.
   claim if succeeds and command is :identify(file, shell, options) {
@@ -671,6 +728,7 @@ fn run(command: Command) -> u8 {
     }
     :add(file, pictures, options) => add_animals(file, pictures, options)
     :record(file, name, shell, options) => record_sighting(file, name, shell, options)
+    :move(file, name, numbers, options) => move_sightings(file, name, numbers, options)
     :list(file) => list_animals(file)
     :history(file, options) => print_history(file, options)
     :invent(folder, options) => save_invented(folder.path(), options)

@@ -888,7 +888,8 @@ test "a record that's refused says why, and changes nothing" with scenarios {
 }
 
 test "a missing or damaged catalog is refused, and left as it was" with scenarios {
-  command = each("record site ada cy --anyway", "history site")
+  command =
+    each("record site ada cy --anyway", "move site ada 2", "move site Di 1 --new", "history site")
   with_tool(() => {
     expect run_command(command) == trouble(`"site": no such file or folder`)
     expect read_file_bytes("site") is none
@@ -898,5 +899,97 @@ test "a missing or damaged catalog is refused, and left as it was" with scenario
     write_file("site", damaged)
     expect run_command(command) == trouble(`"site": the catalog is damaged`)
     expect read_file_bytes("site") == damaged
+  })
+}
+
+test "the ticket's season, from the first add to the history" with scenarios {
+  with_site(() => {
+    expect run_command("record site 'Old Bo' day/p4.pgm")
+      == trouble(`"day/p4.pgm": it looks far from Old Bo, so check the name, or give --anyway`)
+    expect run_command("record site ada day/p4.pgm --date 2024-02-29")
+      == says("Recorded ada as sighting 4.")
+    expect run_command("record site 'Old Bo' day/p4.pgm --anyway")
+      == trouble(`"day/p4.pgm": it's already in the catalog, as sighting 4`)
+    expect run_command("record site Old\u{a0}Bo day/p5.pgm --anyway")
+      == says("Recorded Old Bo as sighting 5.")
+    expect run_command("move site ada 3")
+      == says("Moved 1 sighting to ada. The catalog has 2 animals.")
+
+    found = run_command("identify site day/p6.pgm")
+    [verdict, _, first, second] = found.stdout.lines() else panic("there are two animals")
+    expect verdict == "1 known animal looks close (distance 55 or less), of 2 in the catalog."
+    expect found.exit_code == 0
+      and first.ends_with("close  ada")
+      and second.ends_with("far    Old Bo")
+    expect run_command("history site") == sheet([
+      "5|-|Old Bo|p5.pgm",
+      "2|2026-05-03|Old Bo|Old Bo.pgm",
+      "4|2024-02-29|ada|p4.pgm",
+      "1|2026-05-03|ada|ada.pgm",
+      "3|2026-05-03|ada|twin.pgm",
+    ])
+  })
+}
+
+test "an animal that's left with no sighting is gone, and its name is free" with scenarios {
+  with_site(() => {
+    expect run_command("move site Di 3 1 2 --new")
+      == says("Moved 3 sightings to Di. The catalog has 1 animal.")
+    expect run_command("move site ada 1") == trouble(`"site": no animal is named ada`)
+    expect run_command("move site ada 2 --new").exit_code == 0
+    expect run_command("add site cy --name twin") == says("Added 1 animal. The catalog has 3.")
+    expect run_command("list site") == says("Di\nada\ntwin")
+  })
+}
+
+test "a move that's refused says why, and moves nothing" with scenarios {
+  with_site(() => {
+    before = read_file_bytes("site")
+    for (words, why) in [
+      ("ada 2 4", "there's no sighting 4"),
+      ("ada 0", "there's no sighting 0"),
+      ("ada -9223372036854775808", "there's no sighting -9223372036854775808"),
+      ("ada 2 3 2", "sighting 2 was given twice"),
+      ("a\u{200b}da 2 1", "sighting 1 already belongs to ada"),
+      ("a\u{200b}da 1 --new", "the name a\u{200b}da is taken"),
+    ] {
+      expect run_command("move site {words}") == trouble("\"site\": {why}, so nothing was moved")
+    }
+
+    expect run_command("move site Di\u{a0} 1 --new")
+      == trouble("a new name has to be printable, with no space at either end")
+    expect run_command("move site ada").exit_code == 2
+    expect run_command("move site ada 2 two").exit_code == 2
+    expect read_file_bytes("site") == before
+  })
+}
+
+test "a refused picture is shown just the animals that now hold its own entries" with scenarios {
+  with_tool(() => {
+    write_file("site", sample_with_repeats)
+    write_file("board.pgm", board())
+    for name in ["board", "again"] {
+      shown = run_command("history site --name {name}")
+      number = shown.stdout.lines()[1].cut('\t').0
+      expect run_command("move site thumb1 {number}").exit_code == 0
+    }
+
+    expect run_command("record site thumb3 cy --anyway") == says("Recorded thumb3 as sighting 5.")
+    expect run_command("identify site board.pgm") == says("""
+      1 known animal looks close (distance 55 or less), of 2 in the catalog.
+      rank  distance  looks  animal
+         1      0.00  close  thumb1
+      """)
+  })
+}
+
+test "a catalog in the first layout takes a record or a move" with scenarios {
+  with_tool(() => {
+    write_file("site", first_sample)
+    write_file("seen", invent.photograph(1, 2).encode())
+    expect run_command("record site shell-0001 seen") == says("Recorded shell-0001 as sighting 3.")
+    write_file("site", first_sample)
+    expect run_command("move site shell-0001 1").exit_code == 0
+    expect run_command("identify site seen").stdout.lines()[2..] == [first_release_answer]
   })
 }
