@@ -584,8 +584,9 @@ test "the pieces answer by themselves, as plain counting does, wherever the last
     with Fs, Disk, FileInfo, FileControl = FakeDisk.new() {
   var known = Catalog(), rng = random.new(1)
   seen = plain.random_descriptors(edit rng, 32)
+  names = each(5, 64)  // With few, each animal's sightings are in several pieces.
   animals = List.filled_by(each(0, 1, 32, 33, 64), i => {
-    ("animal {i}", plain.random_descriptors(edit rng, 32 + i % 3))
+    ("animal {i % names}", plain.random_descriptors(edit rng, 32 + i % 3))
   })
 
   for (name, descriptors) in animals { known.add(Label { name }, hamming.end_to_end(descriptors)) }
@@ -991,5 +992,103 @@ test "a catalog in the first layout takes a record or a move" with scenarios {
     write_file("site", first_sample)
     expect run_command("move site shell-0001 1").exit_code == 0
     expect run_command("identify site seen").stdout.lines()[2..] == [first_release_answer]
+  })
+}
+
+// The ticket's rules, on a plain list. A picture's name is its animal's seed and then its day.
+data Noted { name: Text, date: Text, picture: Text }
+
+fn noted_sheet(noted: [Noted]) -> CommandResult {
+  // A dash sorts before any date.
+  rows = List.filled_by(noted.size, i => (copy noted[i].name, copy noted[i].date, i)).sorted()
+  lines = rows.map(((name, date, i)) => "{i + 1}|{date}|{name}|{noted[i].picture}")
+  sheet(lines.map(line => line[..]))
+}
+
+test "drawn adds, records and moves do what a plain list of sightings would" (seed: Int)
+    with scenarios {
+  set_time_limit(120s)
+  var rng = random.new(seed), noted = List<Noted>(), patterns = Map<Text, List<[u8; 32]>>()
+  with_tool(() => {
+    for i in 0..6 {
+      file = specks_again(i / 3, i % 3)
+      write_file("{i / 3}-{i % 3}", file)
+      patterns["{i / 3}-{i % 3}"] = pattern.of_picture(picture.decode(file))
+    }
+
+    for step in 0..12 {
+      name: Text = ["a", "B", "ab"][rng.below(3)]
+      date: Text = ["-", "2025-12-31", "2026-01-02"][rng.below(3)]
+      shell = "{rng.below(2)}-{rng.below(3)}"
+      dated = if date == "-" { "" } else { "--date {date}" }
+      is_known = noted.any(one => one.name == name)
+      has_flag = rng.below(3) == 0
+      kind = if step == 0 { 0 } else { rng.below(5) }
+      numbers = List.filled_by(1 + rng.below(2), _ => Int(1 + rng.below(noted.size + 1)))
+      (command, is_allowed) = match kind {
+        0 => ("add site {shell} --name {name} {dated}", not is_known)
+        1 | 2 => (
+          "record site {name} {shell} {dated} {if has_flag { "--anyway" } else { "" }}",
+          is_known
+            and noted.all(one => one.picture != shell)
+            and (has_flag or noted.any(one => one.name == name and one.picture[0] == shell[0])),
+        )
+        else => (
+          "move site {name} {numbers.map(n => "{n}").join(" ")} {if has_flag { "--new" } else { "" }}",
+          is_known != has_flag
+            and Set.of(numbers).size == numbers.size
+            and numbers.all(n => n <= noted.size and noted[n - 1].name != name),
+        )
+      }
+
+      expect run_command(command).exit_code == if is_allowed { 0 } else { 2 }
+      if is_allowed and kind <= 2 { noted.push(Noted { name, date, picture: shell }) }
+      if is_allowed and kind > 2 {
+        for n in numbers { noted[n - 1].name = name }
+      }
+
+      expect run_command("history site") == noted_sheet(noted)
+    }
+
+    seen = noted[rng.below(noted.size)].picture
+    all = plain.ranking(
+      patterns[seen],
+      noted.map(one => (copy one.name, copy patterns[one.picture])),
+    )
+    expect run_command("identify site {seen}") == says(report.text(Ranking {
+      animals: all.size,
+      close: all.count(((score, _)) => score <= 55 * 32),
+      likeliest: all.map(((score, name)) => ranking.Candidate { score, name }),
+    }))
+  })
+}
+
+test "a record or a move takes turns with a colleague's change" with scenarios {
+  set_time_limit(120s)
+  (mine, theirs) = each(
+    ("record site ada day/p4.pgm", "record site twin day/p4.pgm"),
+    ("record site twin day/p4.pgm", "move site ada 3"),
+    ("move site ada 3", "record site twin day/p4.pgm"),
+    ("move site ada 3", "move site twin 1"),
+    ("move site cy 3 --new", "add site cy"),
+  )
+
+  with_site(() => check_concurrent(mine, theirs, reads: ["history site"]))
+}
+
+test "whatever fails during a record, the catalog is the old one or the new one" with scenarios {
+  set_time_limit(120s)
+  var known = Catalog()
+  known.add(Label { name: "ada" }, List.filled(32 * 32, u8(1)))
+  with_tool(() => {
+    write_file("site", known.encode())
+    check_all_or_nothing("record site ada cy --anyway", reads: ["history site"])
+  })
+}
+
+test "whatever fails during a move, the catalog is the old one or the new one" with scenarios {
+  scenarios.run(main_without_pictures, autostart: false, () => {
+    expect run_command("add site ada bo cy").exit_code == 0
+    check_all_or_nothing("move site ada 2 3", reads: ["history site"])
   })
 }

@@ -64,3 +64,11 @@ print(f"{1000 * seconds:.0f} ms for each lookup")
 
 enlarge("later/shell-0001.pgm", "large.pgm")
 print("a large picture:", identify("large.pgm", "shell-0001"))
+
+# slow/sightings.py goes on to five sightings each.
+moved = run("move", "site", name(1), *range(1001, ANIMALS + 1))
+assert moved == ["Moved 1,000 sightings to shell-0001. The catalog has 1,000 animals."], moved
+recorded = run("record", "site", name(1), "large.pgm")
+assert recorded == ["Recorded shell-0001 as sighting 2001."], recorded
+assert identify("large.pgm", name(1)) == identify(f"known/{names[-1]}.pgm", name(1)) == 0
+assert len(run("history", "site", "--name", name(1))) == 1 + 1002

@@ -52,6 +52,22 @@ for round in 1 2 3 4 5 6 7 8 9 10; do
   [ "$(wc -l < out)" -eq 8 ] || { echo "expected 8 animals, but got: $(cat out)"; exit 1; }
 done
 
+# Colleagues record and move at the same moment. Each picture is offered twice, and saved once.
+expect_exit 0 "$PROGRAM" add busy known/*.pgm
+for day in 2 3 4 5; do
+  expect_exit 0 "$PROGRAM" invent "day-$day" --animals 1 --sighting "$day"
+done
+for day in 2 3 4 5 2 3 4 5; do
+  "$PROGRAM" record busy shell-0001 "day-$day/shell-0001.pgm" >> recorded 2> /dev/null &
+done
+"$PROGRAM" move busy shell-0001 2 > /dev/null &
+"$PROGRAM" move busy shell-0001 3 > /dev/null &
+wait
+sort recorded > in-order
+printf 'Recorded shell-0001 as sighting %s.\n' 4 5 6 7 | cmp - in-order
+expect_exit 0 "$PROGRAM" history busy --name shell-0001
+[ "$(wc -l < out)" -eq 8 ] || { echo "expected 7 sightings, but got: $(cat out)"; exit 1; }
+
 # A pipe can't be read in pieces, and gives the same answer.
 expect_exit 0 "$PROGRAM" identify site later/shell-0002.pgm
 cat site | "$PROGRAM" identify /dev/stdin later/shell-0002.pgm | cmp - out
