@@ -190,16 +190,40 @@ pub fn Catalog.animals(self) -> List<Text> {
   claim result == animals_of(@sightings())
 
   var names = Set<Text>()
-  for label in @labels { names.add(label.name) }
+  for i, label in @labels {
+    invariant names.keys() == animals_of(@sightings()[..i])
+
+    names.add(label.name)
+  }
+
   names.keys()
 }
 
-// Returns the saved name of the animal with exactly this name, or else of the only one whose name
-// reads the same.
+// Whether `name` is a known animal's, and is exactly what was asked for, or else is the only one
+// that reads the same.
+pub spec fn means(asked: Str, name: Str, known: [Sighting]) -> Bool {
+  (any sighting in known { sighting.name == name })
+    and (name == asked or every sighting in known {
+      (reading(sighting.name) == reading(asked)) == (sighting.name == name)
+    })
+}
+
+// Returns a known animal's name as it was saved.
 pub fn Catalog.find_animal(self, asked: Str) -> Name {
+  claim if succeeds {
+    means(asked, result, @sightings())
+  } else {
+    every sighting in @sightings() { not means(asked, sighting.name, @sightings()) }
+  }
+
   if @labels.first_where(label => label.name == asked) is some(exact) { return exact.name }
   wanted = reading(asked)
   alike = @labels.filter(label => reading(label.name) == wanted)
+  prove every i, label in @labels { @sightings()[i].name == label.name }
+  prove every label in alike {
+    reading(label.name) == wanted and any sighting in @sightings() { sighting.name == label.name }
+  }
+
   first = alike.first() else fail NotKnown.nobody
   if alike.any(label => label.name != first.name) { fail NotKnown.several }
   first.name
@@ -235,8 +259,32 @@ pub fn Catalog.add(edit self, label: Label, descriptors: [u8]) {
 
 pub type BadNumber = unknown(Int) | twice(Int) | already(Int)
 
+// Whether each number is that of another animal's sighting, and is only there once.
+pub spec fn can_move(name: Str, numbers: [Int], known: [Sighting]) -> Bool {
+  numbers.all_distinct(number => number)
+    and every number in numbers { 1 <= number <= known.size and known[number - 1].name != name }
+}
+
+// The sightings with these numbers change their animal, and nothing else changes.
+pub spec fn moved(name: Str, numbers: [Int], known: [Sighting]) -> List<Sighting> {
+  range_list(0, known.size)
+    .map(i => if numbers.has(i + 1) { Sighting { ..known[i], name } } else { known[i] })
+}
+
+// Whether each sighting is still there, with its number, date, file name and descriptors.
+pub spec fn are_kept(was: [Sighting], now: [Sighting]) -> Bool {
+  was.size <= now.size and every i, sighting in was {
+    now[i].date == sighting.date
+      and now[i].picture == sighting.picture
+      and now[i].descriptors == sighting.descriptors
+  }
+}
+
 // Gives the sightings with these numbers to the animal with this name.
 pub fn Catalog.move(edit self, name: Name, numbers: [Int]) {
+  claim succeeds == can_move(name, numbers, (old self).sightings())
+  claim if succeeds { @sightings() == moved(name, numbers, (old self).sightings()) }
+
   var given = Set<Int>()
   for number in numbers {
     if not (1 <= number <= @labels.size) { fail BadNumber.unknown(number) }
@@ -312,8 +360,11 @@ pub fn Catalog.encode(take self) -> List<u8> {
   claim sightings_in(result) == @sightings()
 
   front = @front()
+  spec head = front
+  spec body = @patterns.descriptors
   var file = take @patterns.descriptors
   file.replace_range(0, 0, front)
+  proof front_and_body(file, head, body)
   file
 }
 

@@ -4,6 +4,14 @@ import ./catalog { Label }
 data Row { number: Size, label: Label }
 
 // Rows go by name, then by date with the undated first, and then by number.
+spec fn Row.may_precede(self, next: Row) -> Bool {
+  if @label.name != next.label.name { return @label.name.bytes < next.label.name.bytes }
+  if @label.date == next.label.date { return @number <= next.number }
+  later = next.label.date else return false
+  date = @label.date else return true
+  (date.year, date.month, date.day) < (later.year, later.month, later.day)
+}
+
 fn Row.order(self) -> (Str, Int, Size) {
   day = if @label.date is some(date) { date.year * 10_000 + date.month * 100 + date.day } else { 0 }
   (@label.name[..], day, @number)
@@ -11,6 +19,20 @@ fn Row.order(self) -> (Str, Int, Size) {
 
 // Returns a row for each of one animal's sightings, or of all.
 fn rows(labels: [Label], only: Str?) -> List<Row> {
+  // Each of those sightings is there once, under its own number.
+  claim result.all_distinct(row => row.number)
+  claim every row in result {
+    labels.get(row.number - 1) == row.label and (only is none or only == row.label.name)
+  }
+
+  claim every i, label in labels {
+    if only is none or only == label.name {
+      any row in result { row.number == i + 1 }
+    }
+  }
+
+  claim every i in 1..result.size { result[i - 1].may_precede(result[i]) }
+
   List
     .filled_by(labels.size, i => Row { number: i + 1, label: labels[i] })
     .filter(row => only is none or only == row.label.name)

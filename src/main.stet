@@ -591,6 +591,26 @@ fn decode_existing(file: cli.File, saved: [u8]?) -> Catalog {
   decode_catalog(file, saved else fail io.error(file.path(), :missing))
 }
 
+// Whether both files are undamaged catalogs, and the second has the first's sightings unchanged and
+// then this one, which the rules allow.
+spec fn is_recorded(
+  saved: [u8]?,
+  updated: [u8],
+  asked: Str,
+  seen: Pattern,
+  options: Record,
+) -> Bool {
+  saved is some(contents)
+    and catalog.sightings_in(contents) is some(was)
+    and catalog.sightings_in(updated) is some(now)
+    and now.last() is some(last)
+    and now == was + [last]
+    and last.descriptors == hamming.joined(seen)
+    and last.date == options.date
+    and catalog.means(asked, last.name, was)
+    and recording.is_allowed(was, last.name, seen, options.anyway)
+}
+
 // Returns a saved catalog with another sighting, and what to say once that has been saved.
 fn with_recorded(
   file: cli.File,
@@ -600,6 +620,8 @@ fn with_recorded(
   seen: Pattern,
   options: Record,
 ) -> (List<u8>, Text) {
+  claim if succeeds { is_recorded(saved, result.0, asked, seen, options) }
+
   var known = decode_existing(file, saved)
   name = find_animal(file, known, asked)
   recording.check(known, name, seen, options.anyway) catch refusal {
@@ -618,9 +640,15 @@ fn with_recorded(
 
 // The catalog is checked inside the update, so that no colleague can change it in between.
 fn record_sighting(file: cli.File, asked: Str, shell: cli.File, options: Record) {
+  claim before io.update(path, _, _, _) { path == file.path() and read_pattern(shell) returned _ }
+  claim before Console.print(_) { io.update returned _ }
+  claim if succeeds { io.update returned _ }
+
   seen = read_pattern(shell)
   var news = ""
   io.update(file.path(), saved => {
+    claim if succeeds { is_recorded(saved, result, asked, seen, options) }
+
     (updated, done) = with_recorded(file, saved, asked, shell, seen, options)
     news = done
     updated
@@ -640,6 +668,23 @@ fn new_animal(file: cli.File, known: Catalog, asked: Str) -> Name {
   name
 }
 
+// Whether both files are undamaged catalogs, and differ by just this move, which the rules allow.
+spec fn is_moved(saved: [u8]?, updated: [u8], asked: Str, numbers: [Int], options: Move) -> Bool {
+  saved is some(contents)
+    and catalog.sightings_in(contents) is some(was)
+    and catalog.sightings_in(updated) is some(now)
+    and catalog.are_kept(was, now)
+    and any name: Name {
+      now == catalog.moved(name, numbers, was)
+        and catalog.can_move(name, numbers, was)
+        and if options.new {
+          name == asked and catalog.are_free([Label { name }], was)
+        } else {
+          catalog.means(asked, name, was)
+        }
+    }
+}
+
 // Returns a saved catalog with some sightings moved, and what to say once that has been saved.
 fn with_moved(
   file: cli.File,
@@ -648,6 +693,8 @@ fn with_moved(
   numbers: [Int],
   options: Move,
 ) -> (List<u8>, Text) {
+  claim if succeeds { is_moved(saved, result.0, asked, numbers, options) }
+
   var known = decode_existing(file, saved)
   name = if options.new { new_animal(file, known, asked) } else { find_animal(file, known, asked) }
   known.move(name, numbers) catch bad {
@@ -666,8 +713,14 @@ fn with_moved(
 }
 
 fn move_sightings(file: cli.File, asked: Str, numbers: [Int], options: Move) {
+  claim before io.update(path, _, _, _) { path == file.path() }
+  claim before Console.print(_) { io.update returned _ }
+  claim if succeeds { io.update returned _ }
+
   var news = ""
   io.update(file.path(), saved => {
+    claim if succeeds { is_moved(saved, result, asked, numbers, options) }
+
     (updated, done) = with_moved(file, saved, asked, numbers, options)
     news = done
     updated
@@ -706,7 +759,7 @@ fn run(command: Command) -> u8 {
   }
 
   claim if command is not :invent(_, _) { io.make_folders never called }
-  claim if command is :identify(_, _, _) | :list(_) | :history(_, _) { io.save_new never called }
+  claim if command is not :add(_, _, _) | :invent(_, _) { io.save_new never called }
 
   claim never uses io.update except [add_to_saved, record_sighting, move_sightings]
 
@@ -718,6 +771,14 @@ fn run(command: Command) -> u8 {
   // `add` only exits with 0 once it has added the pictures that it was given.
   claim if succeeds and command is :add(file, pictures, options) {
     add_animals(file, pictures, options) returned _
+  }
+
+  claim if succeeds and command is :record(file, name, shell, options) {
+    record_sighting(file, name, shell, options) returned _
+  }
+
+  claim if succeeds and command is :move(file, name, numbers, options) {
+    move_sightings(file, name, numbers, options) returned _
   }
 
   claim if succeeds and command is not :identify(_, _, _) { result == 0 }

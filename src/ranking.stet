@@ -197,10 +197,19 @@ fn Ranking.of_sightings(names: [Str], scores: [Int], top: Size) -> Ranking {
   var least = Map<Str, Int>()
   least.reserve(names.size)
   for i, score in scores {
+    spec so_far = by_animal(candidates(names, scores)[..i])
+
+    invariant least.size == so_far.size
+    invariant every at, animal in so_far {
+      least.key_at(at) == animal.name and least.value_at(at) == animal.score
+    }
+
+    prove candidates(names, scores)[..i + 1][..i] == candidates(names, scores)[..i]
     edit kept = least.get_or_insert(names[i], score)
     kept = min(kept, score)
   }
 
+  prove candidates(least.keys(), least.values()) == by_animal(candidates(names, scores))
   Ranking(least.keys(), least.values(), top)
 }
 
@@ -233,7 +242,7 @@ pub proof fn own_entry_is_at_zero(
   require every spot in seen { saved.has(spot) }
   claim ranking.close > 0 and ranking.likeliest.size > 0 and ranking.likeliest[0].score == 0
   claim ranking.likeliest.has(Candidate { score: 0, name: own.name })
-    or (ranking.likeliest.size == top < sightings.size
+    or (ranking.likeliest.size == top < ranking.animals
       and every other in ranking.likeliest { other.score == 0 and other.name < own.name })
 
   all = plain_candidates(seen, sightings)
@@ -260,6 +269,8 @@ pub proof fn order_is_ignored(
     score: plain_score(seen, sighting.descriptors),
     name: sighting.name,
   })
+
+  same_animals(plain_candidates(seen, sightings), plain_candidates(seen, shuffled))
 }
 
 // Returns each sighting's score.

@@ -1,11 +1,25 @@
 // Decides whether a picture may be saved as another sighting of a known animal.
-import ./catalog { Catalog }
+import ./catalog { Catalog, Sighting }
 import ./pattern { Pattern }
-import ./ranking
+import ./ranking { plain_score }
 
 pub type Refusal = already(number: Size) | far
 
+pub spec fn is_allowed(known: [Sighting], name: Str, seen: Pattern, anyway: Bool) -> Bool {
+  (every sighting in known { plain_score(seen, sighting.descriptors) != 0 })
+    and (anyway or any sighting in known {
+      sighting.name == name and plain_score(seen, sighting.descriptors) <= 55 * 32
+    })
+}
+
 pub fn check(known: Catalog, name: Str, seen: Pattern, anyway: Bool) {
+  spec all = known.sightings()
+  claim succeeds == is_allowed(all, name, seen, anyway)
+  claim match all.find_where(sighting => plain_score(seen, sighting.descriptors) == 0) {
+    some(at) => fails :already(number) and number == at + 1
+    none => succeeds or fails :far
+  }
+
   scores = ranking.score_all(known, seen)
   if scores.find(0) is some(at) { fail Refusal.already(at + 1) }
   if anyway { return }

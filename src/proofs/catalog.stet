@@ -12,3 +12,13 @@ pub proof fn Front.describes(self, file: [u8], size: Int) {
 
   prove not file.starts_with(first_signature)
 }
+
+proof fn front_and_body(file: List<u8>, front: List<u8>, body: List<u8>) {
+  require file == front + body, file.size <= Size.max_items(), front_end(front) == front.size
+  claim if index_in(front) is some(index) and is_sound(index, body) {
+    sightings_in(file) == listed(index, body)
+  }
+
+  prove file[..front.size] == front and file[front.size..] == body
+  prove front_end(file) == front.size
+}

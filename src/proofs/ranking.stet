@@ -79,6 +79,40 @@ proof fn the_best_come_first(all: [Candidate], worst: Int, top: Size) {
   prove all.sorted() == best.sorted() + rest.sorted()
 }
 
+proof fn nearest_is_kept(a: [Candidate], b: [Candidate], animal: Candidate) {
+  require is_permutation(a, b), by_animal(a).has(animal)
+  claim by_animal(b).has(animal)
+
+  permutation_has_same_items(a, b)
+  prove b.has(animal)
+  prove every other in a {
+    if other.name == animal.name { animal.score <= other.score }
+  }
+
+  prove every other in by_animal(b) { a.has(other) }
+}
+
+proof fn is_there_once(all: [Candidate], one: Candidate) {
+  require all.all_distinct(animal => animal.name)
+  claim all.count_of(one) == Int(all.has(one))
+
+  if all.size > 0 { is_there_once(all[..all.size - 1], one) }
+}
+
+proof fn same_animals(a: [Candidate], b: [Candidate]) {
+  require is_permutation(a, b)
+  claim is_permutation(by_animal(a), by_animal(b))
+
+  prove every one in by_animal(a) + by_animal(b) {
+    by_animal(a).count_of(one) == by_animal(b).count_of(one)
+  } by {
+    if by_animal(a).has(one) { nearest_is_kept(a, b, one) }
+    if by_animal(b).has(one) { nearest_is_kept(b, a, one) }
+    is_there_once(by_animal(a), one)
+    is_there_once(by_animal(b), one)
+  }
+}
+
 proof fn pieces_add_up(
   pieces: [List<Int>],
   seen: [Descriptor],
