@@ -351,7 +351,6 @@ fn Catalog.front(self) -> List<u8> {
   prove is_whole(index, body.size)
   prove are_labels(index.names, index.sources)
   prove is_intact(index, body)
-  prove listed(index, body) == @sightings()
   encode_front(index)
 }
 

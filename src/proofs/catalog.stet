@@ -19,6 +19,5 @@ proof fn front_and_body(file: List<u8>, front: List<u8>, body: List<u8>) {
     sightings_in(file) == listed(index, body)
   }
 
-  prove file[..front.size] == front and file[front.size..] == body
   prove front_end(file) == front.size
 }

@@ -83,7 +83,6 @@ proof fn nearest_is_kept(a: [Candidate], b: [Candidate], animal: Candidate) {
   require is_permutation(a, b), by_animal(a).has(animal)
   claim by_animal(b).has(animal)
 
-  permutation_has_same_items(a, b)
   prove b.has(animal)
   prove every other in a {
     if other.name == animal.name { animal.score <= other.score }
@@ -103,6 +102,7 @@ proof fn same_animals(a: [Candidate], b: [Candidate]) {
   require is_permutation(a, b)
   claim is_permutation(by_animal(a), by_animal(b))
 
+  // Each list has the other's animals, and neither has one twice.
   prove every one in by_animal(a) + by_animal(b) {
     by_animal(a).count_of(one) == by_animal(b).count_of(one)
   } by {
