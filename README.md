@@ -20,11 +20,14 @@ That's a known animal on another day, with another heading, other light, mud and
        2     76.78  far    shell-0005
        3     77.41  far    shell-0018
 
-The other is a stranger. It's only added when you say so:
+Record that sighting, and the animal is known by both pictures. The other is a stranger, and is
+only added when you say so:
 
+    ./tortoise record site.catalog shell-0020 today/shell-0020.pgm --date 2026-05-03
     ./tortoise identify site.catalog today/shell-0021.pgm
     ./tortoise add site.catalog today/shell-0021.pgm --name "Old Bo"
     ./tortoise list site.catalog
+    ./tortoise history site.catalog --name shell-0020
 
 `add` names each animal after its file unless you give `--name`, and adds all of them or none. It
 refuses a name that's taken, or that reads the same as one that is. Two names read the same if
@@ -33,8 +36,28 @@ plain one, and accents are composed (NFC). `Ada` and `ada` differ, as do `Zoe` a
 saved and printed as they were given.
 
 `identify` exits with 0 if an animal looks close and 1 if none does. Every command exits with 2 for
-trouble, or with 101 if its output couldn't be written, as on a full disk. An `add` that loses its
-output has still added the animals.
+trouble, or with 101 if its output couldn't be written, as on a full disk. An `add`, `record` or
+`move` that loses its output has still made its change.
+
+## Sightings
+An animal has one or more sightings. Each has a number, its picture's file name, and a date if you
+gave `add` or `record` a `--date YYYY-MM-DD`. Numbers run from 1 across the catalog, and never
+change.
+
+- `record CATALOG NAME PICTURE` saves another sighting of a known animal. It refuses a picture that
+  `add` would, one that's at distance zero from any sighting, and one that doesn't look close to
+  that animal. `--anyway` lifts only the last of those.
+- `move CATALOG NAME NUMBERS...` gives sightings to a known animal, or with `--new` to a new one. An
+  animal that's left with none is gone, and its name is free. So this merges, splits and renames.
+- `history CATALOG [--name NAME]` prints a header and a line for each sighting, with tabs between
+  the fields and `-` for what's missing. They go by name, then date with the undated first, then
+  number.
+
+NAME means the animal with exactly that name, or else the only one whose name reads the same.
+
+Catalogs from every earlier release still work. Each entry is one sighting, with no date or file
+name. **Once this release has saved a catalog, earlier ones can't read it,** so colleagues who share
+one should upgrade together.
 
 ## Pictures
 Pictures are PGM files (P5 or P2, 8 or 16 bits), at least 64 pixels each way, and better 256 or
@@ -60,17 +83,18 @@ the entries with exactly the descriptors that were saved for that picture, at 0.
 2. Each spot gets a 256-bit descriptor. A bit says which of two places near the spot is darker, and
    the places turn and scale with the spot. A spot within 55 bits of a stronger one is a repeat, and
    is left out (src/pattern.stet).
-3. Each descriptor is paired with the nearest of a known animal's, by Hamming distance. Bytes are
+3. Each descriptor is paired with the nearest of a sighting's, by Hamming distance. Bytes are
    split into nibbles, which vector shuffles look up in tables of 16 entries. Each entry serves
    two known descriptors at once (src/hamming.stet).
-4. The animal's distance is the mean of the 32 best pairs, from 0 to 256. Up to 55 looks close, and
-   ties go by name, in byte order (src/ranking.stet).
+4. A sighting's distance is the mean of the 32 best pairs, from 0 to 256, and an animal's is the
+   least of its sightings'. Up to 55 looks close, and ties go by name, in byte order
+   (src/ranking.stet).
 
 Among 2,000 invented animals, all of 2,000 repeat sightings ranked their own animal first, at 10 to
 44. None of 2,000 strangers came nearer than 66. **It hasn't been tried on real shells.**
 
 ## Speed
-With 2,000 animals, on four cores with AVX-512:
+With 2,000 animals of one sighting each, on four cores with AVX-512:
 
 | | Time | With only AVX2 | Memory |
 |-|-|-|-|
@@ -82,8 +106,11 @@ The catalog is 8 MB. `identify` reads it, and a large binary picture, in pieces 
 or a text picture is read whole, and so is a picture whose middle may be coarse, and the catalog for
 one that's refused. `slow/season.py FOLDER PROGRAM...` times a season's work.
 
-A catalog from the first release still opens, and takes 17 ms to search until the next `add` saves
-it in the new layout. The first release can't read that.
+With five sightings each, on a machine about half as fast, `identify` takes 28 ms, `history` 39,
+`move` 113 and `record` 154. The last two save the whole catalog again. `slow/sightings.py PROGRAM`
+checks and times them.
+
+A catalog from the first release takes 17 ms to search, until a change saves it in the new layout.
 
 ## What's proved, and what's tested
 `stet prove --list-claims` has the exact words. Unless it's about panics, a claim covers the calls
@@ -91,33 +118,47 @@ that return. No claim is left to tests.
 
 Proved about matching:
 - The vector code's distances are exactly those of counting bit by bit, with AVX-512 or without, and
-  an animal's score is the total of its 32 least.
-- For a picture that it accepts, `identify` ranks every animal in the catalog's file once, from its
-  own descriptors and under its own name, whether it reads the file whole or in pieces. Those shown
-  are the start of the ranking by score and then name, and the order that they were added in makes
-  no difference.
-- If an entry has all of that picture's descriptors, it's at zero and the verdict is that an animal
-  looks close. Only others at zero, with earlier names, can push it out of those shown.
-- If a refused picture gets a ranking, that has at least one entry. It counts just those with
-  exactly the descriptors that are looked for, and shows them at zero, by name, up to `--top`. That
-  these descriptors are the ones that earlier releases saved is only tested.
+  a sighting's score is the total of its 32 least.
+- For a picture that it accepts, `identify` scores each sighting in the catalog's file from its own
+  descriptors alone, and ranks every animal once, at the least of its sightings' scores, whether it
+  reads the file whole or in pieces. Those shown are the start of the ranking by score and then
+  name, and the order that the sightings were saved in makes no difference.
+- If a sighting has all of that picture's descriptors, the animal that holds it is at zero, and the
+  verdict is that an animal looks close. Only others at zero, with earlier names, can push it out of
+  those shown.
+- If a refused picture gets a ranking, that has at least one animal. It counts just those that hold
+  exactly the descriptors that are looked for, and shows each once, at zero, by name, up to `--top`.
+  That these descriptors are the ones that earlier releases saved is only tested.
 - `identify` prints the ranking's report and nothing else. The verdict counts all that look close,
   shown or not, and each row ends with its animal's name and the right one of `close` and `far`.
 - `identify` exits with 0 if an animal looks close, and with 1 if none does. A command that fails
   after its arguments were accepted exits with 2, and `identify` has then printed no ranking. This
   leaves out output that's lost, which changes the code.
-- No ranking comes from a catalog with a wrong size, a wrong checksum or two identical names.
+- No ranking comes from a catalog with a wrong size or a wrong checksum, or from an earlier
+  release's that has two identical names.
 
 Proved about catalogs:
-- A catalog reads back as it was saved. In either layout, a file decodes just when it's undamaged
+- A catalog reads back as it was saved. In any layout, a file decodes just when it's undamaged
   (src/layout.stet says what that means).
-- What `add` saves is the animals that were there, unchanged, and then each new picture's pattern
+- What `add` saves is the sightings that were there, unchanged, and then each new picture's pattern
   under its name. It doesn't save over a damaged catalog, and only says "Added" or exits with 0
   after the save.
-- No name that `add` saves for a new animal has the same reading as another in the catalog, and its
-  check of readings refuses no other name. Working out a name's reading is only tested.
-- Every animal has 32 to 128 descriptors.
-- `identify` and `list` write no file, and `invent` only asks for new files and folders.
+- What `record` saves is the sightings that were there, unchanged, and then one with the given date,
+  under the animal that NAME means. Its descriptors aren't at zero from any sighting, and without
+  `--anyway` they look close to that animal. Its check of distances refuses no others, and finds the
+  lowest number that's at zero. That the descriptors and file name are the picture's is only tested.
+- What `move` saves differs only in the animal that holds the numbered sightings, which is the one
+  that NAME means, or the new one. Its check of numbers refuses just those that are unknown, given
+  twice or already that animal's.
+- `record` and `move` don't start a catalog or save over a damaged one, and only print or exit with
+  0 after the save.
+- No name that `add` or `move --new` saves for a new animal has the same reading as another in the
+  catalog, and their check of readings refuses no other name. Looking up a known animal fails just
+  when NAME means none. Working out a name's reading is only tested.
+- The rows that `history` lays out have each of the wanted sightings once, under its own number, and
+  in the order given above. Turning them into text is only tested.
+- Every sighting has 32 to 128 descriptors.
+- `identify`, `list` and `history` write no file, and `invent` only asks for new files and folders.
 
 Proved about pictures:
 - A decoded picture has a pixel for each place, and none paler than white. A binary one has its
@@ -129,8 +170,8 @@ Proved about pictures:
   that repeats only counts once.
 
 Where the proofs stop:
-- They take it that the catalog's file isn't changed in place while `identify` reads it. `add` never
-  does that, since it replaces the file.
+- They take it that the catalog's file isn't changed in place while `identify` reads it. No command
+  does that, since each change replaces the file.
 - They take Stet's libraries at their word, such as that `cores.map` gives a plain loop's results.
 - Damage that leaves every CRC-32 right can't be seen.
 - They don't say that a picture gets the right descriptors, or that a stranger looks far.
@@ -147,9 +188,10 @@ Only tested:
 - How well the descriptors tell animals apart, and that finding them never panics.
 - That a picture with too few different spots is refused, and a large one with a pixel paler than
   white.
-- That good pictures are accepted, and that `identify` and `add` succeed when nothing is wrong.
-- That an `add` is all or nothing through a kill, a power loss, a failing disk or another `add`.
-- Reading the numbers in a PGM header or a text picture, which names are allowed, and naming an
-  animal after its file.
+- That good pictures are accepted, and that the commands succeed when nothing is wrong.
+- That an `add`, a `record` or a `move` is all or nothing through a kill, a power loss, a failing
+  disk or a colleague's change.
+- Reading the numbers in a PGM header or a text picture, which names and dates are allowed, naming
+  an animal after its file, and the `?` in a file name.
 - The rest of the report, including each distance's digits, which are tried for every score, and
-  what `list` prints.
+  what the other commands print.

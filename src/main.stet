@@ -262,7 +262,7 @@ fn decode_catalog(file: cli.File, saved: [u8]) -> Catalog {
 
 fn read_catalog(file: cli.File) -> Catalog { decode_catalog(file, io.read(file.path())) }
 
-// Returns the scores of a piece's animals. `size` is the size of the file's front.
+// Returns the scores of a piece's sightings. `size` is the size of the file's front.
 fn read_scores(file: io.File, front: Front, size: Size, probe: Probe, piece: Size) -> List<Int> {
   require piece < ranking.piece_count(front), probe.descriptors.size >= pattern.min_spots
   claim if succeeds and piece == 0 { front.has_labels() }
@@ -279,7 +279,7 @@ fn read_scores(file: io.File, front: Front, size: Size, probe: Probe, piece: Siz
   ranking.score_piece(probe, front, first, end, descriptors)
 }
 
-// Scores a catalog's animals as all cores read it, a piece at a time.
+// Scores a catalog's sightings as all cores read it, a piece at a time.
 fn score_in_pieces(file: io.File, front: Front, size: Size, probe: Probe) -> List<List<Int>> {
   require probe.descriptors.size >= pattern.min_spots
   claim if succeeds { front.has_labels() }
