@@ -1,18 +1,25 @@
 # Notes
 
 ## Open questions about the spec
-None.
+- Should a picture that's saved as an earlier sighting, and not one of the latest five, still match
+  its animal at zero? The ticket for the latest five would measure it like any other, so it could
+  get "none looks close". But SPEC.md and rule 3 say zero, and the ticket doesn't name them, so they
+  stand. An earlier sighting counts for a picture just when it has every one of that picture's
+  descriptors. It doesn't count for a retouched copy, even one that `record` calls "already" there.
 
 ## Rules that must always hold
 1. Every distance is what counting the differing bits one by one would give.
-2. Each animal is ranked once, by the least of its sightings' distances, and spots from different
-   pictures are never pooled. Animals that tie come in the order of their names, whatever order they
-   were added in.
-3. A picture that any release saved matches the animal that now holds it at distance zero.
+2. Each animal is ranked once, by the least of its five latest sightings' distances, unless rule 3
+   puts it at zero. Those are the last five that `history` prints for it, and `record` judges "far"
+   by the same ones. Spots from different pictures are never pooled. Animals that tie come in the
+   order of their names, whatever order they were added in.
+3. A picture that any release saved matches the animal that now holds it at distance zero, however
+   many later sightings that animal has.
 4. No animal or sighting is added unless I ask for it. `identify`, `list` and `history` never change
    the catalog.
 5. A saved sighting is never lost, and keeps its number, date, file name and descriptors. It belongs
-   to exactly one animal, which only `move` changes.
+   to exactly one animal, which only `move` changes. `history` shows it and `move` takes it, even if
+   it isn't among the latest five.
 6. I'm never given a match from a damaged catalog.
 7. A picture that shows too little to tell, such as a coarse or repeating one, is never added or
    recorded, and is never shown any animal but those that hold its own entries.
