@@ -1,4 +1,5 @@
 // Lays out sightings for a spreadsheet.
+import time { Date }
 import ./catalog { Label }
 
 data Row { number: Size, label: Label }
@@ -12,10 +13,12 @@ spec fn Row.may_precede(self, next: Row) -> Bool {
   (date.year, date.month, date.day) < (later.year, later.month, later.day)
 }
 
-fn Row.order(self) -> (Str, Int, Size) {
-  day = if @label.date is some(date) { date.year * 10_000 + date.month * 100 + date.day } else { 0 }
-  (@label.name[..], day, @number)
+// Returns a number that's greater for a later date, and least for none.
+pub fn date_order(given: Date?) -> Int {
+  if given is some(date) { date.year * 10_000 + date.month * 100 + date.day } else { 0 }
 }
+
+fn Row.order(self) -> (Str, Int, Size) { (@label.name[..], date_order(@label.date), @number) }
 
 // Returns a row for each of one animal's sightings, or of all.
 fn rows(labels: [Label], only: Str?) -> List<Row> {

@@ -24,3 +24,15 @@ test "a picture at zero from any animal's sighting is refused first, with the lo
   known = at_distances([("far", 90), ("z", 0), ("a", 0)])
   expect check(known, each("far", "z", "a"), seen, anyway: each(true, false)) fails :already(2)
 }
+
+test "only the five latest sightings can look close, but any can be the same picture" {
+  later = List.filled(4, ("a", 56)) + [("b", 1)]
+  check(at_distances([("a", 1)] + later), "a", seen, anyway: false)
+
+  known = at_distances([("a", 1)] + later + [("a", 56)])
+  expect check(known, "a", seen, anyway: false) fails :far
+  check(known, "a", seen, anyway: true)
+
+  holding = at_distances([("a", 0)] + later + [("a", 1)])
+  expect check(holding, each("a", "b"), seen, anyway: each(true, false)) fails :already(1)
+}
