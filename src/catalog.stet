@@ -471,6 +471,10 @@ pub fn Front.check_labels(self) {
   if not (are_sound and @names.all(is_name)) { fail Problem.not_catalog }
 }
 
+pub fn Front.dates(self) -> List<Date?> {
+  List.filled_by(@names.size, i => if @sources is some(all) { all[i].date } else { none })
+}
+
 fn Front.label(self, sighting: Size) -> Label {
   name = Name(@names[sighting])
   some(all) = @sources else return Label { name }

@@ -1,6 +1,6 @@
 // Picks the sightings that an animal is judged by, since shells grow and wear.
 import time { Date }
-import ./catalog { Catalog }
+import ./catalog { Catalog, Front }
 import ./history
 
 const most_latest = 5
@@ -27,3 +27,5 @@ pub fn choose(names: [Str], dates: [Date?]) -> List<Bool> {
 pub fn in_catalog(known: Catalog) -> List<Bool> {
   choose(known.labels.map(label => label.name[..]), known.labels.map(label => label.date))
 }
+
+pub fn in_front(front: Front) -> List<Bool> { choose(front.names, front.dates()) }

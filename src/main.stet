@@ -9,6 +9,7 @@ import ./detail { Tally }
 import ./hamming { Probe }
 import ./history
 import ./invent
+import ./latest
 import ./pattern { Pattern }
 import ./picture { Header }
 import ./plane { Plane }
@@ -263,7 +264,14 @@ fn decode_catalog(file: cli.File, saved: [u8]) -> Catalog {
 fn read_catalog(file: cli.File) -> Catalog { decode_catalog(file, io.read(file.path())) }
 
 // Returns the scores of a piece's sightings. `size` is the size of the file's front.
-fn read_scores(file: io.File, front: Front, size: Size, probe: Probe, piece: Size) -> List<Int> {
+fn read_scores(
+  file: io.File,
+  front: Front,
+  is_latest: [Bool],
+  size: Size,
+  probe: Probe,
+  piece: Size,
+) -> List<Int> {
   require piece < ranking.piece_count(front), probe.descriptors.size >= pattern.min_spots
   claim if succeeds and piece == 0 { front.has_labels() }
   claim every contents: List<u8> {
@@ -276,7 +284,7 @@ fn read_scores(file: io.File, front: Front, size: Size, probe: Probe, piece: Siz
   first = piece * sightings_in_piece
   end = min(first + sightings_in_piece, front.names.size)
   descriptors = read_piece(file, size + front.start(first), size + front.start(end))
-  ranking.score_piece(probe, front, first, end, descriptors)
+  ranking.score_piece(probe, front, is_latest, first, end, descriptors)
 }
 
 // Scores a catalog's sightings as all cores read it, a piece at a time.
@@ -290,7 +298,8 @@ fn score_in_pieces(file: io.File, front: Front, size: Size, probe: Probe) -> Lis
   }
 
   pieces = List.filled_by(ranking.piece_count(front), piece => Size(piece))
-  scores = cores.map(pieces, piece => read_scores(file, front, size, probe, piece))
+  is_latest = latest.in_front(front)
+  scores = cores.map(pieces, piece => read_scores(file, front, is_latest, size, probe, piece))
   prove every i, piece in pieces { piece == i }
   prove if pieces.size > 0 {
     pieces[0] == 0 and scores[0].size >= 0 and front.has_labels()

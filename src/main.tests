@@ -1053,7 +1053,7 @@ test "drawn adds, records and moves do what a plain list of sightings would" (se
     seen = noted[rng.below(noted.size)].picture
     all = plain.ranking(
       patterns[seen],
-      noted.map(one => (copy one.name, copy patterns[one.picture])),
+      noted.sorted_by(one => copy one.date).map(one => (copy one.name, copy patterns[one.picture])),
     )
     expect run_command("identify site {seen}") == says(report.text(Ranking {
       animals: all.size,
@@ -1090,5 +1090,115 @@ test "whatever fails during a move, the catalog is the old one or the new one" w
   scenarios.run(main_without_pictures, autostart: false, () => {
     expect run_command("add site ada bo cy").exit_code == 0
     check_all_or_nothing("move site ada 2 3", reads: ["history site"])
+  })
+}
+
+// Ada has six sightings of one day. The first looks like like1.pgm, and like none of her others.
+fn with_six_of_ada(scene: fn()) {
+  with_tool(() => {
+    write_file("a1.pgm", specks(7))
+    write_file("like1.pgm", specks_again(7, 1))
+    for day in 2..=6 { write_file("a{day}.pgm", specks_again(1, day)) }
+    write_file("bo.pgm", specks(2))
+    expect run_command(
+      "add site a1.pgm a2.pgm a3.pgm a4.pgm a5.pgm a6.pgm bo.pgm --date 2026-05-03"
+    ) == says("Added 7 animals. The catalog has 7.")
+    expect run_command("move site Ada 1 2 3 4 5 6 --new")
+      == says("Moved 6 sightings to Ada. The catalog has 2 animals.")
+    scene()
+  })
+}
+
+// What `identify` would give if Ada had just these pictures, and bo his one.
+fn judged_by(shell: Str, pictures: [Str]) -> CommandResult {
+  sightings = pictures.map(file => (Text("Ada"), pattern_in(file)))
+  all = plain.ranking(pattern_in(shell), sightings + [("bo", pattern_in("bo.pgm"))])
+  close = all.count(((score, _)) => score <= 55 * 32)
+  likeliest = all.map(((score, name)) => ranking.Candidate { score, name })
+  CommandResult {
+    exit_code: if close > 0 { 0 } else { 1 },
+    stdout: report.text(Ranking { animals: 2, close, likeliest }) + "\n",
+  }
+}
+
+fn pattern_in(file: Str) -> List<[u8; 32]> {
+  pattern.of_picture(picture.decode(read_file_bytes(file) else panic("the test wrote it")))
+}
+
+test "the ticket's season, in which an animal is judged by its five latest sightings"
+    with scenarios {
+  with_six_of_ada(() => {
+    stranger = run_command("identify site like1.pgm")
+    expect stranger.exit_code == 1
+    expect stranger == judged_by("like1.pgm", ["a2.pgm", "a3.pgm", "a4.pgm", "a5.pgm", "a6.pgm"])
+    expect run_command("record site Ada like1.pgm")
+      == trouble(`"like1.pgm": it looks far from Ada, so check the name, or give --anyway`)
+
+    // This is much the nearest to her second sighting, which only a dated one pushes out.
+    var like2 = specks_again(1, 2)
+    like2[like2.size / 2 + 25] ^= 128
+    write_file("like2.pgm", like2)
+    write_file("undated.pgm", specks(1))
+    write_file("june.pgm", specks_again(1, 9))
+    before = run_command("identify site like2.pgm")
+    expect run_command("record site Ada undated.pgm") == says("Recorded Ada as sighting 8.")
+    expect run_command("identify site like2.pgm") == before
+    expect run_command("record site Ada june.pgm --date 2026-06-10")
+      == says("Recorded Ada as sighting 9.")
+
+    after = run_command("identify site like2.pgm")
+    expect after.exit_code == 0 and after != before
+    expect after == judged_by("like2.pgm", ["a3.pgm", "a4.pgm", "a5.pgm", "a6.pgm", "june.pgm"])
+    expect run_command("history site --name Ada") == sheet([
+      "8|-|Ada|undated.pgm",
+      "1|2026-05-03|Ada|a1.pgm",
+      "2|2026-05-03|Ada|a2.pgm",
+      "3|2026-05-03|Ada|a3.pgm",
+      "4|2026-05-03|Ada|a4.pgm",
+      "5|2026-05-03|Ada|a5.pgm",
+      "6|2026-05-03|Ada|a6.pgm",
+      "9|2026-06-10|Ada|june.pgm",
+    ])
+  })
+}
+
+test "an earlier sighting counts again once it or a later one is moved away" with scenarios {
+  (number, holder) = each((1, "bo"), (6, "Ada"))
+  with_six_of_ada(() => {
+    expect run_command("move site bo {number}").exit_code == 0
+    expect run_command("identify site like1.pgm").stdout.lines()[2].ends_with("close  {holder}")
+    expect run_command("record site {holder} like1.pgm") == says("Recorded {holder} as sighting 8.")
+  })
+}
+
+test "an earlier sighting's own picture is still at zero, and is already there" with scenarios {
+  with_six_of_ada(() => {
+    expect run_command("identify site a1.pgm --top 1") == says("""
+      1 known animal looks close (distance 55 or less), of 2 in the catalog.
+      rank  distance  looks  animal
+         1      0.00  close  Ada
+      """)
+    expect run_command("record site Ada a1.pgm --anyway")
+      == trouble(`"a1.pgm": it's already in the catalog, as sighting 1`)
+  })
+}
+
+test "a refused picture still finds its own entry among the earlier sightings" with scenarios {
+  var known = catalog.decode(sample_without_repeats), rng = random.new(1)
+  for _ in 0..5 { known.add(Label { name: "thumb3" }, rng.bytes(32 * 32)) }
+  with_tool(() => {
+    write_file("site", known.encode())
+    write_file("seen", thumbnail(3))
+    expect run_command("identify site seen").stdout.lines()[2..]
+      == ["   1      0.00  close  thumb3"]
+  })
+}
+
+test "damage to an earlier sighting is noticed, though it doesn't count" with scenarios {
+  with_six_of_ada(() => {
+    var saved = read_file_bytes("site") else panic("it was just added to")
+    saved[catalog.front_size(saved, saved.size)] ^= 4
+    write_file("site", saved)
+    expect run_command("identify site bo.pgm") == trouble(`"site": the catalog is damaged`)
   })
 }

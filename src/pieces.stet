@@ -5,8 +5,15 @@ part of ranking
 pub const sightings_in_piece = 32
 
 // Scores the sightings from `first` up to `end`, given the piece of a file that has their
-// descriptors.
-pub fn score_piece(probe: Probe, front: Front, first: Size, end: Size, piece: [u8]) -> List<Int> {
+// descriptors. Those that don't count are still checked for damage.
+pub fn score_piece(
+  probe: Probe,
+  front: Front,
+  is_latest: [Bool],
+  first: Size,
+  end: Size,
+  piece: [u8],
+) -> List<Int> {
   require probe.descriptors.size >= scored_spots, first <= end <= front.names.size
   require piece.size == front.start(end) - front.start(first)
   claim every body: List<u8> {
@@ -26,7 +33,8 @@ pub fn score_piece(probe: Probe, front: Front, first: Size, end: Size, piece: [u
       }
     }
 
-    scores.push(score(probe, front.checked(sighting, piece, front.start(first))))
+    known = front.checked(sighting, piece, front.start(first))
+    scores.push(counted_score(probe, known, is_latest[sighting]))
   }
 
   scores

@@ -32,10 +32,18 @@ pub fn random_descriptors(edit rng: random.Rng, count: Size) -> List<[u8; 32]> {
   descriptors
 }
 
-// Returns each animal's score, with its name, best first. A sighting's score is the total of its 32
-// smallest distances, and an animal's is the least of its sightings'.
+// Returns each animal's score, with its name, best first, given the sightings from the earliest on.
+// A sighting's score is the total of its 32 smallest distances. An animal's is the least of its
+// last five sightings', or zero if it holds the picture itself.
 pub fn ranking(seen: [[u8; 32]], sightings: [(Text, List<[u8; 32]>)]) -> List<(Int, Text)> {
-  var all = sightings.map(((name, known)) => (copy name, nearest(seen, known).sorted()[..32].sum()))
+  var all = List<(Text, Int)>()
+  for i, (name, known) in sightings {
+    if seen.all(spot => known.has(spot)) { all.push((copy name, 0)) }
+    if sightings[i..].count(other => other.0 == name) <= 5 {
+      all.push((copy name, nearest(seen, known).sorted()[..32].sum()))
+    }
+  }
+
   all.sort()
   all.dedup_by(((name, _)) => copy name)
   all.map(((name, score)) => (score, copy name)).sorted()

@@ -7,6 +7,7 @@ import sorted
 import cpu/simd512
 import ./catalog { Sighting, Catalog, Front }
 import ./hamming { Descriptor, Probe, descriptor_bytes, lanes }
+import ./latest
 import ./pattern { Pattern }
 
 // Mud, glare and the ground spoil many of a picture's spots, so only its best matches count. Every
@@ -113,6 +114,24 @@ fn score(probe: Probe, known: [u8]) -> Int {
     probe.descriptors.map(spot => hamming.least_distance(spot, hamming.descriptors_in(known)))
   proof sorts_agree(nearest, plain)
   total_of_best(nearest)
+}
+
+// Whether a sighting was made from this very picture, as far as a catalog can tell. It may have
+// more spots than are `seen` today, since earlier releases saved those that repeat.
+fn is_own_entry(seen: [Descriptor], known: [u8]) -> Bool {
+  seen.all(spot => known.chunks(descriptor_bytes).any(saved => saved == spot[..]))
+}
+
+// It's worse than any score, so it's never the least of an animal's.
+const not_counted = Int.max_value()
+
+// An earlier sighting only counts for its own picture, which must never be taken for a stranger.
+fn counted_score(probe: Probe, known: [u8], is_latest: Bool) -> Int {
+  if is_latest or is_own_entry(probe.descriptors, known) {
+    score(probe, known)
+  } else {
+    not_counted
+  }
 }
 
 // Of all the `animals` in a catalog, `close` look close. The likeliest come nearest first, and
@@ -288,7 +307,12 @@ pub fn rank(known: Catalog, seen: Pattern, top: Size) -> Ranking {
   require top > 0
   claim result.is_plain(seen, known.sightings(), top)
 
-  scores = score_all(known, seen)
+  probe = Probe(seen)
+  is_latest = latest.in_catalog(known)
+  scores = parallel.filled_by(
+    known.labels.size,
+    i => counted_score(probe, known.patterns.get(i), is_latest[i]),
+  )
   names = List.filled_by(scores.size, i => known.labels[i].name[..])
   prove candidates(names, scores) == plain_candidates(seen, known.sightings())
   Ranking.of_sightings(names, scores, top)

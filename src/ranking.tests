@@ -83,3 +83,20 @@ test "spots from different pictures aren't pooled" {
   expect ranked(seen, halves) == plain.ranking(seen, halves)
   expect ranked(seen, halves)[0].0 > 16 * 100
 }
+
+test "an earlier sighting only counts if it has every one of the picture's descriptors" {
+  var rng = random.new(1)
+  seen = plain.random_descriptors(edit rng, 40)
+  later = List.filled_by(5, _ => (Text("a"), plain.random_descriptors(edit rng, 32)))
+  far = ranked(seen, later)
+  expect far[0].0 > 55 * 32
+
+  // With just one spot missing, it would be at zero if it were among the latest.
+  var retouched = copy seen
+  retouched[each(0, 39)][each(0, 31)] ^= 1
+  expect ranked(seen, [(Text("a"), copy retouched)] + later[1..]) == [(0, "a")]
+  expect ranked(seen, [(Text("a"), retouched)] + later) == far
+
+  with_repeats = plain.random_descriptors(edit rng, each(0, 3)) + seen
+  expect ranked(seen, [(Text("a"), with_repeats)] + later) == [(0, "a")]
+}
