@@ -2,7 +2,7 @@ import ./catalog { Label }
 
 // Returns the numbers of the sightings that aren't chosen. A date may be "-".
 fn left_out(sightings: [(Str, Str)]) -> List<Int> {
-  chosen = choose(sightings.map(one => one.0), sightings.map(one => Date.parse(one.1)))
+  chosen = Herd(sightings.map(one => one.0), sightings.map(one => Date.parse(one.1))).is_latest
   List.filled_by(chosen.size, i => Int(i + 1)).filter(number => not chosen[number - 1])
 }
 
@@ -33,5 +33,5 @@ test "the latest are the last five that history prints for each animal" (draws: 
     history.text(known.labels, name).lines()[1..].last_items(5).map(row => copy row.cut('\t').0)
   })
 
-  expect in_catalog(known) == List.filled_by(draws.size, i => printed.has("{i + 1}"))
+  expect Herd.of_catalog(known).is_latest == List.filled_by(draws.size, i => printed.has("{i + 1}"))
 }

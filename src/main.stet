@@ -9,7 +9,7 @@ import ./detail { Tally }
 import ./hamming { Probe }
 import ./history
 import ./invent
-import ./latest
+import ./latest { Herd }
 import ./pattern { Pattern }
 import ./picture { Header }
 import ./plane { Plane }
@@ -288,7 +288,13 @@ fn read_scores(
 }
 
 // Scores a catalog's sightings as all cores read it, a piece at a time.
-fn score_in_pieces(file: io.File, front: Front, size: Size, probe: Probe) -> List<List<Int>> {
+fn score_in_pieces(
+  file: io.File,
+  front: Front,
+  is_latest: [Bool],
+  size: Size,
+  probe: Probe,
+) -> List<List<Int>> {
   require probe.descriptors.size >= pattern.min_spots
   claim if succeeds { front.has_labels() }
   claim every contents: List<u8> {
@@ -298,7 +304,6 @@ fn score_in_pieces(file: io.File, front: Front, size: Size, probe: Probe) -> Lis
   }
 
   pieces = List.filled_by(ranking.piece_count(front), piece => Size(piece))
-  is_latest = latest.in_front(front)
   scores = cores.map(pieces, piece => read_scores(file, front, is_latest, size, probe, piece))
   prove every i, piece in pieces { piece == i }
   prove if pieces.size > 0 {
@@ -326,8 +331,9 @@ fn rank_in_pieces(file: io.File, seen: Pattern, top: Positive) -> Ranking {
   size = catalog.front_size(read_piece(file, 0, catalog.head_size), file_size)
   saved_front = read_piece(file, 0, size)
   front = Front(saved_front, file_size)
-
-  ranking.rank_pieces(front, score_in_pieces(file, front, size, Probe(seen)), top)
+  herd = Herd.of_front(front)
+  pieces = score_in_pieces(file, front, herd.is_latest, size, Probe(seen))
+  ranking.rank_pieces(front, herd, pieces, top)
 }
 
 // Whether all that has been read of a file so far, whole or in pieces, agrees with `contents`.

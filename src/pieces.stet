@@ -81,7 +81,7 @@ pub spec fn are_pieces_scored(
 }
 
 // Ranks a file's animals once all of its pieces have been scored.
-pub fn rank_pieces(front: Front, pieces: [List<Int>], top: Size) -> Ranking {
+pub fn rank_pieces(front: Front, herd: Herd, pieces: [List<Int>], top: Size) -> Ranking {
   require top > 0
   claim every seen: Pattern {
     every file: List<u8> {
@@ -98,5 +98,5 @@ pub fn rank_pieces(front: Front, pieces: [List<Int>], top: Size) -> Ranking {
     scores_are_the_files(front, pieces.flat_map(scores => scores), seen, file, size)
   }
 
-  Ranking.of_sightings(front.names, pieces.flatten(), top)
+  Ranking.of_sightings(herd, pieces.flatten(), top)
 }

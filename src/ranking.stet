@@ -7,7 +7,7 @@ import sorted
 import cpu/simd512
 import ./catalog { Sighting, Catalog, Front }
 import ./hamming { Descriptor, Probe, descriptor_bytes, lanes }
-import ./latest
+import ./latest { Herd }
 import ./pattern { Pattern }
 
 // Mud, glare and the ground spoil many of a picture's spots, so only its best matches count. Every
@@ -208,28 +208,13 @@ spec fn by_animal(all: [Candidate]) -> List<Candidate> {
   if last.score < earlier[at].score { earlier.with_item_at(at, last) } else { earlier }
 }
 
-// Ranks each animal by its nearest sighting, given each sighting's animal and score.
-fn Ranking.of_sightings(names: [Str], scores: [Int], top: Size) -> Ranking {
-  require names.size == scores.size, top > 0
-  claim result.is_of(by_animal(candidates(names, scores)), top)
+// Ranks each animal by its nearest sighting, given each sighting's score.
+fn Ranking.of_sightings(herd: Herd, scores: [Int], top: Size) -> Ranking {
+  require herd.holders.size == scores.size, top > 0
 
-  var least = Map<Str, Int>()
-  least.reserve(names.size)
-  for i, score in scores {
-    spec so_far = by_animal(candidates(names, scores)[..i])
-
-    invariant least.size == so_far.size
-    invariant every at, animal in so_far {
-      least.key_at(at) == animal.name and least.value_at(at) == animal.score
-    }
-
-    prove candidates(names, scores)[..i + 1][..i] == candidates(names, scores)[..i]
-    edit kept = least.get_or_insert(names[i], score)
-    kept = min(kept, score)
-  }
-
-  prove candidates(least.keys(), least.values()) == by_animal(candidates(names, scores))
-  Ranking(least.keys(), least.values(), top)
+  var least = List.filled(herd.animals.size, not_counted)
+  for i, holder in herd.holders { least[holder] = min(least[holder], scores[i]) }
+  Ranking(herd.animals, least, top)
 }
 
 spec fn plain_candidates(seen: [Descriptor], sightings: [Sighting]) -> List<Candidate> {
@@ -308,14 +293,12 @@ pub fn rank(known: Catalog, seen: Pattern, top: Size) -> Ranking {
   claim result.is_plain(seen, known.sightings(), top)
 
   probe = Probe(seen)
-  is_latest = latest.in_catalog(known)
+  herd = Herd.of_catalog(known)
   scores = parallel.filled_by(
     known.labels.size,
-    i => counted_score(probe, known.patterns.get(i), is_latest[i]),
+    i => counted_score(probe, known.patterns.get(i), herd.is_latest[i]),
   )
-  names = List.filled_by(scores.size, i => known.labels[i].name[..])
-  prove candidates(names, scores) == plain_candidates(seen, known.sightings())
-  Ranking.of_sightings(names, scores, top)
+  Ranking.of_sightings(herd, scores, top)
 }
 
 // Whether a file is an undamaged catalog, and this is the plain ranking of its animals.

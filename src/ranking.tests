@@ -11,13 +11,13 @@ fn ranked(seen: Pattern, animals: [(Text, List<Descriptor>)]) -> List<(Int, Text
 }
 
 type Spots = Int where 32 <= it <= 128
-type Herd = List<Spots> where it.size <= 3
+type Sizes = List<Spots> where it.size <= 3
 
-test "the ranking is the one that plain counting gives" (seed: Int, spots: Spots, herd: Herd) {
+test "the ranking is the one that plain counting gives" (seed: Int, spots: Spots, sizes: Sizes) {
   var rng = random.new(seed)
   seen = plain.random_descriptors(edit rng, spots)
   var animals = List<(Text, List<Descriptor>)>()
-  for size in herd {
+  for size in sizes {
     known = plain.random_descriptors(edit rng, size)
     animals.push(("{rng.below(3)}", known))
   }
@@ -68,7 +68,8 @@ test "the likeliest are the start of the whole ranking, even among ties" (
 
 test "an animal is counted and shown once, at the least of its scores" {
   names: List<Str> = ["b", "a", "c", "b", "a", "b"]
-  expect Ranking.of_sightings(names, [9, 7, 2000, 5, 3000, 8], 2) == Ranking {
+  herd = Herd(names, List.filled(6, none))
+  expect Ranking.of_sightings(herd, [9, 7, 2000, 5, 3000, 8], 2) == Ranking {
     animals: 3,
     close: 2,
     likeliest: [Candidate { score: 5, name: "b" }, Candidate { score: 7, name: "a" }],

@@ -1,6 +1,6 @@
 // Decides whether a picture may be saved as another sighting of a known animal.
 import ./catalog { Catalog, Sighting }
-import ./latest
+import ./latest { Herd }
 import ./pattern { Pattern }
 import ./ranking { plain_score }
 
@@ -24,7 +24,7 @@ pub fn check(known: Catalog, name: Str, seen: Pattern, anyway: Bool) {
   scores = ranking.score_all(known, seen)
   if scores.find(0) is some(at) { fail Refusal.already(at + 1) }
   if anyway { return }
-  is_latest = latest.in_catalog(known)
+  is_latest = Herd.of_catalog(known).is_latest
   for i, score in scores {
     if known.labels[i].name == name and is_latest[i] and ranking.looks_close(score) { return }
   }
