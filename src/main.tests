@@ -1202,3 +1202,29 @@ test "damage to an earlier sighting is noticed, though it doesn't count" with sc
     expect run_command("identify site bo.pgm") == trouble(`"site": the catalog is damaged`)
   })
 }
+
+test "drawn dates and holders are ranked as plain counting does, whole or in pieces" (seed: Int)
+    with Fs, Disk, FileInfo, FileControl = FakeDisk.new() {
+  var known = Catalog(), rng = random.new(seed)
+  var saved = List<(Text, Text, List<[u8; 32]>)>()
+  seen = plain.random_descriptors(edit rng, 32)
+  for _ in 0..rng.below(sightings_in_piece + 9) {
+    name = "animal {rng.below(1 + rng.below(5))}"
+    date: Text = ["-", "0000-01-01", "2025-12-31", "2026-01-02", "9999-12-31"][rng.below(5)]
+
+    // A few are the picture itself, and a few are just one spot short of it.
+    kept = min(rng.below(34), 32)
+    descriptors = plain.random_descriptors(edit rng, 33 - kept) + seen[..kept]
+    known.add(Label { name, date: Date.parse(date) }, hamming.end_to_end(descriptors))
+    saved.push((date, name, descriptors))
+  }
+
+  // A dash sorts before any date, and ties keep their order.
+  saved.sort_by(one => copy one.0)
+  expected = plain.ranking(seen, saved.map(one => (copy one.1, copy one.2)))
+  whole = ranking.rank(known, seen, 99)
+  expect whole.likeliest.map(one => (one.score, copy one.name)) == expected
+
+  Fs.files["site"] = known.encode()
+  expect rank_in_pieces(io.open("site"), seen, 99) == whole
+}

@@ -68,7 +68,17 @@ print("a large picture:", identify("large.pgm", "shell-0001"))
 # slow/sightings.py goes on to five sightings each.
 moved = run("move", "site", name(1), *range(1001, ANIMALS + 1))
 assert moved == ["Moved 1,000 sightings to shell-0001. The catalog has 1,000 animals."], moved
-recorded = run("record", "site", name(1), "large.pgm")
+run("record", "site", name(1), "large.pgm", exit_code=2)  # It only looks like the earliest.
+recorded = run("record", "site", name(1), "large.pgm", "--anyway")
 assert recorded == ["Recorded shell-0001 as sighting 2001."], recorded
 assert identify("large.pgm", name(1)) == identify(f"known/{names[-1]}.pgm", name(1)) == 0
 assert len(run("history", "site", "--name", name(1))) == 1 + 1002
+
+# Of its 1,002 sightings, only the last five count, apart from a picture's own entry.
+run("invent", "again", "--animals", 5, "--first", ANIMALS - 4, "--sighting", 2)
+assert identify(f"known/{name(1001)}.pgm", name(1)) == 0
+identify(f"again/{name(ANIMALS - 4)}.pgm", None)
+identify(f"again/{name(ANIMALS - 3)}.pgm", name(1))
+run("record", "site", name(1), f"again/{name(ANIMALS - 4)}.pgm", exit_code=2)
+run("move", "site", name(2), ANIMALS)
+identify(f"again/{name(ANIMALS - 4)}.pgm", name(1))
