@@ -471,7 +471,17 @@ pub fn Front.check_labels(self) {
   if not (are_sound and @names.all(is_name)) { fail Problem.not_catalog }
 }
 
+pub spec fn Front.date(self, sighting: Int) -> Date? { @sources?.get(sighting)?.date }
+
+// Whether these sightings have the front's names and dates.
+pub spec fn Front.lists(self, sightings: [Sighting]) -> Bool {
+  sightings.size == @names.size
+    and every i, sighting in sightings { sighting.name == @names[i] and sighting.date == @date(i) }
+}
+
 pub fn Front.dates(self) -> List<Date?> {
+  claim result.size == @names.size and every i, date in result { date == @date(i) }
+
   List.filled_by(@names.size, i => if @sources is some(all) { all[i].date } else { none })
 }
 

@@ -1,51 +1,164 @@
 // Picks the sightings that an animal is judged by, since shells grow and wear.
+part proofs/latest
+
 import time { Date }
-import ./catalog { Catalog, Front }
+import ./catalog { Catalog, Front, Sighting }
 import ./history
 
 const most_latest = 5
 
+// An undated sighting is earlier than any dated one.
+pub spec fn is_earlier(first: Date?, second: Date?) -> Bool {
+  later = second else return false
+  date = first else return true
+  (date.year, date.month, date.day) < (later.year, later.month, later.day)
+}
+
+// Whether the sighting at `i` comes before the one at `j`, by date and then by number.
+spec fn precedes(dates: [Date?], i: Int, j: Int) -> Bool {
+  0 <= i < dates.size
+    and 0 <= j < dates.size
+    and (is_earlier(dates[i], dates[j]) or (dates[i] == dates[j] and i < j))
+}
+
+// How many of an animal's sightings come after the one at `i`.
+spec fn later_count(names: [Str], dates: [Date?], i: Int) -> Int {
+  range_list(0, names.size).count(j => names.get(j) == names.get(i) and precedes(dates, i, j))
+}
+
+// Whether the sighting at `i` is one of its animal's five latest.
+pub spec fn is_among_latest(all: [Sighting], i: Int) -> Bool {
+  later_count(all.map(one => one.name[..]), all.map(one => one.date), i) < 5
+}
+
+// Whether a sighting's animal has five or fewer, or has no other of that date.
+pub spec fn needs_no_number(all: [Sighting], one: Sighting) -> Bool {
+  all.count(other => other.name == one.name) <= 5
+    or all.count(other => other.name == one.name and other.date == one.date) == 1
+}
+
 // A catalog's sightings, by animal. Each has the position of its holder among the animals, so that
 // no name has to be looked up twice.
-pub data Herd { animals: List<Str>, holders: List<Size>, is_latest: List<Bool> }
+pub type Herd {
+  pub readonly animals: List<Str>,
+  pub readonly holders: List<Size>,
+  pub readonly is_latest: List<Bool>,
+} where holders.size == is_latest.size
+  claim @animals.all_distinct(name => name)
+  claim every holder in @holders { holder < @animals.size }
+  claim every animal in 0..@animals.size { @holders.has(animal) }
+
+pub spec fn Herd.names(self) -> List<Str> { @holders.map(holder => @animals[holder]) }
+
+pub spec fn Herd.is_of(self, all: [Sighting]) -> Bool {
+  @holders.size == all.size and every i, sighting in all {
+    @names()[i] == sighting.name and @is_latest[i] == is_among_latest(all, i)
+  }
+}
 
 // Groups sightings, given each one's animal and date.
 pub fn Herd.new(names: [Str], dates: [Date?]) -> Herd {
   require names.size == dates.size
+  claim result.names() == names
+  claim every i, is_latest in result.is_latest { is_latest == (later_count(names, dates, i) < 5) }
 
   var positions = Map<Str, Size>(), holders = List<Size>()
   positions.reserve(names.size)
   holders.reserve(names.size)
-  for name in names {
+  for i, name in names {
+    invariant holders.size == i
+    invariant every at in 0..positions.size { positions.value_at(at) == at and holders.has(at) }
+    invariant every j, holder in holders {
+      holder < positions.size and positions.key_at(holder) == names[j]
+    }
+
     next = positions.size
     holders.push(positions.get_or_insert(name, next))
   }
 
   is_latest = choose(positions.size, holders, dates)
+  prove every i in 0..names.size {
+    later_count(names, dates, i) == later_among(range_list(0, names.size), holders, dates, i)
+  }
+
   Herd { animals: positions.keys(), holders, is_latest }
 }
 
 // Returns whether each sighting is one of its animal's latest.
 fn choose(animals: Size, holders: [Size], dates: [Date?]) -> List<Bool> {
+  require holders.size == dates.size
+  proved require every holder in holders { holder < animals }
+  spec all = range_list(0, holders.size)
+  claim result.size == holders.size
+  claim every i, is_latest in result { is_latest == (later_among(all, holders, dates, i) < 5) }
+
   var held = List.filled(animals, 0)
-  for holder in holders { held[holder] += 1 }
+  for i, holder in holders {
+    invariant held.size == animals
+    invariant every animal, count in held { count == held_among(all[..i], holders, animal) }
+
+    held[holder] += 1
+  }
 
   // Only animals that have too many are sorted. The sort is stable, so ties go by number.
   var crowded =
-    List.filled_by(holders.size, i => Size(i)).filter(i => held[holders[i]] > most_latest)
+    List.filled_by(holders.size, i => Int(i)).filter(i => held[holders[i]] > most_latest)
+  spec unsorted = crowded
+  prove unsorted == all.filter(i => held_among(all, holders, holders[i]) > 5)
   crowded.sort_by_int(i => history.date_order(dates[i]))
+  prove every b in 0..crowded.size {
+    every a in 0..b { precedes(dates, crowded[a], crowded[b]) }
+  }
 
   var is_latest = List.filled(holders.size, true), later = List.filled(animals, 0)
-  for i in reverse crowded {
+  for at, i in reverse crowded {
+    invariant is_latest.size == holders.size and later.size == animals
+    invariant every animal, count in later { count == held_among(crowded[at..], holders, animal) }
+    invariant every j, chosen in is_latest {
+      chosen == (not crowded[at..].has(j) or later_among(all, holders, dates, j) < 5)
+    }
+
+    proof the_rest_are_later(crowded, holders, dates, at)
     is_latest[i] = later[holders[i]] < most_latest
     later[holders[i]] += 1
+  }
+
+  prove every i in 0..holders.size {
+    later_among(all, holders, dates, i) < held_among(all, holders, holders[i])
+  } by {
+    is_not_after_itself(all, holders, dates, i)
   }
 
   is_latest
 }
 
 pub fn Herd.of_catalog(known: Catalog) -> Herd {
-  Herd(known.labels.map(label => label.name[..]), known.labels.map(label => label.date))
+  claim result.is_of(known.sightings())
+
+  names = known.labels.map(label => label.name[..])
+  dates = known.labels.map(label => label.date)
+  prove names == known.sightings().map(one => one.name[..])
+  prove dates == known.sightings().map(one => one.date)
+  Herd(names, dates)
 }
 
-pub fn Herd.of_front(front: Front) -> Herd { Herd(front.names, front.dates()) }
+pub spec fn Herd.is_of_front(self, front: Front) -> Bool {
+  opaque
+
+  every all: List<Sighting> {
+    if front.lists(all) { @is_of(all) }
+  }
+}
+
+pub fn Herd.of_front(front: Front) -> Herd {
+  claim result.is_of_front(front) and result.holders.size == front.names.size
+
+  dates = front.dates()
+  prove every all: List<Sighting> {
+    if front.lists(all) {
+      front.names == all.map(one => one.name[..]) and dates == all.map(one => one.date)
+    }
+  }
+
+  Herd(front.names, dates)
+}

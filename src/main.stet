@@ -273,10 +273,11 @@ fn read_scores(
   piece: Size,
 ) -> List<Int> {
   require piece < ranking.piece_count(front), probe.descriptors.size >= pattern.min_spots
+  require is_latest.size == front.names.size
   claim if succeeds and piece == 0 { front.has_labels() }
   claim every contents: List<u8> {
     if succeeds and io.holds(file.name, contents) and front.is_of(contents, size) {
-      ranking.is_piece_scored(result, probe.descriptors, front, contents[size..], piece)
+      ranking.is_piece_scored(result, probe.descriptors, front, is_latest, contents[size..], piece)
     }
   }
 
@@ -296,10 +297,11 @@ fn score_in_pieces(
   probe: Probe,
 ) -> List<List<Int>> {
   require probe.descriptors.size >= pattern.min_spots
+  require is_latest.size == front.names.size
   claim if succeeds { front.has_labels() }
   claim every contents: List<u8> {
     if succeeds and io.holds(file.name, contents) and front.is_of(contents, size) {
-      ranking.are_pieces_scored(result, probe.descriptors, front, contents[size..])
+      ranking.are_pieces_scored(result, probe.descriptors, front, is_latest, contents[size..])
     }
   }
 
@@ -313,7 +315,14 @@ fn score_in_pieces(
   prove every contents: List<u8> {
     if io.holds(file.name, contents) and front.is_of(contents, size) {
       every i, piece in pieces {
-        ranking.is_piece_scored(scores[i], probe.descriptors, front, contents[size..], piece)
+        ranking.is_piece_scored(
+          scores[i],
+          probe.descriptors,
+          front,
+          is_latest,
+          contents[size..],
+          piece,
+        )
       }
     }
   }

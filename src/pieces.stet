@@ -14,13 +14,13 @@ pub fn score_piece(
   end: Size,
   piece: [u8],
 ) -> List<Int> {
-  require probe.descriptors.size >= scored_spots, first <= end <= front.names.size
+  require probe.descriptors.size >= scored_spots, first <= end <= front.names.size == is_latest.size
   require piece.size == front.start(end) - front.start(first)
   claim every body: List<u8> {
     if succeeds
         and front.start(end) <= body.size
         and piece == body[front.start(first)..front.start(end)] {
-      are_scores(result, probe.descriptors, front, body, first, end)
+      are_scores(result, probe.descriptors, front, is_latest, body, first, end)
     }
   }
 
@@ -29,7 +29,7 @@ pub fn score_piece(
   for sighting in first..end {
     invariant every body: List<u8> {
       if front.start(end) <= body.size and piece == body[front.start(first)..front.start(end)] {
-        are_scores(scores, probe.descriptors, front, body, first, sighting)
+        are_scores(scores, probe.descriptors, front, is_latest, body, first, sighting)
       }
     }
 
@@ -45,6 +45,7 @@ pub spec fn are_scores(
   scores: [Int],
   seen: [Descriptor],
   front: Front,
+  is_latest: [Bool],
   body: [u8],
   first: Int,
   end: Int,
@@ -53,7 +54,8 @@ pub spec fn are_scores(
 
   scores.size == end - first and every sighting in first..end {
     front.is_intact(body, sighting)
-      and scores[sighting - first] == plain_score(seen, front.pattern(body, sighting))
+      and scores[sighting - first]
+        == plain_counted(seen, front.pattern(body, sighting), is_latest.get(sighting) == true)
   }
 }
 
@@ -63,39 +65,51 @@ pub spec fn is_piece_scored(
   scores: [Int],
   seen: [Descriptor],
   front: Front,
+  is_latest: [Bool],
   body: [u8],
   piece: Int,
 ) -> Bool {
   first = piece * sightings_in_piece
-  are_scores(scores, seen, front, body, first, min(first + sightings_in_piece, front.names.size))
+  are_scores(
+    scores,
+    seen,
+    front,
+    is_latest,
+    body,
+    first,
+    min(first + sightings_in_piece, front.names.size),
+  )
 }
 
 pub spec fn are_pieces_scored(
   pieces: [List<Int>],
   seen: [Descriptor],
   front: Front,
+  is_latest: [Bool],
   body: [u8],
 ) -> Bool {
-  pieces.size == piece_count(front)
-    and every piece, scores in pieces { is_piece_scored(scores, seen, front, body, piece) }
+  pieces.size == piece_count(front) and every piece, scores in pieces {
+    is_piece_scored(scores, seen, front, is_latest, body, piece)
+  }
 }
 
 // Ranks a file's animals once all of its pieces have been scored.
 pub fn rank_pieces(front: Front, herd: Herd, pieces: [List<Int>], top: Size) -> Ranking {
   require top > 0
+  proved require herd.is_of_front(front)
   claim every seen: Pattern {
     every file: List<u8> {
       every size: Size {
         if front.is_of(file, size)
             and front.has_labels()
-            and are_pieces_scored(pieces, seen, front, file[size..]) {
+            and are_pieces_scored(pieces, seen, front, herd.is_latest, file[size..]) {
           result.is_of_file(seen, file, top)
         }
       }
     }
   } by {
-    pieces_add_up(pieces, seen, front, file[size..], front.names.size)
-    scores_are_the_files(front, pieces.flat_map(scores => scores), seen, file, size)
+    pieces_add_up(pieces, seen, front, herd.is_latest, file[size..], front.names.size)
+    scores_are_the_files(front, herd, pieces.flat_map(scores => scores), seen, file, size)
   }
 
   Ranking.of_sightings(herd, pieces.flatten(), top)

@@ -118,15 +118,29 @@ fn score(probe: Probe, known: [u8]) -> Int {
 
 // Whether a sighting was made from this very picture, as far as a catalog can tell. It may have
 // more spots than are `seen` today, since earlier releases saved those that repeat.
+pub spec fn has_every_spot(seen: [Descriptor], known: [u8]) -> Bool {
+  every spot in seen { hamming.descriptors_in(known).has(spot) }
+}
+
 fn is_own_entry(seen: [Descriptor], known: [u8]) -> Bool {
-  seen.all(spot => known.chunks(descriptor_bytes).any(saved => saved == spot[..]))
+  claim result == has_every_spot(seen, known)
+
+  seen.all(spot => hamming.has_descriptor(known, spot))
 }
 
 // It's worse than any score, so it's never the least of an animal's.
 const not_counted = Int.max_value()
 
+spec fn plain_counted(seen: [Descriptor], known: [u8], is_latest: Bool) -> Int {
+  if is_latest or has_every_spot(seen, known) { plain_score(seen, known) } else { not_counted }
+}
+
 // An earlier sighting only counts for its own picture, which must never be taken for a stranger.
 fn counted_score(probe: Probe, known: [u8], is_latest: Bool) -> Int {
+  require probe.descriptors.size >= scored_spots
+  require 0 < known.size <= lanes * descriptor_bytes, known.size % descriptor_bytes == 0
+  claim result == plain_counted(probe.descriptors, known, is_latest)
+
   if is_latest or is_own_entry(probe.descriptors, known) {
     score(probe, known)
   } else {
@@ -211,28 +225,41 @@ spec fn by_animal(all: [Candidate]) -> List<Candidate> {
 // Ranks each animal by its nearest sighting, given each sighting's score.
 fn Ranking.of_sightings(herd: Herd, scores: [Int], top: Size) -> Ranking {
   require herd.holders.size == scores.size, top > 0
+  spec all = candidates(herd.names(), scores)
+  claim result.is_of(by_animal(all), top)
 
   var least = List.filled(herd.animals.size, not_counted)
-  for i, holder in herd.holders { least[holder] = min(least[holder], scores[i]) }
+  for i, holder in herd.holders {
+    invariant least.size == herd.animals.size
+    invariant every j in 0..i { least[herd.holders[j]] <= scores[j] }
+    invariant every animal, score in least {
+      score == not_counted or any j in 0..i { herd.holders[j] == animal and scores[j] == score }
+    }
+
+    least[holder] = min(least[holder], scores[i])
+  }
+
+  proof least_are_by_animal(herd, scores, least)
   Ranking(herd.animals, least, top)
 }
 
 spec fn plain_candidates(seen: [Descriptor], sightings: [Sighting]) -> List<Candidate> {
-  sightings.map(sighting => Candidate {
-    score: plain_score(seen, sighting.descriptors),
-    name: sighting.name,
+  range_list(0, sightings.size).map(i => Candidate {
+    score: plain_counted(seen, sightings[i].descriptors, latest.is_among_latest(sightings, i)),
+    name: sightings[i].name,
   })
 }
 
-// Whether this is the ranking that plain counting gives, with each sighting scored from its own
-// descriptors alone, and under its own animal's name.
+// Whether this is the ranking that plain counting gives, with each sighting that counts scored from
+// its own descriptors alone, and under its own animal's name.
 pub spec fn Ranking.is_plain(self, seen: [Descriptor], sightings: [Sighting], top: Size) -> Bool {
   @is_of(by_animal(plain_candidates(seen, sightings)), top)
 }
 
 // A picture that's in the catalog is never taken for a stranger. It's at zero from its own entry,
-// and only others at zero, whose names come first, can keep that from being shown. The entry may
-// have more spots than are `seen` today, since earlier releases saved those that repeat.
+// however early that is, and only others at zero, whose names come first, can keep that from being
+// shown. The entry may have more spots than are `seen` today, since earlier releases saved those
+// that repeat.
 pub proof fn own_entry_is_at_zero(
   ranking: Ranking,
   seen: Pattern,
@@ -255,7 +282,21 @@ pub proof fn own_entry_is_at_zero(
   prove every candidate in all.sorted() { candidate.score >= 0 }
 }
 
-// The order that the animals were added in makes no difference.
+// No animal is lost or left without a real distance, however its sightings are dated.
+pub proof fn every_animal_is_measured(seen: Pattern, sightings: [Sighting], one: Sighting) {
+  require sightings.has(one)
+  claim any animal in by_animal(plain_candidates(seen, sightings)) {
+    animal.name == one.name and 0 <= animal.score <= 32 * 256
+  }
+
+  spec last = latest.last_of(sightings, one.name)
+  latest.last_is_latest(sightings, one.name)
+  prove plain_candidates(seen, sightings)[last].score <= 32 * 256
+  prove every candidate in plain_candidates(seen, sightings) { candidate.score >= 0 }
+}
+
+// The order that the sightings were saved in only matters where it has to settle which are the
+// latest five.
 pub proof fn order_is_ignored(
   a: Ranking,
   b: Ranking,
@@ -267,13 +308,10 @@ pub proof fn order_is_ignored(
   require a.is_plain(seen, sightings, top),
     b.is_plain(seen, shuffled, top),
     is_permutation(sightings, shuffled)
+  require every one in sightings { latest.needs_no_number(sightings, one) }
   claim a == b
 
-  permutation_map(sightings, shuffled, sighting => Candidate {
-    score: plain_score(seen, sighting.descriptors),
-    name: sighting.name,
-  })
-
+  same_candidates(seen, sightings, shuffled)
   same_animals(plain_candidates(seen, sightings), plain_candidates(seen, shuffled))
 }
 
@@ -298,6 +336,7 @@ pub fn rank(known: Catalog, seen: Pattern, top: Size) -> Ranking {
     known.labels.size,
     i => counted_score(probe, known.patterns.get(i), herd.is_latest[i]),
   )
+  prove candidates(herd.names(), scores) == plain_candidates(seen, known.sightings())
   Ranking.of_sightings(herd, scores, top)
 }
 

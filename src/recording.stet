@@ -8,8 +8,10 @@ pub type Refusal = already(number: Size) | far
 
 pub spec fn is_allowed(known: [Sighting], name: Str, seen: Pattern, anyway: Bool) -> Bool {
   (every sighting in known { plain_score(seen, sighting.descriptors) != 0 })
-    and (anyway or any sighting in known {
-      sighting.name == name and plain_score(seen, sighting.descriptors) <= 55 * 32
+    and (anyway or any i, sighting in known {
+      sighting.name == name
+        and latest.is_among_latest(known, i)
+        and plain_score(seen, sighting.descriptors) <= 55 * 32
     })
 }
 

@@ -5,10 +5,8 @@ pub proof fn Front.describes(self, file: [u8], size: Int) {
   require file.size <= Size.max_items(), @is_of(file, size), @has_labels()
   require every sighting in 0..@names.size { @is_intact(file[size..], sighting) }
   claim sightings_in(file) is some(sightings)
-    and sightings.size == @names.size
-    and every i, sighting in sightings {
-      sighting.name == @names[i] and sighting.descriptors == @pattern(file[size..], i)
-    }
+    and @lists(sightings)
+    and every i, sighting in sightings { sighting.descriptors == @pattern(file[size..], i) }
 
   prove not file.starts_with(first_signature)
 }

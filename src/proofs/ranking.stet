@@ -113,10 +113,80 @@ proof fn same_animals(a: [Candidate], b: [Candidate]) {
   }
 }
 
+spec fn by_date(seen: [Descriptor], all: [Sighting], one: Sighting) -> Candidate {
+  Candidate {
+    score: plain_counted(seen, one.descriptors, latest.later_days(all, one) < 5),
+    name: one.name,
+  }
+}
+
+proof fn same_candidates(seen: [Descriptor], a: [Sighting], b: [Sighting]) {
+  require is_permutation(a, b), every one in a { latest.needs_no_number(a, one) }
+  claim is_permutation(plain_candidates(seen, a), plain_candidates(seen, b))
+
+  prove every i, one in a { plain_candidates(seen, a)[i] == by_date(seen, a, one) } by {
+    latest.dates_settle(a, i)
+  }
+
+  prove every i, one in b { plain_candidates(seen, b)[i] == by_date(seen, a, one) } by {
+    prove a.has(one)
+    prove latest.needs_no_number(b, one)
+    latest.dates_settle(b, i)
+    prove latest.later_days(a, one) == latest.later_days(b, one)
+  }
+
+  prove plain_candidates(seen, a) == a.map(one => by_date(seen, a, one))
+  prove plain_candidates(seen, b) == b.map(one => by_date(seen, a, one))
+
+  permutation_map(a, b, one => by_date(seen, a, one))
+}
+
+proof fn least_are_by_animal(herd: Herd, scores: [Int], least: [Int]) {
+  require herd.holders.size == scores.size, least.size == herd.animals.size
+  require every j, score in scores { least[herd.holders[j]] <= score <= not_counted }
+  require every animal, score in least {
+    score == not_counted
+      or any j in 0..scores.size { herd.holders[j] == animal and scores[j] == score }
+  }
+
+  spec all = candidates(herd.names(), scores)
+  spec found = candidates(herd.animals, least)
+  claim is_permutation(found, by_animal(all))
+
+  prove every animal, one in found { all.has(one) } by { prove herd.holders.has(animal) }
+  prove every j, sighting in all {
+    found[herd.holders[j]].name == sighting.name and found[herd.holders[j]].score <= sighting.score
+  }
+
+  are_the_nearest(found, all)
+}
+
+// Only one set of candidates has each animal once, at its least score.
+proof fn are_the_nearest(found: [Candidate], all: [Candidate]) {
+  require found.all_distinct(animal => animal.name), every animal in found { all.has(animal) }
+  require every sighting in all {
+    any animal in found {
+      animal.name == sighting.name and animal.score <= sighting.score
+    }
+  }
+
+  claim is_permutation(found, by_animal(all))
+
+  prove every one in found { by_animal(all).has(one) }
+  prove every one in by_animal(all) { found.has(one) }
+  prove every one in found + by_animal(all) {
+    found.count_of(one) == by_animal(all).count_of(one)
+  } by {
+    is_there_once(found, one)
+    is_there_once(by_animal(all), one)
+  }
+}
+
 proof fn pieces_add_up(
   pieces: [List<Int>],
   seen: [Descriptor],
   front: Front,
+  is_latest: [Bool],
   body: [u8],
   count: Int,
 ) {
@@ -126,32 +196,35 @@ proof fn pieces_add_up(
       scores,
       seen,
       front,
+      is_latest,
       body,
       i * sightings_in_piece,
       min((i + 1) * sightings_in_piece, count),
     )
   }
 
-  claim are_scores(pieces.flat_map(scores => scores), seen, front, body, 0, count)
+  claim are_scores(pieces.flat_map(scores => scores), seen, front, is_latest, body, 0, count)
 
   if pieces.size > 0 {
     earlier = pieces.size - 1
-    pieces_add_up(pieces[..earlier], seen, front, body, earlier * sightings_in_piece)
+    pieces_add_up(pieces[..earlier], seen, front, is_latest, body, earlier * sightings_in_piece)
   }
 }
 
 proof fn scores_are_the_files(
   front: Front,
+  herd: Herd,
   scores: [Int],
   seen: [Descriptor],
   file: List<u8>,
   size: Size,
 ) {
   require file.size <= Size.max_items()
-  require front.is_of(file, size), front.has_labels()
-  require are_scores(scores, seen, front, file[size..], 0, front.names.size)
+  require front.is_of(file, size), front.has_labels(), herd.is_of_front(front)
+  require are_scores(scores, seen, front, herd.is_latest, file[size..], 0, front.names.size)
   claim catalog.sightings_in(file) is some(sightings)
-    and candidates(front.names, scores) == plain_candidates(seen, sightings)
+    and herd.holders.size == scores.size
+    and candidates(herd.names(), scores) == plain_candidates(seen, sightings)
 
   front.describes(file, size)
 }
