@@ -88,8 +88,6 @@ pub fn has_descriptor(bytes: [u8], wanted: Descriptor) -> Bool {
   claim result == descriptors_in(bytes).has(wanted)
 
   for n in 0..bytes.size / descriptor_bytes {
-    invariant every earlier in 0..n { descriptors_in(bytes)[earlier] != wanted }
-
     prove bytes.chunk(n, descriptor_bytes) == descriptors_in(bytes)[n][..]
     if bytes.chunk(n, descriptor_bytes) == wanted[..] { return true }
   }

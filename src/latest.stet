@@ -77,10 +77,6 @@ pub fn Herd.new(names: [Str], dates: [Date?]) -> Herd {
   }
 
   is_latest = choose(positions.size, holders, dates)
-  prove every i in 0..names.size {
-    later_count(names, dates, i) == later_among(range_list(0, names.size), holders, dates, i)
-  }
-
   Herd { animals: positions.keys(), holders, is_latest }
 }
 
@@ -153,12 +149,5 @@ pub spec fn Herd.is_of_front(self, front: Front) -> Bool {
 pub fn Herd.of_front(front: Front) -> Herd {
   claim result.is_of_front(front) and result.holders.size == front.names.size
 
-  dates = front.dates()
-  prove every all: List<Sighting> {
-    if front.lists(all) {
-      front.names == all.map(one => one.name[..]) and dates == all.map(one => one.date)
-    }
-  }
-
-  Herd(front.names, dates)
+  Herd(front.names, front.dates())
 }

@@ -124,15 +124,13 @@ proof fn same_candidates(seen: [Descriptor], a: [Sighting], b: [Sighting]) {
   require is_permutation(a, b), every one in a { latest.needs_no_number(a, one) }
   claim is_permutation(plain_candidates(seen, a), plain_candidates(seen, b))
 
+  // In either order, a sighting's candidate doesn't depend on its position.
   prove every i, one in a { plain_candidates(seen, a)[i] == by_date(seen, a, one) } by {
     latest.dates_settle(a, i)
   }
 
   prove every i, one in b { plain_candidates(seen, b)[i] == by_date(seen, a, one) } by {
-    prove a.has(one)
-    prove latest.needs_no_number(b, one)
     latest.dates_settle(b, i)
-    prove latest.later_days(a, one) == latest.later_days(b, one)
   }
 
   prove plain_candidates(seen, a) == a.map(one => by_date(seen, a, one))
@@ -153,7 +151,6 @@ proof fn least_are_by_animal(herd: Herd, scores: [Int], least: [Int]) {
   spec found = candidates(herd.animals, least)
   claim is_permutation(found, by_animal(all))
 
-  prove every animal, one in found { all.has(one) } by { prove herd.holders.has(animal) }
   prove every j, sighting in all {
     found[herd.holders[j]].name == sighting.name and found[herd.holders[j]].score <= sighting.score
   }
@@ -172,6 +169,7 @@ proof fn are_the_nearest(found: [Candidate], all: [Candidate]) {
 
   claim is_permutation(found, by_animal(all))
 
+  // Each list has the other's animals, and neither has one twice.
   prove every one in found { by_animal(all).has(one) }
   prove every one in by_animal(all) { found.has(one) }
   prove every one in found + by_animal(all) {
