@@ -44,9 +44,15 @@ An animal has one or more sightings. Each has a number, its picture's file name,
 gave `add` or `record` a `--date YYYY-MM-DD`. Numbers run from 1 across the catalog, and never
 change.
 
+An animal is matched by its five latest sightings, which are the last five that `history` prints for
+it. They go by date and then by number. **An undated sighting is earlier than any dated one,
+whenever it was saved,** so give `--date` if a new picture should count. `record` and `move` can
+change which five they are. Earlier sightings stay in the catalog, and each counts for just one
+picture: its own, which is still at zero.
+
 - `record CATALOG NAME PICTURE` saves another sighting of a known animal. It refuses a picture that
-  `add` would, one that's at distance zero from any sighting, and one that doesn't look close to
-  that animal. `--anyway` lifts only the last of those.
+  `add` would, one that's at distance zero from any sighting, however early, and one that doesn't
+  look close to that animal's five latest. `--anyway` lifts only the last of those.
 - `move CATALOG NAME NUMBERS...` gives sightings to a known animal, or with `--new` to a new one. An
   animal that's left with none is gone, and its name is free. So this merges, splits and renames.
 - `history CATALOG [--name NAME]` prints a header and a line for each sighting, with tabs between
@@ -87,7 +93,8 @@ the entries with exactly the descriptors that were saved for that picture, at 0.
    split into nibbles, which vector shuffles look up in tables of 16 entries. Each entry serves
    two known descriptors at once (src/hamming.stet).
 4. A sighting's distance is the mean of the 32 best pairs, from 0 to 256, and an animal's is the
-   least of its sightings'. Up to 55 looks close, and ties go by name, in byte order
+   least of its five latest sightings' (src/latest.stet), or zero if any of its sightings has all of
+   the picture's descriptors. Up to 55 looks close, and ties go by name, in byte order
    (src/ranking.stet).
 
 Among 2,000 invented animals, all of 2,000 repeat sightings ranked their own animal first, at 10 to
@@ -108,7 +115,8 @@ one that's refused. `slow/season.py FOLDER PROGRAM...` times a season's work.
 
 With five sightings each, on a machine about half as fast, `identify` takes 28 ms, `history` 39,
 `move` 113 and `record` 154. The last two save the whole catalog again. `slow/sightings.py PROGRAM`
-checks and times them.
+checks and times them. `identify` checks earlier sightings for damage but doesn't score them, so 100
+animals of 100 sightings take 40% as long.
 
 A catalog from the first release takes 17 ms to search, until a change saves it in the new layout.
 
@@ -119,13 +127,18 @@ that return. No claim is left to tests.
 Proved about matching:
 - The vector code's distances are exactly those of counting bit by bit, with AVX-512 or without, and
   a sighting's score is the total of its 32 least.
-- For a picture that it accepts, `identify` scores each sighting in the catalog's file from its own
-  descriptors alone, and ranks every animal once, at the least of its sightings' scores, whether it
-  reads the file whole or in pieces. Those shown are the start of the ranking by score and then
-  name, and the order that the sightings were saved in makes no difference.
-- If a sighting has all of that picture's descriptors, the animal that holds it is at zero, and the
-  verdict is that an animal looks close. Only others at zero, with earlier names, can push it out of
-  those shown.
+- For a picture that it accepts, `identify` ranks every animal in the catalog's file once, at the
+  least score of the sightings that count, whether it reads the file whole or in pieces. Each is
+  scored from its own descriptors alone. Those shown are the start of the ranking by score and then
+  name.
+- A sighting counts just when fewer than five of its animal's come after it, by date with the
+  undated first and then by number, or when it has all of the picture's descriptors. Every animal
+  has one that counts. That `history` prints the same five last is only tested.
+- The order that the sightings were saved in makes no difference, unless an animal has more than
+  five, and two of those have the same date or none.
+- If a sighting has all of that picture's descriptors, however early it is, the animal that holds it
+  is at zero, and the verdict is that an animal looks close. Only others at zero, with earlier
+  names, can push it out of those shown.
 - If a refused picture gets a ranking, that has at least one animal. It counts just those that hold
   exactly the descriptors that are looked for, and shows each once, at zero, by name, up to `--top`.
   That these descriptors are the ones that earlier releases saved is only tested.
@@ -145,8 +158,9 @@ Proved about catalogs:
   after the save.
 - What `record` saves is the sightings that were there, unchanged, and then one with the given date,
   under the animal that NAME means. Its descriptors aren't at zero from any sighting, and without
-  `--anyway` they look close to that animal. Its check of distances refuses no others, and finds the
-  lowest number that's at zero. That the descriptors and file name are the picture's is only tested.
+  `--anyway` they look close to one of that animal's five latest. Its check of distances refuses no
+  others, and finds the lowest number that's at zero. That the descriptors and file name are the
+  picture's is only tested.
 - What `move` saves differs only in the animal that holds the numbered sightings, which is the one
   that NAME means, or the new one. Its check of numbers refuses just those that are unknown, given
   twice or already that animal's.

@@ -39,11 +39,15 @@ data Identify {
 
 data Add {
   name: NewName?,  // the animal's name, in place of its picture's file name
-  date: Date?,     // the day of the sightings, as YYYY-MM-DD
+  // the day of the sightings, as YYYY-MM-DD. An animal is matched by its five latest, and an
+  // undated sighting is earlier than any dated one
+  date: Date?,
 }
 
 data Record {
-  date: Date?,   // the day of the sighting, as YYYY-MM-DD
+  // the day of the sighting, as YYYY-MM-DD. An animal is matched by its five latest, and an
+  // undated sighting is earlier than any dated one
+  date: Date?,
   anyway: Bool,  // save it even if it doesn't look close to that animal
 }
 

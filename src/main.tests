@@ -97,6 +97,13 @@ test "a date has to be a real one, in exactly one form" with scenarios {
   })
 }
 
+test "the help for --date says where an undated sighting goes" with scenarios {
+  with_tool(() => {
+    words = run_command(each("add --help", "record --help")).stdout.words().list().join(" ")
+    expect words.contains("five latest, and an undated sighting is earlier than any dated one")
+  })
+}
+
 test "an add that's refused adds nothing" with scenarios {
   with_tool(() => {
     expect run_command("add site ada.pgm").exit_code == 0
