@@ -125,73 +125,73 @@ A catalog from the first release takes 17 ms to search, until a change saves it 
 that return. No claim is left to tests.
 
 Proved about matching:
-- The vector code's distances are exactly those of counting bit by bit, with AVX-512 or without, and
-  a sighting's score is the total of its 32 least.
-- For a picture that it accepts, `identify` ranks every animal in the catalog's file once, at the
-  least score of the sightings that count, whether it reads the file whole or in pieces. Each is
-  scored from its own descriptors alone. Those shown are the start of the ranking by score and then
+- Distances are exactly those of counting bit by bit, with AVX-512 or without. A sighting's distance
+  comes from the 32 best pairs with its own descriptors alone.
+- For a picture that it accepts, `identify` ranks every animal in the catalog once, at the least
+  distance of its sightings that count. It shows the nearest first, up to `--top`, and ties go by
   name.
-- A sighting counts just when fewer than five of its animal's come after it, by date with the
-  undated first and then by number, or when it has all of the picture's descriptors. Every animal
-  has one that counts. That `history` prints the same five last is only tested.
+- The sightings that count are an animal's five latest, and any earlier one that has all of the
+  picture's descriptors. So every animal has one that counts. That the five are the last that
+  `history` prints is only tested.
 - The order that the sightings were saved in makes no difference, unless an animal has more than
   five, and two of those have the same date or none.
-- If a sighting has all of that picture's descriptors, however early it is, the animal that holds it
-  is at zero, and the verdict is that an animal looks close. Only others at zero, with earlier
-  names, can push it out of those shown.
-- If a refused picture gets a ranking, that has at least one animal. It counts just those that hold
-  exactly the descriptors that are looked for, and shows each once, at zero, by name, up to `--top`.
-  That these descriptors are the ones that earlier releases saved is only tested.
-- `identify` prints the ranking's report and nothing else. The verdict counts all that look close,
-  shown or not, and each row ends with its animal's name and the right one of `close` and `far`.
+- If a sighting has all of an accepted picture's descriptors, however early it is, its animal is at
+  zero and looks close. Only others at zero, with earlier names, can push it out of those shown.
+- A picture that's refused is only ever shown the animals that hold its own entries. Each is shown
+  once, at zero, by name, up to `--top`. Working out what an earlier release would have saved for
+  that picture is only tested.
+- `identify` prints its report and nothing else. The verdict counts all that look close, shown or
+  not, and each row has its animal's name and the right one of `close` and `far`.
 - `identify` exits with 0 if an animal looks close, and with 1 if none does. A command that fails
   after its arguments were accepted exits with 2, and `identify` has then printed no ranking. This
-  leaves out output that's lost, which changes the code.
+  leaves out the 101 for output that couldn't be written.
 - No ranking comes from a catalog with a wrong size or a wrong checksum, or from an earlier
   release's that has two identical names.
 
 Proved about catalogs:
-- A catalog reads back as it was saved. In any layout, a file decodes just when it's undamaged
-  (src/layout.stet says what that means).
-- What `add` saves is the sightings that were there, unchanged, and then each new picture's pattern
-  under its name. It doesn't save over a damaged catalog, and only says "Added" or exits with 0
-  after the save.
-- What `record` saves is the sightings that were there, unchanged, and then one with the given date,
-  under the animal that NAME means. Its descriptors aren't at zero from any sighting, and without
-  `--anyway` they look close to one of that animal's five latest. Its check of distances refuses no
-  others, and finds the lowest number that's at zero. That the descriptors and file name are the
-  picture's is only tested.
-- What `move` saves differs only in the animal that holds the numbered sightings, which is the one
-  that NAME means, or the new one. Its check of numbers refuses just those that are unknown, given
-  twice or already that animal's.
-- `record` and `move` don't start a catalog or save over a damaged one, and only print or exit with
-  0 after the save.
-- No name that `add` or `move --new` saves for a new animal has the same reading as another in the
-  catalog, and their check of readings refuses no other name. Looking up a known animal fails just
-  when NAME means none. Working out a name's reading is only tested.
-- The rows that `history` lays out have each of the wanted sightings once, under its own number, and
-  in the order given above. Turning them into text is only tested.
-- Every sighting has 32 to 128 descriptors.
+- A catalog reads back as it was saved. Whichever release saved it, it can be read just when it's
+  undamaged (src/layout.stet says what that means).
+- `add` keeps the sightings that were there, unchanged, and adds one for each picture, under that
+  picture's name.
+- `record` keeps the sightings that were there, unchanged, and adds one with the given date, under
+  the animal that NAME means. The new one isn't at zero from any other, and without `--anyway` it
+  looks close to one of that animal's five latest. No other picture is refused as "already" or
+  "far", and "already" finds the lowest number that's at zero. That the saved descriptors and file
+  name are those of the picture you gave is only tested.
+- `move` changes only which animal holds the numbered sightings. That becomes the one that NAME
+  means, or the new one. A number is refused just when it's unknown, given twice or already that
+  animal's.
+- `add`, `record` and `move` never save over a damaged catalog, and only report success or exit with
+  0 after the save. Only `add` starts a catalog.
+- `add` and `move --new` refuse a name as taken just when it reads the same as another. A known
+  animal's NAME is refused just when it means no one animal. Working out which names read the same
+  is only tested.
+- `history` sorts its rows in the order given above, with each sighting once, under its own number.
+  That it prints those rows, and just the right animal's for `--name`, is only tested.
 - `identify`, `list` and `history` write no file, and `invent` only asks for new files and folders.
 
-Proved about pictures:
-- A decoded picture has a pixel for each place, and none paler than white. A binary one has its
-  file's own pixels.
-- No file can cause a panic as a picture is decoded or scaled, whole or in pieces.
-- Both ways refuse a picture that's under 64 pixels either way.
-- Neither way accepts a coarse picture. One that's read whole is only refused as coarse if it is.
-- The descriptors that a picture is added or scored by all differ by more than 55 bits, so a spot
-  that repeats only counts once.
+Proved about pictures, which are read either whole or, if they're large and binary, in pieces:
+- No file can cause a panic as a picture is decoded or scaled, either way.
+- Each way of reading refuses a picture that's coarse, or under 64 pixels in width or height. One
+  that's read whole is only refused as coarse if it is. That every command's picture goes through
+  those checks is only tested.
+- A picture that's read whole has a pixel for each place, and none paler than white. If it's binary,
+  those are its file's own pixels.
+- A spot that repeats only counts once: no two of the descriptors that a picture is added or scored
+  by look alike. That "alike" means within 55 bits is only tested.
 
 Where the proofs stop:
 - They take it that the catalog's file isn't changed in place while `identify` reads it. No command
   does that, since each change replaces the file.
 - They take Stet's libraries at their word, such as that `cores.map` gives a plain loop's results.
 - Damage that leaves every CRC-32 right can't be seen.
-- They don't say that a picture gets the right descriptors, or that a stranger looks far.
+- Where a rule says that nothing else is refused, that's proved of the check itself. That the
+  command then goes ahead is only tested.
+- They don't say that a picture gets the right descriptors, or that a stranger looks far. Strangers
+  can look close if they're behind the same kind of mesh, or have the same large label on the shell.
 
-Checked at run time: a pattern has 32 to 128 spots. Outside the decoding and scaling of pictures, an
-index or a sum that isn't proved safe is tested too, and would stop the program.
+Checked at run time: every sighting has 32 to 128 descriptors. Outside the decoding and scaling of
+pictures, an index or a sum that isn't proved safe is checked too, and would stop the program.
 
 Only tested:
 - That a picture gives the same descriptors each time, whether it's read whole or in pieces, and the
