@@ -1190,6 +1190,48 @@ test "an earlier sighting's own picture is still at zero, and is already there" 
   })
 }
 
+test "a turned or 16-bit copy of an earlier sighting is at zero too" with scenarios {
+  shell = invent.photograph(1, 1)
+  grays = plain_pattern.pixels(shell)
+  turned = List.filled_by(320 * 320, i => grays[(319 - i % 320) * 320 + i / 320])
+  copies = [
+    picture.Picture(320, 320, 255, turned),
+    picture.Picture(320, 320, 65_535, grays.map(gray => gray * 257)),
+  ]
+
+  with_six_of_ada(() => {
+    write_file("first.pgm", shell.encode())
+    expect run_command("record site Ada first.pgm --anyway").exit_code == 0
+    for seen in copies {
+      write_file("copy.pgm", seen.encode())
+      expect run_command("record site Ada copy.pgm")
+        == trouble(`"copy.pgm": it's already in the catalog, as sighting 8`)
+      expect run_command("identify site copy.pgm").stdout.lines()[2] == "   1      0.00  close  Ada"
+    }
+  })
+}
+
+// Returns a1.pgm with a run of its pixels changed.
+fn retouched_a1(pixels: Size) -> List<u8> {
+  var file = specks(7)
+  for at in 2032..2032 + pixels { file[at] ^= 128 }
+  file
+}
+
+test "a copy of an earlier sighting counts with 32 of its spots, and not with 31" with scenarios {
+  with_six_of_ada(() => {
+    write_file("copy32.pgm", retouched_a1(128))
+    write_file("copy31.pgm", retouched_a1(126))
+    own = pattern_in("a1.pgm")
+    expect pattern_in("copy32.pgm").count(spot => own.has(spot)) == 32
+    expect pattern_in("copy31.pgm").count(spot => own.has(spot)) == 31
+
+    expect run_command("identify site copy31.pgm")
+      == judged_by("copy31.pgm", ["a2.pgm", "a3.pgm", "a4.pgm", "a5.pgm", "a6.pgm"])
+    expect run_command("identify site copy32.pgm") == judged_by("copy32.pgm", ["a1.pgm"])
+  })
+}
+
 test "a refused picture still finds its own entry among the earlier sightings" with scenarios {
   var known = catalog.decode(sample_without_repeats), rng = random.new(1)
   for _ in 0..5 { known.add(Label { name: "thumb3" }, rng.bytes(32 * 32)) }
