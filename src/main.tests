@@ -1256,14 +1256,14 @@ test "drawn dates and holders are ranked as plain counting does, whole or in pie
     with Fs, Disk, FileInfo, FileControl = FakeDisk.new() {
   var known = Catalog(), rng = random.new(seed)
   var saved = List<(Text, Text, List<[u8; 32]>)>()
-  seen = plain.random_descriptors(edit rng, 32)
+  seen = plain.random_descriptors(edit rng, 32 + rng.below(9))
   for _ in 0..rng.below(sightings_in_piece + 9) {
     name = "animal {rng.below(1 + rng.below(5))}"
     date: Text = ["-", "0000-01-01", "2025-12-31", "2026-01-02", "9999-12-31"][rng.below(5)]
 
-    // A few are the picture itself, and a few are just one spot short of it.
-    kept = min(rng.below(34), 32)
-    descriptors = plain.random_descriptors(edit rng, 33 - kept) + seen[..kept]
+    // A few have all of the picture's spots, or just enough for zero, or one too few.
+    kept = if rng.below(8) == 0 { [31, 32, seen.size][rng.below(3)] } else { rng.below(32) }
+    descriptors = plain.random_descriptors(edit rng, seen.size + 1 - kept) + seen[..kept]
     known.add(Label { name, date: Date.parse(date) }, hamming.end_to_end(descriptors))
     saved.push((date, name, descriptors))
   }

@@ -34,13 +34,13 @@ pub fn random_descriptors(edit rng: random.Rng, count: Size) -> List<[u8; 32]> {
 
 // Returns each animal's score, with its name, best first, given the sightings from the earliest on.
 // A sighting's score is the total of its 32 smallest distances. An animal's is the least of its
-// last five sightings', or zero if it holds the picture itself.
+// last five sightings', or zero if any of its sightings' is.
 pub fn ranking(seen: [[u8; 32]], sightings: [(Text, List<[u8; 32]>)]) -> List<(Int, Text)> {
   var all = List<(Text, Int)>()
   for i, (name, known) in sightings {
-    if seen.all(spot => known.has(spot)) { all.push((copy name, 0)) }
-    if sightings[i..].count(other => other.0 == name) <= 5 {
-      all.push((copy name, nearest(seen, known).sorted()[..32].sum()))
+    score = nearest(seen, known).sorted()[..32].sum()
+    if score == 0 or sightings[i..].count(other => other.0 == name) <= 5 {
+      all.push((copy name, score))
     }
   }
 

@@ -256,10 +256,20 @@ pub spec fn Ranking.is_plain(self, seen: [Descriptor], sightings: [Sighting], to
   @is_of(by_animal(plain_candidates(seen, sightings)), top)
 }
 
+// Whether an animal is at zero and looks close. Only others at zero, whose names come first, can
+// keep it from being shown.
+pub spec fn Ranking.has_at_zero(self, name: Text, top: Size) -> Bool {
+  @close > 0
+    and @likeliest.size > 0
+    and @likeliest[0].score == 0
+    and (@likeliest.has(Candidate { score: 0, name })
+      or (@likeliest.size == top < @animals
+        and every other in @likeliest { other.score == 0 and other.name < name }))
+}
+
 // A picture that's in the catalog is never taken for a stranger. It's at zero from its own entry,
-// however early that is, and only others at zero, whose names come first, can keep that from being
-// shown. The entry may have more spots than are `seen` today, since earlier releases saved those
-// that repeat.
+// however early that is. The entry may have more spots than are `seen` today, since earlier
+// releases saved those that repeat.
 pub proof fn own_entry_is_at_zero(
   ranking: Ranking,
   seen: Pattern,
@@ -271,10 +281,7 @@ pub proof fn own_entry_is_at_zero(
   require ranking.is_plain(seen, sightings, top), top > 0
   require sightings.has(own), own.descriptors == hamming.joined(saved)
   require every spot in seen { saved.has(spot) }
-  claim ranking.close > 0 and ranking.likeliest.size > 0 and ranking.likeliest[0].score == 0
-  claim ranking.likeliest.has(Candidate { score: 0, name: own.name })
-    or (ranking.likeliest.size == top < ranking.animals
-      and every other in ranking.likeliest { other.score == 0 and other.name < own.name })
+  claim ranking.has_at_zero(own.name, top)
 
   all = plain_candidates(seen, sightings)
   hamming.joined_reads_back(saved)

@@ -2,7 +2,7 @@
 import ./catalog { Catalog, Sighting }
 import ./latest { Herd }
 import ./pattern { Pattern }
-import ./ranking { plain_score }
+import ./ranking { Ranking, plain_score }
 
 pub type Refusal = already(number: Size) | far
 
@@ -32,4 +32,19 @@ pub fn check(known: Catalog, name: Str, seen: Pattern, anyway: Bool) {
   }
 
   fail Refusal.far
+}
+
+// A picture that `record` would call "already" there is never taken for a stranger by `identify`.
+pub proof fn already_is_at_zero(
+  known: Catalog,
+  name: Str,
+  seen: Pattern,
+  anyway: Bool,
+  ranked: Ranking,
+  top: Size,
+) {
+  require ranked.is_plain(seen, known.sightings(), top), top > 0
+  claim if check(known, name, seen, anyway) fails :already(number) {
+    ranked.has_at_zero(known.sightings()[number - 1].name, top)
+  }
 }

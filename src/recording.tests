@@ -1,4 +1,7 @@
+import random
 import ./catalog { Label }
+import ./plain
+import ./hamming
 
 const seen: Pattern = List.filled(32, [u8(0); 32])
 
@@ -35,4 +38,22 @@ test "only the five latest sightings can look close, but any can be the same pic
 
   holding = at_distances([("a", 0)] + later + [("a", 1)])
   expect check(holding, each("a", "b"), seen, anyway: each(true, false)) fails :already(1)
+}
+
+test "an animal is at zero just when its sighting is called already there, however early" (
+  seed: Int,
+) {
+  var known = Catalog(), rng = random.new(seed)
+  spots = plain.random_descriptors(edit rng, 34)
+  shared = each(31..=34)
+  held = plain.random_descriptors(edit rng, 1) + spots[34 - shared..]
+  known.add(Label { name: "a" }, hamming.end_to_end(held))
+  for _ in 0..each(4, 5) { known.add(Label { name: "a" }, rng.bytes(32 * 32)) }
+
+  is_at_zero = ranking.rank(known, spots, 1).likeliest[0].score == 0
+  if is_at_zero {
+    expect check(known, "a", spots, anyway: true) fails :already(1)
+  } else {
+    check(known, "a", spots, anyway: true)
+  }
 }
