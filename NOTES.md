@@ -1,11 +1,7 @@
 # Notes
 
 ## Open questions about the spec
-- Should a picture that's saved as an earlier sighting, and not one of the latest five, still match
-  its animal at zero? The ticket for the latest five would measure it like any other, so it could
-  get "none looks close". But SPEC.md and rule 3 say zero, and the ticket doesn't name them, so they
-  stand. An earlier sighting counts for a picture just when it has every one of that picture's
-  descriptors. It doesn't count for a retouched copy, even one that `record` calls "already" there.
+None.
 
 ## Rules that must always hold
 1. Every distance is what counting the differing bits one by one would give.
@@ -14,7 +10,8 @@
    by the same ones. Spots from different pictures are never pooled. Animals that tie come in the
    order of their names, whatever order they were added in.
 3. A picture that any release saved matches the animal that now holds it at distance zero, however
-   many later sightings that animal has.
+   many later sightings that animal has. So does any picture that `record` would call "already"
+   there. An earlier sighting at any other distance doesn't count.
 4. No animal or sighting is added unless I ask for it. `identify`, `list` and `history` never change
    the catalog.
 5. A saved sighting is never lost, and keeps its number, date, file name and descriptors. It belongs

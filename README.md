@@ -47,8 +47,9 @@ change.
 An animal is matched by its five latest sightings, which are the last five that `history` prints for
 it. They go by date and then by number. **An undated sighting is earlier than any dated one,
 whenever it was saved,** so give `--date` if a new picture should count. `record` and `move` can
-change which five they are. Earlier sightings stay in the catalog, and each counts for just one
-picture: its own, which is still at zero.
+change which five they are. Earlier sightings stay in the catalog, and only count at distance zero.
+So if `record` would say that a picture is already there, `identify` puts that sighting's animal at
+0.00. That's always so for the sighting's own picture, and can be for a turned or retouched copy.
 
 - `record CATALOG NAME PICTURE` saves another sighting of a known animal. It refuses a picture that
   `add` would, one that's at distance zero from any sighting, however early, and one that doesn't
@@ -93,9 +94,8 @@ the entries with exactly the descriptors that were saved for that picture, at 0.
    split into nibbles, which vector shuffles look up in tables of 16 entries. Each entry serves
    two known descriptors at once (src/hamming.stet).
 4. A sighting's distance is the mean of the 32 best pairs, from 0 to 256, and an animal's is the
-   least of its five latest sightings' (src/latest.stet), or zero if any of its sightings has all of
-   the picture's descriptors. Up to 55 looks close, and ties go by name, in byte order
-   (src/ranking.stet).
+   least of its five latest sightings' (src/latest.stet), or zero if any of its sightings is at
+   zero. Up to 55 looks close, and ties go by name, in byte order (src/ranking.stet).
 
 Among 2,000 invented animals, all of 2,000 repeat sightings ranked their own animal first, at 10 to
 44. None of 2,000 strangers came nearer than 66. **It hasn't been tried on real shells.**
@@ -115,8 +115,8 @@ one that's refused. `slow/season.py FOLDER PROGRAM...` times a season's work.
 
 With five sightings each, on a machine about half as fast, `identify` takes 28 ms, `history` 39,
 `move` 113 and `record` 154. The last two save the whole catalog again. `slow/sightings.py PROGRAM`
-checks and times them. `identify` checks earlier sightings for damage but doesn't score them, so 100
-animals of 100 sightings take 40% as long.
+checks and times them. `identify` scores earlier sightings too, in case one is at zero, so its time
+goes by the number of sightings and not of animals.
 
 A catalog from the first release takes 17 ms to search, until a change saves it in the new layout.
 
@@ -130,13 +130,13 @@ Proved about matching:
 - For a picture that it accepts, `identify` ranks every animal in the catalog once, at the least
   distance of its sightings that count. It shows the nearest first, up to `--top`, and ties go by
   name.
-- The sightings that count are an animal's five latest, and any earlier one that has all of the
-  picture's descriptors. So every animal has one that counts. That the five are the last that
-  `history` prints is only tested.
+- The sightings that count are an animal's five latest, and any earlier one that's at zero. So every
+  animal has one that counts. That the five are the last that `history` prints is only tested.
 - The order that the sightings were saved in makes no difference, unless an animal has more than
   five, and two of those have the same date or none.
-- If a sighting has all of an accepted picture's descriptors, however early it is, its animal is at
-  zero and looks close. Only others at zero, with earlier names, can push it out of those shown.
+- If a sighting has all of an accepted picture's descriptors, or `record` would call the picture
+  "already" there as that sighting, its animal is at zero and looks close, however early it is. Only
+  others at zero, with earlier names, can push it out of those shown.
 - A picture that's refused is only ever shown the animals that hold its own entries. Each is shown
   once, at zero, by name, up to `--top`. Working out what an earlier release would have saved for
   that picture is only tested.

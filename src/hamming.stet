@@ -84,17 +84,6 @@ pub spec fn descriptors_in(bytes: [u8]) -> List<Descriptor> {
   range_list(0, bytes.size / descriptor_bytes).map(n => nth_descriptor(bytes, n))
 }
 
-pub fn has_descriptor(bytes: [u8], wanted: Descriptor) -> Bool {
-  claim result == descriptors_in(bytes).has(wanted)
-
-  for n in 0..bytes.size / descriptor_bytes {
-    prove bytes.chunk(n, descriptor_bytes) == descriptors_in(bytes)[n][..]
-    if bytes.chunk(n, descriptor_bytes) == wanted[..] { return true }
-  }
-
-  false
-}
-
 pub proof fn joined_reads_back(descriptors: [Descriptor]) {
   claim descriptors_in(joined(descriptors)) == descriptors
 }

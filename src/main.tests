@@ -1141,9 +1141,10 @@ test "the ticket's season, in which an animal is judged by its five latest sight
     expect run_command("record site Ada like1.pgm")
       == trouble(`"like1.pgm": it looks far from Ada, so check the name, or give --anyway`)
 
-    // This is much the nearest to her second sighting, which only a dated one pushes out.
+    // This is much the nearest to her second sighting, which only a dated one pushes out. It isn't
+    // at zero from it, or that would count however early it was.
     var like2 = specks_again(1, 2)
-    like2[like2.size / 2 + 25] ^= 128
+    for at in 100..like2.size by 97 { like2[at] ^= 128 }
     write_file("like2.pgm", like2)
     write_file("undated.pgm", specks(1))
     write_file("june.pgm", specks_again(1, 9))

@@ -5,7 +5,7 @@ part of ranking
 pub const sightings_in_piece = 32
 
 // Scores the sightings from `first` up to `end`, given the piece of a file that has their
-// descriptors. Those that don't count are still checked for damage.
+// descriptors.
 pub fn score_piece(
   probe: Probe,
   front: Front,

@@ -116,36 +116,21 @@ fn score(probe: Probe, known: [u8]) -> Int {
   total_of_best(nearest)
 }
 
-// Whether a sighting was made from this very picture, as far as a catalog can tell. It may have
-// more spots than are `seen` today, since earlier releases saved those that repeat.
-pub spec fn has_every_spot(seen: [Descriptor], known: [u8]) -> Bool {
-  every spot in seen { hamming.descriptors_in(known).has(spot) }
-}
-
-fn is_own_entry(seen: [Descriptor], known: [u8]) -> Bool {
-  claim result == has_every_spot(seen, known)
-
-  seen.all(spot => hamming.has_descriptor(known, spot))
-}
-
 // It's worse than any score, so it's never the least of an animal's.
 const not_counted = Int.max_value()
 
 spec fn plain_counted(seen: [Descriptor], known: [u8], is_latest: Bool) -> Int {
-  if is_latest or has_every_spot(seen, known) { plain_score(seen, known) } else { not_counted }
+  if is_latest or plain_score(seen, known) == 0 { plain_score(seen, known) } else { not_counted }
 }
 
-// An earlier sighting only counts for its own picture, which must never be taken for a stranger.
+// An earlier sighting only counts at zero, since a copy of it must never be taken for a stranger.
 fn counted_score(probe: Probe, known: [u8], is_latest: Bool) -> Int {
   require probe.descriptors.size >= scored_spots
   require 0 < known.size <= lanes * descriptor_bytes, known.size % descriptor_bytes == 0
   claim result == plain_counted(probe.descriptors, known, is_latest)
 
-  if is_latest or is_own_entry(probe.descriptors, known) {
-    score(probe, known)
-  } else {
-    not_counted
-  }
+  total = score(probe, known)
+  if is_latest or total == 0 { total } else { not_counted }
 }
 
 // Of all the `animals` in a catalog, `close` look close. The likeliest come nearest first, and
@@ -267,6 +252,21 @@ pub spec fn Ranking.has_at_zero(self, name: Text, top: Size) -> Bool {
         and every other in @likeliest { other.score == 0 and other.name < name }))
 }
 
+pub proof fn zero_always_counts(
+  ranking: Ranking,
+  seen: Pattern,
+  sightings: [Sighting],
+  one: Sighting,
+  top: Size,
+) {
+  require ranking.is_plain(seen, sightings, top), top > 0
+  require sightings.has(one), plain_score(seen, one.descriptors) == 0
+  claim ranking.has_at_zero(one.name, top)
+
+  all = plain_candidates(seen, sightings)
+  prove every candidate in all.sorted() { candidate.score >= 0 }
+}
+
 // A picture that's in the catalog is never taken for a stranger. It's at zero from its own entry,
 // however early that is. The entry may have more spots than are `seen` today, since earlier
 // releases saved those that repeat.
@@ -283,10 +283,9 @@ pub proof fn own_entry_is_at_zero(
   require every spot in seen { saved.has(spot) }
   claim ranking.has_at_zero(own.name, top)
 
-  all = plain_candidates(seen, sightings)
   hamming.joined_reads_back(saved)
   prove plain_score(seen, own.descriptors) == 0
-  prove every candidate in all.sorted() { candidate.score >= 0 }
+  zero_always_counts(ranking, seen, sightings, own, top)
 }
 
 // No animal is lost or left without a real distance, however its sightings are dated.

@@ -85,18 +85,24 @@ test "spots from different pictures aren't pooled" {
   expect ranked(seen, halves)[0].0 > 16 * 100
 }
 
-test "an earlier sighting only counts if it has every one of the picture's descriptors" {
+test "an earlier sighting only counts if it's at zero" {
   var rng = random.new(1)
   seen = plain.random_descriptors(edit rng, 40)
   later = List.filled_by(5, _ => (Text("a"), plain.random_descriptors(edit rng, 32)))
   far = ranked(seen, later)
   expect far[0].0 > 55 * 32
 
-  // With just one spot missing, it would be at zero if it were among the latest.
+  // Any 32 of the picture's spots are enough.
   var retouched = copy seen
   retouched[each(0, 39)][each(0, 31)] ^= 1
-  expect ranked(seen, [(Text("a"), copy retouched)] + later[1..]) == [(0, "a")]
-  expect ranked(seen, [(Text("a"), retouched)] + later) == far
+  expect ranked(seen, [(Text("a"), retouched)] + later) == [(0, "a")]
+  expect ranked(seen, [(Text("a"), copy seen[8..])] + later) == [(0, "a")]
+
+  // One bit short of that prints as 0.03, and only counts among the latest.
+  var nearly = copy seen[8..]
+  nearly[0][0] ^= 1
+  expect ranked(seen, [(Text("a"), copy nearly)] + later[1..]) == [(1, "a")]
+  expect ranked(seen, [(Text("a"), nearly)] + later) == far
 
   with_repeats = plain.random_descriptors(edit rng, each(0, 3)) + seen
   expect ranked(seen, [(Text("a"), with_repeats)] + later) == [(0, "a")]

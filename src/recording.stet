@@ -47,4 +47,9 @@ pub proof fn already_is_at_zero(
   claim if check(known, name, seen, anyway) fails :already(number) {
     ranked.has_at_zero(known.sightings()[number - 1].name, top)
   }
+
+  all = known.sightings()
+  if all.find_where(sighting => plain_score(seen, sighting.descriptors) == 0) is some(at) {
+    ranking.zero_always_counts(ranked, seen, all, all[at], top)
+  }
 }
