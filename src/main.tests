@@ -717,6 +717,14 @@ test "a large picture may be text, or have a long header" with scenarios {
   with_tool(() => expect_added_as(file, shell))
 }
 
+test "a comment that isn't ASCII doesn't make a picture damaged" with scenarios {
+  with_tool(() => {
+    write_file("zoe.pgm", concat(["P5\n# Zoë, 21°C, Bo’s shell\n", specks(3)[3..]]))
+    expect run_command("add site ada.pgm zoe.pgm") == says("Added 2 animals. The catalog has 2.")
+    expect run_command("identify site cy").stdout.lines()[2] == "   1      0.00  close  zoe"
+  })
+}
+
 test "a large picture is refused for what a small one is, wherever the fault lies" with scenarios {
   whole = large_specks(401, 700, 200).encode()
   var bad_pixel = copy whole
