@@ -717,6 +717,18 @@ test "a large picture may be text, or have a long header" with scenarios {
   with_tool(() => expect_added_as(file, shell))
 }
 
+test "a large picture's comment may hold any bytes, wherever the first piece ends" with scenarios {
+  shell = large_specks(600, 500, 255)
+  any_bytes = List.filled_by(256, i => u8(i)).filter(byte => byte != '\r' and byte != '\n')
+
+  // The first piece ends in the pixels, in the last number, or in the comment.
+  size = each(256, header_bytes - "P5 600 500 #\n25".size, 2 * header_bytes)
+  comment = List.filled_by(size, i => any_bytes[i % any_bytes.size])
+  with_tool(
+    () => expect_added_as(concat(["P5 600 500 #", comment, "\n255\n", shell.raster]), shell)
+  )
+}
+
 test "a comment that isn't ASCII doesn't make a picture damaged" with scenarios {
   with_tool(() => {
     write_file("zoe.pgm", concat(["P5\n# Zoë, 21°C, Bo’s shell\n", specks(3)[3..]]))

@@ -12,6 +12,30 @@ test "text pixels and header comments are read" {
   expect decode_text("P2\r\n# a camera\r\n3 # wide\n2\n255\n10 32 35\r\n0 128 255\n") == steps
 }
 
+// Returns `steps` as a text or a binary file, with a comment before one of its header's numbers.
+fn commented(comment: [u8], line_end: Str, place: Int, is_text: Bool) -> List<u8> {
+  var file = concat([if is_text { "P2" } else { "P5" }])
+  for i, number in ["3", "2", "255"] {
+    file.extend(if i == place { concat(["#", comment, line_end]) } else { concat([" "]) })
+    file.extend(number)
+  }
+
+  concat([file, "\n", if is_text { concat(["10 32 35 0 128 255"]) } else { copy steps.raster }])
+}
+
+test "what a comment says never changes the picture" (drawn: List<u8>, is_text: Bool) {
+  comment = drawn.filter(byte => byte != '\r' and byte != '\n')
+  expect decode(commented(comment, each("\n", "\r", "\r\n"), each(0..3), is_text)) == steps
+}
+
+test "a comment may hold any byte, but has to end" {
+  for byte in 0..256 {
+    if byte == '\r' or byte == '\n' { continue }
+    expect decode(commented([u8(byte), '7'], "\n", 0, is_text: false)) == steps
+    expect decode(concat(["P5 3 2 #", [u8(byte)], "255"])) fails :bad_header
+  }
+}
+
 test "16-bit pixels have their high byte first" {
   expect plain_pattern.pixels(decode(concat(["P5 2 1 4095\n", [15, 255, 1, 2]]))) == [4095, 258]
 }
