@@ -23,6 +23,7 @@ None.
 8. No `add` or `move --new` gives an animal a name that reads the same as another's.
 9. `add`, `record` and `move` happen wholly or not at all, even if the power fails or a colleague
    changes the catalog at the same moment.
+10. What a picture's header comment says never changes an answer.
 
 ## Other rules
 - A name is printable text with no space or invisible mark at either end, though one that an earlier
@@ -40,7 +41,8 @@ None.
 - If `identify` can't look for a refused picture's own entry, because the catalog is missing or
   damaged, it gives the picture's message and then the catalog's.
 - A PGM file has to hold exactly one picture, with not even a newline after a binary one's pixels.
-  Comments have to come before the header's last number.
+  Comments have to come before the header's last number. One may hold any bytes, UTF-8 or not, and
+  ends at a CR or an LF.
 - `invent` never replaces a file. It stops at one that exists, and keeps those that it has saved.
 - A change to how descriptors are made, even in a float's last bit, needs a new number in the
   catalog's signature. Catalogs don't hold the pictures, so keep those, to add them again. Numbers 1

@@ -205,6 +205,7 @@ Only tested:
 - That good pictures are accepted, and that the commands succeed when nothing is wrong.
 - That an `add`, a `record` or a `move` is all or nothing through a kill, a power loss, a failing
   disk or a colleague's change.
+- That what a comment in a PGM header says changes nothing.
 - Reading the numbers in a PGM header or a text picture, which names and dates are allowed, naming
   an animal after its file, and the `?` in a file name.
 - The rest of the report, including each distance's digits, which are tried for every score, and

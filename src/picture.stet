@@ -100,7 +100,7 @@ pub table Problem | message: Str {
 
 const spaces = ascii_set(" \t\r\n")
 const digits = ascii_set("0123456789")
-const inside_line = ascii_set_where(c => c != '\r' and c != '\n')
+const line_ends = ascii_set("\r\n")
 
 // Skips the spaces and comments before a header's next number, and reads that.
 fn header_number(file: [u8], edit at: Size) -> Size {
@@ -112,7 +112,8 @@ fn header_number(file: [u8], edit at: Size) -> Size {
   while file.get(at) == '#' {
     decreases file.size - at
 
-    at = file.skip(file.skip(at + 1, inside_line), spaces)
+    comment_size = file[at..].find_in(line_ends) else fail Problem.bad_header
+    at = file.skip(at + comment_size, spaces)
   }
 
   start = at
