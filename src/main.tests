@@ -1190,6 +1190,22 @@ test "the ticket's season, in which an animal is judged by its five latest sight
   })
 }
 
+test "record says when a sighting isn't among the five latest, and why" with scenarios {
+  (option, why) = each(
+    ("", "an undated sighting is earlier than any dated one"),
+    ("--date 2026-05-02", "at least five have later dates"),
+  )
+
+  with_six_of_ada(() => {
+    write_file("again.pgm", specks_again(1, 9))
+    expect run_command("record site Ada again.pgm {option}") == CommandResult {
+      stdout: "Recorded Ada as sighting 8.\n",
+      stderr: "tortoise: new pictures won't be matched against sighting 8, "
+        + "which isn't among Ada's five latest, since {why}\n",
+    }
+  })
+}
+
 test "an earlier sighting counts again once it or a later one is moved away" with scenarios {
   (number, holder) = each((1, "bo"), (6, "Ada"))
   with_six_of_ada(() => {
