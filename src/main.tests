@@ -1206,6 +1206,35 @@ test "record says when a sighting isn't among the five latest, and why" with sce
   })
 }
 
+test "record warns just when history doesn't end with the sighting among five" (seed: Int)
+    with scenarios {
+  set_time_limit(120s)
+  var known = Catalog(), rng = random.new(seed)
+  dates = ["-", "0000-01-01", "2026-01-02", "9999-12-31"]
+  for (name, count) in [("ada", 4 + rng.below(5)), ("Ada", rng.below(7))] {
+    for _ in 0..count {
+      known.add(Label { name, date: Date.parse(dates[rng.below(4)]) }, rng.bytes(32 * 32))
+    }
+  }
+
+  number = known.labels.size + 1
+  with_tool(() => {
+    for date in dates {
+      write_file("site", known.encode())
+      dated = if date == "-" { "" } else { "--date {date}" }
+      answer = run_command("record site a\u{200b}da cy --anyway {dated}")
+      expect answer.exit_code == 0 and answer.stdout == "Recorded ada as sighting {number}.\n"
+
+      rows = run_command("history site --name ada").stdout
+      if rows.lines().last_items(5).any(row => row.starts_with("{number}\t")) {
+        expect answer.stderr == ""
+      } else {
+        expect answer.stderr.lines().size == 1 and answer.stderr.contains("latest")
+      }
+    }
+  })
+}
+
 test "an earlier sighting counts again once it or a later one is moved away" with scenarios {
   (number, holder) = each((1, "bo"), (6, "Ada"))
   with_six_of_ada(() => {
