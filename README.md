@@ -53,7 +53,9 @@ So if `record` would say that a picture is already there, `identify` puts that s
 
 - `record CATALOG NAME PICTURE` saves another sighting of a known animal. It refuses a picture that
   `add` would, one that's at distance zero from any sighting, however early, and one that doesn't
-  look close to that animal's five latest. `--anyway` lifts only the last of those.
+  look close to that animal's five latest. `--anyway` lifts only the last of those. If the sighting
+  that it has saved isn't among the five latest, it says so and why, in one line on standard error,
+  and still exits with 0. Otherwise a `record` that succeeds prints nothing there.
 - `move CATALOG NAME NUMBERS...` gives sightings to a known animal, or with `--new` to a new one. An
   animal that's left with none is gone, and its name is free. So this merges, splits and renames.
 - `history CATALOG [--name NAME]` prints a header and a line for each sighting, with tabs between
@@ -158,6 +160,8 @@ Proved about catalogs:
   looks close to one of that animal's five latest. No other picture is refused as "already" or
   "far", and "already" finds the lowest number that's at zero. That the saved descriptors and file
   name are those of the picture you gave is only tested.
+- `record` has a warning just when the new sighting isn't among its animal's five latest, and prints
+  none before the save. That it then prints the warning, and its words, are only tested.
 - `move` changes only which animal holds the numbered sightings. That becomes the one that NAME
   means, or the new one. A number is refused just when it's unknown, given twice or already that
   animal's.

@@ -639,7 +639,19 @@ spec fn is_recorded(
     and recording.is_allowed(was, last.name, seen, options.anyway)
 }
 
-// Returns a saved catalog with another sighting, and what to say once that has been saved.
+fn not_latest_warning(label: Label, number: Size) -> Text {
+  why = if label.date is none {
+    "an undated sighting is earlier than any dated one"
+  } else {
+    "at least five have later dates"
+  }
+
+  "tortoise: new pictures won't be matched against sighting {number}, "
+    + "which isn't among {label.name}'s five latest, since {why}"
+}
+
+// Returns a saved catalog with another sighting, and what to say and to warn of once that has been
+// saved.
 fn with_recorded(
   file: cli.File,
   saved: [u8]?,
@@ -647,8 +659,12 @@ fn with_recorded(
   shell: cli.File,
   seen: Pattern,
   options: Record,
-) -> (List<u8>, Text) {
+) -> (List<u8>, Text, Text?) {
   claim if succeeds { is_recorded(saved, result.0, asked, seen, options) }
+  claim if succeeds {
+    catalog.sightings_in(result.0) is some(now)
+      and (result.2 is none) == latest.is_among_latest(now, now.size - 1)
+  }
 
   var known = decode_existing(file, saved)
   name = find_animal(file, known, asked)
@@ -661,28 +677,34 @@ fn with_recorded(
     fail Trouble { file: shell.text(), message }
   }
 
-  known.add(label_for(shell, name, options.date), hamming.end_to_end(seen))
-  news = "Recorded {name} as sighting {known.labels.size}."
-  (known.encode(), news)
+  label = label_for(shell, name, options.date)
+  known.add(label, hamming.end_to_end(seen))
+  number = known.labels.size
+  is_latest = Herd.of_catalog(known).is_latest[number - 1]
+  warning = if is_latest { none } else { some(not_latest_warning(label, number)) }
+  (known.encode(), "Recorded {name} as sighting {number}.", warning)
 }
 
 // The catalog is checked inside the update, so that no colleague can change it in between.
 fn record_sighting(file: cli.File, asked: Str, shell: cli.File, options: Record) {
   claim before io.update(path, _, _, _) { path == file.path() and read_pattern(shell) returned _ }
   claim before Console.print(_) { io.update returned _ }
+  claim before io.print_error(_) { io.update returned _ }
   claim if succeeds { io.update returned _ }
 
   seen = read_pattern(shell)
-  var news = ""
+  var news = "", warning: Text? = none
   io.update(file.path(), saved => {
     claim if succeeds { is_recorded(saved, result, asked, seen, options) }
 
-    (updated, done) = with_recorded(file, saved, asked, shell, seen, options)
+    (updated, done, caveat) = with_recorded(file, saved, asked, shell, seen, options)
     news = done
+    warning = caveat
     updated
   })
 
   Console.print(news)
+  if warning is some(line) { io.print_error(line) }
 }
 
 // Checks a name as `add` would.

@@ -1152,6 +1152,16 @@ fn pattern_in(file: Str) -> List<[u8; 32]> {
   pattern.of_picture(picture.decode(read_file_bytes(file) else panic("the test wrote it")))
 }
 
+const is_undated = "an undated sighting is earlier than any dated one"
+
+fn eighth_is_unused(why: Str) -> CommandResult {
+  CommandResult {
+    stdout: "Recorded Ada as sighting 8.\n",
+    stderr: "tortoise: new pictures won't be matched against sighting 8, "
+      + "which isn't among Ada's five latest, since {why}\n",
+  }
+}
+
 test "the ticket's season, in which an animal is judged by its five latest sightings"
     with scenarios {
   with_six_of_ada(() => {
@@ -1169,7 +1179,7 @@ test "the ticket's season, in which an animal is judged by its five latest sight
     write_file("undated.pgm", specks(1))
     write_file("june.pgm", specks_again(1, 9))
     before = run_command("identify site like2.pgm")
-    expect run_command("record site Ada undated.pgm") == says("Recorded Ada as sighting 8.")
+    expect run_command("record site Ada undated.pgm") == eighth_is_unused(is_undated)
     expect run_command("identify site like2.pgm") == before
     expect run_command("record site Ada june.pgm --date 2026-06-10")
       == says("Recorded Ada as sighting 9.")
@@ -1191,18 +1201,10 @@ test "the ticket's season, in which an animal is judged by its five latest sight
 }
 
 test "record says when a sighting isn't among the five latest, and why" with scenarios {
-  (option, why) = each(
-    ("", "an undated sighting is earlier than any dated one"),
-    ("--date 2026-05-02", "at least five have later dates"),
-  )
-
+  (option, why) = each(("", is_undated), ("--date 2026-05-02", "at least five have later dates"))
   with_six_of_ada(() => {
     write_file("again.pgm", specks_again(1, 9))
-    expect run_command("record site Ada again.pgm {option}") == CommandResult {
-      stdout: "Recorded Ada as sighting 8.\n",
-      stderr: "tortoise: new pictures won't be matched against sighting 8, "
-        + "which isn't among Ada's five latest, since {why}\n",
-    }
+    expect run_command("record site Ada again.pgm {option}") == eighth_is_unused(why)
   })
 }
 
@@ -1236,11 +1238,12 @@ test "record warns just when history doesn't end with the sighting among five" (
 }
 
 test "an earlier sighting counts again once it or a later one is moved away" with scenarios {
-  (number, holder) = each((1, "bo"), (6, "Ada"))
+  (number, holder, recorded) =
+    each((1, "bo", says("Recorded bo as sighting 8.")), (6, "Ada", eighth_is_unused(is_undated)))
   with_six_of_ada(() => {
     expect run_command("move site bo {number}").exit_code == 0
     expect run_command("identify site like1.pgm").stdout.lines()[2].ends_with("close  {holder}")
-    expect run_command("record site {holder} like1.pgm") == says("Recorded {holder} as sighting 8.")
+    expect run_command("record site {holder} like1.pgm") == recorded
   })
 }
 
