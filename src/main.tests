@@ -152,6 +152,23 @@ test "no new name starts or ends with a blank of any kind" with scenarios {
   })
 }
 
+test "a new name can't end in a mark that hides behind its last letter, or be blank Braille"
+    with scenarios {
+  with_tool(() => {
+    expect run_command("add site ada.pgm").exit_code == 0
+    before = read_file_bytes("site")
+    for name in ["Bo\u{200c}", "Bo\u{200d}", "Bo\u{34f}", "Bo\u{e0041}", "\u{2800}"] {
+      added = run_command("add site cy --name {name}")
+      expect added.exit_code == 2 and added.stdout == "" and added.stderr.contains("printable")
+      expect run_command("move site {name} 1 --new") == run_command("move site 'Bo ' 1 --new")
+      write_file("{name}.pgm", specks(2))
+      expect run_command("add site {name}.pgm").stderr.contains("its name won't do")
+    }
+
+    expect read_file_bytes("site") == before
+  })
+}
+
 test "a new name may have a space inside, or end in an accent or an emoji" with scenarios {
   name = each("Old\u{a0}Bo", "Zoe\u{308}", "\u{2764}\u{fe0f}", "亀")
   with_tool(() => {
