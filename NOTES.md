@@ -26,8 +26,10 @@ None.
 10. What a picture's header comment says never changes an answer.
 
 ## Other rules
-- A name is printable text with no space or invisible mark at either end, though one that an earlier
-  release saved may have those.
+- A new name is printable text. Once any variation selectors at its end are set aside, something has
+  to be left, and neither its first nor its last character may be a space of any kind, a
+  default-ignorable character or a blank Braille cell (U+2800). So a name may end in ❤️, but not in
+  the flag of Wales, whose last character is a tag. Names that are already saved still work.
 - A catalog in which an earlier release saved two names that read the same keeps both.
 - `add` doesn't refuse a picture that looks like a known animal, or even one that's already there
   under another name. That's the ecologist's call.

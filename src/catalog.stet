@@ -17,16 +17,24 @@ fn is_name(text: Str) -> Bool {
 }
 
 // What an animal may be named today. A file is only held to `Name`, since earlier releases let
-// through the blanks that aren't ASCII.
+// through the blanks that aren't ASCII, and invisible marks.
 pub type NewName = Text where is_new_name(it), "has to be printable, with no space at either end"
 
 fn is_new_name(text: Str) -> Bool {
-  shown = unicode.graphemes(text).map(is_visible)
-  is_name(text) and shown.first() == true and shown.last() == true
+  chars = text.char_list()
+  last = chars.last_where(c => not is_variation_selector(c)) else return false
+  is_name(text) and is_visible(chars[0]) and is_visible(last)
 }
 
-fn is_visible(grapheme: Str) -> Bool {
-  grapheme.char_list().any(c => not c.is_space() and not unicode.is_default_ignorable(c))
+// One of these only picks how the character before it is drawn, as in a red heart.
+fn is_variation_selector(c: Char) -> Bool {
+  c is '\u{180b}'..='\u{180d}' | '\u{180f}' | '\u{fe00}'..='\u{fe0f}' | '\u{e0100}'..='\u{e01ef}'
+}
+
+const blank_braille = '\u{2800}'
+
+fn is_visible(c: Char) -> Bool {
+  not c.is_space() and not unicode.is_default_ignorable(c) and c != blank_braille
 }
 
 // Two names read the same if they have the same reading.

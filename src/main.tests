@@ -191,6 +191,20 @@ test "a catalog that already has a name with a blank end can still be used" with
   })
 }
 
+test "an animal that was saved with an invisible end still takes sightings" with scenarios {
+  name = each("Bo\u{200c}", "\u{2800}")
+  var known = Catalog()
+  known.add(Label { name }, List.filled(32 * 32, u8(1)))
+  with_tool(() => {
+    write_file("site", known.encode())
+    expect run_command("record site {name} cy --anyway") == says("Recorded {name} as sighting 2.")
+    expect run_command("add site ada.pgm").exit_code == 0
+    expect run_command("move site {name} 3").exit_code == 0
+    expect run_command("identify site ada.pgm").stdout.lines()[2..]
+      == ["   1      0.00  close  {name}"]
+  })
+}
+
 fn taken(name: Str) -> CommandResult {
   trouble("\"site\": the name {name} is taken, so nothing was added")
 }
