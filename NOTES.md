@@ -18,7 +18,7 @@ None.
    to exactly one animal, which only `move` changes. `history` shows it and `move` takes it, even if
    it isn't among the latest five.
 6. I'm never given a match from a damaged catalog.
-7. A picture that shows too little to tell, such as a coarse or repeating one, is never added or
+7. A picture that's too small, is coarse, or has fewer than 32 different spots is never added or
    recorded, and is never shown any animal but those that hold its own entries.
 8. No `add` or `move --new` gives an animal a name that reads the same as another's.
 9. `add`, `record` and `move` happen wholly or not at all, even if the power fails or a colleague

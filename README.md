@@ -82,6 +82,12 @@ that was blown up into blocks. That's a picture with fewer than 64 rows or 64 co
 each that's an exact copy of the one just before it. This doesn't catch blur, mesh, noise, or blocks
 that were smoothed.
 
+**Confirm a match by eye.** A picture that's accepted can still mislead:
+- Whatever two pictures share can make a stranger look close: the same mesh, the same gravel around
+  a small shell, a large label, a checkerboard seen at a slant, or the blocks of a noisy thumbnail.
+- Stems across the shell, even a few thin ones, can hide a known animal.
+- Plain shells may be refused, or confused with each other.
+
 If an earlier release added a picture that's now refused, `identify` still finds it. It shows just
 the entries with exactly the descriptors that were saved for that picture, at 0.00, and exits with
 0.
@@ -191,8 +197,8 @@ Where the proofs stop:
 - Damage that leaves every CRC-32 right can't be seen.
 - Where a rule says that nothing else is refused, that's proved of the check itself. That the
   command then goes ahead is only tested.
-- They don't say that a picture gets the right descriptors, or that a stranger looks far. Strangers
-  can look close if they're behind the same kind of mesh, or have the same large label on the shell.
+- They don't say that a picture gets the right descriptors, or that a stranger looks far.
+  "Pictures", above, says when one may not.
 
 Checked at run time: every sighting has 32 to 128 descriptors. Outside the decoding and scaling of
 pictures, an index or a sum that isn't proved safe is checked too, and would stop the program.
