@@ -74,7 +74,7 @@ assert recorded == ["Recorded shell-0001 as sighting 2001."], recorded
 assert identify("large.pgm", name(1)) == identify(f"known/{names[-1]}.pgm", name(1)) == 0
 assert len(run("history", "site", "--name", name(1))) == 1 + 1002
 
-# Of its 1,002 sightings, only the last five count, apart from a picture's own entry.
+# Of its 1,002 sightings, only the last five count, apart from any that's at zero.
 run("invent", "again", "--animals", 5, "--first", ANIMALS - 4, "--sighting", 2)
 assert identify(f"known/{name(1001)}.pgm", name(1)) == 0
 identify(f"again/{name(ANIMALS - 4)}.pgm", None)
@@ -82,3 +82,14 @@ identify(f"again/{name(ANIMALS - 3)}.pgm", name(1))
 run("record", "site", name(1), f"again/{name(ANIMALS - 4)}.pgm", exit_code=2)
 run("move", "site", name(2), ANIMALS)
 identify(f"again/{name(ANIMALS - 4)}.pgm", name(1))
+
+# A turned copy of an earlier sighting is already there for `record`, and at zero for `identify`.
+for animal in range(1001, 1011):
+    pixels = open(f"known/{name(animal)}.pgm", "rb").read()[-320 * 320:]
+    with open("turned.pgm", "wb") as file:
+        file.write("P5\n# Zoë, 21°C\n320 320 255\n".encode("latin-1"))
+        file.write(b"".join(pixels[x::320][::-1] for x in range(320)))
+    command = [os.environ["PROGRAM"], "record", "site", name(1), "turned.pgm"]
+    refusal = subprocess.run(command, capture_output=True, text=True).stderr
+    assert refusal.endswith(f"already in the catalog, as sighting {animal}\n"), refusal
+    assert identify("turned.pgm", name(1)) == 0
