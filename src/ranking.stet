@@ -284,7 +284,6 @@ pub proof fn own_entry_is_at_zero(
   claim ranking.has_at_zero(own.name, top)
 
   hamming.joined_reads_back(saved)
-  prove plain_score(seen, own.descriptors) == 0
   zero_always_counts(ranking, seen, sightings, own, top)
 }
 
