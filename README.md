@@ -64,9 +64,10 @@ So if `record` would say that a picture is already there, `identify` puts that s
 
 NAME means the animal with exactly that name, or else the only one whose name reads the same.
 
-Catalogs from every earlier release still work. Each entry is one sighting, with no date or file
-name. **Once this release has saved a catalog, earlier ones can't read it,** so colleagues who share
-one should upgrade together.
+Catalogs from every earlier release still work. In one from before there were sightings, each entry
+is one sighting, with no date or file name. **Once this release has saved a catalog, releases that
+old can't read it,** and later ones may rank it differently, so colleagues who share one should
+upgrade together.
 
 ## Pictures
 Pictures are PGM files (P5 or P2, 8 or 16 bits), at least 64 pixels each way, and better 256 or
