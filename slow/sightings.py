@@ -21,9 +21,13 @@ seconds = collections.defaultdict(list)
 
 def run(command, *arguments):
     start = time.perf_counter()
-    output = subprocess.check_output([program, command, *map(str, arguments)], text=True)
+    done = subprocess.run([program, command, *map(str, arguments)], capture_output=True, text=True)
     seconds[command].append(time.perf_counter() - start)
-    return output.splitlines()
+    assert done.returncode == 0, (command, done.stderr)
+
+    # Each record here is undated, and its animal has five that are dated.
+    assert "latest" in done.stderr if command == "record" else done.stderr == "", done.stderr
+    return done.stdout.splitlines()
 
 
 # Each day's pictures are added as new animals and then merged, which is quicker than recording.
