@@ -35,6 +35,9 @@ they're equal once Unicode's default-ignorable characters are dropped, each kind
 plain one, and accents are composed (NFC). `Ada` and `ada` differ, as do `Zoe` and `Zoë`. Names are
 saved and printed as they were given.
 
+`add` starts a catalog that's missing. For the other commands that's an error, so a mistyped path
+can't pass for "none looks close". A catalog doesn't hold the pictures, so keep those.
+
 `identify` exits with 0 if an animal looks close and 1 if none does. Every command exits with 2 for
 trouble, or with 101 if its output couldn't be written, as on a full disk. An `add`, `record` or
 `move` that loses its output has still made its change.
@@ -67,7 +70,8 @@ NAME means the animal with exactly that name, or else the only one whose name re
 Catalogs from every earlier release still work. In one from before there were sightings, each entry
 is one sighting, with no date or file name. **Once this release has saved a catalog, releases that
 old can't read it,** and later ones may rank it differently, so colleagues who share one should
-upgrade together.
+upgrade together. Names that an earlier release saved still work, even if they'd be refused today,
+or two of them read the same.
 
 ## Pictures
 Pictures are PGM files (P5 or P2, 8 or 16 bits), at least 64 pixels each way, and better 256 or
