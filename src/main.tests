@@ -1023,6 +1023,38 @@ test "a move that's refused says why, and moves nothing" with scenarios {
   })
 }
 
+test "one picture is added under two names, and refused commands leave a merge as it was"
+    with scenarios {
+  with_tool(() => {
+    write_file("Zed.pgm", specks(1))
+    write_file("day/cy.2.pgm", specks(3))
+    write_file("new.pgm", specks(4))
+    write_file("board.pgm", board())
+    expect run_command("add site ada.pgm Zed.pgm day/cy.2.pgm")
+      == says("Added 3 animals. The catalog has 3.")
+    expect run_command("identify site ada.pgm --top 1") == says("""
+      2 known animals look close (distance 55 or less), of 3 in the catalog.
+      rank  distance  looks  animal
+         1      0.00  close  Zed
+      """)
+    expect run_command("move site Di 3 1 --new")
+      == says("Moved 2 sightings to Di. The catalog has 2 animals.")
+
+    for (command, reason) in [
+      ("move site Zed 1 3 1", "twice"),
+      ("record site Di new.pgm --anyway --date 2025-02-29", "--date"),
+      ("record gone Di new.pgm --anyway", "no such file"),
+      ("identify site board.pgm", "repeat"),
+    ] {
+      answer = run_command(command)
+      expect answer.exit_code == 2 and answer.stdout == "" and answer.stderr.contains(reason)
+    }
+
+    expect run_command("history site")
+      == sheet(["1|-|Di|ada.pgm", "3|-|Di|cy.2.pgm", "2|-|Zed|Zed.pgm"])
+  })
+}
+
 test "a refused picture is shown just the animals that now hold its own entries" with scenarios {
   with_tool(() => {
     write_file("site", sample_with_repeats)
