@@ -1,22 +1,20 @@
-// The `tortoise` command. Only this module reads or writes anything.
+// The `tortoise` command. Only this module changes any file.
 import cli
 import cores
 import io
-import system
 import time { Date }
 import ./catalog { Catalog, Front, Label, Name, NewName, Patterns }
-import ./detail { Tally }
 import ./hamming { Probe }
 import ./history
 import ./invent
 import ./latest { Herd }
 import ./pattern { Pattern }
-import ./picture { Header }
-import ./plane { Plane }
+import ./picture_file { Refused, read_pattern, read_patterns }
+import ./piecewise { Unusual, is_file_over, read_piece }
 import ./ranking { Ranking, sightings_in_piece }
 import ./recording
 import ./report
-import ./scaling { Scaler }
+import ./trouble { Trouble, exit_trouble }
 
 // Tells whether a tortoise has been seen before, from a picture of its shell.
 type Command =
@@ -70,194 +68,6 @@ type Positive = u32 where it >= 1
 Command is cli.Cli
 
 const exit_none_close: u8 = 1
-const exit_trouble: u8 = 2
-
-// Something that the user has to put right in a file that they named.
-data Trouble { file: Text, message: Text }
-
-Trouble is Shown {
-  fn text(self) -> LogLine { "{@file}: {system.unquoted_line(@message)}" }
-}
-
-// A sound picture that shows too little to tell one animal from another.
-data Refused { file: Text, lack: pattern.TooLittle }
-
-Refused is Shown {
-  fn text(self) -> LogLine { Trouble { file: @file, message: @lack.message() }.text() }
-}
-
-// Returns whether a file has more than `size` bytes, and isn't a pipe or the like, which can only
-// be read once and in order. If that can't be told, reading the file will say why.
-fn is_file_over(path: Path, size: Size) -> Bool {
-  stat = io.stat(path) catch _ { none }
-  stat is some(found) and found.kind is :file and found.size > size
-}
-
-// A file that should be read whole, which will say what's wrong with it if anything is.
-type Unusual {}
-
-fn read_piece(file: io.File, start: Size, end: Size) -> List<u8> {
-  claim if succeeds { result.size == end - start }
-  claim every contents: List<u8> {
-    if succeeds and start < end and io.holds(file.name, contents) {
-      end <= contents.size and result == contents[start..end]
-    }
-  }
-
-  file.read_exact(start, end - start) else fail Unusual {}
-}
-
-const large_picture_bytes = 256 * 1024  // A smaller picture is quicker to read whole.
-const header_bytes = 4096               // So is a picture with a longer header.
-const margin_piece_bytes = 64 * 1024
-const band_rows = 8  // A core makes this many of a plane's rows at a time.
-
-// Reads some of a picture's pixels, and checks them.
-fn read_pixels(file: io.File, header: Header, start: Size, end: Size) -> List<u8> {
-  pixels = read_piece(file, header.size + start, header.size + end)
-  if header.format.has_bad_pixel(pixels) { fail Unusual {} }
-  pixels
-}
-
-fn check_margin(file: io.File, header: Header, start: Size, end: Size) {
-  for at in start..end by margin_piece_bytes {
-    _ = read_pixels(file, header, at, min(at + margin_piece_bytes, end))
-  }
-}
-
-// Makes sure that a picture isn't coarse, from a few rows that are spread over its square. If those
-// leave any doubt, it has to be read whole.
-fn check_detail(file: io.File, header: Header) {
-  proved require header.file_size() <= Size.largest()
-  claim never panics
-  claim every contents: List<u8> {
-    if succeeds and io.holds(file.name, contents) {
-      not detail.are_coarse(header.format, header.rows(contents))
-    }
-  }
-
-  format = header.format
-  square = min(format.width, format.height)
-  top = (format.height - square) / 2
-  var tally = Tally(format)
-  spec var done = 0
-  for i in 0..plane.side {
-    invariant tally.format == format and done <= top + i * square / plane.side + 1
-    invariant every contents: List<u8> {
-      if io.holds(file.name, contents) { tally.is_at_most(header.rows(contents), done) }
-    }
-
-    y = top + i * square / plane.side
-    start = header.size + y * format.row_bytes()
-    spec before = tally
-    tally.add(read_piece(file, start, start + format.row_bytes()))
-    prove every contents: List<u8> {
-      if io.holds(file.name, contents) {
-        tally.is_at_most(header.rows(contents), y + 1)
-          and not (tally.has_enough() and detail.are_coarse(format, header.rows(contents)))
-      }
-    } by {
-      tally.stays_at_most(before, header.rows(contents), done, y)
-      tally.settles(header.rows(contents), y + 1)
-    }
-
-    spec done = y + 1
-    if tally.has_enough() { return }
-  }
-
-  fail Unusual {}
-}
-
-fn scale_band(file: io.File, header: Header, scaler: Scaler, first: Size) -> List<F32> {
-  proved require header.file_size() <= Size.largest(), scaler.format == header.format
-  proved require first + band_rows <= plane.side
-  claim never panics
-  claim if succeeds { result.size == band_rows * plane.side }
-
-  var band = List.filled(band_rows * plane.side, F32(0)), line = scaler.new_line()
-  for row in 0..band_rows {
-    (start, end) = scaler.bytes_under(first + row)
-    under = read_pixels(file, header, start, end)
-    scaler.scale_row(first + row, under, edit line, edit band.chunk(row, plane.side))
-  }
-
-  band
-}
-
-// Scales a binary picture as all cores read it, a few rows at a time.
-fn scale_in_pieces(file: io.File) -> Plane {
-  claim if succeeds {
-    any picture.header(_) returned found { min(found.format.width, found.format.height) >= 64 }
-  }
-
-  claim if succeeds {
-    any picture.header(_) returned found {
-      every contents: List<u8> {
-        if io.holds(file.name, contents) {
-          not detail.are_coarse(found.format, found.rows(contents))
-        }
-      }
-    }
-  }
-
-  header = picture.header(read_piece(file, 0, header_bytes))
-  raster_bytes = file.size() - header.size
-  if header.is_text or header.format.raster_bytes() != raster_bytes { fail Unusual {} }
-  if pattern.is_too_small(header.format) { fail Unusual {} }
-  check_detail(file, header)
-
-  scaler = Scaler(header.format)
-  if header.format.has_spare_values() {
-    // The rows above and below the square aren't used, but have to be sound too.
-    check_margin(file, header, 0, scaler.bytes_under(0).0)
-    check_margin(file, header, scaler.bytes_under(plane.side - 1).1, raster_bytes)
-  }
-
-  var room = List<F32>()
-  room.reserve(plane.side * plane.side)
-  values = cores.fold(
-    List.filled_by(plane.side / band_rows, i => i * band_rows),
-    :in_order,
-    room,
-    first => scale_band(file, header, scaler, first),
-    (edit all, take band) => all.extend(band),
-  )
-
-  Plane { values }
-}
-
-// Returns none for a picture that's small or coarse, or that has to be read whole for another
-// reason.
-fn scale_large(path: Path) -> Plane? {
-  claim never panics
-
-  if not is_file_over(path, large_picture_bytes) { return none }
-  file = io.open(path)
-  file.fail_if_changed(() => scale_in_pieces(file)) catch e {
-    match e {
-      io.Error(error) if error.reason is not :changed => fail error
-      else => return none
-    }
-  }
-}
-
-fn read_pattern(file: cli.File) -> Pattern {
-  claim if succeeds { pattern.are_different(result) }
-
-  {
-    if scale_large(file.path()) is some(scaled) {
-      return pattern.of_scaled(scaled, is_coarse: false)
-    }
-
-    pattern.of_picture(picture.decode(io.read(file.path())))
-  } catch e {
-    match e {
-      picture.Problem(problem) => fail Trouble { file: file.text(), message: problem.message }
-      pattern.TooLittle(lack) => fail Refused { file: file.text(), lack }
-      io.Error(error) => fail error
-    }
-  }
-}
 
 fn decode_catalog(file: cli.File, saved: [u8]) -> Catalog {
   catalog.decode(saved) catch problem {
@@ -377,9 +187,9 @@ fn rank_catalog(file: cli.File, seen: Pattern, top: Positive) -> Ranking {
 
 // Whether a file is an undamaged catalog that has a refused picture, and this ranks just its
 // entries.
-spec fn Refused.is_found(self, ranked: Ranking, file: [u8], top: Size) -> Bool {
+spec fn is_found(refused: Refused, ranked: Ranking, file: [u8], top: Size) -> Bool {
   catalog.sightings_in(file) is some(sightings)
-    and ranked.is_of_own(@lack.once_saved(), sightings, top)
+    and ranked.is_of_own(refused.lack.once_saved(), sightings, top)
     and ranked.close > 0
 }
 
@@ -387,7 +197,9 @@ spec fn Refused.is_found(self, ranked: Ranking, file: [u8], top: Size) -> Bool {
 fn rank_refused(file: cli.File, refused: Refused, top: Positive) -> Ranking {
   claim never uses files except [files.read]
   claim every contents: List<u8> {
-    if succeeds and has_only_read(file.path(), contents) { refused.is_found(result, contents, top) }
+    if succeeds and has_only_read(file.path(), contents) {
+      is_found(refused, result, contents, top)
+    }
   }
 
   own = refused.lack.once_saved()
@@ -413,7 +225,7 @@ spec fn is_ranking_for(ranked: Ranking, file: cli.File, shell: cli.File, top: Si
   })
     or any rank_refused(_, refused, _) returned _ {
       read_pattern(shell) failed _ and every contents: List<u8> {
-        if has_only_read(file.path(), contents) { refused.is_found(ranked, contents, top) }
+        if has_only_read(file.path(), contents) { is_found(refused, ranked, contents, top) }
       }
     }
 }
@@ -556,24 +368,6 @@ fn save_animals(file: cli.File, labels: [Label], take patterns: Patterns) -> Siz
   }
 
   labels.size
-}
-
-fn read_patterns(pictures: Pictures) -> Patterns {
-  claim if succeeds {
-    result.ends.size == pictures.size and every i, shell in pictures {
-      any read_pattern(from) returned seen {
-        from == shell and result.all()[i] == hamming.joined(seen)
-      }
-    }
-  }
-
-  cores.fold(
-    pictures,
-    :in_order,
-    Patterns(room_for: pictures.size),
-    shell => hamming.end_to_end(read_pattern(shell)),
-    (edit patterns, take descriptors) => patterns.push(descriptors),
-  )
 }
 
 fn add_animals(file: cli.File, pictures: Pictures, options: Add) {

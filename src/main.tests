@@ -7,6 +7,8 @@ import server/scenarios {
   write_file,
 }
 import system { FakeDisk }
+import ./large_picture { header_bytes, large_specks }
+import ./picture
 import ./plain
 import ./plain_pattern
 
@@ -694,18 +696,6 @@ test "a catalog in the first layout can be searched and added to" with scenarios
   })
 }
 
-// A picture that's large enough to be read in pieces.
-fn large_specks(width: Size, height: Size, white: u16) -> picture.Picture {
-  var rng = random.new(1)
-  grays = List.filled_by(64 * 64, _ => u16(rng.below(Int(white) + 1)))
-  block = max(min(width, height) / 64, 1)
-  pixels = List.filled_by(width * height, i => {
-    grays[i / width / block % 64 * 64 + i % width / block % 64]
-  })
-
-  picture.Picture(width, height, white, pixels)
-}
-
 fn expect_added_as(file: [u8], shell: picture.Picture) {
   write_file("large", file)
   expect run_command("add site large").exit_code == 0
@@ -717,24 +707,6 @@ test "a picture that's read in pieces has the pattern that it would whole" with 
   (width, height, white) = each((700, 401, 255), (401, 700, 200), (200, 701, 4095))
   shell = large_specks(width, height, u16(white))
   with_tool(() => expect_added_as(shell.encode(), shell))
-}
-
-type Side = Int where 64 <= it <= 600
-
-test "the pieces scale any shape as the whole does, and miss no bad pixel" (
-  width: Side,
-  height: Side,
-  place: u32,
-) with Fs, Disk, FileInfo, FileControl = FakeDisk.new() {
-  shell = large_specks(width, height, each(200, 4095))
-  Fs.files["large"] = shell.encode()
-  expect scale_in_pieces(io.open("large")) == scaling.scaled(shell)
-
-  var damaged = shell.encode()
-  from_end = 1 + Int(place) % (width * height)
-  damaged[damaged.size - from_end * shell.format.pixel_bytes()] = 255
-  Fs.files["damaged"] = damaged
-  expect scale_in_pieces(io.open("damaged")) fails Unusual {}
 }
 
 test "a large picture may be text, or have a long header" with scenarios {
