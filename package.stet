@@ -4,4 +4,4 @@ stet 55 sha384:26ddffcae810c9e652173bd82c143449b901fbec22662ef3d37be99e9c436ea6b
 limits src/main.stet
   may edit args
   only src/main may use files except files.read
-  only src/main, src/picture_file, src/large_picture, src/piecewise may use files.read
+  only src/main, src/picture_file, src/large_picture, src/catalog_file, src/catalog_pieces, src/piecewise may use files.read

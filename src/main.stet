@@ -3,15 +3,15 @@ import cli
 import cores
 import io
 import time { Date }
-import ./catalog { Catalog, Front, Label, Name, NewName, Patterns }
-import ./hamming { Probe }
+import ./catalog { Catalog, Label, Name, NewName, Patterns }
+import ./catalog_file { decode_catalog, decode_existing, find_animal, read_catalog }
+import ./hamming
 import ./history
+import ./identifying { is_ranking_for, rank_picture }
 import ./invent
 import ./latest { Herd }
 import ./pattern { Pattern }
-import ./picture_file { Refused, read_pattern, read_patterns }
-import ./piecewise { Unusual, is_file_over, read_piece }
-import ./ranking { Ranking, sightings_in_piece }
+import ./picture_file { read_pattern, read_patterns }
 import ./recording
 import ./report
 import ./trouble { Trouble, exit_trouble }
@@ -68,177 +68,6 @@ type Positive = u32 where it >= 1
 Command is cli.Cli
 
 const exit_none_close: u8 = 1
-
-fn decode_catalog(file: cli.File, saved: [u8]) -> Catalog {
-  catalog.decode(saved) catch problem {
-    fail Trouble { file: file.text(), message: problem.message }
-  }
-}
-
-fn read_catalog(file: cli.File) -> Catalog { decode_catalog(file, io.read(file.path())) }
-
-// Returns the scores of a piece's sightings. `size` is the size of the file's front.
-fn read_scores(
-  file: io.File,
-  front: Front,
-  is_latest: [Bool],
-  size: Size,
-  probe: Probe,
-  piece: Size,
-) -> List<Int> {
-  require piece < ranking.piece_count(front), probe.descriptors.size >= pattern.min_spots
-  require is_latest.size == front.names.size
-  claim if succeeds and piece == 0 { front.has_labels() }
-  claim every contents: List<u8> {
-    if succeeds and io.holds(file.name, contents) and front.is_of(contents, size) {
-      ranking.is_piece_scored(result, probe.descriptors, front, is_latest, contents[size..], piece)
-    }
-  }
-
-  if piece == 0 { front.check_labels() }
-  first = piece * sightings_in_piece
-  end = min(first + sightings_in_piece, front.names.size)
-  descriptors = read_piece(file, size + front.start(first), size + front.start(end))
-  ranking.score_piece(probe, front, is_latest, first, end, descriptors)
-}
-
-// Scores a catalog's sightings as all cores read it, a piece at a time.
-fn score_in_pieces(
-  file: io.File,
-  front: Front,
-  is_latest: [Bool],
-  size: Size,
-  probe: Probe,
-) -> List<List<Int>> {
-  require probe.descriptors.size >= pattern.min_spots
-  require is_latest.size == front.names.size
-  claim if succeeds { front.has_labels() }
-  claim every contents: List<u8> {
-    if succeeds and io.holds(file.name, contents) and front.is_of(contents, size) {
-      ranking.are_pieces_scored(result, probe.descriptors, front, is_latest, contents[size..])
-    }
-  }
-
-  pieces = List.filled_by(ranking.piece_count(front), piece => Size(piece))
-  scores = cores.map(pieces, piece => read_scores(file, front, is_latest, size, probe, piece))
-  prove every i, piece in pieces { piece == i }
-  prove if pieces.size > 0 {
-    pieces[0] == 0 and scores[0].size >= 0 and front.has_labels()
-  }
-
-  prove every contents: List<u8> {
-    if io.holds(file.name, contents) and front.is_of(contents, size) {
-      every i, piece in pieces {
-        ranking.is_piece_scored(
-          scores[i],
-          probe.descriptors,
-          front,
-          is_latest,
-          contents[size..],
-          piece,
-        )
-      }
-    }
-  }
-
-  scores
-}
-
-fn rank_in_pieces(file: io.File, seen: Pattern, top: Positive) -> Ranking {
-  claim never uses files except [files.read]
-  claim every contents: List<u8> {
-    if succeeds and io.holds(file.name, contents) { result.is_of_file(seen, contents, top) }
-  }
-
-  file_size = file.size()
-  size = catalog.front_size(read_piece(file, 0, catalog.head_size), file_size)
-  saved_front = read_piece(file, 0, size)
-  front = Front(saved_front, file_size)
-  herd = Herd.of_front(front)
-  pieces = score_in_pieces(file, front, herd.is_latest, size, Probe(seen))
-  ranking.rank_pieces(front, herd, pieces, top)
-}
-
-// Whether all that has been read of a file so far, whole or in pieces, agrees with `contents`.
-spec fn has_only_read(path: Path, contents: [u8]) -> Bool {
-  io.holds(path.display(), contents)
-    and every io.read(from, _) returned whole { from != path or whole == contents }
-}
-
-fn rank_catalog(file: cli.File, seen: Pattern, top: Positive) -> Ranking {
-  claim never uses files except [files.read]
-  claim every contents: List<u8> {
-    if succeeds and has_only_read(file.path(), contents) { result.is_of_file(seen, contents, top) }
-  }
-
-  if is_file_over(file.path(), 0) {
-    {
-      return rank_in_pieces(io.open(file.path()), seen, top)
-    } catch e {
-      match e {
-        io.Error(error) => fail error
-        Unusual(_) | catalog.Problem(_) => {}
-      }
-    }
-  }
-
-  ranking.rank(read_catalog(file), seen, top)
-}
-
-// Whether a file is an undamaged catalog that has a refused picture, and this ranks just its
-// entries.
-spec fn is_found(refused: Refused, ranked: Ranking, file: [u8], top: Size) -> Bool {
-  catalog.sightings_in(file) is some(sightings)
-    and ranked.is_of_own(refused.lack.once_saved(), sightings, top)
-    and ranked.close > 0
-}
-
-// Ranks the entries that an earlier release made from a picture. Without any, it stays refused.
-fn rank_refused(file: cli.File, refused: Refused, top: Positive) -> Ranking {
-  claim never uses files except [files.read]
-  claim every contents: List<u8> {
-    if succeeds and has_only_read(file.path(), contents) {
-      is_found(refused, result, contents, top)
-    }
-  }
-
-  own = refused.lack.once_saved()
-  if own.is_empty() { fail refused }
-  known = read_catalog(file) catch e {
-    // The user hears of both, since a sound catalog might have had the picture.
-    _ = io.report(exit_trouble, "tortoise: {refused}")
-    fail e
-  }
-
-  ranked = ranking.rank_own(known, own, top)
-  if ranked.close == 0 { fail refused }
-  ranked
-}
-
-// Whether this is the plain ranking of a picture's pattern against a catalog's file, or else the
-// picture was refused, and this has just its own entries.
-spec fn is_ranking_for(ranked: Ranking, file: cli.File, shell: cli.File, top: Size) -> Bool {
-  (any read_pattern(from) returned seen {
-    from == shell and every contents: List<u8> {
-      if has_only_read(file.path(), contents) { ranked.is_of_file(seen, contents, top) }
-    }
-  })
-    or any rank_refused(_, refused, _) returned _ {
-      read_pattern(shell) failed _ and every contents: List<u8> {
-        if has_only_read(file.path(), contents) { is_found(refused, ranked, contents, top) }
-      }
-    }
-}
-
-fn rank_picture(file: cli.File, shell: cli.File, top: Positive) -> Ranking {
-  claim if succeeds { is_ranking_for(result, file, shell, top) }
-  claim before rank_refused(_, refused, _) {
-    any read_pattern(from) failed Refused(why) { from == shell and why == refused }
-  }
-
-  seen = read_pattern(shell) catch Refused(refused) { return rank_refused(file, refused, top) }
-  rank_catalog(file, seen, top)
-}
 
 // Whether all that has been printed is the report on a picture's ranking, and `is_any_close` is
 // what that says.
@@ -395,22 +224,6 @@ fn add_animals(file: cli.File, pictures: Pictures, options: Add) {
   Console.print(
     "Added {labels.size.with_noun("animal", "animals")}. The catalog has {total.with_commas()}."
   )
-}
-
-fn find_animal(file: cli.File, known: Catalog, name: Str) -> Name {
-  known.find_animal(name) catch why {
-    message = match why {
-      :nobody => "no animal is named {name}"
-      :several => "several animals' names read the same as {name}, so copy one from `list`"
-    }
-
-    fail Trouble { file: file.text(), message }
-  }
-}
-
-// Only `add` starts a catalog that's missing.
-fn decode_existing(file: cli.File, saved: [u8]?) -> Catalog {
-  decode_catalog(file, saved else fail io.error(file.path(), :missing))
 }
 
 // Whether both files are undamaged catalogs, and the second has the first's sightings unchanged and

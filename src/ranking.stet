@@ -1,11 +1,11 @@
 // Ranks the known animals by how near their patterns are to one that has just been seen.
-part pieces, proofs/ranking
+part proofs/ranking
 
 import masks
 import parallel
 import sorted
 import cpu/simd512
-import ./catalog { Sighting, Catalog, Front }
+import ./catalog { Sighting, Catalog }
 import ./hamming { Descriptor, Probe, descriptor_bytes, lanes }
 import ./latest { Herd }
 import ./pattern { Pattern }
@@ -119,12 +119,12 @@ fn score(probe: Probe, known: [u8]) -> Int {
 // It's worse than any score, so it's never the least of an animal's.
 const not_counted = Int.max_value()
 
-spec fn plain_counted(seen: [Descriptor], known: [u8], is_latest: Bool) -> Int {
+pub spec fn plain_counted(seen: [Descriptor], known: [u8], is_latest: Bool) -> Int {
   if is_latest or plain_score(seen, known) == 0 { plain_score(seen, known) } else { not_counted }
 }
 
 // An earlier sighting only counts at zero, since a copy of it must never be taken for a stranger.
-fn counted_score(probe: Probe, known: [u8], is_latest: Bool) -> Int {
+pub fn counted_score(probe: Probe, known: [u8], is_latest: Bool) -> Int {
   require probe.descriptors.size >= scored_spots
   require 0 < known.size <= lanes * descriptor_bytes, known.size % descriptor_bytes == 0
   claim result == plain_counted(probe.descriptors, known, is_latest)
@@ -160,7 +160,7 @@ pub spec fn Ranking.is_of(self, all: [Candidate], top: Size) -> Bool {
     and @likeliest == all.sorted().first_items(top)
 }
 
-spec fn candidates(names: [Str], scores: [Int]) -> List<Candidate> {
+pub spec fn candidates(names: [Str], scores: [Int]) -> List<Candidate> {
   require names.size == scores.size
 
   range_list(0, scores.size).map(i => Candidate { score: scores[i], name: names[i] })
@@ -208,7 +208,7 @@ spec fn by_animal(all: [Candidate]) -> List<Candidate> {
 }
 
 // Ranks each animal by its nearest sighting, given each sighting's score.
-fn Ranking.of_sightings(herd: Herd, scores: [Int], top: Size) -> Ranking {
+pub fn Ranking.of_sightings(herd: Herd, scores: [Int], top: Size) -> Ranking {
   require herd.holders.size == scores.size, top > 0
   spec all = candidates(herd.names(), scores)
   claim result.is_of(by_animal(all), top)
@@ -228,7 +228,7 @@ fn Ranking.of_sightings(herd: Herd, scores: [Int], top: Size) -> Ranking {
   Ranking(herd.animals, least, top)
 }
 
-spec fn plain_candidates(seen: [Descriptor], sightings: [Sighting]) -> List<Candidate> {
+pub spec fn plain_candidates(seen: [Descriptor], sightings: [Sighting]) -> List<Candidate> {
   range_list(0, sightings.size).map(i => Candidate {
     score: plain_counted(seen, sightings[i].descriptors, latest.is_among_latest(sightings, i)),
     name: sightings[i].name,

@@ -179,50 +179,3 @@ proof fn are_the_nearest(found: [Candidate], all: [Candidate]) {
     is_there_once(by_animal(all), one)
   }
 }
-
-proof fn pieces_add_up(
-  pieces: [List<Int>],
-  seen: [Descriptor],
-  front: Front,
-  is_latest: [Bool],
-  body: [u8],
-  count: Int,
-) {
-  require count >= 0, pieces.size == count.ceil_div(sightings_in_piece)
-  require every i, scores in pieces {
-    are_scores(
-      scores,
-      seen,
-      front,
-      is_latest,
-      body,
-      i * sightings_in_piece,
-      min((i + 1) * sightings_in_piece, count),
-    )
-  }
-
-  claim are_scores(pieces.flat_map(scores => scores), seen, front, is_latest, body, 0, count)
-
-  if pieces.size > 0 {
-    earlier = pieces.size - 1
-    pieces_add_up(pieces[..earlier], seen, front, is_latest, body, earlier * sightings_in_piece)
-  }
-}
-
-proof fn scores_are_the_files(
-  front: Front,
-  herd: Herd,
-  scores: [Int],
-  seen: [Descriptor],
-  file: List<u8>,
-  size: Size,
-) {
-  require file.size <= Size.max_items()
-  require front.is_of(file, size), front.has_labels(), herd.is_of_front(front)
-  require are_scores(scores, seen, front, herd.is_latest, file[size..], 0, front.names.size)
-  claim catalog.sightings_in(file) is some(sightings)
-    and herd.holders.size == scores.size
-    and candidates(herd.names(), scores) == plain_candidates(seen, sightings)
-
-  front.describes(file, size)
-}
