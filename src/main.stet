@@ -3,18 +3,18 @@ import cli
 import cores
 import io
 import time { Date }
-import ./catalog { Catalog, Label, Name, NewName, Patterns }
-import ./catalog_file { decode_catalog, decode_existing, find_animal, read_catalog }
-import ./hamming
+import ./adding
+import ./catalog { Label, NewName, Patterns }
+import ./catalog_file { decode_catalog, find_animal, read_catalog }
 import ./history
 import ./identifying { is_ranking_for, rank_picture }
 import ./invent
-import ./latest { Herd }
-import ./pattern { Pattern }
+import ./labeling { label_for, name_after }
+import ./moving
 import ./picture_file { read_pattern, read_patterns }
 import ./recording
 import ./report
-import ./trouble { Trouble, exit_trouble }
+import ./trouble { exit_trouble }
 
 // Tells whether a tortoise has been seen before, from a picture of its shell.
 type Command =
@@ -93,54 +93,6 @@ fn identify(file: cli.File, shell: cli.File, options: Identify) -> Bool {
   ranked.close > 0
 }
 
-fn without_folder(path: Str) -> Str { path.cut_last('/').1 else path }
-
-// Returns the file's name, without its folder or its extension.
-fn name_after(file: cli.File) -> NewName {
-  path = file.text()
-  (stem, _) = without_folder(path).cut_last('.')
-  NewName.of(stem) else fail Trouble { file: path, message: "its name won't do, so give a --name" }
-}
-
-fn label_for(shell: cli.File, name: Name, date: Date?) -> Label {
-  Label { name, date, picture: catalog.file_name(without_folder(shell.text())) }
-}
-
-fn name_is_taken(file: cli.File, name: Str) -> Trouble {
-  Trouble { file: file.text(), message: "the name {name} is taken, so nothing was added" }
-}
-
-// Returns a saved catalog with some animals added, and how many it then has.
-fn with_added(
-  file: cli.File,
-  saved: [u8]?,
-  labels: [Label],
-  patterns: Patterns,
-) -> (List<u8>, Size) {
-  require labels.size == patterns.ends.size
-  spec had = if saved is some(contents) { catalog.sightings_in(contents) } else { some([]) }
-
-  // Those that were there stay as they were, and a damaged catalog isn't written over.
-  claim if succeeds {
-    had is some(sightings)
-      and catalog.sightings_in(result.0) == sightings + catalog.labeled(labels, patterns)
-      and result.1 == catalog.animals_of(sightings).size + labels.size
-      and catalog.are_free(labels, sightings)
-  }
-
-  var known = if saved is some(contents) { decode_catalog(file, contents) } else { Catalog() }
-  known.check_free(labels) catch taken { fail name_is_taken(file, taken.name) }
-  total = known.animals().size + labels.size
-  spec before = known.sightings()
-  for i, label in labels {
-    invariant known.sightings() == before + catalog.labeled(labels, patterns)[..i]
-
-    known.add(label, patterns.get(i))
-  }
-
-  (known.encode(), total)
-}
-
 fn add_to_saved(file: cli.File, labels: [Label], patterns: Patterns) -> Size {
   require labels.size == patterns.ends.size
   claim before io.update(path, _, _, _) { path == file.path() }
@@ -159,9 +111,9 @@ fn add_to_saved(file: cli.File, labels: [Label], patterns: Patterns) -> Size {
         and catalog.are_free(labels, [])
     }
 
-    (updated, count) = with_added(file, saved, labels, patterns)
-    total = count
-    updated
+    added = adding.with_added(file, saved, labels, patterns)
+    total = added.animals
+    added.contents
   })
 
   total
@@ -187,10 +139,7 @@ fn save_animals(file: cli.File, labels: [Label], take patterns: Patterns) -> Siz
 
   if io.exists(file.path()) { return add_to_saved(file, labels, patterns) }
 
-  Catalog().check_free(labels) catch taken { fail name_is_taken(file, taken.name) }
-
-  // A new catalog is made in the patterns' own memory, which an update would have to copy.
-  contents = Catalog.of(labels, patterns).encode()
+  contents = adding.first_catalog(file, labels, patterns)
   io.save_new(file.path(), contents) catch io.Error { reason: :exists, .. } {
     // A colleague has just started it.
     return add_to_saved(file, labels, decode_catalog(file, contents).patterns)
@@ -226,72 +175,6 @@ fn add_animals(file: cli.File, pictures: Pictures, options: Add) {
   )
 }
 
-// Whether both files are undamaged catalogs, and the second has the first's sightings unchanged and
-// then this one, which the rules allow.
-spec fn is_recorded(
-  saved: [u8]?,
-  updated: [u8],
-  asked: Str,
-  seen: Pattern,
-  options: Record,
-) -> Bool {
-  saved is some(contents)
-    and catalog.sightings_in(contents) is some(was)
-    and catalog.sightings_in(updated) is some(now)
-    and now.last() is some(last)
-    and now == was + [last]
-    and last.descriptors == hamming.joined(seen)
-    and last.date == options.date
-    and catalog.means(asked, last.name, was)
-    and recording.is_allowed(was, last.name, seen, options.anyway)
-}
-
-fn not_latest_warning(label: Label, number: Size) -> Text {
-  why = if label.date is none {
-    "an undated sighting is earlier than any dated one"
-  } else {
-    "at least five have later dates"
-  }
-
-  "tortoise: new pictures won't be matched against sighting {number}, "
-    + "which isn't among {label.name}'s five latest, since {why}"
-}
-
-// Returns a saved catalog with another sighting, and what to say and to warn of once that has been
-// saved.
-fn with_recorded(
-  file: cli.File,
-  saved: [u8]?,
-  asked: Str,
-  shell: cli.File,
-  seen: Pattern,
-  options: Record,
-) -> (List<u8>, Text, Text?) {
-  claim if succeeds { is_recorded(saved, result.0, asked, seen, options) }
-  claim if succeeds {
-    catalog.sightings_in(result.0) is some(now)
-      and (result.2 is none) == latest.is_among_latest(now, now.size - 1)
-  }
-
-  var known = decode_existing(file, saved)
-  name = find_animal(file, known, asked)
-  recording.check(known, name, seen, options.anyway) catch refusal {
-    message = match refusal {
-      :already(number) => "it's already in the catalog, as sighting {number}"
-      :far => "it looks far from {name}, so check the name, or give --anyway"
-    }
-
-    fail Trouble { file: shell.text(), message }
-  }
-
-  label = label_for(shell, name, options.date)
-  known.add(label, hamming.end_to_end(seen))
-  number = known.labels.size
-  is_latest = Herd.of_catalog(known).is_latest[number - 1]
-  warning = if is_latest { none } else { some(not_latest_warning(label, number)) }
-  (known.encode(), "Recorded {name} as sighting {number}.", warning)
-}
-
 // The catalog is checked inside the update, so that no colleague can change it in between.
 fn record_sighting(file: cli.File, asked: Str, shell: cli.File, options: Record) {
   claim before io.update(path, _, _, _) { path == file.path() and read_pattern(shell) returned _ }
@@ -302,71 +185,19 @@ fn record_sighting(file: cli.File, asked: Str, shell: cli.File, options: Record)
   seen = read_pattern(shell)
   var news = "", warning: Text? = none
   io.update(file.path(), saved => {
-    claim if succeeds { is_recorded(saved, result, asked, seen, options) }
+    claim if succeeds {
+      recording.is_recorded(saved, result, asked, seen, options.date, options.anyway)
+    }
 
-    (updated, done, caveat) = with_recorded(file, saved, asked, shell, seen, options)
-    news = done
-    warning = caveat
-    updated
+    recorded =
+      recording.with_recorded(file, saved, asked, shell, seen, options.date, options.anyway)
+    news = recorded.news
+    warning = recorded.warning
+    recorded.contents
   })
 
   Console.print(news)
   if warning is some(line) { io.print_error(line) }
-}
-
-// Checks a name as `add` would.
-fn new_animal(file: cli.File, known: Catalog, asked: Str) -> Name {
-  name = NewName.of(asked)
-    else fail cli.invalid("tortoise", "a new name has to be printable, with no space at either end")
-  known.check_free([Label { name }]) catch _ {
-    fail Trouble { file: file.text(), message: "the name {name} is taken, so nothing was moved" }
-  }
-
-  name
-}
-
-// Whether both files are undamaged catalogs, and differ by just this move, which the rules allow.
-spec fn is_moved(saved: [u8]?, updated: [u8], asked: Str, numbers: [Int], options: Move) -> Bool {
-  saved is some(contents)
-    and catalog.sightings_in(contents) is some(was)
-    and catalog.sightings_in(updated) is some(now)
-    and catalog.are_kept(was, now)
-    and any name: Name {
-      now == catalog.moved(name, numbers, was)
-        and catalog.can_move(name, numbers, was)
-        and if options.new {
-          name == asked and catalog.are_free([Label { name }], was)
-        } else {
-          catalog.means(asked, name, was)
-        }
-    }
-}
-
-// Returns a saved catalog with some sightings moved, and what to say once that has been saved.
-fn with_moved(
-  file: cli.File,
-  saved: [u8]?,
-  asked: Str,
-  numbers: [Int],
-  options: Move,
-) -> (List<u8>, Text) {
-  claim if succeeds { is_moved(saved, result.0, asked, numbers, options) }
-
-  var known = decode_existing(file, saved)
-  name = if options.new { new_animal(file, known, asked) } else { find_animal(file, known, asked) }
-  known.move(name, numbers) catch bad {
-    message = match bad {
-      :unknown(number) => "there's no sighting {number}"
-      :twice(number) => "sighting {number} was given twice"
-      :already(number) => "sighting {number} already belongs to {name}"
-    }
-
-    fail Trouble { file: file.text(), message: "{message}, so nothing was moved" }
-  }
-
-  moved = numbers.size.with_noun("sighting")
-  news = "Moved {moved} to {name}. The catalog has {known.animals().size.with_noun("animal")}."
-  (known.encode(), news)
 }
 
 fn move_sightings(file: cli.File, asked: Str, numbers: [Int], options: Move) {
@@ -376,11 +207,11 @@ fn move_sightings(file: cli.File, asked: Str, numbers: [Int], options: Move) {
 
   var news = ""
   io.update(file.path(), saved => {
-    claim if succeeds { is_moved(saved, result, asked, numbers, options) }
+    claim if succeeds { moving.is_moved(saved, result, asked, numbers, options.new) }
 
-    (updated, done) = with_moved(file, saved, asked, numbers, options)
-    news = done
-    updated
+    moved = moving.with_moved(file, saved, asked, numbers, options.new)
+    news = moved.news
+    moved.contents
   })
 
   Console.print(news)

@@ -6,8 +6,11 @@ import server/scenarios {
   CommandResult, check_all_or_nothing, check_concurrent, read_file, read_file_bytes, run_command,
   write_file,
 }
+import ./catalog { Catalog }
 import ./catalog_pieces { sightings_in_piece }
+import ./hamming
 import ./large_picture { header_bytes, large_specks }
+import ./pattern
 import ./picture
 import ./plain
 import ./plain_pattern

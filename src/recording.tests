@@ -1,7 +1,5 @@
 import random
-import ./catalog { Label }
 import ./plain
-import ./hamming
 
 const seen: Pattern = List.filled(32, [u8(0); 32])
 
