@@ -1,10 +1,8 @@
 import random
 import system
+import ./fixtures { first_sample, sample_with_repeats, sample_without_repeats }
 import ./invent
 import ./plain
-
-// The first release saved this, from the pictures of invented animals 2 and 1.
-const first_sample: [u8] = embed "samples/version-1.catalog"
 
 fn two_animals() -> Catalog {
   var catalog = Catalog(), rng = random.new(1)
@@ -96,13 +94,39 @@ test "a catalog in the first layout still opens, and matches today's descriptors
   expect decode(first_sample) == expected
 }
 
-// Returns a file whose checksums are right, whatever else is wrong with it.
-fn forged(names: [Str], spots: [u8], sources: List<Source>? = none) -> List<u8> {
-  patterns = spots.map(count => List.filled(32 * Int(count), u8(1)))
-  checksums = patterns.map(descriptors => crc.crc32(0, descriptors))
-  index = bytes.encode(Index { names, spots, checksums, sources })
+// Returns a file whose checksums are right, whatever else is wrong with it. `encode_index` is given
+// the patterns' numbers of spots, and their checksums.
+fn file_of(patterns: [List<u8>], encode_index: fn([u8], List<u32>) -> List<u8>) -> List<u8> {
+  index = encode_index(
+    patterns.map(descriptors => u8(descriptors.size / 32)),
+    patterns.map(descriptors => crc.crc32(0, descriptors)),
+  )
+
   checked = concat([u64(index.size).le_bytes(), index])
-  concat([signature, crc.crc32(0, checked).le_bytes(), checked, patterns.flatten()])
+  concat(["tortoise catalog 2\n", crc.crc32(0, checked).le_bytes(), checked, patterns.flatten()])
+}
+
+// Returns a file with made-up patterns, which have these numbers of spots.
+fn forged(names: [Str], counts: [u8], sources: List<Source>? = none) -> List<u8> {
+  patterns = counts.map(count => List.filled(32 * Int(count), u8(1)))
+  file_of(patterns, (spots, checksums) => bytes.encode(Index { names, spots, checksums, sources }))
+}
+
+// Its bytes differ from those of an Index whose `sources` is none.
+data OlderIndex { names: List<Text>, spots: List<u8>, checksums: List<u32> }
+
+OlderIndex is Bytes
+
+// Returns the file that a release with one sighting of each animal would have saved.
+pub fn as_older(known: Catalog) -> List<u8> {
+  names = known.animals()
+  patterns = List.filled_by(known.labels.size, i => copy known.patterns.get(i))
+  file_of(patterns, (spots, checksums) => bytes.encode(OlderIndex { names, spots, checksums }))
+}
+
+test "a catalog that's forged as an older one is just what an older release saved" {
+  saved = each(sample_with_repeats, sample_without_repeats)
+  expect as_older(decode(saved)) == saved
 }
 
 test "right checksums don't excuse a bad name, a name that's there twice, or a bad size" {

@@ -1,17 +1,5 @@
-import random
 import system { FakeDisk }
-
-// A picture that's large enough to be read in pieces.
-pub fn large_specks(width: Size, height: Size, white: u16) -> picture.Picture {
-  var rng = random.new(1)
-  grays = List.filled_by(64 * 64, _ => u16(rng.below(Int(white) + 1)))
-  block = max(min(width, height) / 64, 1)
-  pixels = List.filled_by(width * height, i => {
-    grays[i / width / block % 64 * 64 + i % width / block % 64]
-  })
-
-  picture.Picture(width, height, white, pixels)
-}
+import ./fixtures { large_specks }
 
 type Side = Int where 64 <= it <= 600
 

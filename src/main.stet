@@ -286,7 +286,7 @@ fn run(command: Command) -> u8 {
   0
 }
 
-fn main() -> u8 {
+pub fn main() -> u8 {
   claim after cli.read<Command>(_) returned asked { run(asked) called }
   claim cli.read called
   claim every run(_) returned code { result == code }

@@ -1,49 +1,32 @@
 // These tests run the real main on a simulated machine.
-import bytes { Bytes }
 import crc
 import random
 import server/scenarios {
   CommandResult, check_all_or_nothing, check_concurrent, read_file, read_file_bytes, run_command,
   write_file,
 }
-import ./catalog { Catalog }
+import ./catalog { Catalog, as_older }
 import ./catalog_pieces { sightings_in_piece }
+import ./commands/tool {
+  bad_dates, bytes_in, pattern_in, report_on, says, sheet, taken, too_coarse, trouble, with_site,
+  with_tool,
+}
+import ./fixtures {
+  blank, board, digits, first_release_answer, first_sample, large_specks, pattern_of,
+  sample_with_repeats, sample_without_repeats, specks, specks_again, thumbnail,
+}
 import ./hamming
-import ./large_picture { header_bytes, large_specks }
+import ./large_picture { header_bytes }
 import ./pattern
 import ./picture
 import ./plain
 import ./plain_pattern
-import ./ranking { Ranking }
-
-// A small picture of random specks. It's much quicker to make than a shell, which matters in the
-// tests that run a command hundreds of times.
-fn specks(seed: Int) -> List<u8> {
-  var rng = random.new(seed)
-  concat(["P5 64 64 255\n", rng.bytes(64 * 64)])
-}
-
-const blank = "P2 64 64 255" + " 9".repeat(64 * 64)
-
-// Runs a test's commands on a machine with three pictures that have patterns, and a blank one.
-fn with_tool(scene: fn()) {
-  scenarios.run(main, autostart: false, files: [("shell-0001.pgm", "real")], () => {
-    write_file("ada.pgm", specks(1))
-    write_file("bo.2.pgm", specks(2))
-    write_file("cy", specks(3))
-    write_file("blank.pgm", blank)
-    scene()
-  })
-}
-
-fn trouble(message: Str) -> CommandResult {
-  CommandResult { exit_code: 2, stderr: "tortoise: {message}\n" }
-}
+import ./ranking
 
 test "invent saves the animals and the sighting that it's asked for" with scenarios {
   with_tool(() => {
     expect run_command("invent day3 --first 7 --animals 2 --sighting 3")
-      == CommandResult { stdout: "Saved 2 pictures.\n" }
+      == says("Saved 2 pictures.")
     expect read_file_bytes("day3/shell-0007.pgm") is not none
     expect read_file_bytes("day3/shell-0008.pgm") == invent.photograph(8, 3).encode()
     expect read_file_bytes("day3/shell-0009.pgm") is none
@@ -66,11 +49,9 @@ test "invent refuses numbers that are out of range" with scenarios {
 
 test "animals are named after their pictures, or by --name" with scenarios {
   with_tool(() => {
-    expect run_command("add site cy ./bo.2.pgm")
-      == CommandResult { stdout: "Added 2 animals. The catalog has 2.\n" }
-    expect run_command("add site ada.pgm --name Zoë")
-      == CommandResult { stdout: "Added 1 animal. The catalog has 3.\n" }
-    expect run_command("list site") == CommandResult { stdout: "Zoë\nbo.2\ncy\n" }
+    expect run_command("add site cy ./bo.2.pgm") == says("Added 2 animals. The catalog has 2.")
+    expect run_command("add site ada.pgm --name Zoë") == says("Added 1 animal. The catalog has 3.")
+    expect run_command("list site") == says("Zoë\nbo.2\ncy")
   })
 }
 
@@ -78,19 +59,13 @@ test "add saves each picture's file name, and the date if there is one" with sce
   with_tool(() => {
     expect run_command("add site cy ./bo.2.pgm --date 2024-02-29").exit_code == 0
     expect run_command("add site ada.pgm --name Di").exit_code == 0
-    expect catalog.decode(read_file_bytes("site") else []).labels == [
+    expect catalog.decode(bytes_in("site")).labels == [
       Label { name: "cy", date: Date.of(2024, 2, 29), picture: "cy" },
       Label { name: "bo.2", date: Date.of(2024, 2, 29), picture: "bo.2.pgm" },
       Label { name: "Di", picture: "ada.pgm" },
     ]
   })
 }
-
-const bad_dates: List<Text> = [
-  "2025-02-29", "1900-02-29", "2026-04-31", "2026-13-01", "2026-00-10", "2026-05-00", "2026-5-3",
-  "20260503", "2026/05/03", "26-05-03", "+026-05-03", "2026-+5-03", "12026-05-03", " 2026-05-03",
-  "2026-05-03 ", "2026-05-03T00:00:00Z", "today", "",
-]
 
 test "a date has to be a real one, in exactly one form" with scenarios {
   with_tool(() => {
@@ -114,10 +89,8 @@ test "an add that's refused adds nothing" with scenarios {
   with_tool(() => {
     expect run_command("add site ada.pgm").exit_code == 0
     before = read_file_bytes("site")
-    expect run_command("add site cy ada.pgm")
-      == trouble(`"site": the name ada is taken, so nothing was added`)
-    expect run_command("add site cy cy")
-      == trouble(`"site": the name cy is taken, so nothing was added`)
+    expect run_command("add site cy ada.pgm") == taken("ada")
+    expect run_command("add site cy cy") == taken("cy")
     expect run_command("add site cy blank.pgm")
       == trouble(`"blank.pgm": it shows 0 spots, and 32 are needed`)
     expect run_command("add site cy site") == trouble(`"site": it isn't a grayscale PGM picture`)
@@ -135,7 +108,7 @@ test "a name that's blank, or pasted with a space that doesn't show, is refused"
     expect run_command("add site ada.pgm").exit_code == 0
     write_file("{name}.pgm", specks(2))
     expect run_command(each("add site cy --name {name}", "add site {name}.pgm")).exit_code == 2
-    expect run_command("list site").stdout == "ada\n"
+    expect run_command("list site") == says("ada")
   })
 }
 
@@ -179,21 +152,18 @@ test "a new name may have a space inside, or end in an accent or an emoji" with 
   name = each("Old\u{a0}Bo", "Zoe\u{308}", "\u{2764}\u{fe0f}", "亀")
   with_tool(() => {
     expect run_command("add site cy --name {name}").exit_code == 0
-    expect run_command("list site").stdout == "{name}\n"
+    expect run_command("list site") == says("{name}")
   })
 }
 
 test "a catalog that already has a name with a blank end can still be used" with scenarios {
   var known = Catalog()
-  known.add(
-    Label { name: "cy\u{a0}" },
-    hamming.end_to_end(pattern.of_picture(picture.decode(specks(3)))),
-  )
+  known.add(Label { name: "cy\u{a0}" }, hamming.end_to_end(pattern_of(specks(3))))
   with_tool(() => {
     write_file("site", known.encode())
     expect run_command("identify site cy").exit_code == 0
     expect run_command("add site ada.pgm").exit_code == 0
-    expect run_command("list site").stdout == "ada\ncy\u{a0}\n"
+    expect run_command("list site") == says("ada\ncy\u{a0}")
   })
 }
 
@@ -211,10 +181,6 @@ test "an animal that was saved with an invisible end still takes sightings" with
   })
 }
 
-fn taken(name: Str) -> CommandResult {
-  trouble("\"site\": the name {name} is taken, so nothing was added")
-}
-
 test "a name that reads the same as another is taken" with scenarios {
   with_tool(() => {
     write_file("Old Bo.pgm", specks(1))
@@ -224,8 +190,8 @@ test "a name that reads the same as another is taken" with scenarios {
     expect run_command("add site 'Old Bo.pgm' Old\u{a0}B\u{200b}o.pgm")
       == taken("Old\u{a0}B\u{200b}o")
     expect run_command("add site cy --name zoe\u{308}")
-      == CommandResult { stdout: "Added 1 animal. The catalog has 2.\n" }
-    expect run_command("list site") == CommandResult { stdout: "Zo\u{eb}\nzoe\u{308}\n" }
+      == says("Added 1 animal. The catalog has 2.")
+    expect run_command("list site") == says("Zo\u{eb}\nzoe\u{308}")
   })
 }
 
@@ -280,8 +246,7 @@ test "add refuses just the names that read the same, even if the catalog has two
 
 test "a first add that's refused starts no catalog" with scenarios {
   with_tool(() => {
-    expect run_command("add site cy ada.pgm cy")
-      == trouble(`"site": the name cy is taken, so nothing was added`)
+    expect run_command("add site cy ada.pgm cy") == taken("cy")
     expect read_file_bytes("site") is none
   })
 }
@@ -356,15 +321,12 @@ test "a picture that's in the catalog is at zero, under each of its names" with 
   with_tool(() => {
     expect run_command("add site ada.pgm cy").exit_code == 0
     expect run_command("add site cy --name again").exit_code == 0
-    expect run_command("identify site cy --top 2") == CommandResult {
-      stdout: """
-        2 known animals look close (distance 55 or less), of 3 in the catalog.
-        rank  distance  looks  animal
-           1      0.00  close  again
-           2      0.00  close  cy
-
-        """,
-    }
+    expect run_command("identify site cy --top 2") == says("""
+      2 known animals look close (distance 55 or less), of 3 in the catalog.
+      rank  distance  looks  animal
+         1      0.00  close  again
+         2      0.00  close  cy
+      """)
   })
 }
 
@@ -380,7 +342,7 @@ test "there's no verdict without a whole catalog and a usable picture" with scen
     expect run_command("identify site tiny.pgm")
       == trouble(`"tiny.pgm": it has to be at least 64 pixels each way`)
 
-    saved = read_file_bytes("site") else panic("it was just added to")
+    saved = bytes_in("site")
     write_file("site", saved[..saved.size - 1])
     expect run_command(each("identify site cy", "list site", "add site ada.pgm"))
       == trouble(`"site": the catalog is damaged`)
@@ -389,9 +351,8 @@ test "there's no verdict without a whole catalog and a usable picture" with scen
 
 // A board's squares all look alike, and one of this animal's spots happens to look like them.
 test "a checkered calibration board isn't taken for a known animal" with scenarios {
-  squares = List.filled_by(320 * 320, i => u8(60 + 120 * ((i % 320 / 30 + i / 320 / 30) % 2)))
   with_tool(() => {
-    write_file("board.pgm", concat(["P5 320 320 255\n", squares]))
+    write_file("board.pgm", board(dark: 60, pale: 180))
     write_file("di.pgm", invent.photograph(1893, 1).encode())
     expect run_command("add site di.pgm").exit_code == 0
     expect run_command(each("identify site board.pgm", "add site board.pgm"))
@@ -404,7 +365,7 @@ test "a picture is at zero from an entry that was saved with its repeats" with s
   tile = rng.bytes(24 * 64)
   file = concat(["P5 64 64 255\n", List.filled_by(64 * 64, i => tile[i / 64 * 24 + i % 64 % 24])])
   with_repeats = plain_pattern.descriptors(picture.decode(file))
-  expect pattern.of_picture(picture.decode(file)).size < with_repeats.size
+  expect pattern_of(file).size < with_repeats.size
 
   var known = Catalog()
   known.add(Label { name: "di" }, hamming.end_to_end(with_repeats))
@@ -415,28 +376,16 @@ test "a picture is at zero from an entry that was saved with its repeats" with s
   })
 }
 
-// The last release that kept repeats saved this, from `board()` as "board" and as "again", and from
-// the thumbnails of invented animals 1 and 3.
-const sample_with_repeats: [u8] = embed "samples/with-repeats.catalog"
-
-fn board() -> List<u8> {
-  squares = List.filled_by(320 * 320, i => u8(255 * ((i % 320 / 30 + i / 320 / 30) % 2)))
-  concat(["P5 320 320 255\n", squares])
-}
-
 test "a board that an earlier release added matches its own entries alone" with scenarios {
   with_tool(() => {
     write_file("site", sample_with_repeats)
     write_file("board.pgm", board())
-    expect run_command("identify site board.pgm") == CommandResult {
-      stdout: """
-        2 known animals look close (distance 55 or less), of 4 in the catalog.
-        rank  distance  looks  animal
-           1      0.00  close  again
-           2      0.00  close  board
-
-        """,
-    }
+    expect run_command("identify site board.pgm") == says("""
+      2 known animals look close (distance 55 or less), of 4 in the catalog.
+      rank  distance  looks  animal
+         1      0.00  close  again
+         2      0.00  close  board
+      """)
 
     expect run_command("add site board.pgm --name third").exit_code == 2
     expect read_file_bytes("site") == sample_with_repeats
@@ -461,22 +410,6 @@ test "a refused picture gets no match from a catalog that's missing or damaged" 
   })
 }
 
-// An invented animal that's averaged down to 16 by 16 pixels, and blown up again into blocks.
-fn thumbnail(animal: u32) -> List<u8> {
-  fine = invent.photograph(animal, 1).raster
-  grays = List.filled_by(16 * 16, i => {
-    corner = i / 16 * 20 * 320 + i % 16 * 20
-    u8(List.filled_by(400, k => Int(fine[corner + k / 20 * 320 + k % 20])).sum() / 400)
-  })
-
-  blocks = List.filled_by(320 * 320, i => grays[i / 320 / 20 * 16 + i % 320 / 20])
-  concat(["P5 320 320 255\n", blocks])
-}
-
-fn too_coarse(file: Str) -> CommandResult {
-  trouble("\"{file}\": it's too coarse, with fewer than 64 rows or columns that aren't copies")
-}
-
 test "an enlarged thumbnail isn't taken for another animal's" with scenarios {
   with_tool(() => {
     write_file("site", sample_with_repeats)
@@ -486,37 +419,19 @@ test "an enlarged thumbnail isn't taken for another animal's" with scenarios {
   })
 }
 
-// The last release that took coarse pictures saved this, from the same two thumbnails.
-const sample_without_repeats: [u8] = embed "samples/without-repeats.catalog"
-
 test "a thumbnail that an earlier release added matches its own entry alone" with scenarios {
   (saved, animals) = each((sample_with_repeats, 4), (sample_without_repeats, 2))
   with_tool(() => {
     write_file("site", saved)
     write_file("seen", thumbnail(3))
-    expect run_command("identify site seen") == CommandResult {
-      stdout: """
-        1 known animal looks close (distance 55 or less), of {animals} in the catalog.
-        rank  distance  looks  animal
-           1      0.00  close  thumb3
-
-        """,
-    }
+    expect run_command("identify site seen") == says("""
+      1 known animal looks close (distance 55 or less), of {animals} in the catalog.
+      rank  distance  looks  animal
+         1      0.00  close  thumb3
+      """)
 
     expect run_command("add site seen") == too_coarse("seen")
   })
-}
-
-// A text picture of random digits, where `source` says which of them each place shows.
-fn digits(side: Size, source: fn(Int, Int) -> (Int, Int)) -> Text {
-  var rng = random.new(side)
-  grays = List.filled_by(side * side, _ => rng.below(10))
-  pixels = List.filled_by(side * side, i => {
-    (x, y) = source(i % side, i / side)
-    "{grays[y * side + x]}"
-  })
-
-  "P2 {side} {side} 9 {pixels.join(" ")}"
 }
 
 test "64 rows and columns are enough, and 63 of either are too few" with scenarios {
@@ -525,14 +440,14 @@ test "64 rows and columns are enough, and 63 of either are too few" with scenari
     write_file("columns63", digits(64, (x, y) => (min(x, 62), y)))
     write_file("rows63", digits(64, (x, y) => (x, max(y, 1))))
     write_file("blocks", digits(72, (x, y) => (x / 3, y / 3)))
-    expect run_command("add site edge").stdout == "Added 1 animal. The catalog has 1.\n"
+    expect run_command("add site edge") == says("Added 1 animal. The catalog has 1.")
     expect run_command("add site cy columns63") == too_coarse("columns63")
     expect run_command("identify site rows63") == too_coarse("rows63")
     expect run_command("identify site blocks") == too_coarse("blocks")
 
     // A copy only fails to count if it comes just after its original.
     write_file("apart", digits(64, (x, y) => (x % 60, y % 60)))
-    expect run_command("add site apart").stdout == "Added 1 animal. The catalog has 2.\n"
+    expect run_command("add site apart") == says("Added 1 animal. The catalog has 2.")
   })
 }
 
@@ -585,12 +500,7 @@ test "whichever release added a picture, it's at zero, and a refused one is show
   expect own.all(name => shown.has((0, copy name)))
 
   top = 1 + rng.below(6)
-  expected = Ranking {
-    animals: animals.size,
-    close: shown.count(((score, _)) => score <= 55 * 32),
-    likeliest: shown.first_items(top).map(((score, name)) => ranking.Candidate { score, name }),
-  }
-
+  expected = report_on(shown, animals.size, top)
   var known = Catalog()
   for (name, saved) in animals { known.add(Label { name }, hamming.end_to_end(saved)) }
   with_tool(() => {
@@ -598,7 +508,7 @@ test "whichever release added a picture, it's at zero, and a refused one is show
     write_file("seen", shell.encode())
     answer = run_command("identify site seen --top {top}")
     expect answer.exit_code == if shown.is_empty() { 2 } else { 0 }
-    expect answer.stdout == if shown.is_empty() { "" } else { report.text(expected) + "\n" }
+    expect answer.stdout == if shown.is_empty() { "" } else { expected + "\n" }
     expect run_command("add site seen").exit_code == if is_refused { 2 } else { 0 }
   })
 }
@@ -610,39 +520,16 @@ fn crowd() -> Catalog {
     known.add(Label { name: "animal {i}" }, rng.bytes(32 * (32 + 3 * i % 97)))
   }
 
-  known.add(Label { name: "cy" }, hamming.end_to_end(pattern.of_picture(picture.decode(specks(3)))))
+  known.add(Label { name: "cy" }, hamming.end_to_end(pattern_of(specks(3))))
   known
 }
 
 test "a catalog that's read in pieces is ranked as it would be whole" with scenarios {
   with_tool(() => {
     write_file("site", crowd().encode())
-    whole = ranking.rank(crowd(), pattern.of_picture(picture.decode(specks(3))), 99)
-    expect run_command("identify site cy --top 99")
-      == CommandResult { stdout: report.text(whole) + "\n" }
+    whole = ranking.rank(crowd(), pattern_of(specks(3)), 99)
+    expect run_command("identify site cy --top 99") == says(report.text(whole))
   })
-}
-
-data OlderIndex { names: List<Text>, spots: List<u8>, checksums: List<u32> }
-
-OlderIndex is Bytes
-
-// Returns the file that a release with one sighting of each animal would have saved.
-fn as_older(known: Catalog) -> List<u8> {
-  patterns = List.filled_by(known.labels.size, i => known.patterns.get(i))
-  index = bytes.encode(OlderIndex {
-    names: known.animals(),
-    spots: patterns.map(descriptors => u8(descriptors.size / 32)),
-    checksums: patterns.map(descriptors => crc.crc32(0, descriptors)),
-  })
-
-  checked = concat([u64(index.size).le_bytes(), index])
-  concat([
-    "tortoise catalog 2\n",
-    crc.crc32(0, checked).le_bytes(),
-    checked,
-    known.patterns.descriptors,
-  ])
 }
 
 test "right checksums don't excuse a bad name in a catalog that's read in pieces" with scenarios {
@@ -670,24 +557,21 @@ test "damage to any piece of a catalog is noticed" with scenarios {
   })
 }
 
-const first_sample: [u8] = embed "samples/version-1.catalog"
-const first_release_answer = "   1     22.88  close  shell-0001"
-
 test "a catalog in the first layout can be searched and added to" with scenarios {
   with_tool(() => {
     write_file("site", first_sample)
     write_file("seen", invent.photograph(1, 2).encode())
     expect run_command("identify site seen --top 1").stdout.lines()[2] == first_release_answer
-    expect run_command("add site cy").stdout == "Added 1 animal. The catalog has 3.\n"
+    expect run_command("add site cy") == says("Added 1 animal. The catalog has 3.")
     expect run_command("identify site seen --top 1").stdout.lines()[2] == first_release_answer
-    expect run_command("list site").stdout == "cy\nshell-0001\nshell-0002\n"
+    expect run_command("list site") == says("cy\nshell-0001\nshell-0002")
   })
 }
 
 fn expect_added_as(file: [u8], shell: picture.Picture) {
   write_file("large", file)
   expect run_command("add site large").exit_code == 0
-  saved = catalog.decode(read_file_bytes("site") else panic("it was just added to"))
+  saved = catalog.decode(bytes_in("site"))
   expect saved.patterns.get(0) == hamming.end_to_end(pattern.of_picture(shell))
 }
 
@@ -797,12 +681,6 @@ test "a large picture's margins count toward its rows and columns" with scenario
   with_tool(() => expect_added_as(shell.encode(), shell))
 }
 
-// What `history` prints, given its rows with a bar for each tab.
-fn sheet(rows: [Str]) -> CommandResult {
-  lines = rows.map(row => row.replace("|", "\t") + "\n")
-  CommandResult { stdout: "sighting\tdate\tanimal\tpicture\n" + lines.join("") }
-}
-
 test "history prints every sighting, or one animal's" with scenarios {
   with_tool(() => {
     write_file("day/a\tb.pgm", specks(4))
@@ -841,32 +719,6 @@ test "a name means the animal with exactly it, or else the only one that reads t
     expect run_command("history site --name Z\u{ad}o\u{eb}") == trouble(
       "\"site\": several animals' names read the same as Z\u{ad}o\u{eb}, so copy one from `list`"
     )
-  })
-}
-
-// The same specks on another day, when a few of them look different.
-fn specks_again(seed: Int, day: Int) -> List<u8> {
-  var file = specks(seed), rng = random.stream(seed, day)
-  for _ in 0..200 {
-    file[file.size - 1 - rng.below(64 * 64)] = u8(rng.below(256))
-  }
-
-  file
-}
-
-fn says(line: Str) -> CommandResult { CommandResult { stdout: "{line}\n" } }
-
-// The ticket's site, where "twin" is really ada, as are the pictures p4 and p6.
-fn with_site(scene: fn()) {
-  with_tool(() => {
-    write_file("Old Bo.pgm", specks(2))
-    write_file("twin.pgm", specks_again(1, 3))
-    write_file("day/p4.pgm", specks_again(1, 4))
-    write_file("day/p5.pgm", specks(5))
-    write_file("day/p6.pgm", specks_again(1, 6))
-    expect run_command("add site ada.pgm 'Old Bo.pgm' twin.pgm --date 2026-05-03")
-      == says("Added 3 animals. The catalog has 3.")
-    scene()
   })
 }
 
@@ -913,7 +765,7 @@ test "a missing or damaged catalog is refused, and left as it was" with scenario
     expect run_command(command) == trouble(`"site": no such file or folder`)
     expect read_file_bytes("site") is none
     expect run_command("add site ada.pgm bo.2.pgm").exit_code == 0
-    var damaged = read_file_bytes("site") else panic("it was just added to")
+    var damaged = bytes_in("site")
     damaged[damaged.size - 1] ^= 4
     write_file("site", damaged)
     expect run_command(command) == trouble(`"site": the catalog is damaged`)
@@ -921,7 +773,7 @@ test "a missing or damaged catalog is refused, and left as it was" with scenario
   })
 }
 
-test "the ticket's season, from the first add to the history" with scenarios {
+test "a season of records and a merge shows in identify and in history" with scenarios {
   with_site(() => {
     expect run_command("record site 'Old Bo' day/p4.pgm")
       == trouble(`"day/p4.pgm": it looks far from Old Bo, so check the name, or give --anyway`)
@@ -1045,7 +897,8 @@ test "a catalog in the first layout takes a record or a move" with scenarios {
   })
 }
 
-// The ticket's rules, on a plain list. A picture's name is its animal's seed and then its day.
+// A sighting in the model, which is a plain list. A picture's name is its animal's seed and its
+// day.
 data Noted { name: Text, date: Text, picture: Text }
 
 fn noted_sheet(noted: [Noted]) -> CommandResult {
@@ -1063,7 +916,7 @@ test "drawn adds, records and moves do what a plain list of sightings would" (se
     for i in 0..6 {
       file = specks_again(i / 3, i % 3)
       write_file("{i / 3}-{i % 3}", file)
-      patterns["{i / 3}-{i % 3}"] = pattern.of_picture(picture.decode(file))
+      patterns["{i / 3}-{i % 3}"] = pattern_of(file)
     }
 
     for step in 0..12 {
@@ -1105,11 +958,7 @@ test "drawn adds, records and moves do what a plain list of sightings would" (se
       patterns[seen],
       noted.sorted_by(one => copy one.date).map(one => (copy one.name, copy patterns[one.picture])),
     )
-    expect run_command("identify site {seen}") == says(report.text(Ranking {
-      animals: all.size,
-      close: all.count(((score, _)) => score <= 55 * 32),
-      likeliest: all.map(((score, name)) => ranking.Candidate { score, name }),
-    }))
+    expect run_command("identify site {seen}") == says(report_on(all, all.size))
   })
 }
 
@@ -1163,16 +1012,8 @@ fn with_six_of_ada(scene: fn()) {
 fn judged_by(shell: Str, pictures: [Str]) -> CommandResult {
   sightings = pictures.map(file => (Text("Ada"), pattern_in(file)))
   all = plain.ranking(pattern_in(shell), sightings + [("bo", pattern_in("bo.pgm"))])
-  close = all.count(((score, _)) => score <= 55 * 32)
-  likeliest = all.map(((score, name)) => ranking.Candidate { score, name })
-  CommandResult {
-    exit_code: if close > 0 { 0 } else { 1 },
-    stdout: report.text(Ranking { animals: 2, close, likeliest }) + "\n",
-  }
-}
-
-fn pattern_in(file: Str) -> List<[u8; 32]> {
-  pattern.of_picture(picture.decode(read_file_bytes(file) else panic("the test wrote it")))
+  is_any_close = all.any(((score, _)) => score <= 55 * 32)
+  CommandResult { exit_code: if is_any_close { 0 } else { 1 }, stdout: report_on(all, 2) + "\n" }
 }
 
 const is_undated = "an undated sighting is earlier than any dated one"
@@ -1185,8 +1026,7 @@ fn eighth_is_unused(why: Str) -> CommandResult {
   }
 }
 
-test "the ticket's season, in which an animal is judged by its five latest sightings"
-    with scenarios {
+test "an animal is judged by its five latest sightings, as new ones are recorded" with scenarios {
   with_six_of_ada(() => {
     stranger = run_command("identify site like1.pgm")
     expect stranger.exit_code == 1
@@ -1337,7 +1177,7 @@ test "a refused picture still finds its own entry among the earlier sightings" w
 
 test "damage to an earlier sighting is noticed, though it doesn't count" with scenarios {
   with_six_of_ada(() => {
-    var saved = read_file_bytes("site") else panic("it was just added to")
+    var saved = bytes_in("site")
     saved[catalog.front_size(saved, saved.size)] ^= 4
     write_file("site", saved)
     expect run_command("identify site bo.pgm") == trouble(`"site": the catalog is damaged`)
