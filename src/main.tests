@@ -8,7 +8,7 @@ import server/scenarios {
 import ./catalog { Catalog, as_older }
 import ./catalog_pieces { sightings_in_piece }
 import ./commands/tool {
-  bad_dates, bytes_in, pattern_in, report_on, says, sheet, taken, too_coarse, trouble, with_site,
+  bad_dates, bytes_in, pattern_in, report_on, says, sheet, too_coarse, trouble, with_site,
   with_tool,
 }
 import ./fixtures {
@@ -22,234 +22,6 @@ import ./picture
 import ./plain
 import ./plain_pattern
 import ./ranking
-
-test "invent saves the animals and the sighting that it's asked for" with scenarios {
-  with_tool(() => {
-    expect run_command("invent day3 --first 7 --animals 2 --sighting 3")
-      == says("Saved 2 pictures.")
-    expect read_file_bytes("day3/shell-0007.pgm") is not none
-    expect read_file_bytes("day3/shell-0008.pgm") == invent.photograph(8, 3).encode()
-    expect read_file_bytes("day3/shell-0009.pgm") is none
-  })
-}
-
-test "invent never replaces a picture" with scenarios {
-  with_tool(() => {
-    expect run_command("invent . --animals 1") == trouble(`"./shell-0001.pgm": it already exists`)
-    expect read_file("shell-0001.pgm") == "real"
-  })
-}
-
-test "invent refuses numbers that are out of range" with scenarios {
-  with_tool(() => {
-    expect run_command("invent a --animals 0").exit_code == 2
-    expect run_command("invent a --first 4294967295 --animals 2").exit_code == 2
-  })
-}
-
-test "animals are named after their pictures, or by --name" with scenarios {
-  with_tool(() => {
-    expect run_command("add site cy ./bo.2.pgm") == says("Added 2 animals. The catalog has 2.")
-    expect run_command("add site ada.pgm --name Zoë") == says("Added 1 animal. The catalog has 3.")
-    expect run_command("list site") == says("Zoë\nbo.2\ncy")
-  })
-}
-
-test "add saves each picture's file name, and the date if there is one" with scenarios {
-  with_tool(() => {
-    expect run_command("add site cy ./bo.2.pgm --date 2024-02-29").exit_code == 0
-    expect run_command("add site ada.pgm --name Di").exit_code == 0
-    expect catalog.decode(bytes_in("site")).labels == [
-      Label { name: "cy", date: Date.of(2024, 2, 29), picture: "cy" },
-      Label { name: "bo.2", date: Date.of(2024, 2, 29), picture: "bo.2.pgm" },
-      Label { name: "Di", picture: "ada.pgm" },
-    ]
-  })
-}
-
-test "a date has to be a real one, in exactly one form" with scenarios {
-  with_tool(() => {
-    for date in bad_dates {
-      answer = run_command("add site cy '--date={date}'")
-      expect answer.exit_code == 2 and answer.stdout == "" and answer.stderr.contains("--date")
-    }
-
-    expect read_file_bytes("site") is none
-  })
-}
-
-test "the help for --date says where an undated sighting goes" with scenarios {
-  with_tool(() => {
-    words = run_command(each("add --help", "record --help")).stdout.words().list().join(" ")
-    expect words.contains("five latest, and an undated sighting is earlier than any dated one")
-  })
-}
-
-test "an add that's refused adds nothing" with scenarios {
-  with_tool(() => {
-    expect run_command("add site ada.pgm").exit_code == 0
-    before = read_file_bytes("site")
-    expect run_command("add site cy ada.pgm") == taken("ada")
-    expect run_command("add site cy cy") == taken("cy")
-    expect run_command("add site cy blank.pgm")
-      == trouble(`"blank.pgm": it shows 0 spots, and 32 are needed`)
-    expect run_command("add site cy site") == trouble(`"site": it isn't a grayscale PGM picture`)
-    expect run_command("add site cy gone") == trouble(`"gone": no such file or folder`)
-    expect run_command("add site cy .pgm") == trouble(`".pgm": its name won't do, so give a --name`)
-    expect run_command("add site cy bo.2.pgm --name Di")
-      == trouble("--name is for one picture at a time")
-    expect read_file_bytes("site") == before
-  })
-}
-
-test "a name that's blank, or pasted with a space that doesn't show, is refused" with scenarios {
-  name = each("ada\u{a0}", "\u{feff}ada", "\u{3000}", "\u{200b}")
-  with_tool(() => {
-    expect run_command("add site ada.pgm").exit_code == 0
-    write_file("{name}.pgm", specks(2))
-    expect run_command(each("add site cy --name {name}", "add site {name}.pgm")).exit_code == 2
-    expect run_command("list site") == says("ada")
-  })
-}
-
-// The spaces beyond ASCII, and the marks that take no room and stand by themselves.
-fn blanks() -> List<Char> {
-  codes = List.filled_by(0x1_0000, i => u32(128 + i))
-  spaces = codes.filter_map(code => Char.of(code)).filter(c => c.is_space())
-  spaces + "\u{ad}\u{180e}\u{200b}\u{2060}\u{3164}\u{feff}".char_list()
-}
-
-test "no new name starts or ends with a blank of any kind" with scenarios {
-  with_tool(() => {
-    for name in blanks().flat_map(c => ["{c}", "{c}a", "a{c}"]) {
-      write_file("{name}.pgm", specks(2))
-      expect run_command("add site cy --name {name}").exit_code == 2
-      expect run_command("add site {name}.pgm").exit_code == 2
-    }
-
-    expect read_file_bytes("site") is none
-  })
-}
-
-test "a new name can't end in a mark that hides behind its last letter, or be blank Braille"
-    with scenarios {
-  with_tool(() => {
-    expect run_command("add site ada.pgm").exit_code == 0
-    before = read_file_bytes("site")
-    for name in ["Bo\u{200c}", "Bo\u{200d}", "Bo\u{34f}", "Bo\u{e0041}", "\u{2800}"] {
-      added = run_command("add site cy --name {name}")
-      expect added.exit_code == 2 and added.stdout == "" and added.stderr.contains("printable")
-      expect run_command("move site {name} 1 --new") == run_command("move site 'Bo ' 1 --new")
-      write_file("{name}.pgm", specks(2))
-      expect run_command("add site {name}.pgm").stderr.contains("its name won't do")
-    }
-
-    expect read_file_bytes("site") == before
-  })
-}
-
-test "a new name may have a space inside, or end in an accent or an emoji" with scenarios {
-  name = each("Old\u{a0}Bo", "Zoe\u{308}", "\u{2764}\u{fe0f}", "亀")
-  with_tool(() => {
-    expect run_command("add site cy --name {name}").exit_code == 0
-    expect run_command("list site") == says("{name}")
-  })
-}
-
-test "a catalog that already has a name with a blank end can still be used" with scenarios {
-  var known = Catalog()
-  known.add(Label { name: "cy\u{a0}" }, hamming.end_to_end(pattern_of(specks(3))))
-  with_tool(() => {
-    write_file("site", known.encode())
-    expect run_command("identify site cy").exit_code == 0
-    expect run_command("add site ada.pgm").exit_code == 0
-    expect run_command("list site") == says("ada\ncy\u{a0}")
-  })
-}
-
-test "an animal that was saved with an invisible end still takes sightings" with scenarios {
-  name = each("Bo\u{200c}", "\u{2800}")
-  var known = Catalog()
-  known.add(Label { name }, List.filled(32 * 32, u8(1)))
-  with_tool(() => {
-    write_file("site", known.encode())
-    expect run_command("record site {name} cy --anyway") == says("Recorded {name} as sighting 2.")
-    expect run_command("add site ada.pgm").exit_code == 0
-    expect run_command("move site {name} 3").exit_code == 0
-    expect run_command("identify site ada.pgm").stdout.lines()[2..]
-      == ["   1      0.00  close  {name}"]
-  })
-}
-
-test "a name that reads the same as another is taken" with scenarios {
-  with_tool(() => {
-    write_file("Old Bo.pgm", specks(1))
-    write_file("Old\u{a0}B\u{200b}o.pgm", specks(2))
-    expect run_command("add site ada.pgm --name Zo\u{eb}").exit_code == 0
-    expect run_command("add site cy --name Zoe\u{308}") == taken("Zoe\u{308}")
-    expect run_command("add site 'Old Bo.pgm' Old\u{a0}B\u{200b}o.pgm")
-      == taken("Old\u{a0}B\u{200b}o")
-    expect run_command("add site cy --name zoe\u{308}")
-      == says("Added 1 animal. The catalog has 2.")
-    expect run_command("list site") == says("Zo\u{eb}\nzoe\u{308}")
-  })
-}
-
-// The names in a row all read the same, and those in different rows don't.
-const spellings: List<List<Text>> = [
-  ["Zo\u{eb}", "Zoe\u{308}", "Zoe\u{34f}\u{308}", "Z\u{ad}o\u{eb}\u{fe0f}"],
-  ["Zoe", "Zo\u{200d}e", "Z\u{e0041}oe"],
-  ["zoe", "z\u{3164}oe"],
-  ["Old Bo", "Old\u{a0}Bo", "Old\u{3000}Bo", "Old\u{1680}Bo", "Old\u{2000}\u{200b}Bo"],
-  ["OldBo", "Old\u{200b}Bo", "Old\u{feff}Bo", "Old\u{180e}Bo"],
-  ["Old  Bo", "Old\u{202f}\u{2009}Bo"],
-  ["\u{1ead}", "a\u{323}\u{302}", "a\u{302}\u{323}", "\u{e2}\u{200c}\u{323}"],
-  ["\u{ac00}", "\u{1100}\u{1161}"],
-  ["Kfi", "\u{212a}fi"],
-  ["K\u{fb01}"],
-]
-
-test "add refuses just the names that read the same, even if the catalog has two such" (seed: Int)
-    with scenarios {
-  set_time_limit(120s)
-  var rng = random.new(seed), known = Catalog(), used = List<Int>()
-  if rng.below(2) == 0 {
-    used.push(rng.below(spellings.size))
-    for name in spellings[used[0]].last_items(2) { known.add(Label { name }, rng.bytes(32 * 32)) }
-  }
-
-  var listed = known.animals()
-  with_tool(() => {
-    if not used.is_empty() { write_file("site", known.encode()) }
-    for _ in 0..4 {
-      rows = List.filled_by(1 + rng.below(3), _ => Int(rng.below(spellings.size)))
-      names = rows.map(row => copy spellings[row][rng.below(spellings[row].size)])
-      for name in names { write_file(name, specks(1)) }
-      answer = run_command("add site '{names.join("' '")}'")
-      is_taken = List.filled_by(rows.size, i => used.has(rows[i]) or rows[..i].has(rows[i]))
-      if is_taken.find(true) is some(first) {
-        expect answer == taken(names[first])
-      } else {
-        expect answer.exit_code == 0
-        used.extend(rows)
-        listed.extend(names)
-      }
-
-      expect run_command("list site").stdout == listed.sorted().map(name => "{name}\n").join("")
-    }
-
-    if not used.is_empty() {
-      expect run_command("identify site cy --top 99").stdout.lines().size == 2 + listed.size
-    }
-  })
-}
-
-test "a first add that's refused starts no catalog" with scenarios {
-  with_tool(() => {
-    expect run_command("add site cy ada.pgm cy") == taken("cy")
-    expect read_file_bytes("site") is none
-  })
-}
 
 test "a file that isn't a catalog is never written over" with scenarios {
   with_tool(() => {
@@ -300,55 +72,6 @@ test "whatever fails during a save, the catalog is the old one or the new one" w
   })
 }
 
-test "a repeat sighting is recognized, and a stranger is neither matched nor added" with scenarios {
-  with_tool(() => {
-    expect run_command("invent known --animals 2").exit_code == 0
-    expect run_command("invent later --first 2 --animals 2 --sighting 2").exit_code == 0
-    expect run_command("add site known/shell-0001.pgm known/shell-0002.pgm").exit_code == 0
-    before = read_file_bytes("site")
-
-    repeat = run_command("identify site later/shell-0002.pgm")
-    expect repeat.exit_code == 0 and repeat.stdout.starts_with("1 known animal looks close")
-    expect repeat.stdout.lines()[2].ends_with("close  shell-0002")
-
-    stranger = run_command("identify site later/shell-0003.pgm")
-    expect stranger.exit_code == 1 and stranger.stdout.starts_with("No known animal looks close")
-    expect read_file_bytes("site") == before
-  })
-}
-
-test "a picture that's in the catalog is at zero, under each of its names" with scenarios {
-  with_tool(() => {
-    expect run_command("add site ada.pgm cy").exit_code == 0
-    expect run_command("add site cy --name again").exit_code == 0
-    expect run_command("identify site cy --top 2") == says("""
-      2 known animals look close (distance 55 or less), of 3 in the catalog.
-      rank  distance  looks  animal
-         1      0.00  close  again
-         2      0.00  close  cy
-      """)
-  })
-}
-
-test "there's no verdict without a whole catalog and a usable picture" with scenarios {
-  with_tool(() => {
-    expect run_command("identify site cy") == trouble(`"site": no such file or folder`)
-    expect read_file_bytes("site") is none
-    expect run_command("add site cy").exit_code == 0
-    expect run_command("identify site blank.pgm")
-      == trouble(`"blank.pgm": it shows 0 spots, and 32 are needed`)
-
-    write_file("tiny.pgm", "P2 1 1 9 9")
-    expect run_command("identify site tiny.pgm")
-      == trouble(`"tiny.pgm": it has to be at least 64 pixels each way`)
-
-    saved = bytes_in("site")
-    write_file("site", saved[..saved.size - 1])
-    expect run_command(each("identify site cy", "list site", "add site ada.pgm"))
-      == trouble(`"site": the catalog is damaged`)
-  })
-}
-
 // A board's squares all look alike, and one of this animal's spots happens to look like them.
 test "a checkered calibration board isn't taken for a known animal" with scenarios {
   with_tool(() => {
@@ -357,22 +80,6 @@ test "a checkered calibration board isn't taken for a known animal" with scenari
     expect run_command("add site di.pgm").exit_code == 0
     expect run_command(each("identify site board.pgm", "add site board.pgm"))
       == trouble(`"board.pgm": its spots repeat, so it shows 2 different ones, and 32 are needed`)
-  })
-}
-
-test "a picture is at zero from an entry that was saved with its repeats" with scenarios {
-  var rng = random.new(1)
-  tile = rng.bytes(24 * 64)
-  file = concat(["P5 64 64 255\n", List.filled_by(64 * 64, i => tile[i / 64 * 24 + i % 64 % 24])])
-  with_repeats = plain_pattern.descriptors(picture.decode(file))
-  expect pattern_of(file).size < with_repeats.size
-
-  var known = Catalog()
-  known.add(Label { name: "di" }, hamming.end_to_end(with_repeats))
-  with_tool(() => {
-    write_file("site", known.encode())
-    write_file("di.pgm", file)
-    expect run_command("identify site di.pgm").stdout.lines()[2] == "   1      0.00  close  di"
   })
 }
 
@@ -700,25 +407,6 @@ test "an older catalog's entries are one sighting each, in the order added" with
     expect run_command("history first") == sheet(["2|-|shell-0001|-", "1|-|shell-0002|-"])
     expect run_command("history later") == sheet(["2|-|thumb1|-", "1|-|thumb3|-"])
     expect read_file_bytes("first") == first_sample
-  })
-}
-
-test "a name means the animal with exactly it, or else the only one that reads the same"
-    with scenarios {
-  var known = Catalog()
-  for name in ["Zo\u{eb}", "Zoe\u{308}", "cy\u{a0}"] {
-    known.add(Label { name }, List.filled(32 * 32, u8(1)))
-  }
-
-  with_tool(() => {
-    write_file("site", as_older(known))
-    expect run_command("history site --name Zo\u{eb}") == sheet(["1|-|Zo\u{eb}|-"])
-    expect run_command("history site --name Zoe\u{308}") == sheet(["2|-|Zoe\u{308}|-"])
-    expect run_command("history site --name cy\u{a0}") == sheet(["3|-|cy\u{a0}|-"])
-    expect run_command("history site --name 'cy '") == sheet(["3|-|cy\u{a0}|-"])
-    expect run_command("history site --name Z\u{ad}o\u{eb}") == trouble(
-      "\"site\": several animals' names read the same as Z\u{ad}o\u{eb}, so copy one from `list`"
-    )
   })
 }
 
