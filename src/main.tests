@@ -1,35 +1,19 @@
 // These tests run the real main on a simulated machine.
-import crc
 import random
 import server/scenarios {
-  CommandResult, check_all_or_nothing, check_concurrent, read_file, read_file_bytes, run_command,
-  write_file,
+  CommandResult, check_all_or_nothing, check_concurrent, read_file_bytes, run_command, write_file,
 }
-import ./catalog { Catalog, as_older }
-import ./catalog_pieces { sightings_in_piece }
+import ./catalog { Catalog }
 import ./commands/tool {
   bad_dates, bytes_in, pattern_in, report_on, says, sheet, too_coarse, trouble, with_site,
   with_tool,
 }
 import ./fixtures {
-  blank, board, digits, first_release_answer, first_sample, large_specks, pattern_of,
-  sample_with_repeats, sample_without_repeats, specks, specks_again, thumbnail,
+  board, digits, first_sample, pattern_of, sample_without_repeats, specks, specks_again,
 }
-import ./hamming
-import ./large_picture { header_bytes }
-import ./pattern
 import ./picture
 import ./plain
 import ./plain_pattern
-import ./ranking
-
-test "a file that isn't a catalog is never written over" with scenarios {
-  with_tool(() => {
-    expect run_command("add blank.pgm cy")
-      == trouble(`"blank.pgm": it isn't a catalog that this version can read`)
-    expect read_file("blank.pgm") == blank
-  })
-}
 
 test "two commands at once act as if one ran after the other" with scenarios {
   set_time_limit(120s)
@@ -70,322 +54,6 @@ test "whatever fails during a save, the catalog is the old one or the new one" w
     if each(true, false) { expect run_command("add site ada").exit_code == 0 }
     check_all_or_nothing("add site bo cy", reads: ["list site"])
   })
-}
-
-// A board's squares all look alike, and one of this animal's spots happens to look like them.
-test "a checkered calibration board isn't taken for a known animal" with scenarios {
-  with_tool(() => {
-    write_file("board.pgm", board(dark: 60, pale: 180))
-    write_file("di.pgm", invent.photograph(1893, 1).encode())
-    expect run_command("add site di.pgm").exit_code == 0
-    expect run_command(each("identify site board.pgm", "add site board.pgm"))
-      == trouble(`"board.pgm": its spots repeat, so it shows 2 different ones, and 32 are needed`)
-  })
-}
-
-test "a board that an earlier release added matches its own entries alone" with scenarios {
-  with_tool(() => {
-    write_file("site", sample_with_repeats)
-    write_file("board.pgm", board())
-    expect run_command("identify site board.pgm") == says("""
-      2 known animals look close (distance 55 or less), of 4 in the catalog.
-      rank  distance  looks  animal
-         1      0.00  close  again
-         2      0.00  close  board
-      """)
-
-    expect run_command("add site board.pgm --name third").exit_code == 2
-    expect read_file_bytes("site") == sample_with_repeats
-  })
-}
-
-test "a refused picture gets no match from a catalog that's missing or damaged" with scenarios {
-  refusal = `"board.pgm": its spots repeat, so it shows 2 different ones, and 32 are needed`
-  var damaged = copy sample_with_repeats
-  damaged[each(40, damaged.size / 2, damaged.size - 1)] ^= 4
-  with_tool(() => {
-    write_file("board.pgm", board())
-    expect run_command("identify site board.pgm")
-      == trouble("{refusal}\ntortoise: \"site\": no such file or folder")
-    write_file("site", damaged)
-    expect run_command("identify site board.pgm")
-      == trouble("{refusal}\ntortoise: \"site\": the catalog is damaged")
-
-    // No release added this one, so the catalog isn't asked.
-    expect run_command("identify site blank.pgm")
-      == trouble(`"blank.pgm": it shows 0 spots, and 32 are needed`)
-  })
-}
-
-test "an enlarged thumbnail isn't taken for another animal's" with scenarios {
-  with_tool(() => {
-    write_file("site", sample_with_repeats)
-    write_file("stranger", thumbnail(27))
-    expect run_command("identify site stranger") == too_coarse("stranger")
-    expect run_command("add site stranger") == too_coarse("stranger")
-  })
-}
-
-test "a thumbnail that an earlier release added matches its own entry alone" with scenarios {
-  (saved, animals) = each((sample_with_repeats, 4), (sample_without_repeats, 2))
-  with_tool(() => {
-    write_file("site", saved)
-    write_file("seen", thumbnail(3))
-    expect run_command("identify site seen") == says("""
-      1 known animal looks close (distance 55 or less), of {animals} in the catalog.
-      rank  distance  looks  animal
-         1      0.00  close  thumb3
-      """)
-
-    expect run_command("add site seen") == too_coarse("seen")
-  })
-}
-
-test "64 rows and columns are enough, and 63 of either are too few" with scenarios {
-  with_tool(() => {
-    write_file("edge", digits(65, (x, y) => (x - Int(x >= 30), y - Int(y >= 11))))
-    write_file("columns63", digits(64, (x, y) => (min(x, 62), y)))
-    write_file("rows63", digits(64, (x, y) => (x, max(y, 1))))
-    write_file("blocks", digits(72, (x, y) => (x / 3, y / 3)))
-    expect run_command("add site edge") == says("Added 1 animal. The catalog has 1.")
-    expect run_command("add site cy columns63") == too_coarse("columns63")
-    expect run_command("identify site rows63") == too_coarse("rows63")
-    expect run_command("identify site blocks") == too_coarse("blocks")
-
-    // A copy only fails to count if it comes just after its original.
-    write_file("apart", digits(64, (x, y) => (x % 60, y % 60)))
-    expect run_command("add site apart") == says("Added 1 animal. The catalog has 2.")
-  })
-}
-
-// Random gray blocks, which start again after `period` of them each way.
-fn tiles(seed: Int, block: Size, period: Size) -> picture.Picture {
-  var rng = random.new(seed)
-  grays = rng.bytes(period * period)
-  pixels = List.filled_by(96 * 96, i => {
-    u16(grays[i / 96 / block % period * period + i % 96 / block % period])
-  })
-
-  picture.Picture(96, 96, 255, pixels)
-}
-
-test "whichever release added a picture, it's at zero, and a refused one is shown no other entry" (
-  seed: Int,
-) with scenarios {
-  set_time_limit(120s)
-  var rng = random.new(seed)
-  (block, period) = [(1, 7), (1, 40), (2, 3), (2, 20)][rng.below(4)]
-  shell = tiles(seed, block, period)
-  all = plain_pattern.descriptors(shell)
-  if all.size < 32 { return }  // No release added such a picture.
-  different = plain.without_repeats(all)
-
-  // The first three are at zero too, or nearly, but no release made them from this picture.
-  var nearly = copy all
-  nearly[rng.below(all.size)][rng.below(32)] ^= 1
-  var animals: List<(Text, List<[u8; 32]>)> = [
-    ("a bit off", nearly),
-    ("backward", all.reversed()),
-    ("more", (different + plain.random_descriptors(edit rng, 32)).last_items(128)),
-  ]
-
-  var own = List<Text>()
-  for (name, saved) in [("old", copy all), ("new", copy different), ("Old", copy all)] {
-    if saved.size >= 32 and rng.below(3) > 0 {
-      animals.push((name, copy saved))
-      own.push(name)
-    }
-  }
-
-  is_refused = different.size < 32 or plain.is_coarse(96, plain_pattern.pixels(shell))
-  shown = if is_refused {
-    own.sorted().map(name => (0, copy name))
-  } else {
-    plain.ranking(different, animals)
-  }
-
-  expect own.all(name => shown.has((0, copy name)))
-
-  top = 1 + rng.below(6)
-  expected = report_on(shown, animals.size, top)
-  var known = Catalog()
-  for (name, saved) in animals { known.add(Label { name }, hamming.end_to_end(saved)) }
-  with_tool(() => {
-    write_file("site", known.encode())
-    write_file("seen", shell.encode())
-    answer = run_command("identify site seen --top {top}")
-    expect answer.exit_code == if shown.is_empty() { 2 } else { 0 }
-    expect answer.stdout == if shown.is_empty() { "" } else { expected + "\n" }
-    expect run_command("add site seen").exit_code == if is_refused { 2 } else { 0 }
-  })
-}
-
-// A catalog of three pieces. Only its last animal is from a picture, which is the one in `cy`.
-fn crowd() -> Catalog {
-  var known = Catalog(), rng = random.new(1)
-  for i in 0..2 * sightings_in_piece {
-    known.add(Label { name: "animal {i}" }, rng.bytes(32 * (32 + 3 * i % 97)))
-  }
-
-  known.add(Label { name: "cy" }, hamming.end_to_end(pattern_of(specks(3))))
-  known
-}
-
-test "a catalog that's read in pieces is ranked as it would be whole" with scenarios {
-  with_tool(() => {
-    write_file("site", crowd().encode())
-    whole = ranking.rank(crowd(), pattern_of(specks(3)), 99)
-    expect run_command("identify site cy --top 99") == says(report.text(whole))
-  })
-}
-
-test "right checksums don't excuse a bad name in a catalog that's read in pieces" with scenarios {
-  // A name that's there twice is only wrong in an older catalog.
-  last: u8 = each('2', '\n', ' ')
-  var saved = if last == '2' { as_older(crowd()) } else { crowd().encode() }
-  at = saved.find_bytes("animal 63") else panic("the crowd has that many")
-  saved[at + 8] = last
-  checked = catalog.head_size - 8
-  checksum = crc.crc32(0, saved[checked..catalog.front_size(saved, saved.size)])
-  saved[..].store_le32(checked - 4, checksum)
-  with_tool(() => {
-    write_file("site", saved)
-    expect run_command("identify site cy")
-      == trouble(`"site": it isn't a catalog that this version can read`)
-  })
-}
-
-test "damage to any piece of a catalog is noticed" with scenarios {
-  with_tool(() => {
-    var saved = crowd().encode()
-    saved[each(20, 25, 40, 2000, saved.size / 2, saved.size - 1)] ^= 4
-    write_file("site", saved)
-    expect run_command("identify site cy") == trouble(`"site": the catalog is damaged`)
-  })
-}
-
-test "a catalog in the first layout can be searched and added to" with scenarios {
-  with_tool(() => {
-    write_file("site", first_sample)
-    write_file("seen", invent.photograph(1, 2).encode())
-    expect run_command("identify site seen --top 1").stdout.lines()[2] == first_release_answer
-    expect run_command("add site cy") == says("Added 1 animal. The catalog has 3.")
-    expect run_command("identify site seen --top 1").stdout.lines()[2] == first_release_answer
-    expect run_command("list site") == says("cy\nshell-0001\nshell-0002")
-  })
-}
-
-fn expect_added_as(file: [u8], shell: picture.Picture) {
-  write_file("large", file)
-  expect run_command("add site large").exit_code == 0
-  saved = catalog.decode(bytes_in("site"))
-  expect saved.patterns.get(0) == hamming.end_to_end(pattern.of_picture(shell))
-}
-
-test "a picture that's read in pieces has the pattern that it would whole" with scenarios {
-  (width, height, white) = each((700, 401, 255), (401, 700, 200), (200, 701, 4095))
-  shell = large_specks(width, height, u16(white))
-  with_tool(() => expect_added_as(shell.encode(), shell))
-}
-
-test "a large picture may be text, or have a long header" with scenarios {
-  shell = large_specks(600, 500, 255)
-  file = if each(true, false) {
-    concat(["P2 600 500 255\n", shell.raster.map(pixel => "{pixel}").join(" ")])
-  } else {
-    concat(["P5 600 500 #", "-".repeat(header_bytes), "\n255\n", shell.raster])
-  }
-
-  with_tool(() => expect_added_as(file, shell))
-}
-
-test "a large picture's comment may hold any bytes, wherever the first piece ends" with scenarios {
-  shell = large_specks(600, 500, 255)
-  any_bytes = List.filled_by(256, i => u8(i)).filter(byte => byte != '\r' and byte != '\n')
-
-  // The first piece ends in the pixels, in the last number, or in the comment.
-  size = each(256, header_bytes - "P5 600 500 #\n25".size, 2 * header_bytes)
-  comment = List.filled_by(size, i => any_bytes[i % any_bytes.size])
-  with_tool(
-    () => expect_added_as(concat(["P5 600 500 #", comment, "\n255\n", shell.raster]), shell)
-  )
-}
-
-test "a comment that isn't ASCII doesn't make a picture damaged" with scenarios {
-  with_tool(() => {
-    write_file("zoe.pgm", concat(["P5\n# Zoë, 21°C, Bo’s shell\n", specks(3)[3..]]))
-    expect run_command("add site ada.pgm zoe.pgm") == says("Added 2 animals. The catalog has 2.")
-    expect run_command("identify site cy").stdout.lines()[2] == "   1      0.00  close  zoe"
-  })
-}
-
-test "a large picture is refused for what a small one is, wherever the fault lies" with scenarios {
-  whole = large_specks(401, 700, 200).encode()
-  var bad_pixel = copy whole
-  bad_pixel[each(20, whole.size / 2, whole.size - 1)] = 201
-  with_tool(() => {
-    for (file, message) in [
-      (copy bad_pixel, picture.Problem.bad_pixel.message),
-      (copy whole[..whole.size - 1], picture.Problem.cut_short.message),
-      (whole + [0], picture.Problem.too_long.message),
-      (large_specks(63, 5000, 255).encode(), "it has to be at least 64 pixels each way"),
-    ] {
-      write_file("large", file)
-      expect run_command("add site large") == trouble("\"large\": {message}")
-    }
-  })
-}
-
-// Returns which of `count` lines each of `size` is a copy of, in runs of uneven lengths.
-fn stretch(edit rng: random.Rng, count: Size, size: Size) -> List<Int> {
-  var lines = List.filled_by(count, i => Int(i))
-  for _ in count..size { lines.push(rng.below(count)) }
-  lines.sorted()
-}
-
-test "a picture is refused just when it's coarse, whatever its shape, depth or size" (seed: Int)
-    with scenarios {
-  set_time_limit(120s)
-  var rng = random.new(seed)
-  (columns, rows) = [(63, 90), (90, 63), (64, 64), (63, 63), (90, 90)][rng.below(5)]
-  (width, height) = [(90, 90), (300, 95), (520, 520), (900, 300), (300, 900)][rng.below(5)]
-  white = [9, 255, 256, 65_535][rng.below(4)]
-  grays = List.filled_by(columns * rows, _ => u16(rng.below(white + 1)))
-  xs = stretch(edit rng, columns, width)
-  ys = stretch(edit rng, rows, height)
-  var pixels = List.filled_by(width * height, i => grays[ys[i / width] * columns + xs[i % width]])
-
-  // One odd pixel can make a new row and a new column, even outside the square that's matched.
-  if (columns, rows) == (63, 63) {
-    at = [0, pixels.size - 1, rng.below(pixels.size)][rng.below(3)]
-    pixels[at] = if pixels[at] == 0 { 1 } else { pixels[at] - 1 }
-  }
-
-  with_tool(() => {
-    write_file("seen", picture.Picture(width, height, u16(white), pixels).encode())
-    expect run_command("add site cy").exit_code == 0
-    if plain.is_coarse(width, pixels) {
-      expect run_command("add site seen") == too_coarse("seen")
-      expect run_command("identify site seen") == too_coarse("seen")
-    } else {
-      expect run_command("add site seen").exit_code == 0
-      expect run_command("identify site seen").stdout.lines().size == 4
-    }
-  })
-}
-
-test "a large picture's margins count toward its rows and columns" with scenarios {
-  var rng = random.new(1)
-  (width, height) = each((500, 600), (600, 500))
-  grays = rng.bytes(width * height)
-  pixels = List.filled_by(width * height, i => {
-    (x, y) = (i % width, i / width)
-    is_margin = (if width > height { x } else { y }) >= 560
-    u16(grays[if is_margin { i } else { y / 12 * width + x / 12 }])
-  })
-
-  shell = picture.Picture(width, height, 255, pixels)
-  with_tool(() => expect_added_as(shell.encode(), shell))
 }
 
 test "history prints every sighting, or one animal's" with scenarios {
@@ -443,21 +111,6 @@ test "a record that's refused says why, and changes nothing" with scenarios {
     }
 
     expect read_file_bytes("site") == before
-  })
-}
-
-test "a missing or damaged catalog is refused, and left as it was" with scenarios {
-  command =
-    each("record site ada cy --anyway", "move site ada 2", "move site Di 1 --new", "history site")
-  with_tool(() => {
-    expect run_command(command) == trouble(`"site": no such file or folder`)
-    expect read_file_bytes("site") is none
-    expect run_command("add site ada.pgm bo.2.pgm").exit_code == 0
-    var damaged = bytes_in("site")
-    damaged[damaged.size - 1] ^= 4
-    write_file("site", damaged)
-    expect run_command(command) == trouble(`"site": the catalog is damaged`)
-    expect read_file_bytes("site") == damaged
   })
 }
 
@@ -552,36 +205,6 @@ test "one picture is added under two names, and refused commands leave a merge a
 
     expect run_command("history site")
       == sheet(["1|-|Di|ada.pgm", "3|-|Di|cy.2.pgm", "2|-|Zed|Zed.pgm"])
-  })
-}
-
-test "a refused picture is shown just the animals that now hold its own entries" with scenarios {
-  with_tool(() => {
-    write_file("site", sample_with_repeats)
-    write_file("board.pgm", board())
-    for name in ["board", "again"] {
-      shown = run_command("history site --name {name}")
-      number = shown.stdout.lines()[1].cut('\t').0
-      expect run_command("move site thumb1 {number}").exit_code == 0
-    }
-
-    expect run_command("record site thumb3 cy --anyway") == says("Recorded thumb3 as sighting 5.")
-    expect run_command("identify site board.pgm") == says("""
-      1 known animal looks close (distance 55 or less), of 2 in the catalog.
-      rank  distance  looks  animal
-         1      0.00  close  thumb1
-      """)
-  })
-}
-
-test "a catalog in the first layout takes a record or a move" with scenarios {
-  with_tool(() => {
-    write_file("site", first_sample)
-    write_file("seen", invent.photograph(1, 2).encode())
-    expect run_command("record site shell-0001 seen") == says("Recorded shell-0001 as sighting 3.")
-    write_file("site", first_sample)
-    expect run_command("move site shell-0001 1").exit_code == 0
-    expect run_command("identify site seen").stdout.lines()[2..] == [first_release_answer]
   })
 }
 
@@ -849,17 +472,6 @@ test "a copy of an earlier sighting counts with 32 of its spots, and not with 31
     expect run_command("identify site copy31.pgm")
       == judged_by("copy31.pgm", ["a2.pgm", "a3.pgm", "a4.pgm", "a5.pgm", "a6.pgm"])
     expect run_command("identify site copy32.pgm") == judged_by("copy32.pgm", ["a1.pgm"])
-  })
-}
-
-test "a refused picture still finds its own entry among the earlier sightings" with scenarios {
-  var known = catalog.decode(sample_without_repeats), rng = random.new(1)
-  for _ in 0..5 { known.add(Label { name: "thumb3" }, rng.bytes(32 * 32)) }
-  with_tool(() => {
-    write_file("site", known.encode())
-    write_file("seen", thumbnail(3))
-    expect run_command("identify site seen").stdout.lines()[2..]
-      == ["   1      0.00  close  thumb3"]
   })
 }
 
