@@ -4,8 +4,10 @@ import ./catalog { Catalog, Label, Patterns }
 import ./catalog_file { decode_catalog }
 import ./trouble { Trouble }
 
+pub spec fn names_in(labels: [Label]) -> List<Str> { labels.map(label => label.name[..]) }
+
 fn check_names(file: cli.File, known: Catalog, labels: [Label]) {
-  known.check_free(labels) catch taken {
+  known.check_free(labels.map(label => label.name[..])) catch taken {
     message = "the name {taken.name} is taken, so nothing was added"
     fail Trouble { file: file.text(), message }
   }
@@ -17,7 +19,7 @@ pub fn first_catalog(file: cli.File, labels: [Label], take patterns: Patterns) -
   require labels.size == patterns.ends.size
   claim if succeeds {
     catalog.sightings_in(result) == catalog.labeled(labels, old patterns)
-      and catalog.are_free(labels, [])
+      and catalog.are_free(names_in(labels), [])
   }
 
   check_names(file, Catalog(), labels)
@@ -37,7 +39,7 @@ pub fn with_added(file: cli.File, saved: [u8]?, labels: [Label], patterns: Patte
     had is some(sightings)
       and catalog.sightings_in(result.contents) == sightings + catalog.labeled(labels, patterns)
       and result.animals == catalog.animals_of(sightings).size + labels.size
-      and catalog.are_free(labels, sightings)
+      and catalog.are_free(names_in(labels), sightings)
   }
 
   var known = if saved is some(contents) { decode_catalog(file, contents) } else { Catalog() }

@@ -4,82 +4,9 @@ part layout, proofs/catalog
 import bytes { Bytes }
 import crc
 import time { Date }
-import unicode
 import ./hamming { descriptor_bytes }
+import ./naming { FileName, Name, is_file_name, is_name, reading }
 import ./pattern { Pattern, max_spots, min_spots }
-
-pub type Name = Text where is_name(it), "has to be printable, with no space at either end"
-
-fn is_name(text: Str) -> Bool {
-  not text.is_empty()
-    and text.trim() == text
-    and not text.char_list().any(c => c.is_unsafe_to_print())
-}
-
-// What an animal may be named today. A file is only held to `Name`, since earlier releases let
-// through the blanks that aren't ASCII, and invisible marks.
-pub type NewName = Text where is_new_name(it), "has to be printable, with no space at either end"
-
-fn is_new_name(text: Str) -> Bool {
-  chars = text.char_list()
-  last = chars.last_where(c => not is_variation_selector(c)) else return false
-  is_name(text) and is_visible(chars[0]) and is_visible(last)
-}
-
-// One of these only picks how the character before it is drawn, as in a red heart.
-fn is_variation_selector(c: Char) -> Bool {
-  c is '\u{180b}'..='\u{180d}' | '\u{180f}' | '\u{fe00}'..='\u{fe0f}' | '\u{e0100}'..='\u{e01ef}'
-}
-
-const blank_braille = '\u{2800}'
-
-fn is_visible(c: Char) -> Bool {
-  not c.is_space() and not unicode.is_default_ignorable(c) and c != blank_braille
-}
-
-// Two names read the same if they have the same reading.
-fn reading(name: Str) -> Text {
-  var shown = ""
-  for c in name.chars {
-    if not unicode.is_default_ignorable(c) {
-      shown.push_char(if c.is_space() { ' ' } else { c })
-    }
-  }
-
-  unicode.nfc(shown)
-}
-
-pub data NameTaken { name: Text }
-
-// Why a name doesn't pick out a known animal.
-pub type NotKnown = nobody | several
-
-// Whether no label's name reads the same as a known animal's, or as an earlier label's.
-pub spec fn are_free(labels: [Label], known: [Sighting]) -> Bool {
-  every i, label in labels {
-    (every sighting in known { reading(sighting.name) != reading(label.name) })
-      and every earlier in labels[..i] { reading(earlier.name) != reading(label.name) }
-  }
-}
-
-// A picture's file name as it's saved, which can't break a line or a field that it's printed in.
-pub type FileName = Text where is_file_name(it)
-
-fn is_file_name(text: Str) -> Bool { not text.chars.any(is_control) }
-
-fn is_control(c: Char) -> Bool { c is '\u{0}'..='\u{1f}' | '\u{7f}'..='\u{9f}' }
-
-// An argument has one of these in place of each byte that isn't UTF-8.
-fn is_stray_byte(c: Char) -> Bool { c is '\u{10fe80}'..='\u{10feff}' }
-
-pub fn file_name(given: Str) -> FileName {
-  var shown = ""
-  for c in given.chars {
-    shown.push_char(if is_control(c) or is_stray_byte(c) { '?' } else { c })
-  }
-
-  shown
-}
 
 // Whose a sighting is, and where it came from.
 pub data Label { name: Name, date: Date? = none, picture: FileName? = none }
@@ -207,6 +134,9 @@ pub fn Catalog.animals(self) -> List<Text> {
   names.keys()
 }
 
+// Why a name doesn't pick out a known animal.
+pub type NotKnown = nobody | several
+
 // Whether `name` is a known animal's, and is exactly what was asked for, or else is the only one
 // that reads the same.
 pub spec fn means(asked: Str, name: Str, known: [Sighting]) -> Bool {
@@ -237,21 +167,31 @@ pub fn Catalog.find_animal(self, asked: Str) -> Name {
   first.name
 }
 
+pub data NameTaken { name: Text }
+
+// Whether no name reads the same as a known animal's, or as an earlier one in the list.
+pub spec fn are_free(names: [Str], known: [Sighting]) -> Bool {
+  every i, name in names {
+    (every sighting in known { reading(sighting.name) != reading(name) })
+      and every earlier in names[..i] { reading(earlier) != reading(name) }
+  }
+}
+
 // Checks the names of animals that are about to be added. Those in a catalog only have to differ in
 // their bytes, since earlier releases let through names that read the same.
-pub fn Catalog.check_free(self, labels: [Label]) {
-  claim succeeds == are_free(labels, @sightings())
+pub fn Catalog.check_free(self, names: [Str]) {
+  claim succeeds == are_free(names, @sightings())
 
   var taken = Set.of(@labels.map(label => reading(label.name)))
-  for i, label in labels {
-    invariant are_free(labels[..i], @sightings())
+  for i, name in names {
+    invariant are_free(names[..i], @sightings())
     invariant every key: Text {
       taken.has(key)
         == ((any sighting in @sightings() { reading(sighting.name) == key })
-          or any earlier in labels[..i] { reading(earlier.name) == key })
+          or any earlier in names[..i] { reading(earlier) == key })
     }
 
-    if not taken.add(reading(label.name)) { fail NameTaken { name: label.name } }
+    if not taken.add(reading(name)) { fail NameTaken { name } }
   }
 }
 

@@ -1,8 +1,9 @@
 // Opens the catalog that the command line names. What's wrong with it is worded for the user.
 import cli
 import io
-import ./catalog { Catalog, Name }
+import ./catalog { Catalog }
 import ./catalog_pieces { rank_in_pieces }
+import ./naming { Name }
 import ./pattern { Pattern }
 import ./piecewise { Unusual, is_file_over }
 import ./ranking { Ranking }

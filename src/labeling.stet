@@ -1,7 +1,8 @@
 // Makes a new sighting's label from its picture's path.
 import cli
 import time { Date }
-import ./catalog { Label, Name, NewName }
+import ./catalog { Label }
+import ./naming { Name, NewName }
 import ./trouble { Trouble }
 
 fn without_folder(path: Str) -> Str { path.cut_last('/').1 else path }
@@ -14,5 +15,5 @@ pub fn name_after(file: cli.File) -> NewName {
 }
 
 pub fn label_for(shell: cli.File, name: Name, date: Date?) -> Label {
-  Label { name, date, picture: catalog.file_name(without_folder(shell.text())) }
+  Label { name, date, picture: naming.file_name(without_folder(shell.text())) }
 }

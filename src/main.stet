@@ -4,13 +4,14 @@ import cores
 import io
 import time { Date }
 import ./adding
-import ./catalog { Label, NewName, Patterns }
+import ./catalog { Label, Patterns }
 import ./catalog_file { decode_catalog, find_animal, read_catalog }
 import ./history
 import ./identifying { is_ranking_for, rank_picture }
 import ./invent
 import ./labeling { label_for, name_after }
 import ./moving
+import ./naming { NewName }
 import ./picture_file { read_pattern, read_patterns }
 import ./recording
 import ./report
@@ -103,12 +104,12 @@ fn add_to_saved(file: cli.File, labels: [Label], patterns: Patterns) -> Size {
     claim if succeeds and saved is some(contents) {
       catalog.sightings_in(contents) is some(sightings)
         and catalog.sightings_in(result) == sightings + catalog.labeled(labels, patterns)
-        and catalog.are_free(labels, sightings)
+        and catalog.are_free(adding.names_in(labels), sightings)
     }
 
     claim if succeeds and saved is none {
       catalog.sightings_in(result) == catalog.labeled(labels, patterns)
-        and catalog.are_free(labels, [])
+        and catalog.are_free(adding.names_in(labels), [])
     }
 
     added = adding.with_added(file, saved, labels, patterns)
@@ -128,7 +129,7 @@ fn save_animals(file: cli.File, labels: [Label], take patterns: Patterns) -> Siz
   claim before io.save_new(path, contents) {
     path == file.path()
       and catalog.sightings_in(contents) == wanted
-      and catalog.are_free(labels, [])
+      and catalog.are_free(adding.names_in(labels), [])
   }
 
   claim before add_to_saved(to, new_labels, new_patterns) {

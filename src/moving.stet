@@ -1,14 +1,16 @@
 // The rules for `move`. They give a catalog's new file, which main saves.
 import cli
-import ./catalog { Catalog, Label, Name, NewName }
+import system
+import ./catalog { Catalog }
 import ./catalog_file { decode_existing, find_animal }
+import ./naming { Name, NewName, name_rule }
 import ./trouble { Trouble }
 
 // Checks a name as `add` would.
 fn new_animal(file: cli.File, known: Catalog, asked: Str) -> Name {
   name = NewName.of(asked)
-    else fail cli.invalid("tortoise", "a new name has to be printable, with no space at either end")
-  known.check_free([Label { name }]) catch _ {
+    else fail cli.invalid("tortoise", "a new name {system.unquoted_line(name_rule)}")
+  known.check_free([name[..]]) catch _ {
     fail Trouble { file: file.text(), message: "the name {name} is taken, so nothing was moved" }
   }
 
@@ -31,7 +33,7 @@ pub spec fn is_moved(
       now == catalog.moved(name, numbers, was)
         and catalog.can_move(name, numbers, was)
         and if is_new {
-          name == asked and catalog.are_free([Label { name }], was)
+          name == asked and catalog.are_free([name[..]], was)
         } else {
           catalog.means(asked, name, was)
         }

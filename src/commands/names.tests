@@ -4,6 +4,7 @@ import server/scenarios { read_file_bytes, run_command, write_file }
 import ../catalog { Catalog, Label, as_older }
 import ../fixtures { pattern_of, specks }
 import ../hamming
+import ../naming { name_rule }
 import ./tool { says, sheet, taken, trouble, with_tool }
 
 test "a name that's blank, or pasted with a space that doesn't show, is refused" with scenarios {
@@ -49,6 +50,14 @@ test "a new name can't end in a mark that hides behind its last letter, or be bl
     }
 
     expect read_file_bytes("site") == before
+  })
+}
+
+test "add and move refuse a new name in the same words" with scenarios {
+  with_tool(() => {
+    expect run_command("add site ada.pgm").exit_code == 0
+    expect run_command("add site cy --name 'Bo '") == trouble("--name: {name_rule} (see --help)")
+    expect run_command("move site 'Bo ' 1 --new") == trouble("a new name {name_rule}")
   })
 }
 
