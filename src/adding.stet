@@ -2,6 +2,7 @@
 import cli
 import ./catalog { Catalog, Label, Patterns }
 import ./catalog_file { decode_catalog }
+import ./layout
 import ./trouble { Trouble }
 
 pub spec fn names_in(labels: [Label]) -> List<Str> { labels.map(label => label.name[..]) }
@@ -18,12 +19,12 @@ fn check_names(file: cli.File, known: Catalog, labels: [Label]) {
 pub fn first_catalog(file: cli.File, labels: [Label], take patterns: Patterns) -> List<u8> {
   require labels.size == patterns.ends.size
   claim if succeeds {
-    catalog.sightings_in(result) == catalog.labeled(labels, old patterns)
+    layout.sightings_in(result) == catalog.labeled(labels, old patterns)
       and catalog.are_free(names_in(labels), [])
   }
 
   check_names(file, Catalog(), labels)
-  Catalog.of(labels, patterns).encode()
+  layout.encode(Catalog.of(labels, patterns))
 }
 
 // A catalog's new file, and how many animals it has in all.
@@ -32,12 +33,12 @@ pub data Added { contents: List<u8>, animals: Size }
 // Adds an animal for each label to a saved catalog, or to an empty one if none was saved.
 pub fn with_added(file: cli.File, saved: [u8]?, labels: [Label], patterns: Patterns) -> Added {
   require labels.size == patterns.ends.size
-  spec had = if saved is some(contents) { catalog.sightings_in(contents) } else { some([]) }
+  spec had = if saved is some(contents) { layout.sightings_in(contents) } else { some([]) }
 
   // Those that were there stay as they were, and a damaged catalog isn't written over.
   claim if succeeds {
     had is some(sightings)
-      and catalog.sightings_in(result.contents) == sightings + catalog.labeled(labels, patterns)
+      and layout.sightings_in(result.contents) == sightings + catalog.labeled(labels, patterns)
       and result.animals == catalog.animals_of(sightings).size + labels.size
       and catalog.are_free(names_in(labels), sightings)
   }
@@ -52,5 +53,5 @@ pub fn with_added(file: cli.File, saved: [u8]?, labels: [Label], patterns: Patte
     known.add(label, patterns.get(i))
   }
 
-  Added { contents: known.encode(), animals }
+  Added { contents: layout.encode(known), animals }
 }

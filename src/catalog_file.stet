@@ -3,6 +3,7 @@ import cli
 import io
 import ./catalog { Catalog }
 import ./catalog_pieces { rank_in_pieces }
+import ./layout
 import ./naming { Name }
 import ./pattern { Pattern }
 import ./piecewise { Unusual, is_file_over }
@@ -10,7 +11,7 @@ import ./ranking { Ranking }
 import ./trouble { Trouble }
 
 pub fn decode_catalog(file: cli.File, saved: [u8]) -> Catalog {
-  catalog.decode(saved) catch problem {
+  layout.decode(saved) catch problem {
     fail Trouble { file: file.text(), message: problem.message }
   }
 }
@@ -53,7 +54,7 @@ pub fn rank_catalog(file: cli.File, seen: Pattern, top: Size) -> Ranking {
     } catch e {
       match e {
         io.Error(error) => fail error
-        Unusual(_) | catalog.Problem(_) => {}
+        Unusual(_) | layout.Problem(_) => {}
       }
     }
   }

@@ -4,9 +4,9 @@ part proofs/catalog_pieces
 
 import cores
 import io
-import ./catalog { Front }
 import ./hamming { Descriptor, Probe }
 import ./latest { Herd }
+import ./layout { Front }
 import ./pattern { Pattern }
 import ./piecewise { read_piece }
 import ./ranking { Ranking, candidates, counted_score, plain_candidates, plain_counted }
@@ -194,7 +194,7 @@ pub fn rank_in_pieces(file: io.File, seen: Pattern, top: Size) -> Ranking {
   }
 
   file_size = file.size()
-  size = catalog.front_size(read_piece(file, 0, catalog.head_size), file_size)
+  size = layout.front_size(read_piece(file, 0, layout.head_size), file_size)
   saved_front = read_piece(file, 0, size)
   front = Front(saved_front, file_size)
   herd = Herd.of_front(front)

@@ -16,7 +16,7 @@ test "the pieces answer by themselves, as plain counting does, wherever the last
   })
 
   for (name, descriptors) in animals { known.add(Label { name }, hamming.end_to_end(descriptors)) }
-  Fs.files["site"] = known.encode()
+  Fs.files["site"] = layout.encode(known)
   ranked = rank_in_pieces(io.open("site"), seen, 99)
   expect ranked.likeliest.map(one => (one.score, copy one.name)) == plain.ranking(seen, animals)
 }
@@ -42,6 +42,6 @@ test "drawn dates and holders are ranked as plain counting does, whole or in pie
   whole = ranking.rank(known, seen, 99)
   expect whole.likeliest.map(one => (one.score, copy one.name)) == expected
 
-  Fs.files["site"] = known.encode()
+  Fs.files["site"] = layout.encode(known)
   expect rank_in_pieces(io.open("site"), seen, 99) == whole
 }

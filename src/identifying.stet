@@ -1,8 +1,8 @@
 // Ranks the animals in a catalog's file against a picture's file, for `identify`.
 import cli
 import io
-import ./catalog
 import ./catalog_file { has_only_read, rank_catalog, read_catalog }
+import ./layout
 import ./picture_file { Refused, read_pattern }
 import ./ranking { Ranking }
 import ./trouble { exit_trouble }
@@ -10,7 +10,7 @@ import ./trouble { exit_trouble }
 // Whether a file is an undamaged catalog that has a refused picture, and this ranks just its
 // entries.
 spec fn is_found(refused: Refused, ranked: Ranking, file: [u8], top: Size) -> Bool {
-  catalog.sightings_in(file) is some(sightings)
+  layout.sightings_in(file) is some(sightings)
     and ranked.is_of_own(refused.lack.once_saved(), sightings, top)
     and ranked.close > 0
 }

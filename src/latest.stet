@@ -2,8 +2,9 @@
 part proofs/latest
 
 import time { Date }
-import ./catalog { Catalog, Front, Sighting }
+import ./catalog { Catalog, Sighting }
 import ./history
+import ./layout { Front }
 
 const most_latest = 5
 

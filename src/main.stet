@@ -10,6 +10,7 @@ import ./history
 import ./identifying { is_ranking_for, rank_picture }
 import ./invent
 import ./labeling { label_for, name_after }
+import ./layout
 import ./moving
 import ./naming { NewName }
 import ./picture_file { read_pattern, read_patterns }
@@ -102,13 +103,13 @@ fn add_to_saved(file: cli.File, labels: [Label], patterns: Patterns) -> Size {
   var total: Size = 0
   io.update(file.path(), saved => {
     claim if succeeds and saved is some(contents) {
-      catalog.sightings_in(contents) is some(sightings)
-        and catalog.sightings_in(result) == sightings + catalog.labeled(labels, patterns)
+      layout.sightings_in(contents) is some(sightings)
+        and layout.sightings_in(result) == sightings + catalog.labeled(labels, patterns)
         and catalog.are_free(adding.names_in(labels), sightings)
     }
 
     claim if succeeds and saved is none {
-      catalog.sightings_in(result) == catalog.labeled(labels, patterns)
+      layout.sightings_in(result) == catalog.labeled(labels, patterns)
         and catalog.are_free(adding.names_in(labels), [])
     }
 
@@ -128,7 +129,7 @@ fn save_animals(file: cli.File, labels: [Label], take patterns: Patterns) -> Siz
   claim never uses files except [files.read, add_to_saved, io.save_new]
   claim before io.save_new(path, contents) {
     path == file.path()
-      and catalog.sightings_in(contents) == wanted
+      and layout.sightings_in(contents) == wanted
       and catalog.are_free(adding.names_in(labels), [])
   }
 

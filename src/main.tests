@@ -40,7 +40,7 @@ test "whatever fails during a record, the catalog is the old one or the new one"
   var known = Catalog()
   known.add(Label { name: "ada" }, List.filled(32 * 32, u8(1)))
   with_tool(() => {
-    write_file("site", known.encode())
+    write_file("site", layout.encode(known))
     check_all_or_nothing("record site ada cy --anyway", reads: ["history site"])
   })
 }

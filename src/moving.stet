@@ -3,6 +3,7 @@ import cli
 import system
 import ./catalog { Catalog }
 import ./catalog_file { decode_existing, find_animal }
+import ./layout
 import ./naming { Name, NewName, name_rule }
 import ./trouble { Trouble }
 
@@ -26,8 +27,8 @@ pub spec fn is_moved(
   is_new: Bool,
 ) -> Bool {
   saved is some(contents)
-    and catalog.sightings_in(contents) is some(was)
-    and catalog.sightings_in(updated) is some(now)
+    and layout.sightings_in(contents) is some(was)
+    and layout.sightings_in(updated) is some(now)
     and catalog.are_kept(was, now)
     and any name: Name {
       now == catalog.moved(name, numbers, was)
@@ -61,5 +62,5 @@ pub fn with_moved(file: cli.File, saved: [u8]?, asked: Str, numbers: [Int], is_n
 
   moved = numbers.size.with_noun("sighting")
   news = "Moved {moved} to {name}. The catalog has {known.animals().size.with_noun("animal")}."
-  Moved { contents: known.encode(), news }
+  Moved { contents: layout.encode(known), news }
 }

@@ -8,6 +8,7 @@ import cpu/simd512
 import ./catalog { Sighting, Catalog }
 import ./hamming { Descriptor, Probe, descriptor_bytes, lanes }
 import ./latest { Herd }
+import ./layout
 import ./pattern { Pattern }
 
 // Mud, glare and the ground spoil many of a picture's spots, so only its best matches count. Every
@@ -347,7 +348,7 @@ pub fn rank(known: Catalog, seen: Pattern, top: Size) -> Ranking {
 
 // Whether a file is an undamaged catalog, and this is the plain ranking of its animals.
 pub spec fn Ranking.is_of_file(self, seen: [Descriptor], file: [u8], top: Size) -> Bool {
-  catalog.sightings_in(file) is some(sightings) and @is_plain(seen, sightings, top)
+  layout.sightings_in(file) is some(sightings) and @is_plain(seen, sightings, top)
 }
 
 // Whether this has just the animals with a sighting whose descriptors are exactly one of `own`,

@@ -6,6 +6,7 @@ import ./catalog_file { decode_existing, find_animal }
 import ./hamming
 import ./labeling { label_for }
 import ./latest { Herd }
+import ./layout
 import ./pattern { Pattern }
 import ./ranking { Ranking, plain_score }
 import ./trouble { Trouble }
@@ -72,8 +73,8 @@ pub spec fn is_recorded(
   anyway: Bool,
 ) -> Bool {
   saved is some(contents)
-    and catalog.sightings_in(contents) is some(was)
-    and catalog.sightings_in(updated) is some(now)
+    and layout.sightings_in(contents) is some(was)
+    and layout.sightings_in(updated) is some(now)
     and now.last() is some(last)
     and now == was + [last]
     and last.descriptors == hamming.joined(seen)
@@ -112,7 +113,7 @@ pub fn with_recorded(
   }
 
   claim if succeeds {
-    catalog.sightings_in(result.contents) is some(now)
+    layout.sightings_in(result.contents) is some(now)
       and (result.warning is none) == latest.is_among_latest(now, now.size - 1)
   }
 
@@ -132,5 +133,9 @@ pub fn with_recorded(
   number = known.labels.size
   is_latest = Herd.of_catalog(known).is_latest[number - 1]
   warning = if is_latest { none } else { some(not_latest_warning(label, number)) }
-  Recorded { contents: known.encode(), news: "Recorded {name} as sighting {number}.", warning }
+  Recorded {
+    contents: layout.encode(known),
+    news: "Recorded {name} as sighting {number}.",
+    warning,
+  }
 }

@@ -2,6 +2,7 @@
 import time { Date }
 import server/scenarios { read_file_bytes, run_command }
 import ../catalog { Label }
+import ../layout
 import ./tool { bad_dates, bytes_in, says, taken, trouble, with_tool }
 
 test "animals are named after their pictures, or by --name" with scenarios {
@@ -16,7 +17,7 @@ test "add saves each picture's file name, and the date if there is one" with sce
   with_tool(() => {
     expect run_command("add site cy ./bo.2.pgm --date 2024-02-29").exit_code == 0
     expect run_command("add site ada.pgm --name Di").exit_code == 0
-    expect catalog.decode(bytes_in("site")).labels == [
+    expect layout.decode(bytes_in("site")).labels == [
       Label { name: "cy", date: Date.of(2024, 2, 29), picture: "cy" },
       Label { name: "bo.2", date: Date.of(2024, 2, 29), picture: "bo.2.pgm" },
       Label { name: "Di", picture: "ada.pgm" },

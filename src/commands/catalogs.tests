@@ -2,11 +2,12 @@
 import crc
 import random
 import server/scenarios { read_file, read_file_bytes, run_command, write_file }
-import ../catalog { Catalog, Label, as_older }
+import ../catalog { Catalog, Label }
 import ../catalog_pieces { sightings_in_piece }
 import ../fixtures { blank, first_release_answer, first_sample, pattern_of, specks }
 import ../hamming
 import ../invent
+import ../layout { as_older }
 import ../ranking
 import ../report
 import ./tool { bytes_in, says, trouble, with_tool }
@@ -47,7 +48,7 @@ fn crowd() -> Catalog {
 
 test "a catalog that's read in pieces is ranked as it would be whole" with scenarios {
   with_tool(() => {
-    write_file("site", crowd().encode())
+    write_file("site", layout.encode(crowd()))
     whole = ranking.rank(crowd(), pattern_of(specks(3)), 99)
     expect run_command("identify site cy --top 99") == says(report.text(whole))
   })
@@ -56,11 +57,11 @@ test "a catalog that's read in pieces is ranked as it would be whole" with scena
 test "right checksums don't excuse a bad name in a catalog that's read in pieces" with scenarios {
   // A name that's there twice is only wrong in an older catalog.
   last: u8 = each('2', '\n', ' ')
-  var saved = if last == '2' { as_older(crowd()) } else { crowd().encode() }
+  var saved = if last == '2' { as_older(crowd()) } else { layout.encode(crowd()) }
   at = saved.find_bytes("animal 63") else panic("the crowd has that many")
   saved[at + 8] = last
-  checked = catalog.head_size - 8
-  checksum = crc.crc32(0, saved[checked..catalog.front_size(saved, saved.size)])
+  checked = layout.head_size - 8
+  checksum = crc.crc32(0, saved[checked..layout.front_size(saved, saved.size)])
   saved[..].store_le32(checked - 4, checksum)
   with_tool(() => {
     write_file("site", saved)
@@ -71,7 +72,7 @@ test "right checksums don't excuse a bad name in a catalog that's read in pieces
 
 test "damage to any piece of a catalog is noticed" with scenarios {
   with_tool(() => {
-    var saved = crowd().encode()
+    var saved = layout.encode(crowd())
     saved[each(20, 25, 40, 2000, saved.size / 2, saved.size - 1)] ^= 4
     write_file("site", saved)
     expect run_command("identify site cy") == trouble(`"site": the catalog is damaged`)

@@ -4,6 +4,7 @@ import server/scenarios { read_file_bytes, run_command, write_file }
 import ../catalog { Catalog, Label }
 import ../fixtures { pattern_of }
 import ../hamming
+import ../layout
 import ../picture
 import ../plain_pattern
 import ./tool { bytes_in, says, trouble, with_tool }
@@ -67,7 +68,7 @@ test "a picture is at zero from an entry that was saved with its repeats" with s
   var known = Catalog()
   known.add(Label { name: "di" }, hamming.end_to_end(with_repeats))
   with_tool(() => {
-    write_file("site", known.encode())
+    write_file("site", layout.encode(known))
     write_file("di.pgm", file)
     expect run_command("identify site di.pgm").stdout.lines()[2] == "   1      0.00  close  di"
   })

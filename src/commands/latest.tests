@@ -5,6 +5,7 @@ import server/scenarios { CommandResult, run_command, write_file }
 import ../catalog { Catalog, Label }
 import ../fixtures { specks, specks_again }
 import ../invent
+import ../layout
 import ../picture
 import ../plain
 import ../plain_pattern
@@ -103,7 +104,7 @@ test "record warns just when history doesn't end with the sighting among five" (
   number = known.labels.size + 1
   with_tool(() => {
     for date in dates {
-      write_file("site", known.encode())
+      write_file("site", layout.encode(known))
       dated = if date == "-" { "" } else { "--date {date}" }
       answer = run_command("record site a\u{200b}da cy --anyway {dated}")
       expect answer.exit_code == 0 and answer.stdout == "Recorded ada as sighting {number}.\n"
@@ -185,7 +186,7 @@ test "a copy of an earlier sighting counts with 32 of its spots, and not with 31
 test "damage to an earlier sighting is noticed, though it doesn't count" with scenarios {
   with_six_of_ada(() => {
     var saved = bytes_in("site")
-    saved[catalog.front_size(saved, saved.size)] ^= 4
+    saved[layout.front_size(saved, saved.size)] ^= 4
     write_file("site", saved)
     expect run_command("identify site bo.pgm") == trouble(`"site": the catalog is damaged`)
   })

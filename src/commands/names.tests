@@ -1,9 +1,10 @@
 // Which new names are allowed, which are taken, and which animal a name means.
 import random
 import server/scenarios { read_file_bytes, run_command, write_file }
-import ../catalog { Catalog, Label, as_older }
+import ../catalog { Catalog, Label }
 import ../fixtures { pattern_of, specks }
 import ../hamming
+import ../layout { as_older }
 import ../naming { name_rule }
 import ./tool { says, sheet, taken, trouble, with_tool }
 
@@ -73,7 +74,7 @@ test "a catalog that already has a name with a blank end can still be used" with
   var known = Catalog()
   known.add(Label { name: "cy\u{a0}" }, hamming.end_to_end(pattern_of(specks(3))))
   with_tool(() => {
-    write_file("site", known.encode())
+    write_file("site", layout.encode(known))
     expect run_command("identify site cy").exit_code == 0
     expect run_command("add site ada.pgm").exit_code == 0
     expect run_command("list site") == says("ada\ncy\u{a0}")
@@ -85,7 +86,7 @@ test "an animal that was saved with an invisible end still takes sightings" with
   var known = Catalog()
   known.add(Label { name }, List.filled(32 * 32, u8(1)))
   with_tool(() => {
-    write_file("site", known.encode())
+    write_file("site", layout.encode(known))
     expect run_command("record site {name} cy --anyway") == says("Recorded {name} as sighting 2.")
     expect run_command("add site ada.pgm").exit_code == 0
     expect run_command("move site {name} 3").exit_code == 0
@@ -133,7 +134,7 @@ test "add refuses just the names that read the same, even if the catalog has two
 
   var listed = known.animals()
   with_tool(() => {
-    if not used.is_empty() { write_file("site", known.encode()) }
+    if not used.is_empty() { write_file("site", layout.encode(known)) }
     for _ in 0..4 {
       rows = List.filled_by(1 + rng.below(3), _ => Int(rng.below(spellings.size)))
       names = rows.map(row => copy spellings[row][rng.below(spellings[row].size)])

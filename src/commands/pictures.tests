@@ -1,10 +1,10 @@
 // Reading pictures, which is done in pieces if they're large.
 import random
 import server/scenarios { run_command, write_file }
-import ../catalog
 import ../fixtures { large_specks, specks }
 import ../hamming
 import ../large_picture { header_bytes }
+import ../layout
 import ../pattern
 import ../picture
 import ./tool { bytes_in, says, trouble, with_tool }
@@ -20,7 +20,7 @@ test "a comment that isn't ASCII doesn't make a picture damaged" with scenarios 
 fn expect_added_as(file: [u8], shell: picture.Picture) {
   write_file("large", file)
   expect run_command("add site large").exit_code == 0
-  saved = catalog.decode(bytes_in("site"))
+  saved = layout.decode(bytes_in("site"))
   expect saved.patterns.get(0) == hamming.end_to_end(pattern.of_picture(shell))
 }
 

@@ -5,6 +5,7 @@ import ../catalog { Catalog, Label }
 import ../fixtures { board, digits, sample_with_repeats, sample_without_repeats, thumbnail }
 import ../hamming
 import ../invent
+import ../layout
 import ../picture
 import ../plain
 import ../plain_pattern
@@ -136,10 +137,10 @@ test "a refused picture is shown just the animals that now hold its own entries"
 }
 
 test "a refused picture still finds its own entry among the earlier sightings" with scenarios {
-  var known = catalog.decode(sample_without_repeats), rng = random.new(1)
+  var known = layout.decode(sample_without_repeats), rng = random.new(1)
   for _ in 0..5 { known.add(Label { name: "thumb3" }, rng.bytes(32 * 32)) }
   with_tool(() => {
-    write_file("site", known.encode())
+    write_file("site", layout.encode(known))
     write_file("seen", thumbnail(3))
     expect run_command("identify site seen").stdout.lines()[2..]
       == ["   1      0.00  close  thumb3"]
@@ -217,7 +218,7 @@ test "whichever release added a picture, it's at zero, and a refused one is show
   var known = Catalog()
   for (name, saved) in animals { known.add(Label { name }, hamming.end_to_end(saved)) }
   with_tool(() => {
-    write_file("site", known.encode())
+    write_file("site", layout.encode(known))
     write_file("seen", shell.encode())
     answer = run_command("identify site seen --top {top}")
     expect answer.exit_code == if shown.is_empty() { 2 } else { 0 }

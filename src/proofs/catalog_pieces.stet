@@ -41,7 +41,7 @@ proof fn scores_are_the_files(
   require file.size <= Size.max_items()
   require front.is_of(file, size), front.has_labels(), herd.is_of_front(front)
   require are_scores(scores, seen, front, herd.is_latest, file[size..], 0, front.names.size)
-  claim catalog.sightings_in(file) is some(sightings)
+  claim layout.sightings_in(file) is some(sightings)
     and herd.holders.size == scores.size
     and candidates(herd.names(), scores) == plain_candidates(seen, sightings)
 

@@ -1,5 +1,5 @@
 // Why a file that's checked a piece at a time has been checked as a whole.
-part of catalog
+part of layout
 
 pub proof fn Front.describes(self, file: [u8], size: Int) {
   require file.size <= Size.max_items(), @is_of(file, size), @has_labels()
