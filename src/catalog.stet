@@ -7,6 +7,11 @@ import ./pattern { max_spots, min_spots }
 // Whose a sighting is, and where it came from.
 pub data Label { name: Name, date: Date? = none, picture: FileName? = none }
 
+// Returns a number that's greater for a later date, and least for none.
+pub fn date_order(given: Date?) -> Int {
+  if given is some(date) { date.year * 10_000 + date.month * 100 + date.day } else { 0 }
+}
+
 pub spec fn is_pattern_size(bytes: Int) -> Bool {
   bytes % descriptor_bytes == 0 and min_spots <= bytes / descriptor_bytes <= max_spots
 }

@@ -1,6 +1,5 @@
 // Lays out sightings for a spreadsheet.
-import time { Date }
-import ./catalog { Label }
+import ./catalog { Label, date_order }
 
 data Row { number: Size, label: Label }
 
@@ -11,11 +10,6 @@ spec fn Row.may_precede(self, next: Row) -> Bool {
   later = next.label.date else return false
   date = @label.date else return true
   (date.year, date.month, date.day) < (later.year, later.month, later.day)
-}
-
-// Returns a number that's greater for a later date, and least for none.
-pub fn date_order(given: Date?) -> Int {
-  if given is some(date) { date.year * 10_000 + date.month * 100 + date.day } else { 0 }
 }
 
 fn Row.order(self) -> (Str, Int, Size) { (@label.name[..], date_order(@label.date), @number) }

@@ -1,3 +1,5 @@
+import time { Date }
+
 test "rows go by the name's bytes, then by date with the undated first, and then by number" {
   labels = [
     Label { name: "ada", date: Date.of(2026, 1, 2), picture: "a.pgm" },

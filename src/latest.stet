@@ -3,7 +3,6 @@ part proofs/latest
 
 import time { Date }
 import ./catalog { Catalog, Sighting }
-import ./history
 import ./layout { Front }
 
 const most_latest = 5
@@ -38,21 +37,21 @@ pub spec fn needs_no_number(all: [Sighting], one: Sighting) -> Bool {
     or all.count(other => other.name == one.name and other.date == one.date) == 1
 }
 
-// A catalog's sightings, by animal. Each has the position of its holder among the animals, so that
-// no name has to be looked up twice.
+// A catalog's sightings, by animal. An animal's *id* is its position in `animals`. Each sighting
+// has its animal's id, so that no name has to be looked up twice.
 pub type Herd {
   pub readonly animals: List<Str>,
-  pub readonly holders: List<Size>,
+  pub readonly animal_ids: List<Size>,
   pub readonly is_latest: List<Bool>,
-} where holders.size == is_latest.size
+} where animal_ids.size == is_latest.size
   claim @animals.all_distinct(name => name)
-  claim every holder in @holders { holder < @animals.size }
-  claim every animal in 0..@animals.size { @holders.has(animal) }
+  claim every id in @animal_ids { id < @animals.size }
+  claim every animal in 0..@animals.size { @animal_ids.has(animal) }
 
-pub spec fn Herd.names(self) -> List<Str> { @holders.map(holder => @animals[holder]) }
+pub spec fn Herd.names(self) -> List<Str> { @animal_ids.map(id => @animals[id]) }
 
 pub spec fn Herd.is_of(self, all: [Sighting]) -> Bool {
-  @holders.size == all.size and every i, sighting in all {
+  @animal_ids.size == all.size and every i, sighting in all {
     @names()[i] == sighting.name and @is_latest[i] == is_among_latest(all, i)
   }
 }
@@ -63,67 +62,64 @@ pub fn Herd.new(names: [Str], dates: [Date?]) -> Herd {
   claim result.names() == names
   claim every i, is_latest in result.is_latest { is_latest == (later_count(names, dates, i) < 5) }
 
-  var positions = Map<Str, Size>(), holders = List<Size>()
-  positions.reserve(names.size)
-  holders.reserve(names.size)
+  var by_name = Map<Str, Size>(), ids = List<Size>()
+  by_name.reserve(names.size)
+  ids.reserve(names.size)
   for i, name in names {
-    invariant holders.size == i
-    invariant every at in 0..positions.size { positions.value_at(at) == at and holders.has(at) }
-    invariant every j, holder in holders {
-      holder < positions.size and positions.key_at(holder) == names[j]
-    }
+    invariant ids.size == i
+    invariant every at in 0..by_name.size { by_name.value_at(at) == at and ids.has(at) }
+    invariant every j, id in ids { id < by_name.size and by_name.key_at(id) == names[j] }
 
-    next = positions.size
-    holders.push(positions.get_or_insert(name, next))
+    next = by_name.size
+    ids.push(by_name.get_or_insert(name, next))
   }
 
-  is_latest = choose(positions.size, holders, dates)
-  Herd { animals: positions.keys(), holders, is_latest }
+  is_latest = choose(by_name.size, ids, dates)
+  Herd { animals: by_name.keys(), animal_ids: ids, is_latest }
 }
 
 // Returns whether each sighting is one of its animal's latest.
-fn choose(animals: Size, holders: [Size], dates: [Date?]) -> List<Bool> {
-  require holders.size == dates.size
-  proved require every holder in holders { holder < animals }
-  spec all = range_list(0, holders.size)
-  claim result.size == holders.size
-  claim every i, is_latest in result { is_latest == (later_among(all, holders, dates, i) < 5) }
+fn choose(animals: Size, ids: [Size], dates: [Date?]) -> List<Bool> {
+  require ids.size == dates.size
+  proved require every id in ids { id < animals }
+  spec all = range_list(0, ids.size)
+  claim result.size == ids.size
+  claim every i, is_latest in result { is_latest == (later_among(all, ids, dates, i) < 5) }
 
   var held = List.filled(animals, 0)
-  for i, holder in holders {
+  for i, id in ids {
     invariant held.size == animals
-    invariant every animal, count in held { count == held_among(all[..i], holders, animal) }
+    invariant every animal, count in held { count == held_among(all[..i], ids, animal) }
 
-    held[holder] += 1
+    held[id] += 1
   }
 
   // Only animals that have too many are sorted. The sort is stable, so ties go by number.
-  var crowded =
-    List.filled_by(holders.size, i => Int(i)).filter(i => held[holders[i]] > most_latest)
+  var crowded = List.filled_by(ids.size, i => Int(i)).filter(i => held[ids[i]] > most_latest)
   spec unsorted = crowded
-  prove unsorted == all.filter(i => held_among(all, holders, holders[i]) > 5)
-  crowded.sort_by_int(i => history.date_order(dates[i]))
+  prove unsorted == all.filter(i => held_among(all, ids, ids[i]) > 5)
+  crowded.sort_by_int(i => catalog.date_order(dates[i]))
   prove every b in 0..crowded.size {
     every a in 0..b { precedes(dates, crowded[a], crowded[b]) }
   }
 
-  var is_latest = List.filled(holders.size, true), later = List.filled(animals, 0)
+  var is_latest = List.filled(ids.size, true), later = List.filled(animals, 0)
   for at, i in reverse crowded {
-    invariant is_latest.size == holders.size and later.size == animals
-    invariant every animal, count in later { count == held_among(crowded[at..], holders, animal) }
+    invariant is_latest.size == ids.size and later.size == animals
+    invariant every animal, count in later { count == held_among(crowded[at..], ids, animal) }
     invariant every j, chosen in is_latest {
-      chosen == (not crowded[at..].has(j) or later_among(all, holders, dates, j) < 5)
+      chosen == (not crowded[at..].has(j) or later_among(all, ids, dates, j) < 5)
     }
 
-    proof the_rest_are_later(crowded, holders, dates, at)
-    is_latest[i] = later[holders[i]] < most_latest
-    later[holders[i]] += 1
+    proof the_rest_are_later(crowded, ids, dates, at)
+    is_latest[i] = later[ids[i]] < most_latest
+    later[ids[i]] += 1
   }
 
-  prove every i in 0..holders.size {
-    later_among(all, holders, dates, i) < held_among(all, holders, holders[i])
+  prove every i in 0..ids.size {
+    later_among(all, ids, dates, i) < held_among(all, ids, ids[i])
   } by {
-    is_not_after_itself(all, holders, dates, i)
+    is_not_after_itself(all, ids, dates, i)
   }
 
   is_latest
@@ -148,7 +144,7 @@ pub spec fn Herd.is_of_front(self, front: Front) -> Bool {
 }
 
 pub fn Herd.of_front(front: Front) -> Herd {
-  claim result.is_of_front(front) and result.holders.size == front.names.size
+  claim result.is_of_front(front) and result.animal_ids.size == front.names.size
 
   Herd(front.names, front.dates())
 }

@@ -1,4 +1,5 @@
 import ./catalog { Label }
+import ./history
 
 // Returns the numbers of the sightings that aren't chosen. A date may be "-".
 fn left_out(sightings: [(Str, Str)]) -> List<Int> {

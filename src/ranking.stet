@@ -104,7 +104,7 @@ simd fn total_of_best(distances: [u16]) -> Int {
   Int(total) - (lanes - scored_spots) * Int(last)
 }
 
-fn score(probe: Probe, known: [u8]) -> Int {
+pub fn score(probe: Probe, known: [u8]) -> Int {
   require probe.descriptors.size >= scored_spots
   require 0 < known.size <= lanes * descriptor_bytes, known.size % descriptor_bytes == 0
   claim result == plain_score(probe.descriptors, known)
@@ -120,18 +120,8 @@ fn score(probe: Probe, known: [u8]) -> Int {
 // It's worse than any score, so it's never the least of an animal's.
 const not_counted = Int.max_value()
 
-pub spec fn plain_counted(seen: [Descriptor], known: [u8], is_latest: Bool) -> Int {
+spec fn plain_counted(seen: [Descriptor], known: [u8], is_latest: Bool) -> Int {
   if is_latest or plain_score(seen, known) == 0 { plain_score(seen, known) } else { not_counted }
-}
-
-// An earlier sighting only counts at zero, since a copy of it must never be taken for a stranger.
-pub fn counted_score(probe: Probe, known: [u8], is_latest: Bool) -> Int {
-  require probe.descriptors.size >= scored_spots
-  require 0 < known.size <= lanes * descriptor_bytes, known.size % descriptor_bytes == 0
-  claim result == plain_counted(probe.descriptors, known, is_latest)
-
-  total = score(probe, known)
-  if is_latest or total == 0 { total } else { not_counted }
 }
 
 // Of all the `animals` in a catalog, `close` look close. The likeliest come nearest first, and
@@ -161,7 +151,7 @@ pub spec fn Ranking.is_of(self, all: [Candidate], top: Size) -> Bool {
     and @likeliest == all.sorted().first_items(top)
 }
 
-pub spec fn candidates(names: [Str], scores: [Int]) -> List<Candidate> {
+spec fn candidates(names: [Str], scores: [Int]) -> List<Candidate> {
   require names.size == scores.size
 
   range_list(0, scores.size).map(i => Candidate { score: scores[i], name: names[i] })
@@ -208,24 +198,41 @@ spec fn by_animal(all: [Candidate]) -> List<Candidate> {
   if last.score < earlier[at].score { earlier.with_item_at(at, last) } else { earlier }
 }
 
-// Ranks each animal by its nearest sighting, given each sighting's score.
-pub fn Ranking.of_sightings(herd: Herd, scores: [Int], top: Size) -> Ranking {
-  require herd.holders.size == scores.size, top > 0
-  spec all = candidates(herd.names(), scores)
-  claim result.is_of(by_animal(all), top)
+// What each sighting's score counts as.
+spec fn counted(herd: Herd, scores: [Int]) -> List<Int> {
+  require herd.animal_ids.size == scores.size
 
+  range_list(0, scores.size).map(i => {
+    if herd.is_latest[i] or scores[i] == 0 { scores[i] } else { not_counted }
+  })
+}
+
+pub spec fn counted_candidates(herd: Herd, scores: [Int]) -> List<Candidate> {
+  require herd.animal_ids.size == scores.size
+
+  candidates(herd.names(), counted(herd, scores))
+}
+
+// Ranks each animal by the nearest of its sightings that count, given every sighting's score.
+pub fn Ranking.of_sightings(herd: Herd, scores: [Int], top: Size) -> Ranking {
+  require herd.animal_ids.size == scores.size, top > 0
+  claim result.is_of(by_animal(counted_candidates(herd, scores)), top)
+
+  spec all = counted(herd, scores)
   var least = List.filled(herd.animals.size, not_counted)
-  for i, holder in herd.holders {
+  for i, id in herd.animal_ids {
     invariant least.size == herd.animals.size
-    invariant every j in 0..i { least[herd.holders[j]] <= scores[j] }
+    invariant every j in 0..i { least[herd.animal_ids[j]] <= all[j] }
     invariant every animal, score in least {
-      score == not_counted or any j in 0..i { herd.holders[j] == animal and scores[j] == score }
+      score == not_counted or any j in 0..i { herd.animal_ids[j] == animal and all[j] == score }
     }
 
-    least[holder] = min(least[holder], scores[i])
+    // An earlier sighting only counts at zero, since a copy of it must never be taken for a
+    // stranger.
+    if herd.is_latest[i] or scores[i] == 0 { least[id] = min(least[id], scores[i]) }
   }
 
-  proof least_are_by_animal(herd, scores, least)
+  proof least_are_by_animal(herd, all, least)
   Ranking(herd.animals, least, top)
 }
 
@@ -336,13 +343,9 @@ pub fn rank(known: Catalog, seen: Pattern, top: Size) -> Ranking {
   require top > 0
   claim result.is_plain(seen, known.sightings(), top)
 
-  probe = Probe(seen)
   herd = Herd.of_catalog(known)
-  scores = parallel.filled_by(
-    known.labels.size,
-    i => counted_score(probe, known.patterns.get(i), herd.is_latest[i]),
-  )
-  prove candidates(herd.names(), scores) == plain_candidates(seen, known.sightings())
+  scores = score_all(known, seen)
+  prove counted_candidates(herd, scores) == plain_candidates(seen, known.sightings())
   Ranking.of_sightings(herd, scores, top)
 }
 
@@ -354,14 +357,14 @@ pub spec fn Ranking.is_of_file(self, seen: [Descriptor], file: [u8], top: Size) 
 // Whether this has just the animals with a sighting whose descriptors are exactly one of `own`,
 // each once and at zero, and counts only those as close.
 pub spec fn Ranking.is_of_own(self, own: [List<u8>], sightings: [Sighting], top: Size) -> Bool {
-  found = holders(own, sightings).map(name => Candidate { score: 0, name })
+  found = names_holding(own, sightings).map(name => Candidate { score: 0, name })
   @animals == catalog.animals_of(sightings).size
     and @close == found.size
     and found.size <= Size.max_items()
     and @likeliest == found.sorted().first_items(top)
 }
 
-spec fn holders(own: [List<u8>], sightings: [Sighting]) -> List<Text> {
+spec fn names_holding(own: [List<u8>], sightings: [Sighting]) -> List<Text> {
   catalog.animals_of(sightings.filter(sighting => own.has(sighting.descriptors)))
 }
 
@@ -372,7 +375,7 @@ pub fn rank_own(known: Catalog, own: [List<u8>], top: Size) -> Ranking {
 
   var names = Set<Text>()
   for i, label in known.labels {
-    invariant names.keys() == holders(own, known.sightings()[..i])
+    invariant names.keys() == names_holding(own, known.sightings()[..i])
 
     if own.any(descriptors => descriptors == known.patterns.get(i)) { names.add(label.name) }
   }

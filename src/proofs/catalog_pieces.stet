@@ -5,7 +5,6 @@ proof fn pieces_add_up(
   pieces: [List<Int>],
   seen: [Descriptor],
   front: Front,
-  is_latest: [Bool],
   body: [u8],
   count: Int,
 ) {
@@ -15,18 +14,17 @@ proof fn pieces_add_up(
       scores,
       seen,
       front,
-      is_latest,
       body,
       i * sightings_in_piece,
       min((i + 1) * sightings_in_piece, count),
     )
   }
 
-  claim are_scores(pieces.flat_map(scores => scores), seen, front, is_latest, body, 0, count)
+  claim are_scores(pieces.flat_map(scores => scores), seen, front, body, 0, count)
 
   if pieces.size > 0 {
     earlier = pieces.size - 1
-    pieces_add_up(pieces[..earlier], seen, front, is_latest, body, earlier * sightings_in_piece)
+    pieces_add_up(pieces[..earlier], seen, front, body, earlier * sightings_in_piece)
   }
 }
 
@@ -40,10 +38,10 @@ proof fn scores_are_the_files(
 ) {
   require file.size <= Size.max_items()
   require front.is_of(file, size), front.has_labels(), herd.is_of_front(front)
-  require are_scores(scores, seen, front, herd.is_latest, file[size..], 0, front.names.size)
+  require are_scores(scores, seen, front, file[size..], 0, front.names.size)
   claim layout.sightings_in(file) is some(sightings)
-    and herd.holders.size == scores.size
-    and candidates(herd.names(), scores) == plain_candidates(seen, sightings)
+    and herd.animal_ids.size == scores.size
+    and counted_candidates(herd, scores) == plain_candidates(seen, sightings)
 
   front.describes(file, size)
 }

@@ -1,45 +1,41 @@
 // Why counting back through a sorted list finds the latest sightings.
 part of latest
 
-spec fn held_among(these: [Int], holders: [Size], animal: Int) -> Int {
-  these.count(j => holders.get(j) == animal)
+spec fn held_among(these: [Int], ids: [Size], animal: Int) -> Int {
+  these.count(j => ids.get(j) == animal)
 }
 
-spec fn later_among(these: [Int], holders: [Size], dates: [Date?], i: Int) -> Int {
-  these.count(j => holders.get(j) == holders.get(i) and precedes(dates, i, j))
+spec fn later_among(these: [Int], ids: [Size], dates: [Date?], i: Int) -> Int {
+  these.count(j => ids.get(j) == ids.get(i) and precedes(dates, i, j))
 }
 
-proof fn is_not_after_itself(these: [Int], holders: [Size], dates: [Date?], i: Int) {
-  require 0 <= i < holders.size
-  claim later_among(these, holders, dates, i) + Int(these.has(i))
-    <= held_among(these, holders, holders[i])
+proof fn is_not_after_itself(these: [Int], ids: [Size], dates: [Date?], i: Int) {
+  require 0 <= i < ids.size
+  claim later_among(these, ids, dates, i) + Int(these.has(i)) <= held_among(these, ids, ids[i])
 
-  if these.size > 0 {
-    is_not_after_itself(these[..these.size - 1], holders, dates, i)
-  }
+  if these.size > 0 { is_not_after_itself(these[..these.size - 1], ids, dates, i) }
 }
 
-proof fn the_rest_are_later(crowded: [Int], holders: [Size], dates: [Date?], at: Int) {
-  spec all = range_list(0, holders.size)
-  spec unsorted = all.filter(i => held_among(all, holders, holders[i]) > 5)
+proof fn the_rest_are_later(crowded: [Int], ids: [Size], dates: [Date?], at: Int) {
+  spec all = range_list(0, ids.size)
+  spec unsorted = all.filter(i => held_among(all, ids, ids[i]) > 5)
 
   require 0 <= at < crowded.size, is_permutation(crowded, unsorted)
   require every b in 0..crowded.size {
     every a in 0..b { precedes(dates, crowded[a], crowded[b]) }
   }
 
-  claim 0 <= crowded[at] < holders.size
-    and later_among(all, holders, dates, crowded[at])
-      == held_among(crowded[at + 1..], holders, holders[crowded[at]])
+  claim 0 <= crowded[at] < ids.size
+    and later_among(all, ids, dates, crowded[at])
+      == held_among(crowded[at + 1..], ids, ids[crowded[at]])
 
   spec i = crowded[at]
   prove unsorted.has(i)
-  prove later_among(all, holders, dates, i) == later_among(unsorted, holders, dates, i)
-  prove later_among(crowded, holders, dates, i) == later_among(unsorted, holders, dates, i)
+  prove later_among(all, ids, dates, i) == later_among(unsorted, ids, dates, i)
+  prove later_among(crowded, ids, dates, i) == later_among(unsorted, ids, dates, i)
   prove crowded == crowded[..at + 1] + crowded[at + 1..]
-  prove later_among(crowded[..at + 1], holders, dates, i) == 0
-  prove later_among(crowded[at + 1..], holders, dates, i)
-    == held_among(crowded[at + 1..], holders, holders[i])
+  prove later_among(crowded[..at + 1], ids, dates, i) == 0
+  prove later_among(crowded[at + 1..], ids, dates, i) == held_among(crowded[at + 1..], ids, ids[i])
 }
 
 // The position of an animal's very latest sighting, or -1 if it has none.

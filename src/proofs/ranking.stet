@@ -140,11 +140,11 @@ proof fn same_candidates(seen: [Descriptor], a: [Sighting], b: [Sighting]) {
 }
 
 proof fn least_are_by_animal(herd: Herd, scores: [Int], least: [Int]) {
-  require herd.holders.size == scores.size, least.size == herd.animals.size
-  require every j, score in scores { least[herd.holders[j]] <= score <= not_counted }
+  require herd.animal_ids.size == scores.size, least.size == herd.animals.size
+  require every j, score in scores { least[herd.animal_ids[j]] <= score <= not_counted }
   require every animal, score in least {
     score == not_counted
-      or any j in 0..scores.size { herd.holders[j] == animal and scores[j] == score }
+      or any j in 0..scores.size { herd.animal_ids[j] == animal and scores[j] == score }
   }
 
   spec all = candidates(herd.names(), scores)
@@ -152,7 +152,8 @@ proof fn least_are_by_animal(herd: Herd, scores: [Int], least: [Int]) {
   claim is_permutation(found, by_animal(all))
 
   prove every j, sighting in all {
-    found[herd.holders[j]].name == sighting.name and found[herd.holders[j]].score <= sighting.score
+    found[herd.animal_ids[j]].name == sighting.name
+      and found[herd.animal_ids[j]].score <= sighting.score
   }
 
   are_the_nearest(found, all)
