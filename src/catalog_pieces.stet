@@ -9,7 +9,8 @@ import ./latest { Herd }
 import ./layout { Front }
 import ./pattern { Pattern }
 import ./piecewise { read_piece }
-import ./ranking { Ranking, counted_candidates, plain_candidates, plain_score }
+import ./ranking { Ranking, counted_candidates, plain_candidates }
+import ./scoring { plain_score }
 
 // Their descriptors stay in a core's cache until they're compared.
 pub const sightings_in_piece = 32
@@ -37,7 +38,7 @@ fn score_piece(probe: Probe, front: Front, first: Size, end: Size, piece: [u8]) 
     }
 
     known = front.checked(sighting, piece, front.start(first))
-    scores.push(ranking.score(probe, known))
+    scores.push(scoring.score(probe, known))
   }
 
   scores

@@ -8,7 +8,8 @@ import ./labeling { label_for }
 import ./latest { Herd }
 import ./layout
 import ./pattern { Pattern }
-import ./ranking { Ranking, plain_score }
+import ./ranking { Ranking }
+import ./scoring { plain_score }
 import ./trouble { Trouble }
 
 type Refusal = already(number: Size) | far
@@ -31,12 +32,12 @@ fn check(known: Catalog, name: Str, seen: Pattern, anyway: Bool) {
     none => succeeds or fails :far
   }
 
-  scores = ranking.score_all(known, seen)
+  scores = scoring.score_all(known, seen)
   if scores.find(0) is some(at) { fail Refusal.already(at + 1) }
   if anyway { return }
   is_latest = Herd.of_catalog(known).is_latest
   for i, score in scores {
-    if known.labels[i].name == name and is_latest[i] and ranking.looks_close(score) { return }
+    if known.labels[i].name == name and is_latest[i] and scoring.looks_close(score) { return }
   }
 
   fail Refusal.far

@@ -1,5 +1,6 @@
 // Puts a ranking into words.
-import ./ranking { Candidate, Ranking, cutoff }
+import ./ranking { Candidate, Ranking }
+import ./scoring { cutoff }
 
 fn verdict(ranking: Ranking) -> Text {
   claim result.starts_with("No known animal looks close") == (ranking.close == 0)
