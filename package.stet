@@ -5,3 +5,4 @@ limits src/main.stet
   may edit args
   only src/main may use files except files.read
   only src/main, src/picture_file, src/large_picture, src/catalog_file, src/catalog_pieces, src/piecewise may use files.read
+  only src/large_picture may use src/pattern.of_detailed

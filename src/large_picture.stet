@@ -2,7 +2,7 @@
 import cores
 import io
 import ./detail { Tally }
-import ./pattern
+import ./pattern { Pattern }
 import ./picture { Header }
 import ./piecewise { Unusual, is_file_over, read_piece }
 import ./plane { Plane }
@@ -127,9 +127,7 @@ fn scale_in_pieces(file: io.File) -> Plane {
   Plane { values }
 }
 
-// Returns none for a picture that's small or coarse, or that has to be read whole for another
-// reason.
-pub fn scale_large(path: Path) -> Plane? {
+fn scale_large(path: Path) -> Plane? {
   claim never panics
 
   if not is_file_over(path, large_picture_bytes) { return none }
@@ -140,4 +138,13 @@ pub fn scale_large(path: Path) -> Plane? {
       else => return none
     }
   }
+}
+
+// Returns none for a picture that's small or may be coarse, or that has to be read whole for
+// another reason. So only pictures that are read whole are ever refused as coarse.
+pub fn read_if_large(path: Path) -> Pattern? {
+  claim before pattern.of_detailed(_) { check_detail returned _ }
+  claim if succeeds and result is some(seen) { pattern.are_different(seen) }
+
+  pattern.of_detailed(try scale_large(path))
 }

@@ -32,7 +32,9 @@ pub spec fn are_different(descriptors: [Descriptor]) -> Bool {
 // Pictures of 16 by 16 random pixels matched each other.
 const min_side = 64
 
-// `all` has the picture's strongest spots, with their repeats.
+// Why a picture is refused. Earlier releases took those that repeat or are coarse, so `identify`
+// has to look for such a picture's own entry (refused_picture.stet). For that, `all` has its
+// strongest spots, with their repeats.
 pub type TooLittle = too_small | few_spots(Size) | repeats(all: Pattern) | coarse(all: Pattern)
 
 pub fn TooLittle.message(self) -> Text {
@@ -46,16 +48,6 @@ pub fn TooLittle.message(self) -> Text {
     :coarse(_) => {
       "it's too coarse, with fewer than {detail.min_lines} rows or columns that aren't copies"
     }
-  }
-}
-
-// Returns what earlier releases saved for a picture that's now refused. The first ones kept its
-// repeats, and a later one left them out.
-pub fn TooLittle.once_saved(self) -> List<List<u8>> {
-  match self {
-    :too_small | :few_spots(_) => []
-    :repeats(all) => [hamming.end_to_end(all)]
-    :coarse(all) => [hamming.end_to_end(all), hamming.end_to_end(without_repeats(all))]
   }
 }
 
@@ -176,7 +168,21 @@ pub fn of_picture(picture: Picture) -> Pattern {
   claim if succeeds { are_different(result) }
 
   if is_too_small(picture.format) { fail TooLittle.too_small }
-  of_scaled(scaling.scaled(picture), detail.is_coarse(picture))
+
+  // Even a coarse picture is described, since its refusal has to carry its spots.
+  all = describe_strongest(scaling.scaled(picture))
+  different = enough_different(all)
+  if detail.is_coarse(picture) { fail TooLittle.coarse(all) }
+  different
+}
+
+// The same, for a picture that's known to be neither too small nor coarse. That can't be told once
+// it has been scaled.
+pub fn of_detailed(take scaled: Plane) -> Pattern {
+  claim never fails :coarse(_)
+  claim if succeeds { are_different(result) }
+
+  enough_different(describe_strongest(scaled))
 }
 
 // Describes the strongest spots, strongest first.
@@ -188,7 +194,7 @@ fn describe_strongest(take scaled: Plane) -> Pattern {
 }
 
 // Leaves out each spot that looks like an earlier one.
-fn without_repeats(all: Pattern) -> List<Descriptor> {
+pub fn without_repeats(all: Pattern) -> List<Descriptor> {
   claim are_different(result)
   claim result.size <= all.size and every spot in result { all.has(spot) }
   claim if are_different(all) { result == all }
@@ -207,13 +213,9 @@ fn without_repeats(all: Pattern) -> List<Descriptor> {
   kept
 }
 
-pub fn of_scaled(take scaled: Plane, is_coarse: Bool) -> Pattern {
-  claim if is_coarse { fails } else { never fails :coarse(_) }
-  claim if succeeds { are_different(result) }
-
-  all = describe_strongest(scaled)
+// Leaves out the repeats, and refuses the picture if too few spots are left.
+fn enough_different(all: Pattern) -> Pattern {
   different = without_repeats(all)
   if different.size < min_spots { fail TooLittle.repeats(all) }
-  if is_coarse { fail TooLittle.coarse(all) }
   different
 }

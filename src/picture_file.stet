@@ -20,10 +20,7 @@ pub fn read_pattern(file: cli.File) -> Pattern {
   claim if succeeds { pattern.are_different(result) }
 
   {
-    if large_picture.scale_large(file.path()) is some(scaled) {
-      return pattern.of_scaled(scaled, is_coarse: false)
-    }
-
+    if large_picture.read_if_large(file.path()) is some(seen) { return seen }
     pattern.of_picture(picture.decode(io.read(file.path())))
   } catch e {
     match e {

@@ -250,37 +250,3 @@ pub fn rank(known: Catalog, seen: Pattern, top: Size) -> Ranking {
 pub spec fn Ranking.is_of_file(self, seen: [Descriptor], file: [u8], top: Size) -> Bool {
   layout.sightings_in(file) is some(sightings) and @is_plain(seen, sightings, top)
 }
-
-// Whether this has just the animals with a sighting whose descriptors are exactly one of `own`,
-// each once and at zero, and counts only those as close.
-pub spec fn Ranking.is_of_own(self, own: [List<u8>], sightings: [Sighting], top: Size) -> Bool {
-  found = names_holding(own, sightings).map(name => Candidate { score: 0, name })
-  @animals == catalog.animals_of(sightings).size
-    and @close == found.size
-    and found.size <= Size.max_items()
-    and @likeliest == found.sorted().first_items(top)
-}
-
-spec fn names_holding(own: [List<u8>], sightings: [Sighting]) -> List<Text> {
-  catalog.animals_of(sightings.filter(sighting => own.has(sighting.descriptors)))
-}
-
-// Ranks just the animals that hold a picture's own entries, for one whose distance from any other
-// means nothing.
-pub fn rank_own(known: Catalog, own: [List<u8>], top: Size) -> Ranking {
-  claim result.is_of_own(own, known.sightings(), top)
-
-  var names = Set<Text>()
-  for i, label in known.labels {
-    invariant names.keys() == names_holding(own, known.sightings()[..i])
-
-    if own.any(descriptors => descriptors == known.patterns.get(i)) { names.add(label.name) }
-  }
-
-  found = names.keys().map(name => Candidate { score: 0, name })
-  Ranking {
-    animals: known.animals().size,
-    close: found.size,
-    likeliest: found.sorted().first_items(top),
-  }
-}
