@@ -106,19 +106,14 @@ spec fn by_animal(all: [Candidate]) -> List<Candidate> {
   if last.score < earlier[at].score { earlier.with_item_at(at, last) } else { earlier }
 }
 
-// What each sighting's score counts as.
-spec fn counted(herd: Herd, scores: [Int]) -> List<Int> {
-  require herd.animal_ids.size == scores.size
-
-  range_list(0, scores.size).map(i => {
-    if herd.is_latest[i] or scores[i] == 0 { scores[i] } else { not_counted }
-  })
-}
-
+// Makes a candidate for each sighting, with what its score counts as.
 pub spec fn counted_candidates(herd: Herd, scores: [Int]) -> List<Candidate> {
   require herd.animal_ids.size == scores.size
 
-  candidates(herd.names(), counted(herd, scores))
+  range_list(0, scores.size).map(i => Candidate {
+    score: if herd.is_latest[i] or scores[i] == 0 { scores[i] } else { not_counted },
+    name: herd.names()[i],
+  })
 }
 
 // Ranks each animal by the nearest of its sightings that count, given every sighting's score.
@@ -126,13 +121,14 @@ pub fn Ranking.of_sightings(herd: Herd, scores: [Int], top: Size) -> Ranking {
   require herd.animal_ids.size == scores.size, top > 0
   claim result.is_of(by_animal(counted_candidates(herd, scores)), top)
 
-  spec all = counted(herd, scores)
+  spec all = counted_candidates(herd, scores)
   var least = List.filled(herd.animals.size, not_counted)
   for i, id in herd.animal_ids {
     invariant least.size == herd.animals.size
-    invariant every j in 0..i { least[herd.animal_ids[j]] <= all[j] }
+    invariant every j in 0..i { least[herd.animal_ids[j]] <= all[j].score }
     invariant every animal, score in least {
-      score == not_counted or any j in 0..i { herd.animal_ids[j] == animal and all[j] == score }
+      score == not_counted
+        or any j in 0..i { herd.animal_ids[j] == animal and all[j].score == score }
     }
 
     // An earlier sighting only counts at zero, since a copy of it must never be taken for a

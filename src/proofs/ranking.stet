@@ -79,15 +79,17 @@ proof fn same_candidates(seen: [Descriptor], a: [Sighting], b: [Sighting]) {
   permutation_map(a, b, one => by_date(seen, a, one))
 }
 
-proof fn least_are_by_animal(herd: Herd, scores: [Int], least: [Int]) {
-  require herd.animal_ids.size == scores.size, least.size == herd.animals.size
-  require every j, score in scores { least[herd.animal_ids[j]] <= score <= not_counted }
-  require every animal, score in least {
-    score == not_counted
-      or any j in 0..scores.size { herd.animal_ids[j] == animal and scores[j] == score }
+proof fn least_are_by_animal(herd: Herd, all: [Candidate], least: [Int]) {
+  require herd.animal_ids.size == all.size, least.size == herd.animals.size
+  require every j, sighting in all {
+    sighting.name == herd.names()[j] and least[herd.animal_ids[j]] <= sighting.score
   }
 
-  spec all = candidates(herd.names(), scores)
+  require every animal, score in least {
+    score == not_counted
+      or any j in 0..all.size { herd.animal_ids[j] == animal and all[j].score == score }
+  }
+
   spec found = candidates(herd.animals, least)
   claim is_permutation(found, by_animal(all))
 
