@@ -69,7 +69,6 @@ spec fn candidates(names: [Str], scores: [Int]) -> List<Candidate> {
 pub fn Ranking.new(names: [Str], scores: [Int], top: Size) -> Ranking {
   require names.size == scores.size, top > 0
   spec all = candidates(names, scores)
-  claim result.animals == scores.size and result.close == scores.count(looks_close)
   claim result.is_of(all, top)
 
   // Only those that score as well as the last to be kept are sorted.

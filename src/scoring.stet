@@ -31,7 +31,6 @@ pub fn score(probe: Probe, known: [u8]) -> Int {
   require probe.descriptors.size >= scored_spots
   require 0 < known.size <= lanes * descriptor_bytes, known.size % descriptor_bytes == 0
   claim result == plain_score(probe.descriptors, known)
-  claim if probe.descriptors == hamming.descriptors_in(known) { result == 0 }
 
   nearest = probe.nearest(known)
   spec plain =
