@@ -7,9 +7,9 @@
    they were added in.
 3. `identify`, and `record` when it judges "far", go by the nearest of an animal's five latest
    sightings, which are the last five that `history` prints for it. An earlier sighting is still
-   shown by `history` and taken by `move`, but only counts for a match at distance zero. So a picture
-   that any release saved, or that `record` would call "already" there, is at zero from the animal
-   that now holds it, however many later sightings that animal has.
+   shown by `history` and taken by `move`, but only counts for a match at distance zero. So a
+   picture that any release saved, or that `record` would call "already" there, is at zero from the
+   animal that now holds it, however many later sightings that animal has.
 4. Adding an animal or a sighting is the ecologist's call. `identify`, `list` and `history` never
    change the catalog, and `add` doesn't refuse a picture for looking like a known animal, or even
    for being there already under another name.
